@@ -1,0 +1,105 @@
+// Tables with named columns. The first column is the key.
+//
+// A table's column names are stored as a row whose key is empty, which no other row may have.
+import csv
+import error
+import ./rows { Row }
+import ./tree { Tree }
+
+// The name of a table or a trial.
+pub type Name = Text where is_name(it), "has to be 1 to 64 ASCII letters, digits, _ or -"
+
+// A column's name, and a value for it.
+pub type Field = (Text, Text)
+
+pub fn is_name(text: Str) -> Bool {
+  1 <= text.size <= rows.max_name_size
+    and text.bytes.all(byte => byte.is_letter() or byte.is_digit() or byte is '_' | '-')
+}
+
+pub type Table { pub readonly name: Text, pub readonly columns: List<Text> }
+
+pub fn open(tree: Tree, name: Str) -> Table {
+  header = rows.get(tree, name, "") else fail error.other("there's no table {name}")
+  Table { name, columns: header[1..] }
+}
+
+// Adds the rows, in place of any that have their keys, and returns how many there were. The first
+// line names the columns. It creates the table if there's none.
+pub fn import_csv(edit tree: Tree, name: Name, text: Str) -> Int {
+  var reader = csv.reader(text, ',')
+  if not reader.next() { fail error.other("there's no line of column names") }
+  if rows.get(tree, name, "") is none { create(edit tree, name, reader.row) }
+
+  target = open(tree, name)
+  if reader.row != target.columns {
+    fail error.other("the columns of {name} are {target.columns.join(",")}")
+  }
+
+  var added = List<Row>()
+  while reader.next() {
+    if target.refusal(reader.row) is some(why) { fail error.other("line {reader.line}: {why}") }
+    added.push(reader.row)
+  }
+
+  // Rows that go in by order of their keys fill their pages.
+  added.sort_by(row => row[0][..])
+  for index, row in added {
+    if index > 0 and added[index - 1][0] == row[0] {
+      fail error.other("two rows have the key {row[0]}")
+    }
+
+    rows.put(edit tree, name, row)
+  }
+
+  added.size
+}
+
+// Visits the rows that have all of the given values, in order of their keys.
+pub fn Table.select<E>(self, tree: Tree, conditions: [Field], visit: fn(Row) fails E) {
+  tests = conditions.map(((column, value)) => (@position(column), value[..]))
+  if tests.first_where(((position, _)) => position == 0) is some((_, key)) {
+    if is_key(key) and rows.get(tree, @name, key) is some(row) and passes(row, tests) { visit(row) }
+    return
+  }
+
+  rows.each_row(tree, @name, row => if not row[0].is_empty() and passes(row, tests) { visit(row) })
+}
+
+fn passes(row: Row, tests: [(Int, Str)]) -> Bool {
+  tests.all(((position, value)) => row[position] == value)
+}
+
+fn create(edit tree: Tree, name: Name, columns: [Text]) {
+  // A command names a column as in price=5, so a name with = couldn't be used.
+  if columns.any(column => column.is_empty() or column.contains("=")) {
+    fail error.other("a column's name can't be empty or contain =")
+  }
+
+  if Set.of(columns).size < columns.size { fail error.other("two columns have the same name") }
+
+  var header: List<Text> = [""]
+  header.extend(columns)
+  rows.put(edit tree, name, header)
+}
+
+fn Table.position(self, column: Text) -> Int {
+  @columns.find(column) else fail error.other("{@name} has no column {column}")
+}
+
+// Says why the table can't hold this row.
+fn Table.refusal(self, row: [Text]) -> LogLine? {
+  if row.size != @columns.size {
+    return "expected {@columns.size} cells, but found {row.size}"
+  }
+
+  if not is_key(row[0]) {
+    return "a key has to be 1 to {rows.max_key_size} bytes, with no NUL"
+  }
+
+  none
+}
+
+fn is_key(text: Str) -> Bool {
+  1 <= text.size <= rows.max_key_size and not text.bytes.has(0)
+}
