@@ -1,0 +1,131 @@
+// The trials that are stacked on a database, and where each one's sectors are. This module decides
+// what to copy, and touches no file.
+import bytes { Bytes }
+
+// A layer is a trial or the database's own file.
+pub type Layer = Int
+
+pub const base: Layer = 0
+
+// Where a trial's file holds a sector. A preserved copy was made to shield the trial from a change
+// below it, and not by an edit of its own.
+pub data SectorCopy { slot: Size, is_preserved: Bool }
+
+pub data Trial {
+  name: Text,
+  parent: Layer,
+  sector_count: Int,  // how many sectors the trial shows, whether or not they're its own
+  copies: Map<Int, SectorCopy> = Map(),
+}
+
+pub type Stack {
+  pub readonly trials: Map<Layer, Trial> = Map(),
+  pub readonly base_sector_count: Int,
+  last_id: Size = 0,
+}
+
+pub Stack is Bytes { is_saved = true }
+
+pub fn Stack.new(base_sector_count: Int) -> Stack { Stack { base_sector_count } }
+
+pub fn Stack.find(self, name: Str) -> Layer? {
+  for layer, trial in @trials {
+    if trial.name == name { return layer }
+  }
+
+  none
+}
+
+pub fn Stack.sector_count(self, layer: Layer) -> Int {
+  @trials.get(layer)?.sector_count else @base_sector_count
+}
+
+// The trials that lie directly on this layer.
+pub fn Stack.children(self, parent: Layer) -> List<Layer> {
+  @trials.keys().filter(layer => @trials[layer].parent == parent)
+}
+
+pub data Place { layer: Layer, slot: Int }
+
+// The topmost copy of the sector, looking down from `layer`, or none if it's past a trial's end.
+pub fn Stack.place(self, layer: Layer, sector: Int) -> Place? {
+  trial = @trials.get(layer) else return Place { layer: base, slot: sector }
+  if sector >= trial.sector_count { return none }
+  if trial.copies.get(sector) is some(own) { return Place { layer, slot: own.slot } }
+  @place(trial.parent, sector)
+}
+
+pub fn Stack.start(edit self, name: Str, parent: Layer) -> Layer {
+  @last_id += 1
+  @trials[@last_id] = Trial { name, parent, sector_count: @sector_count(parent) }
+  @last_id
+}
+
+// Whether the trial reads this sector from the layer under it.
+pub fn Trial.relies_on(self, sector: Int) -> Bool {
+  sector < @sector_count and not @copies.has(sector)
+}
+
+// The sectors that have to be preserved for this trial, before those in `changing` change under it.
+pub fn Trial.to_preserve(self, changing: [Int]) -> List<Int> {
+  changing.filter(sector => @relies_on(sector))
+}
+
+// Whether these sectors can change in `layer` without any trial above it seeing that.
+pub fn Stack.is_shielded(self, layer: Layer, sectors: [Int]) -> Bool {
+  @trials.all(
+    (_, trial) => trial.parent != layer or sectors.all(sector => not trial.relies_on(sector))
+  )
+}
+
+// The number of slots up to the last one that's in use.
+pub fn Trial.slot_count(self) -> Size {
+  var count: Size = 0
+  for _, own in @copies { count = max(count, own.slot + 1) }
+  count
+}
+
+// The lowest slots that hold none of the trial's sectors. A new copy never goes over the one that
+// it replaces, which readers and a restart still need until the change is saved.
+pub fn Trial.free_slots(self, count: Size) -> List<Size> {
+  var is_used = List.filled(@slot_count(), false)
+  for _, own in @copies { is_used[own.slot] = true }
+
+  var slots = List<Size>(), slot: Size = 0
+  while slots.size < count {
+    if slot >= is_used.size or not is_used[slot] { slots.push(slot) }
+    slot += 1
+  }
+
+  slots
+}
+
+// Notes that `slots` now hold what the trial read from below for these sectors.
+pub fn Stack.record_preserved(edit self, layer: Layer, sectors: [Int], slots: [Size]) {
+  require sectors.all(sector => @trials[layer].relies_on(sector))
+
+  @trials[layer].add_copies(sectors, slots, true)
+}
+
+// Notes that `slots` now hold the trial's new contents for these sectors.
+pub fn Stack.record_edit(
+  edit self,
+  layer: Layer,
+  sectors: [Int],
+  slots: [Size],
+  sector_count: Int,
+) {
+  require @is_shielded(layer, sectors), sector_count >= @trials[layer].sector_count
+
+  edit trial = @trials[layer]
+  trial.add_copies(sectors, slots, false)
+  trial.sector_count = sector_count
+}
+
+fn Trial.add_copies(edit self, sectors: [Int], slots: [Size], is_preserved: Bool) {
+  require sectors.size == slots.size
+
+  for index, sector in sectors {
+    @copies[sector] = SectorCopy { slot: slots[index], is_preserved }
+  }
+}
