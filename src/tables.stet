@@ -84,7 +84,7 @@ fn create(edit tree: Tree, name: Name, columns: [Text]) {
 }
 
 fn Table.position(self, column: Text) -> Int {
-  @columns.find(column) else fail error.other("{@name} has no column {column}")
+  @columns.find(column) else fail error.other("there's no column {column} in {@name}")
 }
 
 // Says why the table can't hold this row.

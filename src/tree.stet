@@ -2,7 +2,8 @@
 //
 // A branch has a cell for each child: the least key that the child may hold, and its page number.
 // The first cell's key is ignored, since that child takes everything below the second.
-import ./node { Cell, Kind, Node }
+import ./node { Cell, Node }
+import ./view { View }
 
 const root = 0
 
@@ -13,14 +14,29 @@ const free_list = 1
 // a few of them longer doesn't split it.
 const spare_room = 400
 
-pub type Tree { pub readonly pages: Map<Int, Node>, pub readonly page_count: Int }
+// `pages` holds those that an edit has touched. The rest are read from `stored` when they're
+// needed.
+pub type Tree { stored: View?, pub readonly pages: Map<Int, Node>, pub readonly page_count: Int }
 
 pub fn Tree.empty() -> Tree {
   pages = Map.of_pairs([(root, Node(:leaf, [])), (free_list, Node(:free, []))])
-  Tree { pages, page_count: 2 }
+  Tree { stored: none, pages, page_count: 2 }
 }
 
-pub fn Tree.page(self, number: Int) -> Node { @pages[number] }
+pub fn Tree.over(take stored: View) -> Tree {
+  page_count = stored.page_count()
+  Tree { stored, pages: Map(), page_count }
+}
+
+pub fn Tree.page(self, number: Int) -> Node {
+  if @pages.get(number) is some(touched) { return touched }
+  stored = @stored else panic("a new tree holds all of its pages")
+  Node.of_bytes(stored.page(number))
+}
+
+fn Tree.touch(edit self, number: Int) {
+  if not @pages.has(number) { @pages[number] = @page(number) }
+}
 
 // Visits the entries in order, starting at `from`, until `visit` returns false.
 pub fn Tree.scan<E>(self, from: [u8], visit: fn([u8], [u8]) -> Bool fails E) {
@@ -59,6 +75,7 @@ pub fn Tree.remove(edit self, key: [u8]) -> Bool {
 
 // If the page splits, returns the cell that its parent needs for the right half.
 fn Tree.put_below(edit self, number: Int, key: [u8], value: [u8]) -> Cell? {
+  @touch(number)
   edit page = @pages[number]
   if page.kind() == :branch {
     index = child_index(page, key)
@@ -104,6 +121,7 @@ fn cells_to_keep(cells: [Cell], is_appending: Bool) -> Int {
 }
 
 fn Tree.remove_below(edit self, number: Int, key: [u8]) -> Bool {
+  @touch(number)
   edit page = @pages[number]
   if page.kind() == :leaf {
     (index, is_there) = page.search(key)
@@ -125,6 +143,7 @@ fn Tree.remove_below(edit self, number: Int, key: [u8]) -> Bool {
 
 // Stores the page in a free place, and returns its number.
 fn Tree.allocate(edit self, take page: Node) -> Int {
+  @touch(free_list)
   head = @pages[free_list]
   number = if head.count() > 0 { link_target(head, 0) } else { @page_count }
   if number == @page_count { @page_count += 1 } else { @pages[free_list] = @page(number) }

@@ -1,0 +1,49 @@
+// Reads what one layer shows, by assembling each page from the topmost copies of its sectors.
+import io
+import ./sectors { Batch }
+import ./stack { Layer, Place, Stack }
+
+pub type View { stack: read Stack, layer: Layer, files: Map<Layer, io.File> }
+
+pub const base_file_name = "database"
+
+// A trial has no file until it has a sector.
+pub fn file_name(layers: Stack, layer: Layer) -> Text {
+  if layers.trials.get(layer) is some(trial) {
+    "{trial.name}.{layer}.overlay"
+  } else {
+    base_file_name
+  }
+}
+
+pub fn View.new(folder: Path, layers: Stack, layer: Layer) -> View {
+  from layers
+
+  var files = Map<Layer, io.File>(), next = layer
+  while layers.trials.get(next) is some(trial) {
+    if not trial.copies.is_empty() { files[next] = io.open("{folder}/{file_name(layers, next)}") }
+    next = trial.parent
+  }
+
+  files[stack.base] = io.open("{folder}/{base_file_name}")
+  View { stack: layers, layer, files }
+}
+
+pub fn View.page_count(self) -> Int { @stack.sector_count(@layer) / sectors.per_page }
+
+pub fn View.page(self, number: Int) -> List<u8> {
+  @read(List.filled_by(sectors.per_page, index => number * sectors.per_page + index)).payloads
+}
+
+// Sectors that lie side by side in one file are read together.
+pub fn View.read(self, numbers: [Int]) -> Batch {
+  places = numbers.map(number => @stack.place(@layer, number) else panic("the layer shows it"))
+  var batch = Batch(), first = 0
+  for index, place in places {
+    if places.get(index + 1) == Place { layer: place.layer, slot: place.slot + 1 } { continue }
+    batch.read_from(@files[place.layer], places[first].slot, numbers[first..index + 1])
+    first = index + 1
+  }
+
+  batch
+}
