@@ -18,9 +18,13 @@ data Options {
 Options is cli.Cli { folder as "DIR", command as "COMMAND" }
 
 type Command =
-  | init(files: List<cli.File>)             // make a database, with a table for each CSV file
-  | tables(layer: Name)                     // list the tables
+  | init(files: List<cli.File>)  // make a database, with a table for each CSV file
+  | tables(layer: Name)  // list the tables
   | rows(layer: Name, table: Name, Select)  // print a table as CSV
+  | start(trial: Name, Start)  // begin a trial
+  | load(trial: Name, table: Name, file: cli.FileOrDash)  // add or replace rows from CSV
+  | put(trial: Name, table: Name, key: Text, Put)  // add or change one row
+  | delete(trial: Name, table: Name, Delete)  // remove rows
 
 data Select {
   conditions: List<Field>,  // only the rows that have this value
@@ -28,12 +32,34 @@ data Select {
 
 Select is cli.Cli { conditions as "--where COLUMN=VALUE" }
 
+data Start {
+  on: Name = "base",  // the layer to stack it on
+}
+
+Start is cli.Cli { on as "--on LAYER" }
+
+data Put {
+  fields: List<Field>,  // give a cell this value
+}
+
+Put is cli.Cli { fields as "--set COLUMN=VALUE" }
+
+data Delete {
+  conditions: List<Field>,  // the rows that have this value
+} where not conditions.is_empty(), "--where is needed"
+
+Delete is cli.Cli { conditions as "--where COLUMN=VALUE" }
+
 // Returns what to print.
 fn run(folder: Path, command: Command) -> Text {
   match command {
     :init(files) => init(folder, files)
     :tables(layer) => list_tables(folder, layer)
     :rows(layer, table_name, select) => list_rows(folder, layer, table_name, select.conditions)
+    :start(trial, options) => start(folder, trial, options.on)
+    :load(trial, table_name, file) => load(folder, trial, table_name, file)
+    :put(trial, table_name, key, options) => put(folder, trial, table_name, key, options.fields)
+    :delete(trial, table_name, options) => delete(folder, trial, table_name, options.conditions)
   }
 }
 
@@ -47,7 +73,7 @@ fn init(folder: Path, files: [cli.File]) -> Text {
   }
 
   store.create(folder, contents)
-  "made a database of {count.with_noun("row", "rows")}\n"
+  "made a database of {row_count(count)}\n"
 }
 
 fn list_tables(folder: Path, layer: Name) -> Text {
@@ -65,6 +91,42 @@ fn list_rows(folder: Path, layer: Name, table_name: Name, conditions: [Field]) -
   target.select(contents, conditions, row => csv.add_exact_row(edit output, row, ',', :lf))
   output
 }
+
+fn start(folder: Path, trial: Name, parent: Name) -> Text {
+  var database = store.open_to_write(folder)
+  database.start(trial, parent)
+  "started {trial} on {parent}\n"
+}
+
+fn load(folder: Path, trial: Name, table_name: Name, file: cli.FileOrDash) -> Text {
+  // The input may come from another command, so it's read before any lock is taken.
+  text = io.reader_or_stdin(file.path()).read_all().into_text()
+    else fail error.other("the rows aren't UTF-8")
+  var database = store.open_to_write(folder)
+  count =
+    database.change(trial, (edit contents) => tables.import_csv(edit contents, table_name, text))
+  "loaded {row_count(count)}\n"
+}
+
+fn put(folder: Path, trial: Name, table_name: Name, key: Str, fields: [Field]) -> Text {
+  var database = store.open_to_write(folder)
+  database.change(
+    trial,
+    (edit contents) => tables.open(contents, table_name).put(edit contents, key, fields),
+  )
+  "put 1 row\n"
+}
+
+fn delete(folder: Path, trial: Name, table_name: Name, conditions: [Field]) -> Text {
+  var database = store.open_to_write(folder)
+  count = database.change(
+    trial,
+    (edit contents) => tables.open(contents, table_name).delete(edit contents, conditions),
+  )
+  "deleted {row_count(count)}\n"
+}
+
+fn row_count(count: Int) -> Text { count.with_noun("row", "rows") }
 
 fn main() -> u8 {
   options = cli.read<Options>("overlay") catch e { return cli.report(e) }

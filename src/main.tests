@@ -69,3 +69,60 @@ test "damage is reported" with scenarios {
     expect refusal("rows base items") == "the manifest in db is damaged"
   })
 }
+
+fn run_all(commands: [Str]) {
+  for command in commands { _ = overlay(command) }
+}
+
+test "a trial's edits leave the database's file untouched" with scenarios {
+  with_catalog(() => {
+    before = read_file_bytes("db/database")
+    write_file("more.csv", "sku,kind,price\ne,toy,1\n")
+    expect overlay("start sale") == "started sale on base\n"
+    expect overlay("put sale items a --set price=8") == "put 1 row\n"
+    expect overlay("put sale items d --set kind=toy") == "put 1 row\n"
+    expect overlay("delete sale items --where price=20") == "deleted 1 row\n"
+    expect overlay("load sale items more.csv") == "loaded 1 row\n"
+    expect run_command("db load sale kinds -", input: "kind\ntoy\n").exit_code == 0
+
+    expect overlay("rows sale items") == "sku,kind,price\na,tool,8\nb,toy,4.00\nd,toy,\ne,toy,1\n"
+    expect overlay("tables sale") == "items\nkinds\n"
+    expect overlay("rows base items") == items and overlay("tables base") == "items\n"
+    expect read_file_bytes("db/database") == before
+  })
+}
+
+test "a stacked trial keeps the rows that it began with" with scenarios {
+  with_catalog(() => {
+    run_all(["start lower", "put lower items a --set price=1", "start upper --on lower"])
+    run_all(["put lower items b --set price=2", "put upper items c --set price=3"])
+    expect overlay("rows lower items") == "sku,kind,price\na,tool,1\nb,toy,2\nc,tool,20\n"
+    expect overlay("rows upper items") == "sku,kind,price\na,tool,1\nb,toy,4.00\nc,tool,3\n"
+  })
+}
+
+test "a refused edit changes nothing" with scenarios {
+  with_catalog(() => {
+    run_all(["start sale"])
+    write_file("twice.csv", "sku,kind,price\na,toy,1\nz,toy,1\nz,toy,2\n")
+    expect refusal("load sale items twice.csv") == "two rows have the key z"
+    expect refusal("put sale items a --set sku=z")
+      == "the column sku is the key, which can't be changed"
+    expect refusal("put base items a") == "the database only changes when a trial is accepted"
+    expect refusal("start sale") == "the name sale is taken"
+    expect refusal("start base") == "the name base is taken"
+    expect run_command("db delete sale items").exit_code == 2
+    expect overlay("rows sale items") == items
+  })
+}
+
+test "whatever fails, an edit under another trial is made whole or not at all" with scenarios {
+  with_catalog(() => {
+    run_all(["start lower", "start upper --on lower", "put lower items a --set price=1"])
+    check_all_or_nothing("db put lower items b --set kind={"x".repeat(5000)}", reads: [
+      "db rows base items",
+      "db rows lower items",
+      "db rows upper items",
+    ])
+  })
+}

@@ -5,7 +5,7 @@ import error
 import file_trees
 import io
 import system
-import ./sectors
+import ./sectors { Batch }
 import ./stack { Layer, Stack }
 import ./tree { Tree }
 import ./view { View }
@@ -16,7 +16,7 @@ const checksum_size = 4
 // What commands call the database, in place of a trial's name.
 pub const base_name = "base"
 
-pub type Store { folder: Path, pub readonly stack: Stack }
+pub type Store { folder: Path, pub readonly stack: Stack, _lock: io.Lock }
 
 // Makes a database with the tree's pages. The folder appears whole or not at all.
 pub fn create(folder: Path, contents: Tree) {
@@ -49,7 +49,21 @@ pub fn create(folder: Path, contents: Tree) {
   })
 }
 
-pub fn open_to_read(folder: Path) -> Store { Store { folder, stack: read_manifest(folder) } }
+pub fn open_to_read(folder: Path) -> Store {
+  lock = lock_folder(folder, true)
+  Store { folder, stack: read_manifest(folder), _lock: lock }
+}
+
+// Writers take turns.
+pub fn open_to_write(folder: Path) -> Store {
+  lock = lock_folder(folder, false)
+  layers = read_manifest(folder)
+
+  // The last writer may have been killed before its manifest was durable. A power cut would then
+  // bring back the one before, whose slots we're about to use again.
+  io.sync(folder)
+  Store { folder, stack: layers, _lock: lock }
+}
 
 pub fn Store.layer(self, name: Str) -> Layer {
   if name == base_name { return stack.base }
@@ -57,6 +71,68 @@ pub fn Store.layer(self, name: Str) -> Layer {
 }
 
 pub fn Store.view(self, layer: Layer) -> View { View(@folder, @stack, layer) }
+
+pub fn Store.start(edit self, name: Str, parent_name: Str) {
+  if name == base_name or @stack.find(name) is not none {
+    fail error.other("the name {name} is taken")
+  }
+
+  _ = @stack.start(name, @layer(parent_name))
+  @commit()
+}
+
+// Makes all of a change to a trial's rows, or none of it.
+pub fn Store.change<R: Owned, E>(edit self, name: Str, work: fn(edit Tree) -> R fails E) -> R {
+  layer = @trial(name)
+  var contents = Tree.over(@view(layer))
+  outcome = work(edit contents)
+  changed = contents.changed_sectors()
+  sector_count = contents.page_count * sectors.per_page
+  _ = take contents
+  if changed.numbers.is_empty() { return outcome }
+
+  for child in @stack.children(layer) { @preserve(child, changed.numbers) }
+  @stack.record_edit(layer, changed.numbers, @write(layer, changed), sector_count)
+  @commit()
+  outcome
+}
+
+fn Store.trial(self, name: Str) -> Layer {
+  if name == base_name {
+    fail error.other("the database only changes when a trial is accepted")
+  }
+
+  @layer(name)
+}
+
+// Gives the trial its own copy of each of these sectors that it still reads from below.
+fn Store.preserve(edit self, layer: Layer, changing: [Int]) {
+  needed = @stack.trials[layer].to_preserve(changing)
+  if needed.is_empty() { return }
+  batch = @view(layer).read(needed)
+  @stack.record_preserved(layer, needed, @write(layer, batch))
+}
+
+// Writes to free slots of the trial's file, and returns those. Call it at most once for a trial
+// between commits, since the saved manifest still needs the slots that the first call frees.
+fn Store.write(self, layer: Layer, batch: Batch) -> List<Size> {
+  trial = @stack.trials[layer]
+  slots = trial.free_slots(batch.numbers.size)
+  file = io.open_to_write("{@folder}/{view.file_name(@stack, layer)}")
+  batch.write_to(file, slots, trial.slot_count())
+  slots
+}
+
+// Nothing that was written counts until this replaces the manifest.
+fn Store.commit(edit self) {
+  io.save("{@folder}/{manifest_name}", encode_manifest(@stack))
+}
+
+fn lock_folder(folder: Path, shared: Bool) -> io.Lock {
+  io.lock("{folder}/", shared: shared) catch io.Error { reason: :missing, .. } {
+    fail error.other("there's no database in {folder.display()}")
+  }
+}
 
 fn encode_manifest(layers: Stack) -> List<u8> {
   var encoded = bytes.encode(layers)

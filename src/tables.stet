@@ -66,6 +66,24 @@ pub fn Table.select<E>(self, tree: Tree, conditions: [Field], visit: fn(Row) fai
   rows.each_row(tree, @name, row => if not row[0].is_empty() and passes(row, tests) { visit(row) })
 }
 
+// Sets some cells of one row. If the row is new, its other cells are empty.
+pub fn Table.put(self, edit tree: Tree, key: Str, fields: [Field]) {
+  var row: List<Text> = List.filled(@columns.size, "")
+  row[0] = key
+  if @refusal(row) is some(why) { fail error.other(why) }
+  if rows.get(tree, @name, key) is some(found) { row = found }
+  for (column, value) in fields { row[@editable_position(column)] = value }
+  rows.put(edit tree, @name, row)
+}
+
+// Returns how many rows it removed.
+pub fn Table.delete(self, edit tree: Tree, conditions: [Field]) -> Int {
+  var keys = List<Text>()
+  @select(tree, conditions, row => keys.push(row[0]))
+  for key in keys { rows.remove(edit tree, @name, key) }
+  keys.size
+}
+
 fn passes(row: Row, tests: [(Int, Str)]) -> Bool {
   tests.all(((position, value)) => row[position] == value)
 }
@@ -85,6 +103,15 @@ fn create(edit tree: Tree, name: Name, columns: [Text]) {
 
 fn Table.position(self, column: Text) -> Int {
   @columns.find(column) else fail error.other("there's no column {column} in {@name}")
+}
+
+fn Table.editable_position(self, column: Text) -> Int {
+  position = @position(column)
+  if position == 0 {
+    fail error.other("the column {column} is the key, which can't be changed")
+  }
+
+  position
 }
 
 // Says why the table can't hold this row.

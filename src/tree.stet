@@ -3,6 +3,7 @@
 // A branch has a cell for each child: the least key that the child may hold, and its page number.
 // The first cell's key is ignored, since that child takes everything below the second.
 import ./node { Cell, Node }
+import ./sectors { Batch }
 import ./view { View }
 
 const root = 0
@@ -32,6 +33,26 @@ pub fn Tree.page(self, number: Int) -> Node {
   if @pages.get(number) is some(touched) { return touched }
   stored = @stored else panic("a new tree holds all of its pages")
   Node.of_bytes(stored.page(number))
+}
+
+// The sectors that differ from the stored ones, in order. Those of a new page all count.
+pub fn Tree.changed_sectors(self) -> Batch {
+  var changed = Batch()
+  for number in @pages.keys().sorted() {
+    before: List<u8>? = if @stored is some(stored) and number < stored.page_count() {
+      stored.page(number)
+    } else {
+      none
+    }
+
+    for index in 0..sectors.per_page {
+      after = sectors.of_page(@pages[number].bytes, index)
+      if before is some(page) and sectors.of_page(page, index) == after { continue }
+      changed.add(number * sectors.per_page + index, after)
+    }
+  }
+
+  changed
 }
 
 fn Tree.touch(edit self, number: Int) {
