@@ -50,7 +50,8 @@ data Delete {
 
 Delete is cli.Cli { conditions as "--where COLUMN=VALUE" }
 
-// Returns what to print.
+// Returns what to print. Printing waits until the locks are gone, so that a slow pipe holds up no
+// other command.
 fn run(folder: Path, command: Command) -> Text {
   match command {
     :init(files) => init(folder, files)

@@ -1,6 +1,6 @@
 // These tests run the real main on a simulated machine.
 import server/scenarios {
-  CommandResult, check_all_or_nothing, read_file_bytes, run_command, write_file,
+  CommandResult, check_all_or_nothing, check_concurrent, read_file_bytes, run_command, write_file,
 }
 
 const items = "sku,kind,price\na,tool,9.50\nb,toy,4.00\nc,tool,20\n"
@@ -124,5 +124,24 @@ test "whatever fails, an edit under another trial is made whole or not at all" w
       "db rows lower items",
       "db rows upper items",
     ])
+  })
+}
+
+table Concurrent | arguments: Str {
+  read_lower     | "db rows lower items"
+  read_upper     | "db rows upper items"
+  edit_lower     | "db put lower items a --set price=77"
+  edit_upper     | "db delete upper items --where kind=tool"
+  start          | "db start other --on lower"
+}
+
+test "two commands at once act as if one ran after the other" (
+  first: Concurrent,
+  second: Concurrent,
+) with scenarios {
+  with_catalog(() => {
+    run_all(["start lower", "start upper --on lower", "put lower items a --set price=1"])
+    reads: List<Text> = ["db rows base items", "db rows lower items", "db rows upper items"]
+    check_concurrent(first.arguments, second.arguments, reads: reads)
   })
 }

@@ -1,4 +1,12 @@
 // A database's folder. Its manifest holds the stack of trials, and says where every sector is.
+//
+// A writer only writes where the saved manifest doesn't point, syncs that, and then replaces the
+// manifest. So a crash leaves the old state or the new one, and there's nothing to repair.
+//
+// Readers never wait for a writer. Manifests are numbered, and a reader holds one of two shared
+// locks, by whether its manifest's number is even. After each commit the writer waits for the lock
+// that new readers no longer take. From then on, nobody needs what only the old manifest pointed
+// to.
 import bytes
 import crc
 import error
@@ -11,12 +19,13 @@ import ./tree { Tree }
 import ./view { View }
 
 const manifest_name = "manifest"
+const generation_size = 8
 const checksum_size = 4
 
 // What commands call the database, in place of a trial's name.
 pub const base_name = "base"
 
-pub type Store { folder: Path, pub readonly stack: Stack, _lock: io.Lock }
+pub type Store { folder: Path, generation: u64, pub readonly stack: Stack, _lock: io.Lock }
 
 // Makes a database with the tree's pages. The folder appears whole or not at all.
 pub fn create(folder: Path, contents: Tree) {
@@ -45,24 +54,45 @@ pub fn create(folder: Path, contents: Tree) {
     })
 
     layers = Stack(contents.page_count * sectors.per_page)
-    files.add_file(manifest_name, fill: add => add(encode_manifest(layers)))
+    files.add_file(manifest_name, fill: add => add(encode_manifest(0, layers)))
+    for generation in [u64(0), 1] {
+      files.add_file(readers_lock_name(generation), fill: _ => {})
+    }
   })
 }
 
 pub fn open_to_read(folder: Path) -> Store {
-  lock = lock_folder(folder, true)
-  Store { folder, stack: read_manifest(folder), _lock: lock }
+  loop {
+    expected = peek_generation(folder)
+
+    // A writer only takes this lock once it has saved a later manifest, so look again.
+    lock = io.lock(
+      "{folder}/{readers_lock_name(expected)}",
+      wait: 1ms,
+      shared: true,
+    ) catch io.Error { reason: :busy, .. } {
+      continue
+    }
+
+    (generation, layers) = read_manifest(folder)
+    if generation == expected {
+      return Store { folder, generation, stack: layers, _lock: lock }
+    }
+  }
 }
 
 // Writers take turns.
 pub fn open_to_write(folder: Path) -> Store {
-  lock = lock_folder(folder, false)
-  layers = read_manifest(folder)
+  _ = open_manifest(folder)  // This says so if there's no database.
+  lock = io.lock("{folder}/")
+  (generation, layers) = read_manifest(folder)
+  database = Store { folder, generation, stack: layers, _lock: lock }
 
-  // The last writer may have been killed before its manifest was durable. A power cut would then
-  // bring back the one before, whose slots we're about to use again.
+  // The last writer may have been killed in the middle of its commit. If its manifest isn't
+  // durable, a power cut would bring back the one before, whose slots we're about to use again.
   io.sync(folder)
-  Store { folder, stack: layers, _lock: lock }
+  database.retire_old_manifest()
+  database
 }
 
 pub fn Store.layer(self, name: Str) -> Layer {
@@ -125,31 +155,50 @@ fn Store.write(self, layer: Layer, batch: Batch) -> List<Size> {
 
 // Nothing that was written counts until this replaces the manifest.
 fn Store.commit(edit self) {
-  io.save("{@folder}/{manifest_name}", encode_manifest(@stack))
+  @generation += 1
+  io.save("{@folder}/{manifest_name}", encode_manifest(@generation, @stack))
+  @retire_old_manifest()
 }
 
-fn lock_folder(folder: Path, shared: Bool) -> io.Lock {
-  io.lock("{folder}/", shared: shared) catch io.Error { reason: :missing, .. } {
-    fail error.other("there's no database in {folder.display()}")
-  }
+// Waits until no reader is using the manifest before this one.
+fn Store.retire_old_manifest(self) {
+  drained = io.lock("{@folder}/{readers_lock_name(@generation + 1)}")
+  _ = take drained
 }
 
-fn encode_manifest(layers: Stack) -> List<u8> {
-  var encoded = bytes.encode(layers)
+fn readers_lock_name(generation: u64) -> Text { "readers.{generation % 2}" }
+
+fn encode_manifest(generation: u64, layers: Stack) -> List<u8> {
+  var encoded = List<u8>()
+  encoded.put_le64(generation)
+  bytes.encode_to(layers, edit encoded)
   encoded.put_le32(crc.crc32c(0, encoded))
   encoded
 }
 
-fn read_manifest(folder: Path) -> Stack {
-  saved = io.read("{folder}/{manifest_name}") catch io.Error { reason: :missing, .. } {
+fn open_manifest(folder: Path) -> io.File {
+  io.open("{folder}/{manifest_name}") catch io.Error { reason: :missing, .. } {
     fail error.other("there's no database in {folder.display()}")
   }
+}
 
+fn peek_generation(folder: Path) -> u64 {
+  start = open_manifest(folder).read_exact(0, generation_size) else fail damaged_manifest(folder)
+  start.load_le64(0)
+}
+
+fn read_manifest(folder: Path) -> (u64, Stack) {
+  saved = open_manifest(folder).read_all()
   end = saved.size - checksum_size
-  if end < 0 or saved.le32(end) != crc.crc32c(0, saved[..end]) {
-    fail error.other("the manifest in {folder.display()} is damaged")
+  if end < generation_size or saved.le32(end) != crc.crc32c(0, saved[..end]) {
+    fail damaged_manifest(folder)
   }
 
-  bytes.try_decode<Stack>(saved[..end])
+  layers = bytes.try_decode<Stack>(saved[generation_size..end])
     else fail error.other("the manifest in {folder.display()} is from another version")
+  (saved.load_le64(0), layers)
+}
+
+fn damaged_manifest(folder: Path) -> error.Error {
+  error.other("the manifest in {folder.display()} is damaged")
 }

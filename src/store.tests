@@ -1,0 +1,48 @@
+import system { FakeDisk }
+import tasks
+import unix
+import ./rows
+
+with Fs, Disk, FileInfo, FileControl = FakeDisk.new(), Process = unix.FakeProcess.new()
+
+fn Store.price(self, name: Str) -> Text {
+  row = rows.get(Tree.over(@view(@layer(name))), "items", "a") else panic("the row is there")
+  row[1]
+}
+
+fn Store.set_price(edit self, name: Str, price: Str) {
+  @change(name, (edit contents) => rows.put(edit contents, "items", ["a", price]))
+}
+
+// A database whose trial "sale" has the price 1.
+fn with_sale() -> Store {
+  create("db", Tree.empty())
+  var writer = open_to_write("db")
+  writer.start("sale", base_name)
+  writer.set_price("sale", "1")
+  writer
+}
+
+test "a reader doesn't wait for a writer, even one that's waiting for older readers" {
+  writer = with_sale()
+  _waiting = io.lock("db/{readers_lock_name(writer.generation + 1)}")
+  expect open_to_read("db").price("sale") == "1"
+}
+
+test "a slow reader keeps its rows while edits would reuse their slots" {
+  _ = with_sale()
+  prices = tasks.map_index(2, task => {
+    if task == 0 {
+      reader = open_to_read("db")
+      _ = tasks.sleep(5s)
+      return reader.price("sale")
+    }
+
+    _ = tasks.sleep(1s)
+    var writer = open_to_write("db")
+    for price in ["2", "3", "4"] { writer.set_price("sale", price) }
+    writer.price("sale")
+  })
+
+  expect prices == ["1", "4"]
+}
