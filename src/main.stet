@@ -1,11 +1,13 @@
 // overlay DIR COMMAND
 import cli
 import csv
+import decimal { Places }
 import error
 import io
+import ./amounts
 import ./rows
 import ./store
-import ./tables { Field, Name }
+import ./tables { Edit, Field, Name }
 import ./tree { Tree }
 
 // Tries edits above an untouched database, and then discards them or folds them into it.
@@ -24,6 +26,7 @@ type Command =
   | start(trial: Name, Start)  // begin a trial
   | load(trial: Name, table: Name, file: cli.FileOrDash)  // add or replace rows from CSV
   | put(trial: Name, table: Name, key: Text, Put)  // add or change one row
+  | update(trial: Name, table: Name, Update)  // change many rows
   | delete(trial: Name, table: Name, Delete)  // remove rows
 
 data Select {
@@ -44,6 +47,19 @@ data Put {
 
 Put is cli.Cli { fields as "--set COLUMN=VALUE" }
 
+data Update {
+  conditions: List<Field>,  // only the rows that have this value
+  fields: List<Field>,      // give a column this value
+  factors: List<Field>,     // multiply a column's numbers, as in price=1.05
+  places: Places?,          // round those to N decimal places, and not to as many as each had
+} where fields.size + factors.size > 0, "--set or --scale is needed"
+
+Update is cli.Cli {
+  conditions as "--where COLUMN=VALUE"
+  fields as "--set COLUMN=VALUE"
+  factors as "--scale COLUMN=FACTOR"
+}
+
 data Delete {
   conditions: List<Field>,  // the rows that have this value
 } where not conditions.is_empty(), "--where is needed"
@@ -60,6 +76,7 @@ fn run(folder: Path, command: Command) -> Text {
     :start(trial, options) => start(folder, trial, options.on)
     :load(trial, table_name, file) => load(folder, trial, table_name, file)
     :put(trial, table_name, key, options) => put(folder, trial, table_name, key, options.fields)
+    :update(trial, table_name, options) => update(folder, trial, table_name, options)
     :delete(trial, table_name, options) => delete(folder, trial, table_name, options.conditions)
   }
 }
@@ -116,6 +133,22 @@ fn put(folder: Path, trial: Name, table_name: Name, key: Str, fields: [Field]) -
     (edit contents) => tables.open(contents, table_name).put(edit contents, key, fields),
   )
   "put 1 row\n"
+}
+
+fn update(folder: Path, trial: Name, table_name: Name, options: Update) -> Text {
+  var edits = options.fields.map(((column, value)) => (copy column, Edit.set(value)))
+  for (column, text) in options.factors {
+    factor =
+      amounts.parse(text) else fail error.other("the factor {text} isn't a number such as 1.05")
+    edits.push((column, :scale(factor, options.places)))
+  }
+
+  var database = store.open_to_write(folder)
+  count = database.change(trial, (edit contents) => {
+    tables.open(contents, table_name).update(edit contents, options.conditions, edits)
+  })
+
+  "changed {row_count(count)}\n"
 }
 
 fn delete(folder: Path, trial: Name, table_name: Name, conditions: [Field]) -> Text {

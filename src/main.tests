@@ -145,3 +145,28 @@ test "two commands at once act as if one ran after the other" (
     check_concurrent(first.arguments, second.arguments, reads: reads)
   })
 }
+
+test "an update sets and scales the rows that it selects" with scenarios {
+  with_catalog(() => {
+    run_all(["start sale", "put sale items d --set kind=tool"])
+    expect overlay("update sale items --where kind=tool --scale price=1.075") == "changed 2 rows\n"
+    expect overlay("rows sale items")
+      == "sku,kind,price\na,tool,10.21\nb,toy,4.00\nc,tool,22\nd,tool,\n"
+    expect overlay("update sale items --set kind=toy --scale price=1 --places 2")
+      == "changed 3 rows\n"
+    expect overlay("rows sale items")
+      == "sku,kind,price\na,toy,10.21\nb,toy,4.00\nc,toy,22.00\nd,toy,\n"
+  })
+}
+
+test "an update that can't scale one row changes none" with scenarios {
+  with_catalog(() => {
+    run_all(["start sale", "put sale items c --set price=ask"])
+    before = overlay("rows sale items")
+    expect refusal("update sale items --scale price=2")
+      == "can't scale the price of c: ask isn't a number, or needs too many digits"
+    expect refusal("update sale items --scale price=x")
+      == "the factor x isn't a number such as 1.05"
+    expect overlay("rows sale items") == before
+  })
+}

@@ -2,7 +2,9 @@
 //
 // A table's column names are stored as a row whose key is empty, which no other row may have.
 import csv
+import decimal { Places }
 import error
+import ./amounts { Amount }
 import ./rows { Row }
 import ./tree { Tree }
 
@@ -74,6 +76,40 @@ pub fn Table.put(self, edit tree: Tree, key: Str, fields: [Field]) {
   if rows.get(tree, @name, key) is some(found) { row = found }
   for (column, value) in fields { row[@editable_position(column)] = value }
   rows.put(edit tree, @name, row)
+}
+
+// What an update does to a cell. With no `places`, a scaled number keeps as many as it had.
+pub type Edit = set(Text) | scale(factor: Amount, places: Places?)
+
+// Makes the edits, in order, to each row that's selected. Returns how many rows that changed.
+pub fn Table.update(self, edit tree: Tree, conditions: [Field], edits: [(Text, Edit)]) -> Int {
+  positions = edits.map(((column, _)) => @editable_position(column))
+  var changed = List<Row>()
+  @select(tree, conditions, row => {
+    var edited: List<Text> = row
+    for index, (column, change) in edits {
+      edit cell = edited[positions[index]]
+      cell = change.applied_to(cell) else fail error.other(
+        "can't scale the {column} of {row[0]}: {cell} isn't a number, or needs too many digits"
+      )
+    }
+
+    if edited != row { changed.push(edited) }
+  })
+
+  for row in changed { rows.put(edit tree, @name, row) }
+  changed.size
+}
+
+fn Edit.applied_to(self, cell: Str) -> Text? {
+  match self {
+    :set(value) => value
+    :scale(_, _) if cell.is_empty() => ""
+    :scale(factor, places) => {
+      amount = try amounts.parse(cell)
+      (try amount.times(factor, places else amount.places)).text()
+    }
+  }
 }
 
 // Returns how many rows it removed.
