@@ -28,6 +28,7 @@ type Command =
   | put(trial: Name, table: Name, key: Text, Put)  // add or change one row
   | update(trial: Name, table: Name, Update)  // change many rows
   | delete(trial: Name, table: Name, Delete)  // remove rows
+  | changes(trial: Name, Changes)  // list a trial's changed rows
 
 data Select {
   conditions: List<Field>,  // only the rows that have this value
@@ -66,6 +67,12 @@ data Delete {
 
 Delete is cli.Cli { conditions as "--where COLUMN=VALUE" }
 
+data Changes {
+  against: Name?,  // the layer to compare it with, if not the one that it's stacked on
+}
+
+Changes is cli.Cli { against as "--against LAYER" }
+
 // Returns what to print. Printing waits until the locks are gone, so that a slow pipe holds up no
 // other command.
 fn run(folder: Path, command: Command) -> Text {
@@ -78,6 +85,7 @@ fn run(folder: Path, command: Command) -> Text {
     :put(trial, table_name, key, options) => put(folder, trial, table_name, key, options.fields)
     :update(trial, table_name, options) => update(folder, trial, table_name, options)
     :delete(trial, table_name, options) => delete(folder, trial, table_name, options.conditions)
+    :changes(trial, options) => list_changes(folder, trial, options.against)
   }
 }
 
@@ -158,6 +166,13 @@ fn delete(folder: Path, trial: Name, table_name: Name, conditions: [Field]) -> T
     (edit contents) => tables.open(contents, table_name).delete(edit contents, conditions),
   )
   "deleted {row_count(count)}\n"
+}
+
+fn list_changes(folder: Path, trial: Name, against: Name?) -> Text {
+  database = store.open_to_read(folder)
+  after = database.layer(trial)
+  before = database.layer(against else database.parent_name(after))
+  tables.list_changes(Tree.over(database.view(before)), Tree.over(database.view(after)))
 }
 
 fn row_count(count: Int) -> Text { count.with_noun("row", "rows") }

@@ -170,3 +170,28 @@ test "an update that can't scale one row changes none" with scenarios {
     expect overlay("rows sale items") == before
   })
 }
+
+test "changes are listed against the layer below, or any other" with scenarios {
+  with_catalog(() => {
+    write_file("kinds.csv", "kind\ntoy\n")
+    run_all(["start lower", "put lower items a --set price=1", "start upper --on lower"])
+    expect overlay("changes upper") == ""
+
+    run_all(["delete upper items --where sku=b", "load upper kinds kinds.csv"])
+    repriced = "- items: a,tool,9.50\n+ items: a,tool,1\n"
+    stacked = "- items: b,toy,4.00\n+ kinds: kind\n+ kinds: toy\n"
+    expect overlay("changes lower") == repriced
+    expect overlay("changes upper") == stacked
+    expect overlay("changes upper --against base") == repriced + stacked
+  })
+}
+
+test "a long row is listed once, whichever of its pieces change" with scenarios {
+  with_catalog(() => {
+    long = "x".repeat(9000)
+    run_all(["start lower", "put lower items a --set kind={long}", "start upper --on lower"])
+    run_all(["put upper items a --set price=9.75"])
+    expect overlay("changes lower") == "- items: a,tool,9.50\n+ items: a,{long},9.50\n"
+    expect overlay("changes upper") == "- items: a,{long},9.50\n+ items: a,{long},9.75\n"
+  })
+}

@@ -3,6 +3,7 @@
 // An entry's key is the table's name, a NUL and the row's key. Its value is the other cells. A long
 // row goes on in further entries, whose keys end with a NUL and the piece's number. Every piece but
 // the last is full.
+import ./differences
 import ./node
 import ./tree { Tree }
 
@@ -70,6 +71,26 @@ pub fn table_names(tree: Tree) -> List<Text> {
 
     names.push(next else return names)
   }
+}
+
+// Visits each row that differs, in order, with its table's name and what it is before and after.
+pub fn each_change<E>(before: Tree, after: Tree, visit: fn(Str, Row?, Row?) fails E) {
+  var last_long_row = List<u8>()
+  differences.each_difference(before.view(), after.view(), (key, was, now) => {
+    (table_name, row_key) = split_key(key)
+    first_key = entry_key(table_name, row_key, 0)
+    if key == first_key and was?.size != piece_size and now?.size != piece_size {
+      visit(
+        table_name,
+        was.map(value => decode(row_key, value)),
+        now.map(value => decode(row_key, value)),
+      )
+    } else if first_key != last_long_row {
+      // Its other pieces may be in shared pages, so both rows are looked up.
+      visit(table_name, get(before, table_name, row_key), get(after, table_name, row_key))
+      last_long_row = first_key
+    }
+  })
 }
 
 fn scan_rows<E>(tree: Tree, from: [u8], visit: fn(Str, Row) -> Bool fails E) {

@@ -100,6 +100,11 @@ pub fn Store.layer(self, name: Str) -> Layer {
   @stack.find(name) else fail error.other("there's no trial {name}")
 }
 
+pub fn Store.parent_name(self, layer: Layer) -> Str {
+  parent = @stack.trials.get(layer)?.parent else stack.base
+  if @stack.trials.get(parent) is some(trial) { trial.name } else { base_name }
+}
+
 pub fn Store.view(self, layer: Layer) -> View { View(@folder, @stack, layer) }
 
 pub fn Store.start(edit self, name: Str, parent_name: Str) {

@@ -57,6 +57,23 @@ pub fn import_csv(edit tree: Tree, name: Name, text: Str) -> Int {
   added.size
 }
 
+// A line for each row that differs: - for what it was, and + for what it is. The column names of a
+// table that only one side has count as a row.
+pub fn list_changes(before: Tree, after: Tree) -> Text {
+  var lines = ""
+  rows.each_change(before, after, (name, was, now) => {
+    if was is some(row) { add_change(edit lines, "-", name, row) }
+    if now is some(row) { add_change(edit lines, "+", name, row) }
+  })
+
+  lines
+}
+
+fn add_change(edit lines: Text, sign: Str, name: Str, row: Row) {
+  lines.add("{sign} {name}: ")
+  csv.add_exact_row(edit lines, if row[0].is_empty() { row[1..] } else { row[..] }, ',', :lf)
+}
+
 // Visits the rows that have all of the given values, in order of their keys.
 pub fn Table.select<E>(self, tree: Tree, conditions: [Field], visit: fn(Row) fails E) {
   tests = conditions.map(((column, value)) => (@position(column), value[..]))

@@ -31,9 +31,10 @@ pub fn Tree.over(take stored: View) -> Tree {
 
 pub fn Tree.page(self, number: Int) -> Node {
   if @pages.get(number) is some(touched) { return touched }
-  stored = @stored else panic("a new tree holds all of its pages")
-  Node.of_bytes(stored.page(number))
+  Node.of_bytes(@view().page(number))
 }
+
+pub fn Tree.view(self) -> read View { @stored else panic("the tree was read from a layer") }
 
 // The sectors that differ from the stored ones, in order. Those of a new page all count.
 pub fn Tree.changed_sectors(self) -> Batch {

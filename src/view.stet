@@ -35,6 +35,16 @@ pub fn View.page(self, number: Int) -> List<u8> {
   @read(List.filled_by(sectors.per_page, index => number * sectors.per_page + index)).payloads
 }
 
+// Whether both layers read every sector of this page from the same place.
+pub fn View.shares_page(self, other: View, number: Int) -> Bool {
+  if number >= min(@page_count(), other.page_count()) { return false }
+  for sector in number * sectors.per_page..(number + 1) * sectors.per_page {
+    if @stack.place(@layer, sector) != other.stack.place(other.layer, sector) { return false }
+  }
+
+  true
+}
+
 // Sectors that lie side by side in one file are read together.
 pub fn View.read(self, numbers: [Int]) -> Batch {
   places = numbers.map(number => @stack.place(@layer, number) else panic("the layer shows it"))
