@@ -4,8 +4,10 @@ import csv
 import decimal { Places }
 import error
 import io
+import unicode
 import ./amounts
 import ./rows
+import ./stack
 import ./store
 import ./tables { Edit, Field, Name }
 import ./tree { Tree }
@@ -29,6 +31,8 @@ type Command =
   | update(trial: Name, table: Name, Update)  // change many rows
   | delete(trial: Name, table: Name, Delete)  // remove rows
   | changes(trial: Name, Changes)  // list a trial's changed rows
+  | space  // show the space that each layer uses
+  | discard(trial: Name)  // throw a trial away
 
 data Select {
   conditions: List<Field>,  // only the rows that have this value
@@ -86,6 +90,8 @@ fn run(folder: Path, command: Command) -> Text {
     :update(trial, table_name, options) => update(folder, trial, table_name, options)
     :delete(trial, table_name, options) => delete(folder, trial, table_name, options.conditions)
     :changes(trial, options) => list_changes(folder, trial, options.against)
+    :space => show_space(folder)
+    :discard(trial) => discard(folder, trial)
   }
 }
 
@@ -173,6 +179,39 @@ fn list_changes(folder: Path, trial: Name, against: Name?) -> Text {
   after = database.layer(trial)
   before = database.layer(against else database.parent_name(after))
   tables.list_changes(Tree.over(database.view(before)), Tree.over(database.view(after)))
+}
+
+fn show_space(folder: Path) -> Text {
+  database = store.open_to_read(folder)
+  var lines: List<List<Text>> = [
+    ["layer", "on", "sectors", "preserved", "file bytes"],
+    [
+      store.base_name,
+      "-",
+      database.stack.base_sector_count.with_commas(),
+      "-",
+      database.file_size(stack.base).with_commas(),
+    ],
+  ]
+
+  for layer in database.stack.trials.keys().sorted() {
+    trial = database.stack.trials[layer]
+    lines.push([
+      trial.name,
+      database.parent_name(layer),
+      trial.copies.size.with_commas(),
+      trial.copies.count((_, own) => own.is_preserved).with_commas(),
+      database.file_size(layer).with_commas(),
+    ])
+  }
+
+  unicode.format_table(lines, [:left, :left, :right, :right, :right])
+}
+
+fn discard(folder: Path, trial: Name) -> Text {
+  var database = store.open_to_write(folder)
+  database.discard(trial)
+  "discarded {trial}\n"
 }
 
 fn row_count(count: Int) -> Text { count.with_noun("row", "rows") }

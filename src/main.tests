@@ -133,6 +133,7 @@ table Concurrent | arguments: Str {
   edit_lower     | "db put lower items a --set price=77"
   edit_upper     | "db delete upper items --where kind=tool"
   start          | "db start other --on lower"
+  discard        | "db discard lower"
 }
 
 test "two commands at once act as if one ran after the other" (
@@ -193,5 +194,40 @@ test "a long row is listed once, whichever of its pieces change" with scenarios 
     run_all(["put upper items a --set price=9.75"])
     expect overlay("changes lower") == "- items: a,tool,9.50\n+ items: a,{long},9.50\n"
     expect overlay("changes upper") == "- items: a,{long},9.50\n+ items: a,{long},9.75\n"
+  })
+}
+
+test "a new price takes one sector, and a trial with its own copy is preserved none"
+    with scenarios {
+  with_catalog(() => {
+    run_all(["start lower", "start idle --on lower", "start busy --on lower"])
+    run_all(["put busy items b --set price=4.10", "put lower items a --set price=9.75"])
+    expect overlay("space") == """
+      layer  on     sectors  preserved  file bytes
+      base   -           16          -       8,192
+      lower  base         1          0         512
+      idle   lower        1          1         512
+      busy   lower        1          0         512
+
+      """
+  })
+}
+
+test "discarding a trial removes its file, and the trial on it keeps its rows" with scenarios {
+  with_catalog(() => {
+    run_all(["start lower", "put lower items a --set price=1", "start upper --on lower"])
+    shown = overlay("rows upper items")
+    expect read_file_bytes("db/lower.1.overlay") is not none
+    expect overlay("discard lower") == "discarded lower\n"
+    expect read_file_bytes("db/lower.1.overlay") is none
+    expect overlay("rows upper items") == shown and overlay("rows base items") == items
+    expect refusal("rows lower items") == "there's no trial lower"
+  })
+}
+
+test "whatever fails, a trial is discarded whole or not at all" with scenarios {
+  with_catalog(() => {
+    run_all(["start lower", "put lower items a --set price=1", "start upper --on lower"])
+    check_all_or_nothing("db discard lower", reads: ["db changes upper", "db rows upper items"])
   })
 }

@@ -122,6 +122,20 @@ pub fn Stack.record_edit(
   trial.sector_count = sector_count
 }
 
+// The trials on it move down, once they've been given what they read from it.
+pub fn Stack.discard(edit self, layer: Layer) {
+  require @is_shielded(layer, @trials[layer].copies.keys())
+
+  @remove(layer, @trials[layer].parent)
+}
+
+fn Stack.remove(edit self, layer: Layer, new_parent: Layer) {
+  _ = @trials.swap_remove(layer)
+  for _, edit trial in @trials {
+    if trial.parent == layer { trial.parent = new_parent }
+  }
+}
+
 fn Trial.add_copies(edit self, sectors: [Int], slots: [Size], is_preserved: Bool) {
   require sectors.size == slots.size
 

@@ -132,6 +132,18 @@ pub fn Store.change<R: Owned, E>(edit self, name: Str, work: fn(edit Tree) -> R 
   outcome
 }
 
+pub fn Store.discard(edit self, name: Str) {
+  layer = @trial(name)
+  own_sectors = @stack.trials[layer].copies.keys().sorted()
+  for child in @stack.children(layer) { @preserve(child, own_sectors) }
+  @stack.discard(layer)
+  @commit()
+}
+
+pub fn Store.file_size(self, layer: Layer) -> Int {
+  io.stat("{@folder}/{view.file_name(@stack, layer)}")?.size else 0
+}
+
 fn Store.trial(self, name: Str) -> Layer {
   if name == base_name {
     fail error.other("the database only changes when a trial is accepted")
@@ -165,10 +177,18 @@ fn Store.commit(edit self) {
   @retire_old_manifest()
 }
 
-// Waits until no reader is using the manifest before this one.
+// Waits until no reader is using the manifest before this one, and removes the files of trials that
+// are gone.
 fn Store.retire_old_manifest(self) {
   drained = io.lock("{@folder}/{readers_lock_name(@generation + 1)}")
   _ = take drained
+
+  in_use = Set.of(@stack.trials.keys().map(layer => view.file_name(@stack, layer)))
+  for name in io.list_names(@folder) {
+    if name.ends_with(view.overlay_suffix) and not in_use.has(name) {
+      io.remove("{@folder}/{name}")
+    }
+  }
 }
 
 fn readers_lock_name(generation: u64) -> Text { "readers.{generation % 2}" }

@@ -6,11 +6,12 @@ import ./stack { Layer, Place, Stack }
 pub type View { stack: read Stack, layer: Layer, files: Map<Layer, io.File> }
 
 pub const base_file_name = "database"
+pub const overlay_suffix = ".overlay"
 
 // A trial has no file until it has a sector.
 pub fn file_name(layers: Stack, layer: Layer) -> Text {
   if layers.trials.get(layer) is some(trial) {
-    "{trial.name}.{layer}.overlay"
+    "{trial.name}.{layer}{overlay_suffix}"
   } else {
     base_file_name
   }
