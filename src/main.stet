@@ -32,6 +32,7 @@ type Command =
   | delete(trial: Name, table: Name, Delete)  // remove rows
   | changes(trial: Name, Changes)  // list a trial's changed rows
   | space  // show the space that each layer uses
+  | accept(trial: Name, Accept)  // fold a trial into the database, or resume that
   | discard(trial: Name)  // throw a trial away
 
 data Select {
@@ -77,6 +78,15 @@ data Changes {
 
 Changes is cli.Cli { against as "--against LAYER" }
 
+data Accept {
+  steps: Size?,                  // pause after N steps
+  step_size: StepSize = 16_384,  // how many sectors a step moves
+}
+
+type StepSize = Int where it >= 1
+
+Accept is cli.Cli { step_size as "--step-size SECTORS" }
+
 // Returns what to print. Printing waits until the locks are gone, so that a slow pipe holds up no
 // other command.
 fn run(folder: Path, command: Command) -> Text {
@@ -91,6 +101,7 @@ fn run(folder: Path, command: Command) -> Text {
     :delete(trial, table_name, options) => delete(folder, trial, table_name, options.conditions)
     :changes(trial, options) => list_changes(folder, trial, options.against)
     :space => show_space(folder)
+    :accept(trial, options) => accept(folder, trial, options)
     :discard(trial) => discard(folder, trial)
   }
 }
@@ -205,7 +216,20 @@ fn show_space(folder: Path) -> Text {
     ])
   }
 
-  unicode.format_table(lines, [:left, :left, :right, :right, :right])
+  var output = unicode.format_table(lines, [:left, :left, :right, :right, :right])
+  if database.fold_status() is some(status) { output.add("{status}\n") }
+  output
+}
+
+fn accept(folder: Path, trial: Name, options: Accept) -> Text {
+  var database = store.open_to_write(folder), steps = 0
+  database.accept(trial)
+  while database.stack.fold is not none and steps != options.steps {
+    database.fold_step(options.step_size)
+    steps += 1
+  }
+
+  if database.fold_status() is some(status) { "{status}\n" } else { "accepted {trial}\n" }
 }
 
 fn discard(folder: Path, trial: Name) -> Text {

@@ -134,6 +134,8 @@ table Concurrent | arguments: Str {
   edit_upper     | "db delete upper items --where kind=tool"
   start          | "db start other --on lower"
   discard        | "db discard lower"
+  read_base      | "db rows base items"
+  accept         | "db accept lower"
 }
 
 test "two commands at once act as if one ran after the other" (
@@ -179,11 +181,11 @@ test "changes are listed against the layer below, or any other" with scenarios {
     expect overlay("changes upper") == ""
 
     run_all(["delete upper items --where sku=b", "load upper kinds kinds.csv"])
-    repriced = "- items: a,tool,9.50\n+ items: a,tool,1\n"
-    stacked = "- items: b,toy,4.00\n+ kinds: kind\n+ kinds: toy\n"
-    expect overlay("changes lower") == repriced
-    expect overlay("changes upper") == stacked
-    expect overlay("changes upper --against base") == repriced + stacked
+    from_lower = "- items: a,tool,9.50\n+ items: a,tool,1\n"
+    from_upper = "- items: b,toy,4.00\n+ kinds: kind\n+ kinds: toy\n"
+    expect overlay("changes lower") == from_lower
+    expect overlay("changes upper") == from_upper
+    expect overlay("changes upper --against base") == from_lower + from_upper
   })
 }
 
@@ -229,5 +231,67 @@ test "whatever fails, a trial is discarded whole or not at all" with scenarios {
   with_catalog(() => {
     run_all(["start lower", "put lower items a --set price=1", "start upper --on lower"])
     check_all_or_nothing("db discard lower", reads: ["db changes upper", "db rows upper items"])
+  })
+}
+
+const repriced = "sku,kind,price\na,tool,9.75\nb,toy,4.00\nc,tool,20\n"
+
+test "accepting a trial changes the database, and no other trial" with scenarios {
+  with_catalog(() => {
+    run_all(["start sale", "start idle", "start busy", "put sale items a --set price=9.75"])
+    run_all(["put busy items b --set price=4.10", "start above --on sale"])
+    busy = overlay("rows busy items")
+    expect overlay("accept sale") == "accepted sale\n"
+
+    expect overlay("rows base items") == repriced and overlay("rows above items") == repriced
+    expect overlay("rows idle items") == items and overlay("rows busy items") == busy
+    expect overlay("space") == """
+      layer  on    sectors  preserved  file bytes
+      base   -          16          -       8,192
+      idle   base        1          1         512
+      busy   base        1          0         512
+      above  base        0          0           0
+
+      """
+  })
+}
+
+test "accepting a stacked trial leaves the one under it as it was" with scenarios {
+  with_catalog(() => {
+    run_all(["start lower", "put lower items a --set price=9.75", "start upper --on lower"])
+    run_all(["delete upper items --where sku=c", "accept upper"])
+    expect overlay("rows base items") == "sku,kind,price\na,tool,9.75\nb,toy,4.00\n"
+    expect overlay("rows lower items") == repriced
+  })
+}
+
+test "a paused fold shows the trial's rows, and holds the trials that it reads from"
+    with scenarios {
+  with_catalog(() => {
+    run_all([
+      "start lower",
+      "put lower items a --set price=9.75",
+      "start sale --on lower",
+      "start idle",
+    ])
+    paused = "sale is accepted, with 1 sector left to fold. Accept it again to go on\n"
+    expect overlay("accept sale --steps 1") == paused and overlay("space").ends_with(paused)
+    expect overlay("rows base items") == repriced and overlay("rows idle items") == items
+    for command in ["put sale items z", "put lower items z", "discard sale", "accept idle"] {
+      expect refusal(command) == "finish accepting sale first"
+    }
+
+    run_all(["start later", "put idle items z"])
+    expect overlay("accept sale") == "accepted sale\n"
+    expect overlay("rows later items") == repriced and overlay("rows idle items") == "{items}z,,\n"
+  })
+}
+
+test "a damaged trial isn't accepted" with scenarios {
+  with_catalog(() => {
+    run_all(["start sale", "put sale items a --set price=9.75"])
+    damage("db/sale.1.overlay", 5)
+    expect refusal("accept sale") == `"db/sale.1.overlay" is damaged: sector 7 fails its checksum`
+    expect overlay("rows base items") == items and overlay("discard sale") == "discarded sale\n"
   })
 }

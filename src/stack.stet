@@ -18,15 +18,24 @@ pub data Trial {
   copies: Map<Int, SectorCopy> = Map(),
 }
 
+// An accepted trial whose sectors below `next_sector` are in the database's file.
+pub data Fold { trial: Layer, next_sector: Int = 0 }
+
 pub type Stack {
   pub readonly trials: Map<Layer, Trial> = Map(),
   pub readonly base_sector_count: Int,
+
+  // The file never shrinks, since older trials may read past the end of what the database shows.
+  pub readonly base_slot_count: Int,
+  pub readonly fold: Fold? = none,
   last_id: Size = 0,
 }
 
 pub Stack is Bytes { is_saved = true }
 
-pub fn Stack.new(base_sector_count: Int) -> Stack { Stack { base_sector_count } }
+pub fn Stack.new(base_sector_count: Int) -> Stack {
+  Stack { base_sector_count, base_slot_count: base_sector_count }
+}
 
 pub fn Stack.find(self, name: Str) -> Layer? {
   for layer, trial in @trials {
@@ -127,6 +136,69 @@ pub fn Stack.discard(edit self, layer: Layer) {
   require @is_shielded(layer, @trials[layer].copies.keys())
 
   @remove(layer, @trials[layer].parent)
+}
+
+// The layer that shows the database's rows. That's a trial from the moment it's accepted, so that
+// nobody sees the file while it's half folded.
+pub fn Stack.database(self) -> Layer { @fold?.trial else base }
+
+// A fold reads from the accepted trial and those under it, so they can't change until it ends.
+pub fn Stack.is_frozen(self, layer: Layer) -> Bool {
+  var next = @database()
+  while @trials.get(next) is some(trial) {
+    if next == layer { return true }
+    next = trial.parent
+  }
+
+  false
+}
+
+// Up to `limit` of the sectors, from `first` on, that the trial doesn't read from the database's
+// file.
+pub fn Stack.overlaid_sectors(
+  self,
+  layer: Layer,
+  first: Int = 0,
+  limit: Int = Int.max_value(),
+) -> List<Int> {
+  var found = List<Int>()
+  for sector in first..@sector_count(layer) {
+    if found.size >= limit { break }
+    if @place(layer, sector)?.layer != base { found.push(sector) }
+  }
+
+  found
+}
+
+pub fn Stack.begin_fold(edit self, layer: Layer) {
+  require @fold is none, @trials.has(layer)
+
+  @fold = Fold { trial: layer }
+}
+
+pub type FoldStep = preserve(List<Int>) | overwrite(List<Int>) | finish
+
+// This depends only on what's saved, so a fold that was killed picks up where it was.
+pub fn Stack.next_step(self, fold: Fold, step_size: Int) -> FoldStep {
+  require step_size > 0
+
+  sectors = @overlaid_sectors(fold.trial, fold.next_sector, step_size)
+  if sectors.is_empty() { return :finish }
+  if @is_shielded(base, sectors) { :overwrite(sectors) } else { :preserve(sectors) }
+}
+
+// Notes that the database's file now has the accepted trial's sectors below `end`.
+pub fn Stack.record_folded(edit self, end: Int) {
+  edit fold = @fold else panic("a fold is under way")
+  fold.next_sector = end
+  @base_slot_count = max(@base_slot_count, end)
+}
+
+// The file now holds all that the trial showed, so the trials on it move down to the file.
+pub fn Stack.finish_fold(edit self) {
+  fold = @fold.take() else panic("a fold is under way")
+  @base_sector_count = @trials[fold.trial].sector_count
+  @remove(fold.trial, base)
 }
 
 fn Stack.remove(edit self, layer: Layer, new_parent: Layer) {

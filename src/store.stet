@@ -96,7 +96,7 @@ pub fn open_to_write(folder: Path) -> Store {
 }
 
 pub fn Store.layer(self, name: Str) -> Layer {
-  if name == base_name { return stack.base }
+  if name == base_name { return @stack.database() }
   @stack.find(name) else fail error.other("there's no trial {name}")
 }
 
@@ -118,7 +118,7 @@ pub fn Store.start(edit self, name: Str, parent_name: Str) {
 
 // Makes all of a change to a trial's rows, or none of it.
 pub fn Store.change<R: Owned, E>(edit self, name: Str, work: fn(edit Tree) -> R fails E) -> R {
-  layer = @trial(name)
+  layer = @unfrozen_trial(name)
   var contents = Tree.over(@view(layer))
   outcome = work(edit contents)
   changed = contents.changed_sectors()
@@ -133,11 +133,50 @@ pub fn Store.change<R: Owned, E>(edit self, name: Str, work: fn(edit Tree) -> R 
 }
 
 pub fn Store.discard(edit self, name: Str) {
-  layer = @trial(name)
+  layer = @unfrozen_trial(name)
   own_sectors = @stack.trials[layer].copies.keys().sorted()
   for child in @stack.children(layer) { @preserve(child, own_sectors) }
   @stack.discard(layer)
   @commit()
+}
+
+// Makes the database show the trial's rows, unless it's already been accepted. `fold_step` then
+// moves them into the database's file.
+pub fn Store.accept(edit self, name: Str) {
+  layer = @trial(name)
+  if @stack.fold is some(fold) {
+    if fold.trial == layer { return }
+    fail @unfinished_fold()
+  }
+
+  @check_sectors(layer)
+  @stack.begin_fold(layer)
+  @commit()
+}
+
+// Takes the next step of the fold, which copies at most `step_size` sectors to any one file.
+pub fn Store.fold_step(edit self, step_size: Int) {
+  fold = @stack.fold else panic("a fold is under way")
+  match @stack.next_step(fold, step_size) {
+    :preserve(numbers) => for child in @stack.children(stack.base) { @preserve(child, numbers) }
+    :overwrite(numbers) => {
+      file = io.open_to_write("{@folder}/{view.base_file_name}", create: false)
+      slots = numbers.map(number => Size(number))
+      @view(fold.trial).read(numbers).write_to(file, slots, @stack.base_slot_count)
+      @stack.record_folded(numbers[numbers.size - 1] + 1)
+    }
+    :finish => @stack.finish_fold()
+  }
+
+  @commit()
+}
+
+// Says how far the fold has come, if one is under way.
+pub fn Store.fold_status(self) -> Text? {
+  fold = try @stack.fold
+  name = @stack.trials[fold.trial].name
+  left = @stack.overlaid_sectors(fold.trial, fold.next_sector).size
+  "{name} is accepted, with {left.with_noun("sector", "sectors")} left to fold. Accept it again to go on"
 }
 
 pub fn Store.file_size(self, layer: Layer) -> Int {
@@ -150,6 +189,22 @@ fn Store.trial(self, name: Str) -> Layer {
   }
 
   @layer(name)
+}
+
+fn Store.unfrozen_trial(self, name: Str) -> Layer {
+  layer = @trial(name)
+  if @stack.is_frozen(layer) { fail @unfinished_fold() }
+  layer
+}
+
+fn Store.unfinished_fold(self) -> error.Error {
+  error.other("finish accepting {@stack.trials[@stack.database()].name} first")
+}
+
+// Accepting can't be undone, so a damaged trial has to be found before it.
+fn Store.check_sectors(self, layer: Layer) {
+  source = @view(layer)
+  for numbers in @stack.overlaid_sectors(layer).chunks(2048) { _ = source.read(numbers) }
 }
 
 // Gives the trial its own copy of each of these sectors that it still reads from below.
