@@ -79,7 +79,8 @@ data Changes {
 Changes is cli.Cli { against as "--against LAYER" }
 
 data Accept {
-  steps: Size?,                  // pause after N steps
+  overwrite: Bool,  // even if that undoes a trial that was accepted since this one began
+  steps: Size?,  // pause after N steps
   step_size: StepSize = 16_384,  // how many sectors a step moves
 }
 
@@ -223,7 +224,7 @@ fn show_space(folder: Path) -> Text {
 
 fn accept(folder: Path, trial: Name, options: Accept) -> Text {
   var database = store.open_to_write(folder), steps = 0
-  database.accept(trial)
+  database.accept(trial, options.overwrite)
   while database.stack.fold is not none and steps != options.steps {
     database.fold_step(options.step_size)
     steps += 1

@@ -295,3 +295,18 @@ test "a damaged trial isn't accepted" with scenarios {
     expect overlay("rows base items") == items and overlay("discard sale") == "discarded sale\n"
   })
 }
+
+test "a trial doesn't undo an accepted one unless it's told to" with scenarios {
+  with_catalog(() => {
+    run_all(["start sale", "start sibling", "start early --on sale", "start empty", "accept empty"])
+    run_all(["put sale items a --set price=9.75", "start late --on sale", "accept sale"])
+    for name in ["sibling", "early"] {
+      expect refusal("accept {name}").starts_with("accepting {name} would undo a trial")
+    }
+
+    run_all(["put late items z", "accept late"])
+    expect overlay("rows base items") == "{repriced}z,,\n"
+    run_all(["accept sibling --overwrite"])
+    expect overlay("rows base items") == items
+  })
+}

@@ -11,11 +11,16 @@ pub const base: Layer = 0
 // below it, and not by an edit of its own.
 pub data SectorCopy { slot: Size, is_preserved: Bool }
 
+// Names what a layer showed at some time. Each edit makes a new one.
+pub type Version = Int
+
 pub data Trial {
   name: Text,
   parent: Layer,
   sector_count: Int,  // how many sectors the trial shows, whether or not they're its own
   copies: Map<Int, SectorCopy> = Map(),
+  version: Version,
+  origins: List<Version>,  // what each layer under it showed when the next one up began
 }
 
 // An accepted trial whose sectors below `next_sector` are in the database's file.
@@ -28,7 +33,8 @@ pub type Stack {
   // The file never shrinks, since older trials may read past the end of what the database shows.
   pub readonly base_slot_count: Int,
   pub readonly fold: Fold? = none,
-  last_id: Size = 0,
+  base_version: Version = 0,
+  last_id: Size = 0,  // for both layers and versions
 }
 
 pub Stack is Bytes { is_saved = true }
@@ -65,8 +71,10 @@ pub fn Stack.place(self, layer: Layer, sector: Int) -> Place? {
 }
 
 pub fn Stack.start(edit self, name: Str, parent: Layer) -> Layer {
+  version = @trials.get(parent)?.version else @base_version
+  origins = if @trials.get(parent) is some(below) { below.origins + [version] } else { [version] }
   @last_id += 1
-  @trials[@last_id] = Trial { name, parent, sector_count: @sector_count(parent) }
+  @trials[@last_id] = Trial { name, parent, sector_count: @sector_count(parent), version, origins }
   @last_id
 }
 
@@ -126,7 +134,9 @@ pub fn Stack.record_edit(
 ) {
   require @is_shielded(layer, sectors), sector_count >= @trials[layer].sector_count
 
+  @last_id += 1
   edit trial = @trials[layer]
+  trial.version = @last_id
   trial.add_copies(sectors, slots, false)
   trial.sector_count = sector_count
 }
@@ -170,6 +180,12 @@ pub fn Stack.overlaid_sectors(
   found
 }
 
+// Whether the database has taken edits that the trial never saw, which accepting it would undo.
+pub fn Stack.is_outdated(self, layer: Layer) -> Bool {
+  trial = @trials[layer]
+  trial.version != @base_version and not trial.origins.has(@base_version)
+}
+
 pub fn Stack.begin_fold(edit self, layer: Layer) {
   require @fold is none, @trials.has(layer)
 
@@ -198,6 +214,7 @@ pub fn Stack.record_folded(edit self, end: Int) {
 pub fn Stack.finish_fold(edit self) {
   fold = @fold.take() else panic("a fold is under way")
   @base_sector_count = @trials[fold.trial].sector_count
+  @base_version = @trials[fold.trial].version
   @remove(fold.trial, base)
 }
 

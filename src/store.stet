@@ -142,11 +142,17 @@ pub fn Store.discard(edit self, name: Str) {
 
 // Makes the database show the trial's rows, unless it's already been accepted. `fold_step` then
 // moves them into the database's file.
-pub fn Store.accept(edit self, name: Str) {
+pub fn Store.accept(edit self, name: Str, may_overwrite: Bool) {
   layer = @trial(name)
   if @stack.fold is some(fold) {
     if fold.trial == layer { return }
     fail @unfinished_fold()
+  }
+
+  if @stack.is_outdated(layer) and not may_overwrite {
+    fail error.other(
+      "accepting {name} would undo a trial that was accepted since it began. To do that, add --overwrite"
+    )
   }
 
   @check_sectors(layer)
