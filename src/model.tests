@@ -1,0 +1,118 @@
+// Runs random work on the engine, and on a model in which every trial is a full copy of the rows.
+import io
+import random
+import system { FakeDisk }
+import unix
+import ./rows
+import ./stack { Stack }
+import ./store { Store }
+import ./tree { Tree }
+
+with Fs, Disk, FileInfo, FileControl = FakeDisk.new(), Process = unix.FakeProcess.new()
+
+// The rows that each layer shows, by its name.
+type Model = Map<Text, Map<Text, Text>>
+
+const names: List<Text> = ["a", "b", "c", "d"]
+const key_count = 40
+
+fn Store.contents(self, name: Str) -> Tree { Tree.over(@view(@layer(name))) }
+
+fn Store.shown(self, name: Str) -> Map<Text, Text> {
+  var shown = Map<Text, Text>()
+  rows.each_row(@contents(name), "t", row => shown[row[0]] = row[1])
+  shown
+}
+
+// Mostly small edits, with some that add or free many pages.
+fn edit_rows(edit database: Store, edit model: Model, edit rng: random.Rng, name: Text) {
+  count = if rng.below(3) == 0 { key_count } else { 1 }
+  is_removing = rng.below(4) == 0
+  database.change(
+    name,
+    (edit contents) => for _ in 0..count {
+      key = "{rng.below(key_count)}"
+      if is_removing {
+        rows.remove(edit contents, "t", key)
+        _ = model[name].swap_remove(key)
+      } else {
+        value = "{rng.below(10)}".repeat(rng.below(1000))
+        rows.put(edit contents, "t", [key, value])
+        model[name][key] = value
+      }
+    },
+  )
+}
+
+fn act(edit database: Store, edit model: Model, edit rng: random.Rng) {
+  name = names[rng.below(names.size)]
+  if database.stack.fold is some(fold) and rng.below(3) > 0 {
+    accepted = copy database.stack.trials[fold.trial].name
+    database.fold_step(1 + rng.below(60))
+    if database.stack.fold is none { _ = model.swap_remove(accepted) }
+  } else if not model.has(name) {
+    parent = model.keys()[rng.below(model.size)]
+    database.start(name, parent)
+    model[name] = copy model[parent]
+  } else if not database.stack.is_frozen(database.layer(name)) {
+    match rng.below(8) {
+      0 => {
+        database.discard(name)
+        _ = model.swap_remove(name)
+      }
+      1 | 2 if database.stack.fold is none => {
+        database.accept(name, true)
+        model["base"] = copy model[name]
+      }
+      else => edit_rows(edit database, edit model, edit rng, name)
+    }
+  }
+}
+
+fn check_changes(database: Store, model: Model, before: Text, after: Text) {
+  var listed = List<(Text?, Text?)>(), expected = List<(Text?, Text?)>()
+  rows.each_change(database.contents(before), database.contents(after), (_, was, now) => {
+    listed.push((was.map(row => copy row[1]), now.map(row => copy row[1])))
+  })
+
+  for key in List.filled_by(key_count, n => "{n}").sorted() {
+    was: Text? = model[before].get(key)
+    now: Text? = model[after].get(key)
+    if was != now { expected.push((was, now)) }
+  }
+
+  expect listed == expected
+}
+
+// A copy that a trial had is never replaced by a preserved one.
+fn check_preserved(before: Stack, after: Stack) {
+  for layer, trial in after.trials {
+    earlier = before.trials.get(layer) else continue
+    for sector, had in earlier.copies {
+      expect trial.copies[sector] == had or not trial.copies[sector].is_preserved
+    }
+  }
+}
+
+test "every layer shows what a full copy would" (seed: u32) {
+  set_time_limit(120s)
+  store.create("db", Tree.empty())
+  var database = store.open_to_write("db"), rng = random.new(seed)
+  var model: Model = Map.of_pairs([("base", Map())])
+  for _ in 0..80 {
+    before = copy database.stack
+    file = io.read("db/database")
+    act(edit database, edit model, edit rng)
+
+    reader = store.open_to_read("db")
+    for name, expected in model { expect reader.shown(name) == expected }
+    check_changes(
+      reader,
+      model,
+      model.keys()[rng.below(model.size)],
+      model.keys()[rng.below(model.size)],
+    )
+    check_preserved(before, reader.stack)
+    if before.fold is none { expect io.read("db/database") == file }
+  }
+}
