@@ -1,6 +1,8 @@
 // These tests run the real main on a simulated machine.
+import tasks
 import server/scenarios {
-  CommandResult, check_all_or_nothing, check_concurrent, read_file_bytes, run_command, write_file,
+  CommandResult, check_all_or_nothing, check_concurrent, power_loss, read_file_bytes, run_command,
+  write_file,
 }
 
 const items = "sku,kind,price\na,tool,9.50\nb,toy,4.00\nc,tool,20\n"
@@ -308,5 +310,78 @@ test "a trial doesn't undo an accepted one unless it's told to" with scenarios {
     expect overlay("rows base items") == "{repriced}z,,\n"
     run_all(["accept sibling --overwrite"])
     expect overlay("rows base items") == items
+  })
+}
+
+fn numbered_items(first: Int, end: Int, price: Str) -> Text {
+  lines = List.filled_by(end - first, n => "{(first + n).zero_pad(3)},{"k".repeat(200)},{price}\n")
+  "sku,kind,price\n" + lines.join("")
+}
+
+// The trial "sale" is stacked on another, changes several pages and adds some. It has a trial on
+// it, and siblings with and without their own copies.
+fn with_trials(scene: fn()) {
+  files = [("items.csv", numbered_items(0, 24, "1")), ("more.csv", numbered_items(12, 44, "2"))]
+  scenarios.run(
+    main,
+    autostart: false,
+    files: files.map(((name, text)) => (name, text.bytes)),
+    () => {
+      run_all(["init items.csv", "start idle", "start busy", "put busy items 020 --set price=7"])
+      run_all(["start lower", "put lower items 001 --set price=8", "start sale --on lower"])
+      run_all(["load sale items more.csv", "start above --on sale"])
+      scene()
+    },
+  )
+}
+
+fn other_trials() -> List<Text> {
+  ["idle", "busy", "lower", "above"].map(name => overlay("rows {name} items"))
+}
+
+test "whatever fails, accepting shows all of the trial or none, and can be finished"
+    with scenarios {
+  set_time_limit(120s)
+  reads = ["base", "idle", "busy", "lower", "above"].map(name => "db rows {name} items")
+  with_trials(() => check_all_or_nothing("db accept sale --step-size 10", reads: reads))
+}
+
+test "a killed fold resumes to exactly the rows that the trial showed" with scenarios {
+  set_time_limit(120s)
+  with_trials(() => {
+    shown = overlay("rows sale items")
+    others = other_trials()
+    run_all(["accept sale --steps 0"])
+    simulate(() => _ = run_command("db accept sale --step-size 10"))
+    expect overlay("rows base items") == shown and other_trials() == others
+
+    if overlay("space").contains("sale is accepted") {
+      expect overlay("rows sale items") == shown
+      expect overlay("accept sale --step-size 7") == "accepted sale\n"
+    }
+
+    power_loss()
+    expect overlay("rows base items") == shown and other_trials() == others
+    expect not overlay("space").contains("sale")
+  })
+}
+
+test "reads and an edit go on beside a fold" with scenarios {
+  set_time_limit(120s)
+  with_trials(() => {
+    before = overlay("rows base items")
+    shown = overlay("rows sale items")
+    commands = [
+      "accept sale --step-size 10",
+      "rows base items",
+      "rows idle items",
+      "put busy items z",
+    ]
+    busy = overlay("rows busy items")
+    printed =
+      simulate(only: [], () => tasks.map_index(commands.size, index => overlay(commands[index])))
+    expect printed[1] == before or printed[1] == shown
+    expect printed[2] == before
+    expect overlay("rows base items") == shown and overlay("rows busy items") == "{busy}z,,\n"
   })
 }
