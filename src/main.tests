@@ -355,6 +355,8 @@ test "a killed fold resumes to exactly the rows that the trial showed" with scen
     simulate(() => _ = run_command("db accept sale --step-size 10"))
     expect overlay("rows base items") == shown and other_trials() == others
 
+    // An interrupted commit may be visible without being durable, until the next writer syncs it.
+    run_all(["start later"])
     if overlay("space").contains("sale is accepted") {
       expect overlay("rows sale items") == shown
       expect overlay("accept sale --step-size 7") == "accepted sale\n"
@@ -362,6 +364,7 @@ test "a killed fold resumes to exactly the rows that the trial showed" with scen
 
     power_loss()
     expect overlay("rows base items") == shown and other_trials() == others
+    expect overlay("rows later items") == shown
     expect not overlay("space").contains("sale")
   })
 }
