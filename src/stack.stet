@@ -1,5 +1,7 @@
 // The trials that are stacked on a database, and where each one's sectors are. This module decides
 // what to copy, and touches no file.
+part stack_lemmas
+
 import bytes { Bytes }
 
 // A layer is a trial or the database's own file.
@@ -23,11 +25,13 @@ pub data Trial {
   origins: List<Version>,  // what each layer under it showed when the next one up began
 }
 
+pub type Trials = Map<Layer, Trial>
+
 // An accepted trial whose sectors below `next_sector` are in the database's file.
 pub data Fold { trial: Layer, next_sector: Int = 0 }
 
 pub type Stack {
-  pub readonly trials: Map<Layer, Trial> = Map(),
+  pub readonly trials: Trials = Map(),
   pub readonly base_sector_count: Int,
 
   // The file never shrinks, since older trials may read past the end of what the database shows.
@@ -36,6 +40,10 @@ pub type Stack {
   base_version: Version = 0,
   last_id: Size = 0,  // for both layers and versions
 }
+  // A trial lies on an older one or on the database's file, so there are no cycles.
+  claim every layer, trial in @trials {
+    0 <= trial.parent < layer <= @last_id and (trial.parent == base or @trials.has(trial.parent))
+  }
 
 pub Stack is Bytes { is_saved = true }
 
@@ -64,13 +72,27 @@ pub data Place { layer: Layer, slot: Int }
 
 // The topmost copy of the sector, looking down from `layer`, or none if it's past a trial's end.
 pub fn Stack.place(self, layer: Layer, sector: Int) -> Place? {
+  claim result == source(@trials, layer, sector)
+
   trial = @trials.get(layer) else return Place { layer: base, slot: sector }
   if sector >= trial.sector_count { return none }
   if trial.copies.get(sector) is some(own) { return Place { layer, slot: own.slot } }
   @place(trial.parent, sector)
 }
 
+// Where a layer reads a sector from, as the claims below speak of it.
+pub spec fn source(trials: Trials, layer: Layer, sector: Int) -> Place? {
+  decreases layer
+
+  trial = trials.get(layer) else return Place { layer: base, slot: sector }
+  if sector >= trial.sector_count or not 0 <= trial.parent < layer { return none }
+  if trial.copies.has(sector) { return Place { layer, slot: trial.copies[sector].slot } }
+  source(trials, trial.parent, sector)
+}
+
 pub fn Stack.start(edit self, name: Str, parent: Layer) -> Layer {
+  require parent == base or @trials.has(parent)
+
   version = @trials.get(parent)?.version else @base_version
   origins = if @trials.get(parent) is some(below) { below.origins + [version] } else { [version] }
   @last_id += 1
@@ -85,6 +107,11 @@ pub fn Trial.relies_on(self, sector: Int) -> Bool {
 
 // The sectors that have to be preserved for this trial, before those in `changing` change under it.
 pub fn Trial.to_preserve(self, changing: [Int]) -> List<Int> {
+  claim every sector: Int {
+    result.has(sector)
+      == (changing.has(sector) and sector < @sector_count and not @copies.has(sector))
+  }
+
   changing.filter(sector => @relies_on(sector))
 }
 
@@ -97,6 +124,8 @@ pub fn Stack.is_shielded(self, layer: Layer, sectors: [Int]) -> Bool {
 
 // The number of slots up to the last one that's in use.
 pub fn Trial.slot_count(self) -> Size {
+  claim every _, own in @copies { own.slot < result }
+
   var count: Size = 0
   for _, own in @copies { count = max(count, own.slot + 1) }
   count
@@ -105,6 +134,12 @@ pub fn Trial.slot_count(self) -> Size {
 // The lowest slots that hold none of the trial's sectors. A new copy never goes over the one that
 // it replaces, which readers and a restart still need until the change is saved.
 pub fn Trial.free_slots(self, count: Size) -> List<Size> {
+  claim result.size == count
+  claim every i in 1..result.size { result[i - 1] < result[i] }
+  claim every slot in result {
+    every _, own in @copies { own.slot != slot }
+  }
+
   var is_used = List.filled(@slot_count(), false)
   for _, own in @copies { is_used[own.slot] = true }
 
@@ -121,6 +156,23 @@ pub fn Trial.free_slots(self, count: Size) -> List<Size> {
 pub fn Stack.record_preserved(edit self, layer: Layer, sectors: [Int], slots: [Size]) {
   require sectors.all(sector => @trials[layer].relies_on(sector))
 
+  // Whoever now reads a new copy used to read what this trial did, which is what was copied.
+  claim every reader: Layer {
+    every sector: Int {
+      source(@trials, reader, sector) == source(old @trials, reader, sector)
+        or (sectors.has(sector)
+          and source(@trials, reader, sector) == source(@trials, layer, sector)
+          and source(old @trials, reader, sector) == source(old @trials, layer, sector))
+    }
+  } by {
+    only_readers_of_the_copy_move(old @trials, @trials, layer, reader, sector)
+  }
+
+  // It keeps every copy that it had.
+  claim every sector, own in (old @trials)[layer].copies {
+    @trials[layer].copies.get(sector) == own
+  }
+
   @trials[layer].add_copies(sectors, slots, true)
 }
 
@@ -134,6 +186,17 @@ pub fn Stack.record_edit(
 ) {
   require @is_shielded(layer, sectors), sector_count >= @trials[layer].sector_count
 
+  // Every other layer reads each of its sectors from where it did.
+  claim every reader: Layer {
+    every sector: Int {
+      if reader != layer and source(old @trials, reader, sector) is not none {
+        source(@trials, reader, sector) == source(old @trials, reader, sector)
+      }
+    }
+  } by {
+    edit_is_unseen(old @trials, @trials, layer, reader, sector)
+  }
+
   @last_id += 1
   edit trial = @trials[layer]
   trial.version = @last_id
@@ -145,7 +208,18 @@ pub fn Stack.record_edit(
 pub fn Stack.discard(edit self, layer: Layer) {
   require @is_shielded(layer, @trials[layer].copies.keys())
 
-  @remove(layer, @trials[layer].parent)
+  // Every other layer reads each of its sectors from where it did.
+  claim every reader: Layer {
+    every sector: Int {
+      if reader != layer and source(old @trials, reader, sector) is not none {
+        source(@trials, reader, sector) == source(old @trials, reader, sector)
+      }
+    }
+  } by {
+    discard_is_unseen(old @trials, @trials, layer, reader, sector)
+  }
+
+  remove(edit @trials, layer, @trials[layer].parent)
 }
 
 // The layer that shows the database's rows. That's a trial from the moment it's accepted, so that
@@ -171,6 +245,15 @@ pub fn Stack.overlaid_sectors(
   first: Int = 0,
   limit: Int = Int.max_value(),
 ) -> List<Int> {
+  claim every sector in result { first <= sector < @sector_count(layer) }
+  claim if limit > 0 {
+    every sector in first..@sector_count(layer) {
+      if source(@trials, layer, sector)?.layer != base {
+        result.has(sector) or (result.size > 0 and sector > result[result.size - 1])
+      }
+    }
+  }
+
   var found = List<Int>()
   for sector in first..@sector_count(layer) {
     if found.size >= limit { break }
@@ -198,9 +281,32 @@ pub type FoldStep = preserve(List<Int>) | overwrite(List<Int>) | finish
 pub fn Stack.next_step(self, fold: Fold, step_size: Int) -> FoldStep {
   require step_size > 0
 
-  sectors = @overlaid_sectors(fold.trial, fold.next_sector, step_size)
-  if sectors.is_empty() { return :finish }
-  if @is_shielded(base, sectors) { :overwrite(sectors) } else { :preserve(sectors) }
+  // No trial reads a sector from the database's file when that sector is overwritten.
+  claim every reader, _ in @trials {
+    every sector: Int {
+      if result is :overwrite(sectors) and sectors.has(sector) {
+        source(@trials, reader, sector)?.layer != base
+      }
+    }
+  } by {
+    base_is_unread(@trials, reader, sector)
+  }
+
+  // No sector of the accepted trial is passed over.
+  claim every sector in fold.next_sector..@sector_count(fold.trial) {
+    if source(@trials, fold.trial, sector)?.layer != base {
+      match result {
+        :preserve(_) => true
+        :overwrite(sectors) =>
+          sectors.has(sector) or (sectors.size > 0 and sector > sectors[sectors.size - 1])
+        :finish => false
+      }
+    }
+  }
+
+  batch = @overlaid_sectors(fold.trial, fold.next_sector, step_size)
+  if batch.is_empty() { return :finish }
+  if @is_shielded(base, batch) { :overwrite(batch) } else { :preserve(batch) }
 }
 
 // Notes that the database's file now has the accepted trial's sectors below `end`.
@@ -211,22 +317,42 @@ pub fn Stack.record_folded(edit self, end: Int) {
 }
 
 // The file now holds all that the trial showed, so the trials on it move down to the file.
-pub fn Stack.finish_fold(edit self) {
-  fold = @fold.take() else panic("a fold is under way")
-  @base_sector_count = @trials[fold.trial].sector_count
-  @base_version = @trials[fold.trial].version
-  @remove(fold.trial, base)
+pub fn Stack.finish_fold(edit self, layer: Layer) {
+  require @trials.has(layer), @database() == layer
+
+  // Whoever now reads from another place used to read what the accepted trial did.
+  claim every reader: Layer {
+    every sector: Int {
+      if reader != layer {
+        source(@trials, reader, sector) == source(old @trials, reader, sector)
+          or (source(old @trials, reader, sector) == source(old @trials, layer, sector)
+            and source(@trials, reader, sector) == Place { layer: base, slot: sector })
+      }
+    }
+  } by {
+    only_readers_of_the_fold_move(old @trials, @trials, layer, reader, sector)
+  }
+
+  @fold = none
+  @base_sector_count = @trials[layer].sector_count
+  @base_version = @trials[layer].version
+  remove(edit @trials, layer, base)
 }
 
-fn Stack.remove(edit self, layer: Layer, new_parent: Layer) {
-  _ = @trials.swap_remove(layer)
-  for _, edit trial in @trials {
+fn remove(edit trials: Trials, layer: Layer, new_parent: Layer) {
+  claim is_removal(old trials, trials, layer, new_parent)
+
+  _ = trials.swap_remove(layer)
+  for _, edit trial in trials {
     if trial.parent == layer { trial.parent = new_parent }
   }
 }
 
 fn Trial.add_copies(edit self, sectors: [Int], slots: [Size], is_preserved: Bool) {
   require sectors.size == slots.size
+  claim every other: Int {
+    sectors.has(other) or @copies.get(other) == (old @copies).get(other)
+  }
 
   for index, sector in sectors {
     @copies[sector] = SectorCopy { slot: slots[index], is_preserved }

@@ -171,7 +171,7 @@ pub fn Store.fold_step(edit self, step_size: Int) {
       @view(fold.trial).read(numbers).write_to(file, slots, @stack.base_slot_count)
       @stack.record_folded(numbers[numbers.size - 1] + 1)
     }
-    :finish => @stack.finish_fold()
+    :finish => @stack.finish_fold(fold.trial)
   }
 
   @commit()

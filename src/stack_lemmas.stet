@@ -1,0 +1,119 @@
+// The inductions behind the stack's claims. Each follows one sector down from one reader.
+part of stack
+
+spec fn is_acyclic(trials: Trials) -> Bool {
+  every layer, trial in trials {
+    0 <= trial.parent < layer and (trial.parent == base or trials.has(trial.parent))
+  }
+}
+
+// No trial that lies directly on `layer` reads the sector from it.
+spec fn is_hidden(trials: Trials, layer: Layer, sector: Int) -> Bool {
+  every _, trial in trials {
+    trial.parent != layer or sector >= trial.sector_count or trial.copies.has(sector)
+  }
+}
+
+spec fn differ_only_in(before: Trials, after: Trials, layer: Layer) -> Bool {
+  before.has(layer)
+    and after.has(layer)
+    and after[layer].parent == before[layer].parent
+    and every other: Layer {
+      other == layer or identical(after.get(other), before.get(other))
+    }
+}
+
+proof fn base_is_unread(trials: Trials, reader: Layer, sector: Int) {
+  require is_acyclic(trials), is_hidden(trials, base, sector), trials.has(reader)
+  decreases reader
+  claim source(trials, reader, sector)?.layer != base
+
+  if trials[reader].parent != base { base_is_unread(trials, trials[reader].parent, sector) }
+}
+
+proof fn edit_is_unseen(before: Trials, after: Trials, layer: Layer, reader: Layer, sector: Int) {
+  require is_acyclic(before), differ_only_in(before, after, layer)
+  require after[layer].sector_count >= before[layer].sector_count
+  require (reader != layer and is_hidden(before, layer, sector))
+    or after[layer].copies.get(sector) == before[layer].copies.get(sector)
+  decreases reader
+  claim if source(before, reader, sector) is not none {
+    source(after, reader, sector) == source(before, reader, sector)
+  }
+
+  if before.get(reader) is some(trial)
+      and sector < trial.sector_count
+      and not trial.copies.has(sector) {
+    edit_is_unseen(before, after, layer, trial.parent, sector)
+  }
+}
+
+proof fn only_readers_of_the_copy_move(
+  before: Trials,
+  after: Trials,
+  layer: Layer,
+  reader: Layer,
+  sector: Int,
+) {
+  require is_acyclic(before), differ_only_in(before, after, layer)
+  require after[layer].sector_count == before[layer].sector_count
+  decreases reader
+  claim source(after, reader, sector) == source(before, reader, sector)
+    or (after[layer].copies.get(sector) != before[layer].copies.get(sector)
+      and source(after, reader, sector) == source(after, layer, sector)
+      and source(before, reader, sector) == source(before, layer, sector))
+
+  if before.get(reader) is some(trial) {
+    only_readers_of_the_copy_move(before, after, layer, trial.parent, sector)
+  }
+}
+
+// `after` lacks `layer`, and the trials that were on it are on `new_parent`.
+spec fn is_removal(before: Trials, after: Trials, layer: Layer, new_parent: Layer) -> Bool {
+  (every other: Layer { after.has(other) == (other != layer and before.has(other)) })
+    and every other, trial in after {
+      identical(trial.copies, before[other].copies)
+        and trial.sector_count == before[other].sector_count
+        and trial.parent
+          == if before[other].parent == layer { new_parent } else { before[other].parent }
+    }
+}
+
+proof fn discard_is_unseen(
+  before: Trials,
+  after: Trials,
+  layer: Layer,
+  reader: Layer,
+  sector: Int,
+) {
+  require is_acyclic(before), before.has(layer), reader != layer
+  require is_removal(before, after, layer, before[layer].parent)
+  require is_hidden(before, layer, sector) or not before[layer].copies.has(sector)
+  decreases reader
+  claim if source(before, reader, sector) is not none {
+    source(after, reader, sector) == source(before, reader, sector)
+  }
+
+  if after.get(reader) is some(trial) {
+    discard_is_unseen(before, after, layer, trial.parent, sector)
+  }
+}
+
+proof fn only_readers_of_the_fold_move(
+  before: Trials,
+  after: Trials,
+  layer: Layer,
+  reader: Layer,
+  sector: Int,
+) {
+  require is_acyclic(before), before.has(layer), reader != layer
+  require is_removal(before, after, layer, base)
+  decreases reader
+  claim source(after, reader, sector) == source(before, reader, sector)
+    or (source(before, reader, sector) == source(before, layer, sector)
+      and source(after, reader, sector) == Place { layer: base, slot: sector })
+
+  if after.get(reader) is some(trial) {
+    only_readers_of_the_fold_move(before, after, layer, trial.parent, sector)
+  }
+}
