@@ -60,6 +60,8 @@ pub fn Stack.find(self, name: Str) -> Layer? {
 }
 
 pub fn Stack.sector_count(self, layer: Layer) -> Int {
+  claim result == if @trials.has(layer) { @trials[layer].sector_count } else { @base_sector_count }
+
   @trials.get(layer)?.sector_count else @base_sector_count
 }
 
@@ -185,6 +187,7 @@ pub fn Stack.record_edit(
   sector_count: Int,
 ) {
   require @is_shielded(layer, sectors), sector_count >= @trials[layer].sector_count
+  claim every sector in sectors { slots.has(@trials[layer].copies[sector].slot) }
 
   // Every other layer reads each of its sectors from where it did.
   claim every reader: Layer {
@@ -207,6 +210,7 @@ pub fn Stack.record_edit(
 // The trials on it move down, once they've been given what they read from it.
 pub fn Stack.discard(edit self, layer: Layer) {
   require @is_shielded(layer, @trials[layer].copies.keys())
+  claim not @trials.has(layer)
 
   // Every other layer reads each of its sectors from where it did.
   claim every reader: Layer {
@@ -319,6 +323,7 @@ pub fn Stack.record_folded(edit self, end: Int) {
 // The file now holds all that the trial showed, so the trials on it move down to the file.
 pub fn Stack.finish_fold(edit self, layer: Layer) {
   require @trials.has(layer), @database() == layer
+  claim not @trials.has(layer) and @fold is none
 
   // Whoever now reads from another place used to read what the accepted trial did.
   claim every reader: Layer {
@@ -350,6 +355,7 @@ fn remove(edit trials: Trials, layer: Layer, new_parent: Layer) {
 
 fn Trial.add_copies(edit self, sectors: [Int], slots: [Size], is_preserved: Bool) {
   require sectors.size == slots.size
+  claim every sector in sectors { @copies.has(sector) and slots.has(@copies[sector].slot) }
   claim every other: Int {
     sectors.has(other) or @copies.get(other) == (old @copies).get(other)
   }
