@@ -298,6 +298,16 @@ test "a damaged trial isn't accepted" with scenarios {
   })
 }
 
+test "a fold doesn't begin if a sector that it has to preserve is damaged" with scenarios {
+  with_catalog(() => {
+    run_all(["start sale", "put sale items a --set price=9.75", "start idle"])
+    damage("db/database", 4000)
+    expect refusal("accept sale") == `"db/database" is damaged: sector 7 fails its checksum`
+    run_all(["discard idle", "accept sale"])
+    expect overlay("rows base items") == repriced
+  })
+}
+
 test "a trial doesn't undo an accepted one unless it's told to" with scenarios {
   with_catalog(() => {
     run_all(["start sale", "start sibling", "start early --on sale", "start empty", "accept empty"])

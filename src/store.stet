@@ -155,7 +155,7 @@ pub fn Store.accept(edit self, name: Str, may_overwrite: Bool) {
     )
   }
 
-  @check_sectors(layer)
+  @check_fold(layer)
   @stack.begin_fold(layer)
   @commit()
 }
@@ -207,10 +207,18 @@ fn Store.unfinished_fold(self) -> error.Error {
   error.other("finish accepting {@stack.trials[@stack.database()].name} first")
 }
 
-// Accepting can't be undone, so a damaged trial has to be found before it.
-fn Store.check_sectors(self, layer: Layer) {
+// Accepting can't be undone, so damage in anything that the fold will copy has to be found first.
+fn Store.check_fold(self, layer: Layer) {
+  folded = @stack.overlaid_sectors(layer)
+  @check_sectors(layer, folded)
+  for child in @stack.children(stack.base) {
+    @check_sectors(child, @stack.trials[child].to_preserve(folded))
+  }
+}
+
+fn Store.check_sectors(self, layer: Layer, numbers: [Int]) {
   source = @view(layer)
-  for numbers in @stack.overlaid_sectors(layer).chunks(2048) { _ = source.read(numbers) }
+  for chunk in numbers.chunks(2048) { _ = source.read(chunk) }
 }
 
 // Gives the trial its own copy of each of these sectors that it still reads from below.
