@@ -113,7 +113,10 @@ fn init(folder: Path, files: [cli.File]) -> Text {
     (path, file_name) = file.text().cut_last('/')
     name = Name.of((file_name else path).trim_suffix(".csv"))
       else fail error.other("{file} can't name a table. Use letters, digits, _ and - before .csv")
-    count += tables.import_csv(edit contents, name, io.read_text(file.path()))
+    text = io.read_text(file.path())
+    count += tables.import_csv(edit contents, name, text) catch e {
+      fail error.other("in {file}: {e}")
+    }
   }
 
   store.create(folder, contents)

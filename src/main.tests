@@ -46,6 +46,15 @@ test "what isn't there is named" with scenarios {
   })
 }
 
+test "init says which file is wrong" with scenarios {
+  with_catalog(() => {
+    write_file("kinds.csv", "kind,label\ntoy\n")
+    expect run_command("new init items.csv kinds.csv").stderr
+      == "overlay: in kinds.csv: line 2: expected 2 cells, but found 1\n"
+    expect read_file_bytes("new/manifest") is none
+  })
+}
+
 test "a database is never made over another" with scenarios {
   with_catalog(() => {
     expect refusal("init").contains("exists")
