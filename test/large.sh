@@ -1,0 +1,44 @@
+#!/bin/sh
+# Reprices a million rows, and kills the fold again and again while reads go on beside it.
+set -eu
+
+# Prints the catalog, with each price multiplied by $1.
+catalog() {
+  awk -v factor="$1" 'BEGIN {
+    print "sku,name,category,price"
+    for (i = 0; i < 1000000; i++) {
+      cents = (100 + i % 9000) * factor
+      printf "SKU%07d,Product number %d,c%d,%d.%02d\n", i, i, i % 20, int(cents / 100), cents % 100
+    }
+  }'
+}
+
+check_reads() {
+  "$PROGRAM" db rows base products | cmp after -
+  "$PROGRAM" db rows control products | cmp products.csv -
+}
+
+catalog 1 > products.csv
+catalog 2 > after
+"$PROGRAM" db init products.csv
+"$PROGRAM" db start sale
+"$PROGRAM" db start control
+"$PROGRAM" db update sale products --scale price=2
+[ "$("$PROGRAM" db changes sale | wc -l)" -eq 2000000 ]
+"$PROGRAM" db rows base products | cmp products.csv -
+
+"$PROGRAM" db accept sale --steps 0
+for _ in 1 2 3; do
+  # The steps are so small that the fold is still running when the reads end.
+  "$PROGRAM" db accept sale --step-size 1 &
+  fold=$!
+  trap 'kill -9 $fold' EXIT
+  check_reads
+  trap - EXIT
+  kill -9 $fold
+  wait $fold || [ $? -eq 137 ]
+  "$PROGRAM" db accept sale --steps 3
+done
+
+[ "$("$PROGRAM" db accept sale)" = 'accepted sale' ]
+check_reads
