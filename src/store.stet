@@ -127,6 +127,8 @@ pub fn Store.change<R: Owned, E>(edit self, name: Str, work: fn(edit Tree) -> R 
   if changed.numbers.is_empty() { return outcome }
 
   for child in @stack.children(layer) { @preserve(child, changed.numbers) }
+
+  // allow(slow-guard): the stack checks that no trial above was missed, which costs little.
   @stack.record_edit(layer, changed.numbers, @write(layer, changed), sector_count)
   @commit()
   outcome
@@ -136,6 +138,8 @@ pub fn Store.discard(edit self, name: Str) {
   layer = @unfrozen_trial(name)
   own_sectors = @stack.trials[layer].copies.keys().sorted()
   for child in @stack.children(layer) { @preserve(child, own_sectors) }
+
+  // allow(slow-guard): the stack checks that no trial above was missed, which costs little.
   @stack.discard(layer)
   @commit()
 }
@@ -226,6 +230,8 @@ fn Store.preserve(edit self, layer: Layer, changing: [Int]) {
   needed = @stack.trials[layer].to_preserve(changing)
   if needed.is_empty() { return }
   batch = @view(layer).read(needed)
+
+  // allow(slow-guard): the stack checks that no copy is replaced, which costs little.
   @stack.record_preserved(layer, needed, @write(layer, batch))
 }
 
