@@ -16,3 +16,26 @@
 5. An edit happens whole or not at all, and one that was reported as done survives a power cut.
 6. A read never waits for a fold or an edit, and never shows half of one.
 7. A damaged sector is reported, and never shown as rows.
+
+## Other rules
+- A trial is a snapshot. Later edits of the layer under it, and trials accepted later, don't show in
+  it. So `changes` lists those too, in reverse.
+- A trial on one that's discarded or accepted keeps its rows, and moves down.
+- The database shows a trial's rows from the moment that `accept` begins folding, which can't be
+  undone. It doesn't begin if a sector that it would copy is damaged.
+- Until a fold ends, no other trial can be accepted, and the accepted trial and those under it can't
+  be edited or discarded. Once it ends the trial is gone, so accepting it again says there's none.
+- Commands that write take turns, so one waits for a running fold, but not for a paused one. They
+  also wait for reads that began before their last commit.
+- A read may show the change of a command that was killed or failed in its last sync. A power cut
+  can undo that change, whole, until the next command that writes.
+- Names of tables and trials are 1 to 64 ASCII letters, digits, `_` or `-`. A key is 1 to 500 bytes
+  with no NUL, so that it fits in a page. Other cells are text of any length.
+- Rows are listed in the order of their keys' bytes, and `--where` compares text exactly.
+- A table's columns are fixed, and a CSV file that's loaded has to have them in order. A file with
+  the same key twice is refused.
+- `update` applies `--set` and then `--scale`. Scaling is exact, rounds halves away from zero to as
+  many places as the cell had unless `--places` is given, and leaves empty cells empty. Any other
+  cell that isn't a plain decimal number, or a number too large for 64 bits, refuses the whole update.
+- An edit never writes over the copy that it replaces, so a trial's file can be up to twice the size
+  of its sectors. The database's file never shrinks, though the pages of deleted rows are used again.
