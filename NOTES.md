@@ -19,7 +19,7 @@
 
 ## Other rules
 - A trial is a snapshot. Later edits of the layer under it, and trials accepted later, don't show in
-  it. So `changes` lists those too, in reverse.
+  it. So `changes` against a layer that has them lists them too, in reverse.
 - A trial on one that's discarded or accepted keeps its rows, and moves down.
 - The database shows a trial's rows from the moment that `accept` begins folding, which can't be
   undone. It doesn't begin if a sector that it would copy is damaged.
