@@ -55,6 +55,16 @@ test "init says which file is wrong" with scenarios {
   })
 }
 
+test "a table is named after its file, without the folder" with scenarios {
+  with_catalog(() => {
+    write_file("exports/kinds.csv", "kind\ntoy\n")
+    write_file("kinds.txt", "kind\ntoy\n")
+    expect run_command("new init kinds.txt").stderr.contains("can't name a table")
+    expect run_command("new init exports/kinds.csv").exit_code == 0
+    expect run_command("new tables base").stdout == "kinds\n"
+  })
+}
+
 test "a database is never made over another" with scenarios {
   with_catalog(() => {
     expect refusal("init").contains("exists")
@@ -120,6 +130,9 @@ test "a refused edit changes nothing" with scenarios {
     expect refusal("put sale items a --set sku=z")
       == "the column sku is the key, which can't be changed"
     expect refusal("put base items a") == "the database only changes when a trial is accepted"
+    write_file("latin1.csv", [0xe9])
+    expect refusal("load sale items latin1.csv") == "the rows aren't UTF-8"
+    expect refusal("put sale items {"k".repeat(501)}").starts_with("a key has to be")
     expect refusal("start sale") == "the name sale is taken"
     expect refusal("start base") == "the name base is taken"
     expect run_command("db delete sale items").exit_code == 2

@@ -80,6 +80,8 @@ pub fn Tree.scan<E>(self, from: [u8], visit: fn([u8], [u8]) -> Bool fails E) {
 }
 
 pub fn Tree.put(edit self, key: [u8], value: [u8]) {
+  require key.size <= node.max_key_size, value.size <= node.max_value_size
+
   right = @put_below(root, key, value) else return
 
   // The root keeps its number, so its left half moves.
