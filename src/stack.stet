@@ -136,11 +136,7 @@ pub fn Trial.slot_count(self) -> Size {
 // The lowest slots that hold none of the trial's sectors. A new copy never goes over the one that
 // it replaces, which readers and a restart still need until the change is saved.
 pub fn Trial.free_slots(self, count: Size) -> List<Size> {
-  claim result.size == count
-  claim every i in 1..result.size { result[i - 1] < result[i] }
-  claim every slot in result {
-    every _, own in @copies { own.slot != slot }
-  }
+  claim result.size == count and are_free(self, result)
 
   var is_used = List.filled(@slot_count(), false)
   for _, own in @copies { is_used[own.slot] = true }
@@ -154,9 +150,43 @@ pub fn Trial.free_slots(self, count: Size) -> List<Size> {
   slots
 }
 
+// The slots rise, so no two are the same, and none holds a sector of the trial.
+pub spec fn are_free(trial: Trial, slots: [Size]) -> Bool {
+  (every i in 1..slots.size { slots[i - 1] < slots[i] }) and every slot in slots {
+    every _, own in trial.copies { own.slot != slot }
+  }
+}
+
+// Each of the sectors is now in the slot that was written for it, and no other sector's copy has
+// come, gone or moved.
+pub spec fn gains_copies(
+  before: Trial,
+  after: Trial,
+  sectors: [Int],
+  slots: [Size],
+  is_preserved: Bool,
+) -> Bool {
+  sectors.size == slots.size
+    and (every index, sector in sectors {
+      after.copies.get(sector) == SectorCopy { slot: slots[index], is_preserved }
+    })
+    and every other: Int {
+      sectors.has(other) or after.copies.get(other) == before.copies.get(other)
+    }
+}
+
+fn is_rising(sectors: [Int]) -> Bool {
+  every i in 1..sectors.size { sectors[i - 1] < sectors[i] }
+}
+
 // Notes that `slots` now hold what the trial read from below for these sectors.
 pub fn Stack.record_preserved(edit self, layer: Layer, sectors: [Int], slots: [Size]) {
   require sectors.all(sector => @trials[layer].relies_on(sector))
+  require is_rising(sectors)
+  proved require @trials.has(layer) and are_free(@trials[layer], slots)
+  claim differ_only_in(old @trials, @trials, layer)
+  claim gains_copies((old @trials)[layer], @trials[layer], sectors, slots, true)
+  claim @trials[layer].sector_count == (old @trials)[layer].sector_count
 
   // Whoever now reads a new copy used to read what this trial did, which is what was copied.
   claim every reader: Layer {
@@ -187,7 +217,11 @@ pub fn Stack.record_edit(
   sector_count: Int,
 ) {
   require @is_shielded(layer, sectors), sector_count >= @trials[layer].sector_count
-  claim every sector in sectors { slots.has(@trials[layer].copies[sector].slot) }
+  require is_rising(sectors)
+  proved require @trials.has(layer) and are_free(@trials[layer], slots)
+  claim differ_only_in(old @trials, @trials, layer)
+  claim gains_copies((old @trials)[layer], @trials[layer], sectors, slots, false)
+  claim @trials[layer].sector_count == sector_count
 
   // Every other layer reads each of its sectors from where it did.
   claim every reader: Layer {
@@ -355,12 +389,12 @@ fn remove(edit trials: Trials, layer: Layer, new_parent: Layer) {
 
 fn Trial.add_copies(edit self, sectors: [Int], slots: [Size], is_preserved: Bool) {
   require sectors.size == slots.size
-  claim every sector in sectors { @copies.has(sector) and slots.has(@copies[sector].slot) }
-  claim every other: Int {
-    sectors.has(other) or @copies.get(other) == (old @copies).get(other)
-  }
+  proved require is_rising(sectors)
+  claim gains_copies(old self, self, sectors, slots, is_preserved)
 
   for index, sector in sectors {
+    invariant gains_copies(old self, self, sectors[..index], slots[..index], is_preserved)
+
     @copies[sector] = SectorCopy { slot: slots[index], is_preserved }
   }
 }

@@ -238,6 +238,10 @@ fn Store.preserve(edit self, layer: Layer, changing: [Int]) {
 // Writes to free slots of the trial's file, and returns those. Call it at most once for a trial
 // between commits, since the saved manifest still needs the slots that the first call frees.
 fn Store.write(self, layer: Layer, batch: Batch) -> List<Size> {
+  claim if succeeds {
+    @stack.trials.has(layer) and stack.are_free(@stack.trials[layer], result)
+  }
+
   trial = @stack.trials[layer]
   slots = trial.free_slots(batch.numbers.size)
   file = io.open_to_write("{@folder}/{view.file_name(@stack, layer)}")
