@@ -52,6 +52,12 @@ pub fn Stack.new(base_sector_count: Int) -> Stack {
 }
 
 pub fn Stack.find(self, name: Str) -> Layer? {
+  claim if result is some(found) {
+    @trials.has(found) and @trials[found].name == name
+  } else {
+    every _, trial in @trials { trial.name != name }
+  }
+
   for layer, trial in @trials {
     if trial.name == name { return layer }
   }
@@ -67,6 +73,10 @@ pub fn Stack.sector_count(self, layer: Layer) -> Int {
 
 // The trials that lie directly on this layer.
 pub fn Stack.children(self, parent: Layer) -> List<Layer> {
+  claim every layer: Layer {
+    result.has(layer) == (@trials.has(layer) and @trials[layer].parent == parent)
+  }
+
   @trials.keys().filter(layer => @trials[layer].parent == parent)
 }
 
@@ -94,6 +104,29 @@ pub spec fn source(trials: Trials, layer: Layer, sector: Int) -> Place? {
 
 pub fn Stack.start(edit self, name: Str, parent: Layer) -> Layer {
   require parent == base or @trials.has(parent)
+  claim result != base and not (old @trials).has(result) and @trials.has(result)
+  claim @trials[result].name == name and @trials[result].parent == parent
+  claim every other: Layer {
+    other == result or identical(@trials.get(other), (old @trials).get(other))
+  }
+
+  // It copies nothing, and shows just what its parent does.
+  claim @trials[result].copies.is_empty()
+  claim @sector_count(result) == (old self).sector_count(parent)
+  claim every sector in 0..@sector_count(result) {
+    source(@trials, result, sector) == source(old @trials, parent, sector)
+  } by {
+    start_is_unseen(old @trials, @trials, result, parent, sector)
+  }
+
+  // Every other layer reads each of its sectors from where it did.
+  claim every reader: Layer {
+    every sector: Int {
+      reader == result or source(@trials, reader, sector) == source(old @trials, reader, sector)
+    }
+  } by {
+    start_is_unseen(old @trials, @trials, result, reader, sector)
+  }
 
   version = @trials.get(parent)?.version else @base_version
   origins = if @trials.get(parent) is some(below) { below.origins + [version] } else { [version] }
@@ -266,13 +299,32 @@ pub fn Stack.database(self) -> Layer { @fold?.trial else base }
 
 // A fold reads from the accepted trial and those under it, so they can't change until it ends.
 pub fn Stack.is_frozen(self, layer: Layer) -> Bool {
+  claim result == (@fold is some(fold) and is_at_or_under(@trials, fold.trial, layer))
+
+  // The database reads nothing from a trial that may be edited or discarded.
+  claim every sector: Int {
+    result or layer == base or source(@trials, @database(), sector)?.layer != layer
+  } by {
+    reads_only_from_under(@trials, @database(), layer, sector)
+  }
+
   var next = @database()
   while @trials.get(next) is some(trial) {
+    invariant is_at_or_under(@trials, @database(), layer) == is_at_or_under(@trials, next, layer)
+
     if next == layer { return true }
     next = trial.parent
   }
 
   false
+}
+
+// Whether `layer` is the trial `top`, or a trial that `top` is stacked on, however far down.
+pub spec fn is_at_or_under(trials: Trials, top: Layer, layer: Layer) -> Bool {
+  decreases top
+
+  trial = trials.get(top) else return false
+  top == layer or (0 <= trial.parent < top and is_at_or_under(trials, trial.parent, layer))
 }
 
 // Up to `limit` of the sectors, from `first` on, that the trial doesn't read from the database's

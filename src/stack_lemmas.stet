@@ -31,6 +31,31 @@ proof fn base_is_unread(trials: Trials, reader: Layer, sector: Int) {
   if trials[reader].parent != base { base_is_unread(trials, trials[reader].parent, sector) }
 }
 
+proof fn reads_only_from_under(trials: Trials, reader: Layer, layer: Layer, sector: Int) {
+  decreases reader
+  claim if layer != base and source(trials, reader, sector)?.layer == layer {
+    is_at_or_under(trials, reader, layer)
+  }
+
+  if trials.get(reader) is some(trial) and 0 <= trial.parent < reader {
+    reads_only_from_under(trials, trial.parent, layer, sector)
+  }
+}
+
+proof fn start_is_unseen(before: Trials, after: Trials, layer: Layer, reader: Layer, sector: Int) {
+  require is_acyclic(before), layer != base, not before.has(layer)
+  require every other: Layer {
+    other == layer or identical(after.get(other), before.get(other))
+  }
+
+  decreases reader
+  claim reader == layer or source(after, reader, sector) == source(before, reader, sector)
+
+  if before.get(reader) is some(trial) {
+    start_is_unseen(before, after, layer, trial.parent, sector)
+  }
+}
+
 proof fn edit_is_unseen(before: Trials, after: Trials, layer: Layer, reader: Layer, sector: Int) {
   require is_acyclic(before), differ_only_in(before, after, layer)
   require after[layer].sector_count >= before[layer].sector_count
