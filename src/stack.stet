@@ -157,6 +157,30 @@ pub fn Stack.is_shielded(self, layer: Layer, sectors: [Int]) -> Bool {
   )
 }
 
+// The trials in `shielded` have been preserved each changing sector that they show and lacked.
+// Nothing else has been copied, for them or for any other trial.
+pub spec fn preserves_just(
+  before: Trials,
+  after: Trials,
+  shielded: [Layer],
+  changing: [Int],
+) -> Bool {
+  (every layer: Layer { after.has(layer) == before.has(layer) }) and every layer, was in before {
+    after[layer].parent == was.parent
+      and after[layer].sector_count == was.sector_count
+      and every sector: Int {
+        if shielded.has(layer)
+            and changing.has(sector)
+            and sector < was.sector_count
+            and not was.copies.has(sector) {
+          after[layer].copies.get(sector)?.is_preserved == true
+        } else {
+          after[layer].copies.get(sector) == was.copies.get(sector)
+        }
+      }
+  }
+}
+
 // The number of slots up to the last one that's in use.
 pub fn Trial.slot_count(self) -> Size {
   claim every _, own in @copies { own.slot < result }
@@ -214,12 +238,15 @@ fn is_rising(sectors: [Int]) -> Bool {
 
 // Notes that `slots` now hold what the trial read from below for these sectors.
 pub fn Stack.record_preserved(edit self, layer: Layer, sectors: [Int], slots: [Size]) {
-  require sectors.all(sector => @trials[layer].relies_on(sector))
   require is_rising(sectors)
   proved require @trials.has(layer) and are_free(@trials[layer], slots)
+  proved require every sector in sectors { @trials[layer].relies_on(sector) }
   claim differ_only_in(old @trials, @trials, layer)
   claim gains_copies((old @trials)[layer], @trials[layer], sectors, slots, true)
   claim @trials[layer].sector_count == (old @trials)[layer].sector_count
+  claim every other: Layer { @is_frozen(other) == (old self).is_frozen(other) } by {
+    order_is_kept(old @trials, @trials, layer, @database(), other)
+  }
 
   // Whoever now reads a new copy used to read what this trial did, which is what was copied.
   claim every reader: Layer {
@@ -249,9 +276,9 @@ pub fn Stack.record_edit(
   slots: [Size],
   sector_count: Int,
 ) {
-  require @is_shielded(layer, sectors), sector_count >= @trials[layer].sector_count
-  require is_rising(sectors)
+  require is_rising(sectors), sector_count >= @trials[layer].sector_count
   proved require @trials.has(layer) and are_free(@trials[layer], slots)
+  proved require @is_shielded(layer, sectors), not @is_frozen(layer)
   claim differ_only_in(old @trials, @trials, layer)
   claim gains_copies((old @trials)[layer], @trials[layer], sectors, slots, false)
   claim @trials[layer].sector_count == sector_count
@@ -276,7 +303,8 @@ pub fn Stack.record_edit(
 
 // The trials on it move down, once they've been given what they read from it.
 pub fn Stack.discard(edit self, layer: Layer) {
-  require @is_shielded(layer, @trials[layer].copies.keys())
+  proved require @trials.has(layer), not @is_frozen(layer)
+  proved require @is_shielded(layer, @trials[layer].copies.keys())
   claim not @trials.has(layer)
 
   // Every other layer reads each of its sectors from where it did.

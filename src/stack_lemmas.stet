@@ -42,6 +42,16 @@ proof fn reads_only_from_under(trials: Trials, reader: Layer, layer: Layer, sect
   }
 }
 
+proof fn order_is_kept(before: Trials, after: Trials, layer: Layer, top: Layer, other: Layer) {
+  require differ_only_in(before, after, layer)
+  decreases top
+  claim is_at_or_under(after, top, other) == is_at_or_under(before, top, other)
+
+  if before.get(top) is some(trial) and 0 <= trial.parent < top {
+    order_is_kept(before, after, layer, trial.parent, other)
+  }
+}
+
 proof fn start_is_unseen(before: Trials, after: Trials, layer: Layer, reader: Layer, sector: Int) {
   require is_acyclic(before), layer != base, not before.has(layer)
   require every other: Layer {

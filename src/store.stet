@@ -126,9 +126,9 @@ pub fn Store.change<R: Owned, E>(edit self, name: Str, work: fn(edit Tree) -> R 
   _ = take contents
   if changed.numbers.is_empty() { return outcome }
 
-  for child in @stack.children(layer) { @preserve(child, changed.numbers) }
+  @shield(layer, changed.numbers)
 
-  // allow(slow-guard): the stack checks that no trial above was missed, which costs little.
+  // allow(slow-guard): the stack checks that no sector comes twice, which costs little.
   @stack.record_edit(layer, changed.numbers, @write(layer, changed), sector_count)
   @commit()
   outcome
@@ -136,10 +136,7 @@ pub fn Store.change<R: Owned, E>(edit self, name: Str, work: fn(edit Tree) -> R 
 
 pub fn Store.discard(edit self, name: Str) {
   layer = @unfrozen_trial(name)
-  own_sectors = @stack.trials[layer].copies.keys().sorted()
-  for child in @stack.children(layer) { @preserve(child, own_sectors) }
-
-  // allow(slow-guard): the stack checks that no trial above was missed, which costs little.
+  @shield(layer, @stack.trials[layer].copies.keys().sorted())
   @stack.discard(layer)
   @commit()
 }
@@ -168,7 +165,7 @@ pub fn Store.accept(edit self, name: Str, may_overwrite: Bool) {
 pub fn Store.fold_step(edit self, step_size: Int) {
   fold = @stack.fold else panic("a fold is under way")
   match @stack.next_step(fold, step_size) {
-    :preserve(numbers) => for child in @stack.children(stack.base) { @preserve(child, numbers) }
+    :preserve(numbers) => @shield(stack.base, numbers)
     :overwrite(numbers) => {
       file = io.open_to_write("{@folder}/{view.base_file_name}", create: false)
       slots = numbers.map(number => Size(number))
@@ -202,6 +199,8 @@ fn Store.trial(self, name: Str) -> Layer {
 }
 
 fn Store.unfrozen_trial(self, name: Str) -> Layer {
+  claim if succeeds { @stack.trials.has(result) and not @stack.is_frozen(result) }
+
   layer = @trial(name)
   if @stack.is_frozen(layer) { fail @unfinished_fold() }
   layer
@@ -225,13 +224,38 @@ fn Store.check_sectors(self, layer: Layer, numbers: [Int]) {
   for chunk in numbers.chunks(2048) { _ = source.read(chunk) }
 }
 
+// Lets these sectors change in `layer` without any trial above it seeing that. Only the trials that
+// lie directly on it need copies, since they hide it from the rest.
+fn Store.shield(edit self, layer: Layer, changing: [Int]) {
+  claim if succeeds { @stack.is_shielded(layer, changing) }
+  claim if succeeds {
+    stack.preserves_just(old @stack.trials, @stack.trials, (old @stack).children(layer), changing)
+  }
+
+  claim every other: Layer { @stack.is_frozen(other) == (old @stack).is_frozen(other) }
+
+  children = @stack.children(layer)
+  for index, child in children {
+    invariant stack.preserves_just(old @stack.trials, @stack.trials, children[..index], changing)
+    invariant every other: Layer { @stack.is_frozen(other) == (old @stack).is_frozen(other) }
+
+    @preserve(child, changing)
+  }
+}
+
 // Gives the trial its own copy of each of these sectors that it still reads from below.
 fn Store.preserve(edit self, layer: Layer, changing: [Int]) {
+  claim if succeeds {
+    stack.preserves_just(old @stack.trials, @stack.trials, [layer], changing)
+  }
+
+  claim every other: Layer { @stack.is_frozen(other) == (old @stack).is_frozen(other) }
+
   needed = @stack.trials[layer].to_preserve(changing)
   if needed.is_empty() { return }
   batch = @view(layer).read(needed)
 
-  // allow(slow-guard): the stack checks that no copy is replaced, which costs little.
+  // allow(slow-guard): the stack checks that no sector comes twice, which costs little.
   @stack.record_preserved(layer, needed, @write(layer, batch))
 }
 
