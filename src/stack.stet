@@ -363,22 +363,35 @@ pub fn Stack.overlaid_sectors(
   first: Int = 0,
   limit: Int = Int.max_value(),
 ) -> List<Int> {
-  claim every sector in result { first <= sector < @sector_count(layer) }
-  claim if limit > 0 {
-    every sector in first..@sector_count(layer) {
-      if source(@trials, layer, sector)?.layer != base {
-        result.has(sector) or (result.size > 0 and sector > result[result.size - 1])
-      }
+  proved require limit > 0
+  claim result == overlaid(@trials, layer, first, @sector_count(layer)).first_items(limit)
+  claim every sector in first..@sector_count(layer) {
+    if source(@trials, layer, sector)?.layer != base {
+      result.has(sector) or (result.size > 0 and sector > result[result.size - 1])
     }
   }
 
   var found = List<Int>()
   for sector in first..@sector_count(layer) {
-    if found.size >= limit { break }
+    invariant found.size < limit and found == overlaid(@trials, layer, first, sector)
+
     if @place(layer, sector)?.layer != base { found.push(sector) }
+    if found.size >= limit { break }
   }
 
   found
+}
+
+// The sectors from `first` up to `end` that the layer doesn't read from the database's file.
+pub spec fn overlaid(trials: Trials, layer: Layer, first: Int, end: Int) -> [Int] {
+  claim every i in 1..result.size { result[i - 1] < result[i] }
+  claim every sector: Int {
+    result.has(sector) == (first <= sector < end and source(trials, layer, sector)?.layer != base)
+  }
+
+  prove every sector in first..end { range_list(first, end)[sector - first] == sector }
+
+  range_list(first, end).filter(sector => source(trials, layer, sector)?.layer != base)
 }
 
 // Whether the database has taken edits that the trial never saw, which accepting it would undo.
@@ -389,11 +402,28 @@ pub fn Stack.is_outdated(self, layer: Layer) -> Bool {
 
 pub fn Stack.begin_fold(edit self, layer: Layer) {
   require @fold is none, @trials.has(layer)
+  claim identical(self, Stack { ..old self, fold: Fold { trial: layer, next_sector: 0 } })
 
   @fold = Fold { trial: layer }
 }
 
 pub type FoldStep = preserve(List<Int>) | overwrite(List<Int>) | finish
+
+// These are the next sectors that the fold has to move, and none is passed over.
+pub spec fn Stack.is_next_batch(self, fold: Fold, sectors: [Int]) -> Bool {
+  last = sectors.last() else return false
+  last < @sector_count(fold.trial) and every sector: Int {
+    sectors.has(sector)
+      == (fold.next_sector <= sector <= last and source(@trials, fold.trial, sector)?.layer != base)
+  }
+}
+
+// The fold has no sector left to move.
+pub spec fn Stack.is_done(self, fold: Fold) -> Bool {
+  every sector in fold.next_sector..@sector_count(fold.trial) {
+    source(@trials, fold.trial, sector)?.layer == base
+  }
+}
 
 // This depends only on what's saved, so a fold that was killed picks up where it was.
 pub fn Stack.next_step(self, fold: Fold, step_size: Int) -> FoldStep {
@@ -410,16 +440,13 @@ pub fn Stack.next_step(self, fold: Fold, step_size: Int) -> FoldStep {
     base_is_unread(@trials, reader, sector)
   }
 
-  // No sector of the accepted trial is passed over.
-  claim every sector in fold.next_sector..@sector_count(fold.trial) {
-    if source(@trials, fold.trial, sector)?.layer != base {
-      match result {
-        :preserve(_) => true
-        :overwrite(sectors) =>
-          sectors.has(sector) or (sectors.size > 0 and sector > sectors[sectors.size - 1])
-        :finish => false
-      }
-    }
+  // It passes over no sector, and ends as soon as none is left. It only stops to preserve a batch
+  // that some trial still relies on.
+  claim (result is :finish) == @is_done(fold)
+  claim if result is :preserve(sectors) | :overwrite(sectors) {
+    @is_next_batch(fold, sectors)
+      and sectors.size <= step_size
+      and @is_shielded(base, sectors) == (result is :overwrite(_))
   }
 
   batch = @overlaid_sectors(fold.trial, fold.next_sector, step_size)
@@ -427,17 +454,31 @@ pub fn Stack.next_step(self, fold: Fold, step_size: Int) -> FoldStep {
   if @is_shielded(base, batch) { :overwrite(batch) } else { :preserve(batch) }
 }
 
-// Notes that the database's file now has the accepted trial's sectors below `end`.
-pub fn Stack.record_folded(edit self, end: Int) {
+// Notes that the database's file now has these sectors of the accepted trial.
+pub fn Stack.record_folded(edit self, sectors: [Int]) {
+  proved require @fold is some(fold) and @is_next_batch(fold, sectors), @is_shielded(base, sectors)
+
+  // The fold resumes just past them, so it always moves on.
+  claim old @fold is some(was)
+    and @fold is some(now)
+    and now.trial == was.trial
+    and was.next_sector < now.next_sector == sectors[sectors.size - 1] + 1
+
+  // A later write keeps them, and all that it kept before.
+  claim @base_slot_count == max(old @base_slot_count, sectors[sectors.size - 1] + 1)
+  claim identical(self, Stack { ..old self, fold: @fold, base_slot_count: @base_slot_count })
+
   edit fold = @fold else panic("a fold is under way")
-  fold.next_sector = end
-  @base_slot_count = max(@base_slot_count, end)
+  fold.next_sector = sectors[sectors.size - 1] + 1
+  @base_slot_count = max(@base_slot_count, fold.next_sector)
 }
 
 // The file now holds all that the trial showed, so the trials on it move down to the file.
 pub fn Stack.finish_fold(edit self, layer: Layer) {
   require @trials.has(layer), @database() == layer
-  claim not @trials.has(layer) and @fold is none
+  proved require @fold is some(fold) and @is_done(fold)
+  claim is_removal(old @trials, @trials, layer, base) and @fold is none
+  claim @base_sector_count == (old @trials)[layer].sector_count
 
   // Whoever now reads from another place used to read what the accepted trial did.
   claim every reader: Layer {

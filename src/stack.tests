@@ -35,3 +35,23 @@ test "a slot is used again only after the change that freed it" {
   expect stack.place(trial, 4) == Place { layer: trial, slot: 2 }
   expect stack.trials[trial].free_slots(3) == [0, 3, 4]
 }
+
+test "a fold preserves and then overwrites each batch, and resumes just past it" {
+  var stack = Stack(8)
+  sale = stack.start("sale", base)
+  idle = stack.start("idle", base)
+  stack.write(sale, [1, 5, 8, 9], sector_count: 10)
+  stack.begin_fold(sale)
+  expect stack.next_step(Fold { trial: sale }, 2) == :preserve([1, 5])
+
+  stack.record_preserved(idle, [1, 5], [0, 1])
+  expect stack.next_step(Fold { trial: sale }, 2) == :overwrite([1, 5])
+  stack.record_folded([1, 5])
+  expect stack.fold == Fold { trial: sale, next_sector: 6 } and stack.base_slot_count == 8
+
+  // The sibling ends before these, so it needs no copies.
+  expect stack.next_step(Fold { trial: sale, next_sector: 6 }, 2) == :overwrite([8, 9])
+  stack.record_folded([8, 9])
+  expect stack.fold == Fold { trial: sale, next_sector: 10 } and stack.base_slot_count == 10
+  expect stack.next_step(Fold { trial: sale, next_sector: 10 }, 2) == :finish
+}

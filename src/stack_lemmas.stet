@@ -152,3 +152,42 @@ proof fn only_readers_of_the_fold_move(
     only_readers_of_the_fold_move(before, after, layer, trial.parent, sector)
   }
 }
+
+// Preserving a batch gives the fold no more sectors to move.
+pub proof fn batch_is_kept(before: Stack, after: Stack, fold: Fold, batch: [Int], end: Int) {
+  require preserves_just(before.trials, after.trials, before.children(base), batch)
+  require before.is_next_batch(fold, batch)
+  decreases end - fold.next_sector
+  claim overlaid(after.trials, fold.trial, fold.next_sector, end)
+    == overlaid(before.trials, fold.trial, fold.next_sector, end)
+
+  if fold.next_sector < end {
+    batch_is_kept(before, after, fold, batch, end - 1)
+    preserving_only_overlays(
+      before.trials,
+      after.trials,
+      before.children(base),
+      batch,
+      fold.trial,
+      end - 1,
+    )
+  }
+}
+
+proof fn preserving_only_overlays(
+  before: Trials,
+  after: Trials,
+  shielded: [Layer],
+  batch: [Int],
+  reader: Layer,
+  sector: Int,
+) {
+  require preserves_just(before, after, shielded, batch)
+  decreases reader
+  claim source(after, reader, sector) == source(before, reader, sector)
+    or (batch.has(sector) and source(after, reader, sector)?.layer != base)
+
+  if before.get(reader) is some(trial) and 0 <= trial.parent < reader {
+    preserving_only_overlays(before, after, shielded, batch, trial.parent, sector)
+  }
+}

@@ -163,14 +163,27 @@ pub fn Store.accept(edit self, name: Str, may_overwrite: Bool) {
 
 // Takes the next step of the fold, which copies at most `step_size` sectors to any one file.
 pub fn Store.fold_step(edit self, step_size: Int) {
+  // Every step gets somewhere, so at least every second one moves the fold on or ends it.
+  claim if succeeds and old @stack.fold is some(was) {
+    match (old @stack).next_step(was, step_size) {
+      :preserve(_) => @stack.fold == was and @stack.next_step(was, step_size) is :overwrite(_)
+      :overwrite(_) => @stack.fold is some(now) and now.next_sector > was.next_sector
+      :finish => @stack.fold is none
+    }
+  }
+
   fold = @stack.fold else panic("a fold is under way")
   match @stack.next_step(fold, step_size) {
-    :preserve(numbers) => @shield(stack.base, numbers)
+    :preserve(numbers) => {
+      spec before = @stack
+      @shield(stack.base, numbers)
+      proof stack.batch_is_kept(before, @stack, fold, numbers, before.sector_count(fold.trial))
+    }
     :overwrite(numbers) => {
       file = io.open_to_write("{@folder}/{view.base_file_name}", create: false)
       slots = numbers.map(number => Size(number))
       @view(fold.trial).read(numbers).write_to(file, slots, @stack.base_slot_count)
-      @stack.record_folded(numbers[numbers.size - 1] + 1)
+      @stack.record_folded(numbers)
     }
     :finish => @stack.finish_fold(fold.trial)
   }
