@@ -1,6 +1,6 @@
 // The trials that are stacked on a database, and where each one's sectors are. This module decides
 // what to copy, and touches no file.
-part stack_lemmas
+part stack_contents, stack_lemmas
 
 import bytes { Bytes }
 
@@ -45,9 +45,16 @@ pub type Stack {
     0 <= trial.parent < layer <= @last_id and (trial.parent == base or @trials.has(trial.parent))
   }
 
+  // This is about changes and not values, since every read of the manifest would have to test it.
+  claim every method {
+    if is_sound(old self) { is_sound(self) }
+  }
+
 pub Stack is Bytes { is_saved = true }
 
 pub fn Stack.new(base_sector_count: Int) -> Stack {
+  claim if base_sector_count >= 0 { is_sound(result) }
+
   Stack { base_sector_count, base_slot_count: base_sector_count }
 }
 
@@ -236,6 +243,12 @@ fn is_rising(sectors: [Int]) -> Bool {
   every i in 1..sectors.size { sectors[i - 1] < sectors[i] }
 }
 
+// A trial never shrinks, and has to write each sector that it grows by.
+fn ends_with_range(sectors: [Int], first: Int, end: Int) -> Bool {
+  0 <= end - first <= sectors.size
+    and every sector in first..end { sectors[sectors.size - (end - sector)] == sector }
+}
+
 // Notes that `slots` now hold what the trial read from below for these sectors.
 pub fn Stack.record_preserved(edit self, layer: Layer, sectors: [Int], slots: [Size]) {
   require is_rising(sectors)
@@ -276,7 +289,7 @@ pub fn Stack.record_edit(
   slots: [Size],
   sector_count: Int,
 ) {
-  require is_rising(sectors), sector_count >= @trials[layer].sector_count
+  require is_rising(sectors), ends_with_range(sectors, @trials[layer].sector_count, sector_count)
   proved require @trials.has(layer) and are_free(@trials[layer], slots)
   proved require @is_shielded(layer, sectors), not @is_frozen(layer)
   claim differ_only_in(old @trials, @trials, layer)
@@ -493,6 +506,7 @@ pub fn Stack.finish_fold(edit self, layer: Layer) {
     only_readers_of_the_fold_move(old @trials, @trials, layer, reader, sector)
   }
 
+  proof every_sector_is_kept(self, layer, @sector_count(layer) - 1)
   @fold = none
   @base_sector_count = @trials[layer].sector_count
   @base_version = @trials[layer].version
@@ -510,11 +524,14 @@ fn remove(edit trials: Trials, layer: Layer, new_parent: Layer) {
 
 fn Trial.add_copies(edit self, sectors: [Int], slots: [Size], is_preserved: Bool) {
   require sectors.size == slots.size
-  proved require is_rising(sectors)
+  proved require is_rising(sectors), are_free(self, slots)
   claim gains_copies(old self, self, sectors, slots, is_preserved)
+  claim if has_distinct_slots(old self) { has_distinct_slots(self) }
 
   for index, sector in sectors {
     invariant gains_copies(old self, self, sectors[..index], slots[..index], is_preserved)
+    invariant are_free(self, slots[index..])
+    invariant if has_distinct_slots(old self) { has_distinct_slots(self) }
 
     @copies[sector] = SectorCopy { slot: slots[index], is_preserved }
   }

@@ -128,7 +128,7 @@ pub fn Store.change<R: Owned, E>(edit self, name: Str, work: fn(edit Tree) -> R 
 
   @shield(layer, changed.numbers)
 
-  // allow(slow-guard): the stack checks that no sector comes twice, which costs little.
+  // allow(slow-guard): the stack checks that no sector is repeated or missing, which costs little.
   @stack.record_edit(layer, changed.numbers, @write(layer, changed), sector_count)
   @commit()
   outcome
