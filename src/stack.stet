@@ -135,6 +135,8 @@ pub fn Stack.start(edit self, name: Str, parent: Layer) -> Layer {
     start_is_unseen(old @trials, @trials, result, reader, sector)
   }
 
+  claim every files: Files { keeps_contents(old self, self, files, except: none) }
+
   version = @trials.get(parent)?.version else @base_version
   origins = if @trials.get(parent) is some(below) { below.origins + [version] } else { [version] }
   @last_id += 1
@@ -278,6 +280,14 @@ pub fn Stack.record_preserved(edit self, layer: Layer, sectors: [Int], slots: [S
     @trials[layer].copies.get(sector) == own
   }
 
+  claim every files: Files {
+    if holds_copies(old self, files, layer, sectors, slots) {
+      keeps_contents(old self, self, files, except: none)
+    }
+  } by {
+    copies_keep_contents(old self, self, files, layer, sectors, slots)
+  }
+
   @trials[layer].add_copies(sectors, slots, true)
 }
 
@@ -307,6 +317,8 @@ pub fn Stack.record_edit(
     edit_is_unseen(old @trials, @trials, layer, reader, sector)
   }
 
+  claim every files: Files { keeps_contents(old self, self, files, except: layer) }
+
   @last_id += 1
   edit trial = @trials[layer]
   trial.version = @last_id
@@ -330,6 +342,8 @@ pub fn Stack.discard(edit self, layer: Layer) {
   } by {
     discard_is_unseen(old @trials, @trials, layer, reader, sector)
   }
+
+  claim every files: Files { keeps_contents(old self, self, files, except: none) }
 
   remove(edit @trials, layer, @trials[layer].parent)
 }
@@ -416,6 +430,7 @@ pub fn Stack.is_outdated(self, layer: Layer) -> Bool {
 pub fn Stack.begin_fold(edit self, layer: Layer) {
   require @fold is none, @trials.has(layer)
   claim identical(self, Stack { ..old self, fold: Fold { trial: layer, next_sector: 0 } })
+  claim every files: Files { keeps_contents(old self, self, files, except: base) }
 
   @fold = Fold { trial: layer }
 }
@@ -480,6 +495,13 @@ pub fn Stack.record_folded(edit self, sectors: [Int]) {
   // A later write keeps them, and all that it kept before.
   claim @base_slot_count == max(old @base_slot_count, sectors[sectors.size - 1] + 1)
   claim identical(self, Stack { ..old self, fold: @fold, base_slot_count: @base_slot_count })
+  claim every files: Files {
+    if every sector in sectors {
+      files.get(Place { layer: base, slot: sector }) == contents(old self, files, base, sector)
+    } {
+      keeps_contents(old self, self, files, except: none)
+    }
+  }
 
   edit fold = @fold else panic("a fold is under way")
   fold.next_sector = sectors[sectors.size - 1] + 1
@@ -505,6 +527,9 @@ pub fn Stack.finish_fold(edit self, layer: Layer) {
   } by {
     only_readers_of_the_fold_move(old @trials, @trials, layer, reader, sector)
   }
+
+  // The database's file shows exactly what the accepted trial did.
+  claim every files: Files { keeps_contents(old self, self, files, except: none) }
 
   proof every_sector_is_kept(self, layer, @sector_count(layer) - 1)
   @fold = none

@@ -25,11 +25,94 @@ spec fn is_backed(stack: Stack, trial: Trial) -> Bool {
 // Every sector that a layer shows has a place. If that's in the database's file, it's in the part
 // that a write keeps.
 pub proof fn every_sector_is_kept(stack: Stack, layer: Layer, sector: Int) {
+  about is_sound(stack), source(stack.trials, layer, sector)
+
   decreases layer
+
   claim if is_sound(stack) and 0 <= sector < stack.sector_count(layer) {
     source(stack.trials, layer, sector) is some(place)
       and if place.layer == base { place.slot == sector and sector < stack.base_slot_count }
   }
 
   if stack.trials.get(layer) is some(trial) { every_sector_is_kept(stack, trial.parent, sector) }
+}
+
+// What each slot of each file holds.
+pub type Files = Map<Place, List<u8>>
+
+// What a command reads for a sector. As in a command, `base` is the accepted trial during a fold.
+pub spec fn contents(stack: Stack, files: Files, layer: Layer, sector: Int) -> List<u8>? {
+  files.get(try source(stack.trials, shown_by(stack, layer), sector))
+}
+
+spec fn shown_by(stack: Stack, layer: Layer) -> Layer {
+  if layer == base and stack.fold is some(fold) { fold.trial } else { layer }
+}
+
+// As far as a fold has come, the database's file holds what the accepted trial shows.
+pub spec fn is_consistent(stack: Stack, files: Files) -> Bool {
+  is_sound(stack)
+    and if stack.fold is some(fold) {
+      every sector in 0..min(fold.next_sector, stack.sector_count(fold.trial)) {
+        files.get(Place { layer: base, slot: sector }) == contents(stack, files, base, sector)
+      }
+    }
+}
+
+// Replacing the manifest leaves the database and each remaining trial with the same contents, and
+// leaves a fold able to resume.
+pub spec fn keeps_contents(before: Stack, after: Stack, files: Files, except: Layer?) -> Bool {
+  if is_consistent(before, files) {
+    is_consistent(after, files) and every layer: Layer {
+      if layer != except
+          and (layer == base or (before.trials.has(layer) and after.trials.has(layer))) {
+        count = before.sector_count(shown_by(before, layer))
+        after.sector_count(shown_by(after, layer)) == count and every sector in 0..count {
+          contents(after, files, layer, sector) == contents(before, files, layer, sector)
+        }
+      }
+    }
+  }
+}
+
+// These slots of the trial's file hold what it shows for these sectors.
+pub spec fn holds_copies(
+  stack: Stack,
+  files: Files,
+  layer: Layer,
+  sectors: [Int],
+  slots: [Size],
+) -> Bool {
+  sectors.size == slots.size and every index, sector in sectors {
+    files.get(Place { layer, slot: slots[index] }) == contents(stack, files, layer, sector)
+  }
+}
+
+// A writer may write here, or cut this off its file, before it has replaced the manifest.
+pub spec fn is_spare(stack: Stack, place: Place) -> Bool {
+  if stack.trials.get(place.layer) is some(trial) {
+    return every _, own in trial.copies { own.slot != place.slot }
+  }
+
+  fold = stack.fold else return false
+  place.slot >= stack.base_slot_count
+    or (place.slot >= fold.next_sector and is_hidden(stack.trials, base, place.slot))
+}
+
+// Whatever a killed or failed command leaves in the spare places, every layer shows what it did,
+// and a fold can resume.
+pub proof fn spare_places_are_unseen(stack: Stack, was: Files, now: Files) {
+  require is_consistent(stack, was)
+  require every place: Place { is_spare(stack, place) or now.get(place) == was.get(place) }
+  claim every layer: Layer {
+    every sector in 0..stack.sector_count(shown_by(stack, layer)) {
+      if layer == base or stack.trials.has(layer) {
+        contents(stack, now, layer, sector) == contents(stack, was, layer, sector)
+      }
+    }
+  } by {
+    source_is_not_spare(stack, shown_by(stack, layer), sector)
+  }
+
+  claim is_consistent(stack, now)
 }

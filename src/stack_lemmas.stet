@@ -191,3 +191,47 @@ proof fn preserving_only_overlays(
     preserving_only_overlays(before, after, shielded, batch, trial.parent, sector)
   }
 }
+
+proof fn source_is_not_spare(stack: Stack, reader: Layer, sector: Int) {
+  require is_sound(stack), 0 <= sector < stack.sector_count(reader)
+  require stack.trials.has(reader) or stack.fold is none
+  decreases reader
+  claim source(stack.trials, reader, sector) is some(place) and not is_spare(stack, place)
+
+  if stack.trials.get(reader) is some(trial)
+      and trial.parent != base
+      and not trial.copies.has(sector) {
+    source_is_not_spare(stack, trial.parent, sector)
+  }
+}
+
+proof fn copies_keep_contents(
+  before: Stack,
+  after: Stack,
+  files: Files,
+  layer: Layer,
+  sectors: [Int],
+  slots: [Size],
+) {
+  require identical(after, Stack { ..before, trials: after.trials })
+  require differ_only_in(before.trials, after.trials, layer)
+  require after.trials[layer].sector_count == before.trials[layer].sector_count
+  require gains_copies(before.trials[layer], after.trials[layer], sectors, slots, true)
+  require holds_copies(before, files, layer, sectors, slots)
+  require if is_sound(before) { is_sound(after) }
+  claim keeps_contents(before, after, files, except: none)
+
+  prove every reader: Layer {
+    every sector: Int {
+      contents(after, files, reader, sector) == contents(before, files, reader, sector)
+    }
+  } by {
+    only_readers_of_the_copy_move(
+      before.trials,
+      after.trials,
+      layer,
+      shown_by(before, reader),
+      sector,
+    )
+  }
+}
