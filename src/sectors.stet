@@ -43,6 +43,11 @@ pub fn Batch.read_from(edit self, file: io.File, first_slot: Int, numbers: [Int]
 // that's needed.
 pub fn Batch.write_to(self, file: io.File, slots: [Size], kept_slots: Int) {
   require slots.size == @numbers.size
+  claim before io.File.resize(_, size) { size >= kept_slots * slot_size }
+
+  // It doesn't succeed until all that it wrote is synced.
+  claim if succeeds { io.File.sync returned _ and io.File.write_at never failed }
+  claim before io.File.write_at(_, _, _) { io.File.sync never called }
 
   // What a failed run added may never have reached the disk, and writing over it doesn't mend that.
   if file.size() > kept_slots * slot_size { file.resize(kept_slots * slot_size) }

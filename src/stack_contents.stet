@@ -99,6 +99,18 @@ pub spec fn is_spare(stack: Stack, place: Place) -> Bool {
     or (place.slot >= fold.next_sector and is_hidden(stack.trials, base, place.slot))
 }
 
+// It's safe to write these slots of the layer's file, and to cut it off after `kept` slots.
+pub spec fn only_loses_spare_places(
+  stack: Stack,
+  layer: Layer,
+  written: [Size],
+  kept: Int,
+) -> Bool {
+  every slot: Size {
+    if written.has(slot) or slot >= kept { is_spare(stack, Place { layer, slot }) }
+  }
+}
+
 // Whatever a killed or failed command leaves in the spare places, every layer shows what it did,
 // and a fold can resume.
 pub proof fn spare_places_are_unseen(stack: Stack, was: Files, now: Files) {

@@ -179,12 +179,7 @@ pub fn Store.fold_step(edit self, step_size: Int) {
       @shield(stack.base, numbers)
       proof stack.batch_is_kept(before, @stack, fold, numbers, before.sector_count(fold.trial))
     }
-    :overwrite(numbers) => {
-      file = io.open_to_write("{@folder}/{view.base_file_name}", create: false)
-      slots = numbers.map(number => Size(number))
-      @view(fold.trial).read(numbers).write_to(file, slots, @stack.base_slot_count)
-      @stack.record_folded(numbers)
-    }
+    :overwrite(numbers) => @overwrite(numbers)
     :finish => @stack.finish_fold(fold.trial)
   }
 
@@ -237,6 +232,30 @@ fn Store.check_sectors(self, layer: Layer, numbers: [Int]) {
   for chunk in numbers.chunks(2048) { _ = source.read(chunk) }
 }
 
+// Copies these sectors of the accepted trial to the database's file.
+fn Store.overwrite(edit self, numbers: [Int]) {
+  proved require @stack.fold is some(fold) and @stack.is_next_batch(fold, numbers)
+  proved require @stack.is_shielded(stack.base, numbers)
+  claim before Batch.write_to(_, _, written, kept) {
+    stack.only_loses_spare_places(old @stack, stack.base, written, kept)
+  }
+
+  // They count as folded only once what the trial shows for them is safely in their own slots.
+  claim before Stack.record_folded(layers, folded) {
+    last View.read(source, asked) returned read_batch
+      and source.layer == layers.database()
+      and asked == folded
+      and last Batch.write_to(batch, _, written, _) returned _
+      and batch == read_batch
+      and written.map(slot => Int(slot)) == folded
+  }
+
+  file = io.open_to_write("{@folder}/{view.base_file_name}", create: false)
+  slots = numbers.map(number => Size(number))
+  @view(@stack.database()).read(numbers).write_to(file, slots, @stack.base_slot_count)
+  @stack.record_folded(numbers)
+}
+
 // Lets these sectors change in `layer` without any trial above it seeing that. Only the trials that
 // lie directly on it need copies, since they hide it from the rest.
 fn Store.shield(edit self, layer: Layer, changing: [Int]) {
@@ -264,6 +283,17 @@ fn Store.preserve(edit self, layer: Layer, changing: [Int]) {
 
   claim every other: Layer { @stack.is_frozen(other) == (old @stack).is_frozen(other) }
 
+  // The slots that it records have been given what the trial shows for those sectors.
+  claim before Stack.record_preserved(_, gainer, recorded, slots) {
+    last View.read(source, asked) returned read_batch
+      and source.layer == gainer
+      and asked == recorded
+      and last Store.write(_, target, written) returned filled
+      and target == gainer
+      and written == read_batch
+      and filled == slots
+  }
+
   needed = @stack.trials[layer].to_preserve(changing)
   if needed.is_empty() { return }
   batch = @view(layer).read(needed)
@@ -277,6 +307,14 @@ fn Store.preserve(edit self, layer: Layer, changing: [Int]) {
 fn Store.write(self, layer: Layer, batch: Batch) -> List<Size> {
   claim if succeeds {
     @stack.trials.has(layer) and stack.are_free(@stack.trials[layer], result)
+  }
+
+  claim before Batch.write_to(_, _, written, kept) {
+    stack.only_loses_spare_places(@stack, layer, written, kept)
+  }
+
+  claim if succeeds {
+    last Batch.write_to(saved, _, written, _) returned _ and saved == batch and written == result
   }
 
   trial = @stack.trials[layer]

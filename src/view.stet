@@ -3,7 +3,7 @@ import io
 import ./sectors { Batch }
 import ./stack { Layer, Place, Stack }
 
-pub type View { stack: read Stack, layer: Layer, files: Map<Layer, io.File> }
+pub type View { stack: read Stack, pub readonly layer: Layer, files: Map<Layer, io.File> }
 
 pub const base_file_name = "database"
 pub const overlay_suffix = ".overlay"
