@@ -91,6 +91,18 @@ Accept is cli.Cli { step_size as "--step-size SECTORS" }
 // Returns what to print. Printing waits until the locks are gone, so that a slow pipe holds up no
 // other command.
 fn run(folder: Path, command: Command) -> Text {
+  // Only accept folds anything into the database.
+  claim if command is not :accept(_, _) {
+    stack.Stack.begin_fold never called and store.Store.fold_step never called
+  }
+
+  // A read doesn't take the writers' lock, and saves nothing.
+  claim if command is :tables(_) | :rows(_, _, _) | :changes(_, _) | :space {
+    store.open_to_write never called
+      and store.Store.commit never called
+      and io.open_to_write never called
+  }
+
   match command {
     :init(files) => init(folder, files)
     :tables(layer) => list_tables(folder, layer)

@@ -26,6 +26,12 @@ const checksum_size = 4
 pub const base_name = "base"
 
 pub type Store { folder: Path, generation: u64, pub readonly stack: Stack, _lock: io.Lock }
+  // A change isn't reported as done until it has been committed.
+  claim every pub method {
+    if succeeds and not identical(@stack, old @stack) {
+      last Store.commit(committed) returned _ and identical(committed.stack, @stack)
+    }
+  }
 
 // Makes a database with the tree's pages. The folder appears whole or not at all.
 pub fn create(folder: Path, contents: Tree) {
@@ -144,6 +150,10 @@ pub fn Store.discard(edit self, name: Str) {
 // Makes the database show the trial's rows, unless it's already been accepted. `fold_step` then
 // moves them into the database's file.
 pub fn Store.accept(edit self, name: Str, may_overwrite: Bool) {
+  claim before Stack.begin_fold(layers, accepted) {
+    (may_overwrite or not layers.is_outdated(accepted)) and Store.check_fold(_, accepted) returned _
+  }
+
   layer = @trial(name)
   if @stack.fold is some(fold) {
     if fold.trial == layer { return }
@@ -326,6 +336,13 @@ fn Store.write(self, layer: Layer, batch: Batch) -> List<Size> {
 
 // Nothing that was written counts until this replaces the manifest.
 fn Store.commit(edit self) {
+  claim if succeeds {
+    last encode_manifest(_, layers) returned encoded
+      and identical(layers, @stack)
+      and last io.save(_, saved) returned _
+      and saved == encoded
+  }
+
   @generation += 1
   io.save("{@folder}/{manifest_name}", encode_manifest(@generation, @stack))
   @retire_old_manifest()
