@@ -239,6 +239,24 @@ test "a new price takes one sector, and a trial with its own copy is preserved n
   })
 }
 
+// Each trial's name, what it's on, how many sectors it has and how many of those were preserved.
+fn sector_counts() -> List<Text> {
+  overlay("space").lines()[2..].map(line => line.words().list()[..4].join(" "))
+}
+
+test "a trial that's shielded by the one under it is preserved nothing" with scenarios {
+  with_catalog(() => {
+    run_all(["start sale", "start lower", "start middle --on lower", "start upper --on middle"])
+    run_all(["put sale items a --set price=9.75", "accept sale"])
+    expect sector_counts() == ["lower base 1 1", "middle lower 0 0", "upper middle 0 0"]
+    run_all(["put lower items a --set price=9.25"])
+    expect sector_counts() == ["lower base 1 0", "middle lower 1 1", "upper middle 0 0"]
+    run_all(["discard lower"])
+    expect sector_counts() == ["middle base 1 1", "upper middle 0 0"]
+    expect overlay("rows upper items") == items
+  })
+}
+
 test "discarding a trial removes its file, and the trial on it keeps its rows" with scenarios {
   with_catalog(() => {
     run_all(["start lower", "put lower items a --set price=1", "start upper --on lower"])

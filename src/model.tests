@@ -4,6 +4,7 @@ import random
 import system { FakeDisk }
 import unix
 import ./rows
+import ./sector_model { SectorModel, payloads_of }
 import ./stack { Stack }
 import ./store { Store }
 import ./tree { Tree }
@@ -44,27 +45,35 @@ fn edit_rows(edit database: Store, edit model: Model, edit rng: random.Rng, name
   )
 }
 
-fn act(edit database: Store, edit model: Model, edit rng: random.Rng) {
+fn act(edit database: Store, edit model: Model, edit stored: SectorModel, edit rng: random.Rng) {
   name = names[rng.below(names.size)]
   if database.stack.fold is some(fold) and rng.below(3) > 0 {
     accepted = copy database.stack.trials[fold.trial].name
-    database.fold_step(1 + rng.below(60))
+    step_size = 1 + rng.below(60)
+    database.fold_step(step_size)
+    stored.fold_step(step_size)
     if database.stack.fold is none { _ = model.swap_remove(accepted) }
   } else if not model.has(name) {
     parent = model.keys()[rng.below(model.size)]
     database.start(name, parent)
+    stored.start(name, parent)
     model[name] = copy model[parent]
   } else if not database.stack.is_frozen(database.layer(name)) {
     match rng.below(8) {
       0 => {
         database.discard(name)
+        stored.discard(name)
         _ = model.swap_remove(name)
       }
       1 | 2 if database.stack.fold is none => {
         database.accept(name, true)
+        stored.accept(name)
         model["base"] = copy model[name]
       }
-      else => edit_rows(edit database, edit model, edit rng, name)
+      else => {
+        edit_rows(edit database, edit model, edit rng, name)
+        stored.record_edit(name, payloads_of(database, name))
+      }
     }
   }
 }
@@ -94,15 +103,16 @@ fn check_preserved(before: Stack, after: Stack) {
   }
 }
 
-test "every layer shows what a full copy would" (seed: u32) {
+test "every layer shows what a full copy would, and stores only what it must" (seed: u32) {
   set_time_limit(120s)
   store.create("db", Tree.empty())
   var database = store.open_to_write("db"), rng = random.new(seed)
   var model: Model = Map.of_pairs([("base", Map())])
+  var stored = SectorModel(payloads_of(database, "base"))
   for _ in 0..80 {
     before = copy database.stack
     file = io.read("db/database")
-    act(edit database, edit model, edit rng)
+    act(edit database, edit model, edit stored, edit rng)
 
     reader = store.open_to_read("db")
     for name, expected in model { expect reader.shown(name) == expected }
@@ -113,6 +123,7 @@ test "every layer shows what a full copy would" (seed: u32) {
       model.keys()[rng.below(model.size)],
     )
     check_preserved(before, reader.stack)
+    stored.check(reader)
     if before.fold is none { expect io.read("db/database") == file }
   }
 }

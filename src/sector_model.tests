@@ -1,0 +1,120 @@
+// A plain model of the layers, in which each one is a full copy of its sectors. It says which of
+// those a trial should have stored, and shares no code with src/stack.stet.
+import ./sectors
+import ./store { Store }
+
+pub type Payloads = List<List<u8>>
+
+pub data ModelLayer {
+  parent: Text = "",
+  shown: Payloads,
+  own: Map<Int, Bool> = Map(),  // whether each sector that it stores was preserved for it
+}
+
+// `layers` are in the order that they began, and "base" is the database's file.
+pub data SectorModel {
+  layers: Map<Text, ModelLayer>,
+  accepted: Text? = none,
+  unfolded: List<Int> = [],
+}
+
+pub fn payloads_of(database: Store, name: Str) -> Payloads {
+  view = database.view(database.layer(name))
+  bytes = view.read(List.filled_by(view.page_count() * sectors.per_page, it => it)).payloads
+  bytes.chunks(sectors.payload_size).map(payload => copy payload)
+}
+
+pub fn SectorModel.new(take shown: Payloads) -> SectorModel {
+  SectorModel { layers: Map.of_pairs([("base", ModelLayer { shown })]) }
+}
+
+// The layer that a command reads by this name.
+pub fn SectorModel.resolved(self, name: Text) -> Text {
+  if name == "base" and @accepted is some(trial) { trial } else { name }
+}
+
+pub fn SectorModel.start(edit self, name: Text, on: Text) {
+  parent = @resolved(on)
+  @layers[name] = ModelLayer { ..@layers[parent], parent, own: Map() }
+}
+
+// The tree decides what an edit's bytes are, so the model is told.
+pub fn SectorModel.record_edit(edit self, name: Text, take now: Payloads) {
+  changed = all_sectors(now).filter(sector => @layers[name].shown.get(sector) != now[sector])
+  _ = @preserve_above(name, changed)
+  edit layer = @layers[name]
+  for sector in changed { layer.own[sector] = false }
+  layer.shown = now
+}
+
+pub fn SectorModel.discard(edit self, name: Text) {
+  _ = @preserve_above(name, @layers[name].own.keys())
+  @remove(name, copy @layers[name].parent)
+}
+
+pub fn SectorModel.accept(edit self, name: Text) {
+  @accepted = name
+  trials = @frozen()
+  @unfolded = all_sectors(@layers[name].shown)
+    .filter(sector => trials.any(trial => @layers[trial].own.has(sector)))
+}
+
+pub fn SectorModel.fold_step(edit self, step_size: Int) {
+  name = copy @accepted else panic("a fold is under way")
+  batch = copy @unfolded.first_items(step_size)
+  if batch.is_empty() {
+    @layers["base"] = ModelLayer { ..@layers[name], parent: "", own: Map() }
+    @remove(name, "base")
+    @accepted = none
+  } else if not @preserve_above("base", batch) {
+    @unfolded.remove_range(0, batch.size)
+  }
+}
+
+// The accepted trial and those under it.
+pub fn SectorModel.frozen(self) -> List<Text> {
+  var trials = List<Text>(), next = @resolved("base")
+  while next != "base" {
+    trials.push(next)
+    next = @layers[next].parent
+  }
+
+  trials
+}
+
+// Every layer has the model's bytes, and every trial stores the model's sectors and no others.
+pub fn SectorModel.check(self, database: Store) {
+  expect database.stack.trials.size == @layers.size - 1
+  for name, layer in @layers {
+    expect payloads_of(database, name) == @layers[@resolved(name)].shown
+    if name == "base" { continue }
+
+    copies = database.stack.trials[database.layer(name)].copies
+    expect Map.of_pairs(copies.map((sector, own) => (sector, own.is_preserved))) == layer.own
+    expect database.file_size(database.layer(name)) <= 2 * copies.size * sectors.slot_size
+  }
+}
+
+// Returns whether any trial needed a copy.
+fn SectorModel.preserve_above(edit self, name: Text, changing: [Int]) -> Bool {
+  var has_copied = false
+  for _, edit layer in @layers {
+    for sector in changing {
+      if layer.parent == name and sector < layer.shown.size and not layer.own.has(sector) {
+        layer.own[sector] = true
+        has_copied = true
+      }
+    }
+  }
+
+  has_copied
+}
+
+fn SectorModel.remove(edit self, name: Text, new_parent: Text) {
+  @layers.retain((other, _) => other != name)
+  for _, edit layer in @layers {
+    if layer.parent == name { layer.parent = new_parent }
+  }
+}
+
+fn all_sectors(shown: Payloads) -> List<Int> { List.filled_by(shown.size, it => it) }
