@@ -20,6 +20,8 @@
 ## Other rules
 - A trial is a snapshot. Later edits of the layer under it, and trials accepted later, don't show in
   it. So `changes` against a layer that has them lists them too, in reverse.
+- `accept` needs `--overwrite` unless the database is as the trial once was: as the database was when
+  the lowest trial under it began, or after some of the edits that led from there to the trial.
 - A trial on one that's discarded or accepted keeps its rows, and moves down.
 - The database shows a trial's rows from the moment that `accept` begins folding, which can't be
   undone. It doesn't begin if a sector that it would copy is damaged.

@@ -363,6 +363,14 @@ test "a trial doesn't undo an accepted one unless it's told to" with scenarios {
   })
 }
 
+test "a trial that went on from an accepted snapshot of it undoes nothing" with scenarios {
+  with_catalog(() => {
+    run_all(["start sale", "put sale items a --set price=9.75", "start snapshot --on sale"])
+    run_all(["put sale items z", "accept snapshot", "accept sale"])
+    expect overlay("rows base items") == "{repriced}z,,\n"
+  })
+}
+
 fn numbered_items(first: Int, end: Int, price: Str) -> Text {
   lines = List.filled_by(end - first, n => "{(first + n).zero_pad(3)},{"k".repeat(200)},{price}\n")
   "sku,kind,price\n" + lines.join("")

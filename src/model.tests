@@ -1,4 +1,5 @@
 // Runs random work on the engine, and on a model in which every trial is a full copy of the rows.
+import error
 import io
 import random
 import system { FakeDisk }
@@ -66,7 +67,9 @@ fn act(edit database: Store, edit model: Model, edit stored: SectorModel, edit r
         _ = model.swap_remove(name)
       }
       1 | 2 if database.stack.fold is none => {
-        database.accept(name, true)
+        would_undo = stored.would_undo(name)
+        if would_undo { expect database.accept(name, false) fails error.Error { .. } }
+        database.accept(name, would_undo)
         stored.accept(name)
         model["base"] = copy model[name]
       }

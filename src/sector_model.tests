@@ -9,6 +9,7 @@ pub data ModelLayer {
   parent: Text = "",
   shown: Payloads,
   own: Map<Int, Bool> = Map(),  // whether each sector that it stores was preserved for it
+  history: List<Int> = [0],  // numbers the states that it has been through, from the database's on
 }
 
 // `layers` are in the order that they began, and "base" is the database's file.
@@ -16,6 +17,7 @@ pub data SectorModel {
   layers: Map<Text, ModelLayer>,
   accepted: Text? = none,
   unfolded: List<Int> = [],
+  edit_count: Int = 0,
 }
 
 pub fn payloads_of(database: Store, name: Str) -> Payloads {
@@ -42,7 +44,9 @@ pub fn SectorModel.start(edit self, name: Text, on: Text) {
 pub fn SectorModel.record_edit(edit self, name: Text, take now: Payloads) {
   changed = all_sectors(now).filter(sector => @layers[name].shown.get(sector) != now[sector])
   _ = @preserve_above(name, changed)
+  @edit_count += 1
   edit layer = @layers[name]
+  if not changed.is_empty() { layer.history.push(@edit_count) }
   for sector in changed { layer.own[sector] = false }
   layer.shown = now
 }
@@ -50,6 +54,11 @@ pub fn SectorModel.record_edit(edit self, name: Text, take now: Payloads) {
 pub fn SectorModel.discard(edit self, name: Text) {
   _ = @preserve_above(name, @layers[name].own.keys())
   @remove(name, copy @layers[name].parent)
+}
+
+// Whether the database is in a state that this trial didn't come from.
+pub fn SectorModel.would_undo(self, name: Text) -> Bool {
+  not @layers[name].history.has(@layers["base"].history[0])
 }
 
 pub fn SectorModel.accept(edit self, name: Text) {
@@ -63,7 +72,11 @@ pub fn SectorModel.fold_step(edit self, step_size: Int) {
   name = copy @accepted else panic("a fold is under way")
   batch = copy @unfolded.first_items(step_size)
   if batch.is_empty() {
-    @layers["base"] = ModelLayer { ..@layers[name], parent: "", own: Map() }
+    @layers["base"] = ModelLayer {
+      shown: @layers[name].shown,
+      history: @layers[name].history.last_items(1),
+    }
+
     @remove(name, "base")
     @accepted = none
   } else if not @preserve_above("base", batch) {
@@ -88,6 +101,10 @@ pub fn SectorModel.check(self, database: Store) {
   for name, layer in @layers {
     expect payloads_of(database, name) == @layers[@resolved(name)].shown
     if name == "base" { continue }
+
+    if @accepted is none {
+      expect database.stack.is_outdated(database.layer(name)) == @would_undo(name)
+    }
 
     copies = database.stack.trials[database.layer(name)].copies
     expect Map.of_pairs(copies.map((sector, own) => (sector, own.is_preserved))) == layer.own

@@ -22,7 +22,7 @@ pub data Trial {
   sector_count: Int,  // how many sectors the trial shows, whether or not they're its own
   copies: Map<Int, SectorCopy> = Map(),
   version: Version,
-  origins: List<Version>,  // what each layer under it showed when the next one up began
+  origins: List<Version>,  // the versions that it came from, if other layers showed them too
 }
 
 pub type Trials = Map<Layer, Trial>
@@ -320,7 +320,11 @@ pub fn Stack.record_edit(
   claim every files: Files { keeps_contents(old self, self, files, except: layer) }
 
   @last_id += 1
+  is_shared = @is_version_shared(layer)
   edit trial = @trials[layer]
+
+  // A trial that shows this version may be accepted, and this one wouldn't undo that.
+  if is_shared { _ = trial.origins.push_unique(trial.version) }
   trial.version = @last_id
   trial.add_copies(sectors, slots, false)
   trial.sector_count = sector_count
@@ -536,6 +540,12 @@ pub fn Stack.finish_fold(edit self, layer: Layer) {
   @base_sector_count = @trials[layer].sector_count
   @base_version = @trials[layer].version
   remove(edit @trials, layer, base)
+}
+
+fn Stack.is_version_shared(self, layer: Layer) -> Bool {
+  version = @trials[layer].version
+  version == @base_version
+    or @trials.any((other, trial) => other != layer and trial.version == version)
 }
 
 fn remove(edit trials: Trials, layer: Layer, new_parent: Layer) {
