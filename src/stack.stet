@@ -45,6 +45,10 @@ pub type Stack {
     0 <= trial.parent < layer <= @last_id and (trial.parent == base or @trials.has(trial.parent))
   }
 
+  claim every method except [record_edit, finish_fold] {
+    keeps_history(old self, self, except: none)
+  }
+
   // This is about changes and not values, since every read of the manifest would have to test it.
   claim every method {
     if is_sound(old self) { is_sound(self) }
@@ -115,6 +119,12 @@ pub fn Stack.start(edit self, name: Str, parent: Layer) -> Layer {
   claim @trials[result].name == name and @trials[result].parent == parent
   claim every other: Layer {
     other == result or identical(@trials.get(other), (old @trials).get(other))
+  }
+
+  // It has seen what its parent has, and no more.
+  claim @version_of(result) == (old self).version_of(parent)
+  claim every version: Version {
+    @has_seen(result, version) == (old self).has_seen(parent, version)
   }
 
   // It copies nothing, and shows just what its parent does.
@@ -306,6 +316,15 @@ pub fn Stack.record_edit(
   claim gains_copies((old @trials)[layer], @trials[layer], sectors, slots, false)
   claim @trials[layer].sector_count == sector_count
 
+  // No other layer has seen this edit, and the trial has seen as much of the others as it had.
+  claim keeps_history(old self, self, except: layer)
+  claim every other: Layer {
+    if other != layer and is_sound(old self) {
+      not @has_seen(other, @version_of(layer))
+        and @has_seen(layer, @version_of(other)) == (old self).has_seen(layer, @version_of(other))
+    }
+  }
+
   // Every other layer reads each of its sectors from where it did.
   claim every reader: Layer {
     every sector: Int {
@@ -425,8 +444,34 @@ pub spec fn overlaid(trials: Trials, layer: Layer, first: Int, end: Int) -> [Int
   range_list(first, end).filter(sector => source(trials, layer, sector)?.layer != base)
 }
 
+pub spec fn Stack.version_of(self, layer: Layer) -> Version {
+  @trials.get(layer)?.version else @base_version
+}
+
+// Whether the layer shows this version, or came from it by edits.
+pub spec fn Stack.has_seen(self, layer: Layer, version: Version) -> Bool {
+  @version_of(layer) == version or (@trials.has(layer) and @trials[layer].origins.has(version))
+}
+
+// The database and each remaining trial have their versions, and have seen the same ones.
+pub spec fn keeps_history(before: Stack, after: Stack, except: Layer?) -> Bool {
+  every layer: Layer {
+    if layer != except and remains(before, after, layer) {
+      after.version_of(layer) == before.version_of(layer) and every version: Version {
+        after.has_seen(layer, version) == before.has_seen(layer, version)
+      }
+    }
+  }
+}
+
+spec fn remains(before: Stack, after: Stack, layer: Layer) -> Bool {
+  layer == base or (before.trials.has(layer) and after.trials.has(layer))
+}
+
 // Whether the database has taken edits that the trial never saw, which accepting it would undo.
 pub fn Stack.is_outdated(self, layer: Layer) -> Bool {
+  claim result == not @has_seen(layer, @version_of(base))
+
   trial = @trials[layer]
   trial.version != @base_version and not trial.origins.has(@base_version)
 }
@@ -518,6 +563,10 @@ pub fn Stack.finish_fold(edit self, layer: Layer) {
   proved require @fold is some(fold) and @is_done(fold)
   claim is_removal(old @trials, @trials, layer, base) and @fold is none
   claim @base_sector_count == (old @trials)[layer].sector_count
+
+  // Just the trials that never showed what this one did are outdated now.
+  claim @version_of(base) == (old self).version_of(layer)
+  claim keeps_history(old self, self, except: base)
 
   // Whoever now reads from another place used to read what the accepted trial did.
   claim every reader: Layer {

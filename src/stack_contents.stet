@@ -1,13 +1,21 @@
 // What the manifest's changes mean for the contents of the files. Only proofs use this.
 part of stack
 
-// No two sectors share a slot, and no layer shows a sector that isn't kept anywhere.
+// No two sectors share a slot, no layer shows a sector that isn't kept anywhere, and no layer has
+// seen the next version.
 pub spec fn is_sound(stack: Stack) -> Bool {
   0 <= stack.base_sector_count <= stack.base_slot_count
     and (every _, trial in stack.trials { has_distinct_slots(trial) and is_backed(stack, trial) })
+    and has_only_past_versions(stack)
     and if stack.fold is some(fold) {
       stack.trials.has(fold.trial) and 0 <= fold.next_sector <= stack.base_slot_count
     }
+}
+
+spec fn has_only_past_versions(stack: Stack) -> Bool {
+  stack.base_version <= stack.last_id and every _, trial in stack.trials {
+    trial.version <= stack.last_id and every origin in trial.origins { origin <= stack.last_id }
+  }
 }
 
 spec fn has_distinct_slots(trial: Trial) -> Bool {
@@ -64,8 +72,7 @@ pub spec fn is_consistent(stack: Stack, files: Files) -> Bool {
 pub spec fn keeps_contents(before: Stack, after: Stack, files: Files, except: Layer?) -> Bool {
   if is_consistent(before, files) {
     is_consistent(after, files) and every layer: Layer {
-      if layer != except
-          and (layer == base or (before.trials.has(layer) and after.trials.has(layer))) {
+      if layer != except and remains(before, after, layer) {
         count = before.sector_count(shown_by(before, layer))
         after.sector_count(shown_by(after, layer)) == count and every sector in 0..count {
           contents(after, files, layer, sector) == contents(before, files, layer, sector)

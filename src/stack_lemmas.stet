@@ -109,6 +109,9 @@ spec fn is_removal(before: Trials, after: Trials, layer: Layer, new_parent: Laye
     and every other, trial in after {
       identical(trial.copies, before[other].copies)
         and trial.sector_count == before[other].sector_count
+        and trial.name == before[other].name
+        and trial.version == before[other].version
+        and trial.origins == before[other].origins
         and trial.parent
           == if before[other].parent == layer { new_parent } else { before[other].parent }
     }
