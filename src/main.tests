@@ -1,9 +1,12 @@
 // These tests run the real main on a simulated machine.
+import random
+import shlex
 import tasks
 import server/scenarios {
   CommandResult, check_all_or_nothing, check_concurrent, power_loss, read_file_bytes, run_command,
   write_file,
 }
+import ./table_model { Refusal, Tables }
 
 const items = "sku,kind,price\na,tool,9.50\nb,toy,4.00\nc,tool,20\n"
 
@@ -444,5 +447,43 @@ test "reads and an edit go on beside a fold" with scenarios {
     expect printed[1] == before or printed[1] == shown
     expect printed[2] == before
     expect overlay("rows base items") == shown and overlay("rows busy items") == "{busy}z,,\n"
+  })
+}
+
+// Runs a command, which has to print what the model does, or else be refused for the same reason.
+fn check_command(words: [Text], input: Str, model: fn() -> Text fails Refusal) {
+  result = run_command("db {shlex.join(words.map(word => word[..]))}", input: input)
+  printed = model() catch refused {
+    expect (result.exit_code, result.stdout) == (1, "")
+    expect result.stderr.first_bytes(9 + refused.start.size) == "overlay: {refused.start}"
+    return
+  }
+
+  expect result == CommandResult { stdout: printed }
+}
+
+test "the commands for tables agree with plain maps" (seed: u32) with scenarios {
+  set_time_limit(120s)
+  var rng = random.new(seed), model: Tables = Map()
+  scenarios.run(main, autostart: false, () => {
+    run_all(["init", "start sale"])
+    for _ in 0..40 {
+      name = table_model.random_table(edit rng)
+      change = table_model.random_edit(edit rng, name)
+      (words, input) = change.command("sale", name)
+      check_command(words, input, () => {
+        (after, printed) = change.applied(copy model, name)
+        model = after
+        printed
+      })
+
+      for conditions in [[], table_model.random_fields(edit rng, name, 1 + rng.below(2))] {
+        check_command(
+          ["rows", "sale", name] + table_model.options("--where", conditions),
+          "",
+          () => table_model.listing(model, name, conditions),
+        )
+      }
+    }
   })
 }
