@@ -204,7 +204,10 @@ fn delete(folder: Path, trial: Name, table_name: Name, conditions: [Field]) -> T
 fn list_changes(folder: Path, trial: Name, against: Name?) -> Text {
   database = store.open_to_read(folder)
   after = database.layer(trial)
-  before = database.layer(against else database.parent_name(after))
+
+  // During a fold the database is read through a trial, whose parent isn't the database's.
+  below = if trial == store.base_name { store.base_name } else { database.parent_name(after) }
+  before = database.layer(against else below)
   tables.list_changes(Tree.over(database.view(before)), Tree.over(database.view(after)))
 }
 

@@ -2,10 +2,13 @@
 import random
 import shlex
 import tasks
+import unix
 import server/scenarios {
-  CommandResult, check_all_or_nothing, check_concurrent, power_loss, read_file_bytes, run_command,
-  write_file,
+  CommandResult, check_all_or_nothing, check_concurrent, main_host, power_loss, read_file_bytes,
+  run_command, write_file,
 }
+import ./command_model { Model }
+import ./sector_model { Payloads }
 import ./table_model { Refusal, Tables }
 
 const items = "sku,kind,price\na,tool,9.50\nb,toy,4.00\nc,tool,20\n"
@@ -332,6 +335,13 @@ test "a paused fold shows the trial's rows, and holds the trials that it reads f
   })
 }
 
+test "the database has no changes of its own, even during a fold" with scenarios {
+  with_catalog(() => {
+    run_all(["start lower", "start sale --on lower", "put sale items z", "accept sale --steps 0"])
+    expect overlay("changes base") == ""
+  })
+}
+
 test "a damaged trial isn't accepted" with scenarios {
   with_catalog(() => {
     run_all(["start sale", "put sale items a --set price=9.75"])
@@ -483,6 +493,58 @@ test "the commands for tables agree with plain maps" (seed: u32) with scenarios 
           "",
           () => table_model.listing(model, name, conditions),
         )
+      }
+    }
+  })
+}
+
+// No command prints these, so it opens a copy of the database.
+fn payloads_of(layer: Str) -> Payloads {
+  disk = main_host().edit_disk(disk => copy disk)
+  with Fs, Disk, FileInfo, FileControl = take disk, Process = unix.FakeProcess.new() {
+    sector_model.payloads_of(store.open_to_read("db"), layer) catch e { panic("{e}") }
+  }
+}
+
+fn database_files() -> Map<Text, List<u8>> {
+  main_host()
+    .edit_disk(disk => Map.of_pairs(disk.files.map((path, bytes) => (copy path, copy bytes))))
+}
+
+fn file_size(layer: Str) -> Int {
+  start = if layer == "base" { "db/database" } else { "db/{layer}." }
+  database_files().map((path, bytes) => if path.starts_with(start) { bytes.size } else { 0 }).sum()
+}
+
+test "every command agrees with a model that copies the database for each trial" (seed: u32)
+    with scenarios {
+  set_time_limit(120s)
+  var rng = random.new(seed)
+  first_rows = table_model.random_rows(edit rng, "items", 20)
+  scenarios.run(main, autostart: false, () => {
+    write_file("items.csv", table_model.csv_text("items", first_rows))
+    run_all(["init items.csv"])
+    (tables, _) = table_model.TableEdit.load(first_rows).applied(Map(), "items")
+    var model = Model(tables, payloads_of("base"))
+    for _ in 0..50 {
+      action = model.random_action(edit rng)
+      file = read_file_bytes("db/database")
+      (words, input) = action.command()
+      check_command(words, input, () => model.apply(action, payloads_of))
+      if action is not :accept(_, _, _, _) { expect read_file_bytes("db/database") == file }
+
+      expect overlay("space").lines().map(line => line.words().list().join(" "))
+        == model.space(file_size)
+      for layer, shown in model.tables {
+        name = table_model.random_table(edit rng)
+        check_command(["rows", layer, name], "", () => table_model.listing(shown, name, []))
+      }
+    }
+
+    for layer, shown in model.tables {
+      expect overlay("tables {layer}") == shown.keys().sorted().map(name => "{name}\n").join("")
+      for name, _ in shown {
+        expect overlay("rows {layer} {name}") == table_model.listing(shown, name, [])
       }
     }
   })

@@ -185,6 +185,26 @@ pub fn listing(tables: Tables, table_name: Text, conditions: [Field]) -> Text {
   csv_text(table_name, selected(rows, table_name, conditions))
 }
 
+// What `changes` prints.
+pub fn changes(before: Tables, after: Tables) -> Text {
+  var lines = ""
+  for name in columns_of.keys().sorted() {
+    if before.has(name) != after.has(name) {
+      lines.add("{if before.has(name) { "-" } else { "+" }} {name}: {csv_line(columns_of[name])}")
+    }
+
+    was: Map<Text, Row> = before.get(name) else Map()
+    now: Map<Text, Row> = after.get(name) else Map()
+    for key in Set.of(was.keys() + now.keys()).keys().sorted() {
+      if was.get(key) == now.get(key) { continue }
+      if was.get(key) is some(row) { lines.add("- {name}: {csv_line(row)}") }
+      if now.get(key) is some(row) { lines.add("+ {name}: {csv_line(row)}") }
+    }
+  }
+
+  lines
+}
+
 fn selected(rows: Map<Text, Row>, table_name: Text, conditions: [Field]) -> List<Row> {
   var found = rows.values().sorted_by(row => copy row[0].bytes)
   for (column, value) in conditions {

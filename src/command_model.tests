@@ -1,0 +1,161 @@
+// A plain model of the whole program, in which each trial is a full copy of the tables, and random
+// commands for it.
+import random { Rng }
+import ./sector_model { Payloads, SectorModel }
+import ./table_model { Refusal, TableEdit, Tables, pick }
+
+pub type Action =
+  | start(trial: Text, on: Text)
+  | change(trial: Text, table_name: Text, TableEdit)
+  | changes(trial: Text, against: Text?)
+  | accept(trial: Text, may_overwrite: Bool, steps: Int?, step_size: Int)
+  | discard(trial: Text)
+
+pub data Model { tables: Map<Text, Tables>, stored: SectorModel }
+
+pub fn Model.new(take tables: Tables, take payloads: Payloads) -> Model {
+  Model { tables: Map.of_pairs([("base", tables)]), stored: SectorModel(payloads) }
+}
+
+const names: List<Text> = ["a", "b", "c", "d"]
+
+// Most actions name layers that they can be used on.
+pub fn Model.random_action(self, edit rng: Rng) -> Action {
+  is_careless = rng.below(10) == 0
+  trial = if is_careless { pick(edit rng, names + ["base"]) } else { pick(edit rng, names) }
+  layer = pick(edit rng, if rng.below(20) == 0 { names } else { @tables.keys() })
+  if @stored.accepted is some(accepted) and rng.below(4) == 0 {
+    return random_accept(edit rng, accepted)
+  }
+
+  if not is_careless and not @tables.has(trial) { return :start(trial, layer) }
+  match rng.below(20) {
+    0 => :start(trial, layer)
+    1 | 2 => :discard(trial)
+    3..=5 => random_accept(edit rng, trial)
+    6..=8 => :changes(trial, if rng.below(2) == 0 { layer } else { none })
+    else => {
+      name = table_model.random_table(edit rng)
+      :change(trial, name, table_model.random_edit(edit rng, name))
+    }
+  }
+}
+
+fn random_accept(edit rng: Rng, trial: Text) -> Action {
+  steps: Int? = if rng.below(2) == 0 { rng.below(5) } else { none }
+  :accept(trial, rng.below(2) == 0, steps, 1 + rng.below(30))
+}
+
+// The command's arguments, and its standard input.
+pub fn Action.command(self) -> (List<Text>, Text) {
+  match self {
+    :start(trial, on) => (["start", trial, "--on", on], "")
+    :change(trial, name, change) => change.command(trial, name)
+    :changes(trial, none) => (["changes", trial], "")
+    :changes(trial, some(layer)) => (["changes", trial, "--against", layer], "")
+    :discard(trial) => (["discard", trial], "")
+    :accept(trial, may_overwrite, steps, step_size) => {
+      var words: List<Text> = ["accept", trial, "--step-size", "{step_size}"]
+      if may_overwrite { words.push("--overwrite") }
+      if steps is some(count) { words += ["--steps", "{count}"] }
+      (words, "")
+    }
+  }
+}
+
+// Returns what the command prints. `payloads_of` reads a trial's sectors after the real edit.
+pub fn Model.apply(edit self, action: Action, payloads_of: fn(Str) -> Payloads) -> Text {
+  match action {
+    :start(trial, on) => {
+      if @tables.has(trial) { fail Refusal { start: "the name {trial} is taken" } }
+      @tables[trial] = @shown(on)
+      @stored.start(trial, on)
+      "started {trial} on {on}\n"
+    }
+    :change(trial, name, change) => {
+      @check_editable(trial)
+      (after, printed) = change.applied(@shown(trial), name)
+      @tables[trial] = after
+      @stored.record_edit(trial, payloads_of(trial))
+      printed
+    }
+    :changes(trial, against) => {
+      after = @shown(trial)
+      below = if trial == "base" { "base" } else { copy @stored.layers[trial].parent }
+      table_model.changes(@shown(against else below), after)
+    }
+    :accept(trial, may_overwrite, steps, step_size) => {
+      @accept(trial, may_overwrite)
+      @fold(trial, steps, step_size)
+    }
+    :discard(trial) => {
+      @check_editable(trial)
+      _ = @tables.swap_remove(trial)
+      @stored.discard(trial)
+      "discarded {trial}\n"
+    }
+  }
+}
+
+// The words of each line that `space` prints, given the size of each layer's file.
+pub fn Model.space(self, file_size: fn(Str) -> Int) -> List<Text> {
+  var lines: List<Text> = ["layer on sectors preserved file bytes"]
+  for name, layer in @stored.layers {
+    counts = if name == "base" {
+      "- {layer.shown.size.with_commas()} -"
+    } else {
+      preserved = layer.own.count((_, is_preserved) => is_preserved)
+      "{layer.parent} {layer.own.size.with_commas()} {preserved.with_commas()}"
+    }
+
+    lines.push("{name} {counts} {file_size(name).with_commas()}")
+  }
+
+  if @fold_status() is some(status) { lines.push(status) }
+  lines
+}
+
+fn Model.accept(edit self, trial: Text, may_overwrite: Bool) {
+  @check_trial(trial)
+  if @stored.accepted == trial { return }
+  if @stored.accepted is some(other) { fail Refusal { start: "finish accepting {other} first" } }
+  if @stored.would_undo(trial) and not may_overwrite {
+    fail Refusal { start: "accepting {trial} would undo" }
+  }
+
+  @tables["base"] = @shown(trial)
+  @stored.accept(trial)
+}
+
+fn Model.fold(edit self, trial: Text, steps: Int?, step_size: Int) -> Text {
+  var taken = 0
+  while @fold_status() is some(status) {
+    if taken == steps { return "{status}\n" }
+    @stored.fold_step(step_size)
+    taken += 1
+  }
+
+  _ = @tables.swap_remove(trial)
+  "accepted {trial}\n"
+}
+
+fn Model.fold_status(self) -> Text? {
+  left = @stored.unfolded.size.with_noun("sector", "sectors")
+  "{try @stored.accepted} is accepted, with {left} left to fold. Accept it again to go on"
+}
+
+fn Model.shown(self, layer: Text) -> Tables {
+  @tables.get(layer) else fail Refusal { start: "there's no trial {layer}" }
+}
+
+fn Model.check_trial(self, name: Text) {
+  if name == "base" { fail Refusal { start: "the database only changes when" } }
+  _ = @shown(name)
+}
+
+fn Model.check_editable(self, name: Text) {
+  @check_trial(name)
+  if @stored.frozen().has(name) {
+    fail Refusal { start: "finish accepting {@stored.resolved("base")} first" }
+  }
+}
