@@ -5,11 +5,13 @@ import tasks
 import unix
 import server/scenarios {
   CommandResult, check_all_or_nothing, check_concurrent, main_host, power_loss, read_file_bytes,
-  run_command, write_file,
+  remove_file, run_command, write_file,
 }
 import ./command_model { Model }
+import ./damage { Damage }
 import ./sector_model { Payloads }
 import ./table_model { Refusal, Tables }
+import ./view
 
 const items = "sku,kind,price\na,tool,9.50\nb,toy,4.00\nc,tool,20\n"
 
@@ -82,7 +84,7 @@ test "whatever fails, a database is made whole or not at all" with scenarios {
   with_catalog(() => check_all_or_nothing("new init items.csv", reads: ["new rows base items"]))
 }
 
-fn damage(path: Str, at: Int) {
+fn flip_bit(path: Str, at: Int) {
   var contents = read_file_bytes(path) else panic("the file is there")
   contents[at] ^= 1
   write_file(path, contents)
@@ -90,9 +92,9 @@ fn damage(path: Str, at: Int) {
 
 test "damage is reported" with scenarios {
   with_catalog(() => {
-    damage("db/database", 4000)
+    flip_bit("db/database", 4000)
     expect refusal("rows base items") == `"db/database" is damaged: sector 7 fails its checksum`
-    damage("db/manifest", 9)
+    flip_bit("db/manifest", 9)
     expect refusal("rows base items") == "the manifest in db is damaged"
   })
 }
@@ -345,7 +347,7 @@ test "the database has no changes of its own, even during a fold" with scenarios
 test "a damaged trial isn't accepted" with scenarios {
   with_catalog(() => {
     run_all(["start sale", "put sale items a --set price=9.75"])
-    damage("db/sale.1.overlay", 5)
+    flip_bit("db/sale.1.overlay", 5)
     expect refusal("accept sale") == `"db/sale.1.overlay" is damaged: sector 7 fails its checksum`
     expect overlay("rows base items") == items and overlay("discard sale") == "discarded sale\n"
   })
@@ -354,7 +356,7 @@ test "a damaged trial isn't accepted" with scenarios {
 test "a fold doesn't begin if a sector that it has to preserve is damaged" with scenarios {
   with_catalog(() => {
     run_all(["start sale", "put sale items a --set price=9.75", "start idle"])
-    damage("db/database", 4000)
+    flip_bit("db/database", 4000)
     expect refusal("accept sale") == `"db/database" is damaged: sector 7 fails its checksum`
     run_all(["discard idle", "accept sale"])
     expect overlay("rows base items") == repriced
@@ -506,6 +508,21 @@ fn payloads_of(layer: Str) -> Payloads {
   }
 }
 
+// The file and the slot of each sector that the layer reads to list its rows.
+fn slots_of_rows(layer: Str) -> List<(Text, Int)> {
+  disk = main_host().edit_disk(disk => copy disk)
+  with Fs, Disk, FileInfo, FileControl = take disk, Process = unix.FakeProcess.new() {
+    database = store.open_to_read("db")
+    layers = database.stack
+    top = database.layer(layer)
+
+    // Page 1 only lists the free pages.
+    numbers = List.filled_by(layers.sector_count(top), it => it).filter(it => it / 8 != 1)
+    places = numbers.filter_map(sector => layers.place(top, sector))
+    places.map(place => ("db/{view.file_name(layers, place.layer)}", place.slot))
+  }
+}
+
 fn database_files() -> Map<Text, List<u8>> {
   main_host()
     .edit_disk(disk => Map.of_pairs(disk.files.map((path, bytes) => (copy path, copy bytes))))
@@ -545,6 +562,133 @@ test "every command agrees with a model that copies the database for each trial"
       expect overlay("tables {layer}") == shown.keys().sorted().map(name => "{name}\n").join("")
       for name, _ in shown {
         expect overlay("rows {layer} {name}") == table_model.listing(shown, name, [])
+      }
+    }
+  })
+}
+
+const every_command: List<Text> = [
+  "tables base",
+  "rows sale items --where sku=020",
+  "changes sale",
+  "changes busy --against above",
+  "space",
+  "start later --on sale",
+  "load busy items more.csv",
+  "put above items 013 --set price=3",
+  "update lower items --scale price=2",
+  "delete idle items --where price=1",
+  "discard lower",
+  "discard busy",
+  "accept sale --step-size 10",
+]
+
+fn every_layer() -> List<CommandResult> {
+  layers = ["base", "idle", "busy", "lower", "sale", "above", "later"]
+  layers.map(name => run_command("db rows {name} items"))
+}
+
+fn restore(files: Map<Text, List<u8>>) {
+  for path, _ in database_files() {
+    if not files.has(path) { remove_file(path) }
+  }
+
+  for path, bytes in files { write_file(path, bytes) }
+}
+
+fn inflict(harm: Damage, path: Str) {
+  bytes = read_file_bytes(path) else panic("the file is there")
+  if harm.done_to(bytes) is some(damaged) { write_file(path, damaged) } else { remove_file(path) }
+}
+
+fn damages(path: Str, size: Int) -> List<Damage> {
+  if path == "db/manifest" {
+    return [:flipped(0), :flipped(size / 2), :cut(size - 1), :removed]
+  }
+
+  if path.starts_with("db/") { damage.of_slots(size) } else { [] }
+}
+
+// Whether the command printed no rows, and failed with a message about this file.
+fn reports(result: CommandResult, path: Str) -> Bool {
+  is_named = if path == "db/manifest" {
+    result.stderr is "overlay: the manifest in db is damaged\n"
+      | "overlay: there's no database in db\n"
+  } else {
+    result.stderr.starts_with("overlay: \"{path}\"")
+  }
+
+  result.exit_code == 1 and result.stdout == "" and is_named
+}
+
+// `space` rightly shows that a file has been cut short.
+fn without_file_sizes(result: CommandResult) -> CommandResult {
+  if not result.stdout.starts_with("layer ") { return result }
+  lines = result.stdout.lines().map(line => line.words().list().first_items(4).join(" "))
+  CommandResult { ..result, stdout: lines.join("\n") }
+}
+
+test "whatever is damaged, each command reports that or does just what it would have"
+    with scenarios {
+  set_time_limit(120s)
+  command = "db {each(every_command)}"
+  is_folding = each(false, true)
+  with_trials(() => {
+    if is_folding { run_all(["accept sale --step-size 10 --steps 3"]) }
+    files = database_files()
+    before = every_layer()
+    intact = without_file_sizes(run_command(command))
+    after = every_layer()
+    for path, bytes in files {
+      for harm in damages(path, bytes.size) {
+        restore(files)
+        inflict(harm, path)
+        result = run_command(command)
+        is_reported = reports(result, path)
+        expect is_reported or without_file_sizes(result) == intact
+
+        // No damage has been copied with a good checksum, and a command that failed changed no
+        // rows.
+        expected = if is_reported { before } else { after }
+        for index, shown in every_layer() {
+          expect reports(shown, path) or shown == expected[index]
+        }
+      }
+    }
+  })
+}
+
+test "a damaged sector stops just the layers that read it" with scenarios {
+  layer = each("base", "idle", "busy", "lower", "sale", "above")
+  with_trials(() => {
+    run_all(["accept sale --step-size 10 --steps 3"])
+    shown = overlay("rows {layer} items")
+    needed = slots_of_rows(layer)
+    for path, bytes in database_files() {
+      if path != "db/database" and not path.ends_with(".overlay") { continue }
+      for slot in 0..bytes.size / 512 {
+        flip_bit(path, slot * 512 + slot)
+        result = run_command("db rows {layer} items")
+        if needed.has((path, slot)) {
+          expect reports(result, path) and result.stderr.ends_with("fails its checksum\n")
+        } else {
+          expect result == CommandResult { stdout: shown }
+        }
+
+        write_file(path, bytes)
+      }
+    }
+  })
+}
+
+test "a damaged manifest is reported, wherever the damage is" with scenarios {
+  with_trials(() => {
+    saved = read_file_bytes("db/manifest") else panic("the file is there")
+    for at in 0..saved.size {
+      for harm in [Damage.flipped(at), :cut(at)] {
+        write_file("db/manifest", saved)
+        inflict(harm, "db/manifest")
+        expect refusal("rows sale items") == "the manifest in db is damaged"
       }
     }
   })

@@ -34,3 +34,14 @@ test "a sector that's changed, misplaced, blank or missing is refused" {
   expect read_back(2, [0]) fails error.Error { .. }
   expect read_back(4, [9]) fails error.Error { .. }
 }
+
+test "every changed bit of a sector is noticed" {
+  batch_of([7]).write_to(io.open_to_write("file"), [0], 0)
+  for bit in 0..slot_size * 8 {
+    Fs.files["file"][bit / 8] ^= u8(1 << (bit % 8))
+    expect read_back(0, [7]) fails error.Error { .. }
+    Fs.files["file"][bit / 8] ^= u8(1 << (bit % 8))
+  }
+
+  expect read_back(0, [7]) == batch_of([7])
+}
