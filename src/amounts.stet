@@ -13,10 +13,23 @@ pub fn parse(text: Str) -> Amount? {
 
 pub fn Amount.text(self) -> Text { decimal.text(@units, @places) }
 
-// Rounds once, with halves going away from zero. Returns none if it takes too many digits.
+// Rounds once, with halves going away from zero. Returns none if the answer takes too many digits.
 pub fn Amount.times(self, factor: Amount, places: Places) -> Amount? {
-  extra_places = @places + factor.places - places
-  numerator = try factor.units.checked_mul(try 10.checked_pow(max(-extra_places, 0)))
-  denominator = try 10.checked_pow(max(extra_places, 0))
-  Amount { units: try @units.mul_div(numerator, denominator, :half_up), places }
+  // The true answer is `exact / unit` of the smallest units.
+  spec exact = @units * factor.units * 10.power(places)
+  spec unit = 10.power(@places) * 10.power(factor.places)
+  claim if result is some(answer) {
+    answer.places == places and is_nearest(answer.units, exact, unit)
+  }
+
+  tested claim result is not none or exact.abs() > Int.max_value() * unit
+
+  product = i128(@units) * factor.units
+  denominator = i128(10.pow(@places)) * 10.pow(factor.places)
+  Amount { units: try Int.of(try product.mul_div(10.pow(places), denominator, :half_up)), places }
+}
+
+spec fn is_nearest(units: Int, exact: Int, unit: Int) -> Bool {
+  error = 2 * (units * unit - exact)
+  if exact >= 0 { -unit < error <= unit } else { -unit <= error < unit }
 }
