@@ -159,6 +159,13 @@ test "whatever fails, an edit under another trial is made whole or not at all" w
   })
 }
 
+test "whatever fails, a trial is started whole or not at all" with scenarios {
+  with_catalog(() => {
+    run_all(["start lower", "put lower items a --set price=1"])
+    check_all_or_nothing("db start upper --on lower", reads: ["db space", "db rows upper items"])
+  })
+}
+
 table Concurrent | arguments: Str {
   read_lower     | "db rows lower items"
   read_upper     | "db rows upper items"

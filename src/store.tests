@@ -14,6 +14,11 @@ fn Store.set_price(edit self, name: Str, price: Str) {
   @change(name, (edit contents) => rows.put(edit contents, "items", ["a", price]))
 }
 
+fn Store.fold(edit self, name: Str) {
+  @accept(name, false)
+  while @stack.fold is not none { @fold_step(1) }
+}
+
 // A database whose trial "sale" has the price 1.
 fn with_sale() -> Store {
   create("db", Tree.empty())
@@ -45,4 +50,39 @@ test "a slow reader keeps its rows while edits would reuse their slots" {
   })
 
   expect prices == ["1", "4"]
+}
+
+test "a reader that's overtaken by a commit reads the new manifest, and doesn't wait" {
+  writer = with_sale()
+  _waiting = io.lock("db/{readers_lock_name(writer.generation)}")
+  generations = tasks.map_index(2, task => {
+    if task == 0 { return open_to_read("db").generation }
+    _ = tasks.sleep(1s)
+    io.save("db/manifest", encode_manifest(writer.generation + 1, writer.stack))
+    writer.generation + 1
+  })
+
+  expect generations[0] == generations[1]
+}
+
+test "a slow reader of the database keeps its rows while a fold would overwrite them" {
+  var first = with_sale()
+  first.fold("sale")
+  first.start("later", base_name)
+  first.set_price("later", "2")
+  _ = take first
+  prices = tasks.map_index(2, task => {
+    if task == 0 {
+      reader = open_to_read("db")
+      _ = tasks.sleep(5s)
+      return reader.price(base_name)
+    }
+
+    _ = tasks.sleep(1s)
+    var writer = open_to_write("db")
+    writer.fold("later")
+    writer.price(base_name)
+  })
+
+  expect prices == ["1", "2"]
 }
