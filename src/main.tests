@@ -650,9 +650,15 @@ test "whatever is damaged, each command reports that or does just what it would 
       for harm in damages(path, bytes.size) {
         restore(files)
         inflict(harm, path)
+        manifest = read_file_bytes("db/manifest")
         result = run_command(command)
         is_reported = reports(result, path)
         expect is_reported or without_file_sizes(result) == intact
+
+        // Only a fold that had already begun may get part of the way.
+        if is_reported and not (is_folding and command.starts_with("db accept")) {
+          expect read_file_bytes("db/manifest") == manifest
+        }
 
         // No damage has been copied with a good checksum, and a command that failed changed no
         // rows.
