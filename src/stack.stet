@@ -45,6 +45,7 @@ pub type Stack {
     0 <= trial.parent < layer <= @last_id and (trial.parent == base or @trials.has(trial.parent))
   }
 
+  // Only an edit or the end of a fold changes what accepting a trial would undo.
   claim every method except [record_edit, finish_fold] {
     keeps_history(old self, self, except: none)
   }
@@ -353,7 +354,7 @@ pub fn Stack.record_edit(
 pub fn Stack.discard(edit self, layer: Layer) {
   proved require @trials.has(layer), not @is_frozen(layer)
   proved require @is_shielded(layer, @trials[layer].copies.keys())
-  claim not @trials.has(layer)
+  claim is_removal(old @trials, @trials, layer, (old @trials)[layer].parent)
 
   // Every other layer reads each of its sectors from where it did.
   claim every reader: Layer {

@@ -124,6 +124,16 @@ pub fn Store.start(edit self, name: Str, parent_name: Str) {
 
 // Makes all of a change to a trial's rows, or none of it.
 pub fn Store.change<R: Owned, E>(edit self, name: Str, work: fn(edit Tree) -> R fails E) -> R {
+  // The slots that it records have been given the sectors that changed.
+  claim before Stack.record_edit(_, edited, recorded, slots, _) {
+    last Tree.changed_sectors(_) returned batch
+      and batch.numbers == recorded
+      and last Store.write(_, target, written) returned filled
+      and target == edited
+      and written == batch
+      and filled == slots
+  }
+
   layer = @unfrozen_trial(name)
   var contents = Tree.over(@view(layer))
   outcome = work(edit contents)
