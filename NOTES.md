@@ -7,6 +7,9 @@
 - **What does accepting a second sibling mean?** The database becomes exactly what that sibling
   shows, which undoes the first one. Sectors can't be merged row by row. So it's refused unless
   `--overwrite` is given.
+- **Does an older copy of a sector count as damage?** It passes its checksum, so if a disk loses a
+  synced write, or one file is restored from a backup, old rows can be shown. Noticing that would
+  take each copy's checksum in the manifest, which changes the format and makes every commit larger.
 
 ## Rules that must always hold
 1. Editing, accepting or discarding one trial never changes what another trial reads.
@@ -15,11 +18,12 @@
 4. A killed fold resumes to exactly the rows that the trial showed.
 5. An edit happens whole or not at all, and one that was reported as done survives a power cut.
 6. A read never waits for a fold or an edit, and never shows half of one.
-7. A damaged sector is reported, and never shown as rows.
+7. A damaged sector is reported, and never shown as rows. (But see the last question above.)
 
 ## Other rules
 - A trial is a snapshot. Later edits of the layer under it, and trials accepted later, don't show in
-  it. So `changes` against a layer that has them lists them too, in reverse.
+  it. So `changes` against a layer that has them lists them too, in reverse. No layer is under
+  the database, so `changes base` lists nothing without `--against`.
 - `accept` needs `--overwrite` unless the database is as the trial once was: as the database was when
   the lowest trial under it began, or after some of the edits that led from there to the trial.
 - A trial on one that's discarded or accepted keeps its rows, and moves down.
@@ -38,6 +42,7 @@
   the same key twice is refused.
 - `update` applies `--set` and then `--scale`. Scaling is exact, rounds halves away from zero to as
   many places as the cell had unless `--places` is given, and leaves empty cells empty. Any other
-  cell that isn't a plain decimal number, or a number too large for 64 bits, refuses the whole update.
+  cell that isn't a plain decimal number of up to 18 places refuses the whole update, and so does a
+  number or an answer whose digits don't fit in 64 bits.
 - An edit never writes over the copy that it replaces, so a trial's file can be up to twice the size
   of its sectors. The database's file never shrinks, though the pages of deleted rows are used again.

@@ -52,19 +52,46 @@ memory, and folding that under two siblings 1 s. A command holds its input, its 
 that it edits in memory. The disk has to write one sector without damaging its neighbors.
 
 ## What's proved, and what's tested
-The proofs are about the manifest, which says where each layer reads each sector from:
-- Recording an edit or a discard leaves every other layer reading from the same places. That needs
-  the trials above to have been given their copies first, which is checked on every call.
-- The sectors chosen to be preserved for a trial are exactly the changing ones that it shows and
-  has no copy of. It keeps the copies that it had, and only layers that read what it read are moved
-  to the new ones.
-- A fold chooses to overwrite only sectors that no trial reads from the database's file. Its next
-  step passes over none of the accepted trial's sectors. When it ends, only layers that read what
-  that trial read are moved to the file.
-- The slots chosen for new copies hold none of the trial's current ones.
+### Proved
+The proofs are about sectors, and not rows. They hold whatever the files contain, as long as a read
+gives what was last written there and the manifest is one that this program saved.
+- Starting, editing, discarding or folding a trial leaves every other trial with the same sectors. A
+  new trial shows just what its parent does. No two sectors share a slot, and none lacks one.
+- When sectors change in a layer, each trial directly on it is preserved exactly those that it shows
+  and has no copy of. No other trial is preserved any.
+- A writer only writes over, or cuts off, slots that no layer reads and that a fold hasn't finished
+  with. Whatever a kill leaves in those, every layer shows what it did and the fold can resume.
+- A fold resumes just past the sectors that it has written and synced, and skips none. At least
+  every second step of one size moves it on. It only ends when none is left, and the database's file
+  then shows exactly the sectors that the trial did.
+- The accepted trial and those under it can't be edited or discarded until then.
+- Only `accept` begins or continues a fold. Without `--overwrite`, it only begins one if the database
+  is as the trial once was.
+- A change to the trials isn't reported as done until its manifest has been saved. The commands that
+  read never open the database as a writer, or commit.
+- A scaled number is the nearest to the exact product, with halves rounded away from zero.
 
-That the files hold the bytes which the manifest says is only tested, and so are the tree, the
-tables, the list of changes and the locks. Tests compare random work with a model that copies the
-database for each trial, try kills, power cuts and disk failures during init, an edit, a discard and
-a fold, run commands at the same time, and kill a real fold of a million rows. Checksums are checked
-on every read.
+### Where the proofs stop
+Each step of a command is proved by itself. These are only tested:
+- That the steps fit together on a real disk: that a sector goes to and comes from the right file and
+  offset, that a command writes each trial's file once between commits, and that the manifest is
+  replaced whole and read back the same.
+- The locks, and so all that's promised about commands that run at the same time.
+- The tree, the tables, CSV, the list of changes and what `space` prints. That includes which sectors
+  an edit changes, and that the right ones are passed on to be preserved.
+- That a valid command isn't refused, such as an `accept` that undoes nothing or a scaling whose
+  answer fits. Also reading and printing the numbers that are scaled.
+
+### Checked at run time
+Every sector and manifest that's read is checked against its checksum. That notices changed, blank,
+missing and misplaced sectors, but not an older copy of the same sector, as a disk that loses a
+synced write or a file that's restored by itself would leave. Every edit is checked to list no sector
+twice, and to write each one that the trial grows by.
+
+### The tests
+- Random commands are compared with plain models that copy the database for each trial. They predict
+  all that's printed, each refusal, and exactly which sectors each trial stores.
+- Kills, power cuts and disk failures are tried during init, a start, an edit, a discard and a fold.
+- Every slot of every file is damaged, before and during a fold, and each command but `init` has to
+  report that or do just what it would have. Every byte of a manifest is damaged under a read.
+- Commands run at the same time, and a real fold of a million rows is killed.
