@@ -73,6 +73,15 @@ test "a table is named after its file, without the folder" with scenarios {
   })
 }
 
+test "two files can't name the same table" with scenarios {
+  with_catalog(() => {
+    write_file("europe/items.csv", "sku,kind,price\na,tool,8.00\n")
+    expect run_command("new init items.csv europe/items.csv")
+      == CommandResult { exit_code: 1, stderr: "overlay: two files name the table items\n" }
+    expect read_file_bytes("new/manifest") is none
+  })
+}
+
 test "a database is never made over another" with scenarios {
   with_catalog(() => {
     expect refusal("init").contains("exists")
