@@ -82,6 +82,22 @@ test "two files can't name the same table" with scenarios {
   })
 }
 
+test "a new database holds and counts every row of every file, or isn't made" with scenarios {
+  sources = [("a.csv", "a"), ("a", "a"), ("in/a.csv", "a"), ("A.csv", "A"), ("in/ab.csv", "ab")]
+  chosen = [each(sources), each(sources), each(sources)]
+  scenarios.run(main, autostart: false, () => {
+    for (path, _) in chosen { write_file(path, "key,file\nk,{path}\n") }
+    result = run_command("db init {chosen.map(((path, _)) => path).join(" ")}")
+    if Set.of(chosen.map(((_, name)) => copy name)).size < chosen.size {
+      expect result.exit_code == 1 and read_file_bytes("db/manifest") is none
+      return
+    }
+
+    expect result == CommandResult { stdout: "made a database of 3 rows\n" }
+    for (path, name) in chosen { expect overlay("rows base {name}") == "key,file\nk,{path}\n" }
+  })
+}
+
 test "a database is never made over another" with scenarios {
   with_catalog(() => {
     expect refusal("init").contains("exists")
