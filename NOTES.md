@@ -39,7 +39,7 @@
   with no NUL, so that it fits in a page. Other cells are text of any length.
 - Rows are listed in the order of their keys' bytes, and `--where` compares text exactly.
 - A table's columns are fixed, and a CSV file that's loaded has to have them in order. A file with
-  the same key twice is refused.
+  the same key twice is refused, and so is an `init` in which two files name the same table.
 - `update` applies `--set` and then `--scale`. Scaling is exact, rounds halves away from zero to as
   many places as the cell had unless `--places` is given, and leaves empty cells empty. Any other
   cell that isn't a plain decimal number of up to 18 places refuses the whole update, and so does a

@@ -120,11 +120,13 @@ fn run(folder: Path, command: Command) -> Text {
 }
 
 fn init(folder: Path, files: [cli.File]) -> Text {
-  var contents = Tree.empty(), count = 0
+  var contents = Tree.empty(), names = Set<Text>(), count = 0
   for file in files {
     (path, file_name) = file.text().cut_last('/')
     name = Name.of((file_name else path).trim_suffix(".csv"))
       else fail error.other("{file} can't name a table. Use letters, digits, _ and - before .csv")
+    if not names.add(name) { fail error.other("two files name the table {name}") }
+
     text = io.read_text(file.path())
     count += tables.import_csv(edit contents, name, text) catch e {
       fail error.other("in {file}: {e}")
