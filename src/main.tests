@@ -1,6 +1,7 @@
 // These tests run the real main on a simulated machine.
 import random
 import shlex
+import system
 import tasks
 import unix
 import server/scenarios {
@@ -169,6 +170,16 @@ test "a refused edit changes nothing" with scenarios {
     expect refusal("start sale") == "the name sale is taken"
     expect refusal("start base") == "the name base is taken"
     expect run_command("db delete sale items").exit_code == 2
+    expect overlay("rows sale items") == items
+  })
+}
+
+test "a value that isn't UTF-8 is refused on the command line, as it is in a file" with scenarios {
+  with_catalog(() => {
+    run_all(["start sale"])
+    latin1 = system.decode_file_name(concat(["caf", [0xe9]]))
+    result = run_command("db update sale items --set kind={latin1}")
+    expect result.exit_code == 2 and result.stderr.contains("UTF-8")
     expect overlay("rows sale items") == items
   })
 }
