@@ -184,6 +184,37 @@ test "a value that isn't UTF-8 is refused on the command line, as it is in a fil
   })
 }
 
+test "a key, a column or a value is taken byte for byte as it was typed, or is refused"
+    with scenarios {
+  // The last is a real character, but also the one that stands for a stray 0xe9 in an argument.
+  pieces: List<List<u8>> = [['a'], [0xc3], [0xa9], [0xff], [0xf4, 0x8f, 0xbb, 0xa9]]
+  typed = each(pieces) + each(pieces)
+  word = system.decode_file_name(typed)
+  commands: List<Text> = [
+    "put sale t {word}",
+    "put sale t k --set {word}=1",
+    "update sale t --scale {word}=2",
+    "update sale t --where key={word} --set note=found",
+    "put sale t l --set note={word}",
+    "update sale t --where key=k --set note={word}",
+    "rows sale t --where note={word}",
+    "delete sale t --where {word}=3",
+  ]
+
+  with_catalog(() => {
+    run_all(["start sale"])
+    text = typed.utf8() else {
+      for command in commands { expect run_command("db {command}").exit_code == 2 }
+      return
+    }
+
+    expect run_command("db load sale t -", input: "key,note,{text}\n").exit_code == 0
+    for command in commands { _ = overlay(command) }
+    expected: List<Text> = ["key,note,{text}", "{text},found,", "k,{text},2", "l,{text},"]
+    expect overlay("rows sale t").lines().map(line => copy line).sorted() == expected.sorted()
+  })
+}
+
 test "whatever fails, an edit under another trial is made whole or not at all" with scenarios {
   with_catalog(() => {
     run_all(["start lower", "start upper --on lower", "put lower items a --set price=1"])
