@@ -36,7 +36,8 @@
 - A read may show the change of a command that was killed or failed in its last sync. A power cut
   can undo that change, whole, until the next command that writes.
 - Names of tables and trials are 1 to 64 ASCII letters, digits, `_` or `-`. A key is 1 to 500 bytes
-  with no NUL, so that it fits in a page. Other cells are text of any length.
+  with no NUL, so that it fits in a page. Other cells are text of any length. Text that isn't UTF-8
+  is refused, in a file or on the command line.
 - Rows are listed in the order of their keys' bytes, and `--where` compares text exactly.
 - A table's columns are fixed, and a CSV file that's loaded has to have them in order. A file with
   the same key twice is refused, and so is an `init` in which two files name the same table.

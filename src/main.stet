@@ -6,10 +6,11 @@ import error
 import io
 import unicode
 import ./amounts
+import ./arguments { Pairs, Word }
 import ./rows
 import ./stack
 import ./store
-import ./tables { Edit, Field, Name }
+import ./tables { Edit, Name }
 import ./tree { Tree }
 
 // Tries edits above an untouched database, and then discards them or folds them into it.
@@ -27,7 +28,7 @@ type Command =
   | rows(layer: Name, table: Name, Select)  // print a table as CSV
   | start(trial: Name, Start)  // begin a trial
   | load(trial: Name, table: Name, file: cli.FileOrDash)  // add or replace rows from CSV
-  | put(trial: Name, table: Name, key: Text, Put)  // add or change one row
+  | put(trial: Name, table: Name, key: Word, Put)  // add or change one row
   | update(trial: Name, table: Name, Update)  // change many rows
   | delete(trial: Name, table: Name, Delete)  // remove rows
   | changes(trial: Name, Changes)  // list a trial's changed rows
@@ -36,7 +37,7 @@ type Command =
   | discard(trial: Name)  // throw a trial away
 
 data Select {
-  conditions: List<Field>,  // only the rows that have this value
+  conditions: Pairs,  // only the rows that have this value
 }
 
 Select is cli.Cli { conditions as "--where COLUMN=VALUE" }
@@ -48,16 +49,16 @@ data Start {
 Start is cli.Cli { on as "--on LAYER" }
 
 data Put {
-  fields: List<Field>,  // give a cell this value
+  fields: Pairs,  // give a cell this value
 }
 
 Put is cli.Cli { fields as "--set COLUMN=VALUE" }
 
 data Update {
-  conditions: List<Field>,  // only the rows that have this value
-  fields: List<Field>,      // give a column this value
-  factors: List<Field>,     // multiply a column's numbers, as in price=1.05
-  places: Places?,          // round those to N decimal places, and not to as many as each had
+  conditions: Pairs,  // only the rows that have this value
+  fields: Pairs,      // give a column this value
+  factors: Pairs,     // multiply a column's numbers, as in price=1.05
+  places: Places?,    // round those to N decimal places, and not to as many as each had
 } where fields.size + factors.size > 0, "--set or --scale is needed"
 
 Update is cli.Cli {
@@ -67,7 +68,7 @@ Update is cli.Cli {
 }
 
 data Delete {
-  conditions: List<Field>,  // the rows that have this value
+  conditions: Pairs,  // the rows that have this value
 } where not conditions.is_empty(), "--where is needed"
 
 Delete is cli.Cli { conditions as "--where COLUMN=VALUE" }
@@ -143,13 +144,17 @@ fn list_tables(folder: Path, layer: Name) -> Text {
   rows.table_names(contents).map(name => "{name}\n").join("")
 }
 
-fn list_rows(folder: Path, layer: Name, table_name: Name, conditions: [Field]) -> Text {
+fn list_rows(folder: Path, layer: Name, table_name: Name, conditions: Pairs) -> Text {
   database = store.open_to_read(folder)
   contents = Tree.over(database.view(database.layer(layer)))
   target = tables.open(contents, table_name)
   var output = ""
   csv.add_exact_row(edit output, target.columns, ',', :lf)
-  target.select(contents, conditions, row => csv.add_exact_row(edit output, row, ',', :lf))
+  target.select(
+    contents,
+    arguments.fields(conditions),
+    row => csv.add_exact_row(edit output, row, ',', :lf),
+  )
   output
 }
 
@@ -169,18 +174,19 @@ fn load(folder: Path, trial: Name, table_name: Name, file: cli.FileOrDash) -> Te
   "loaded {row_count(count)}\n"
 }
 
-fn put(folder: Path, trial: Name, table_name: Name, key: Str, fields: [Field]) -> Text {
+fn put(folder: Path, trial: Name, table_name: Name, key: Word, fields: Pairs) -> Text {
   var database = store.open_to_write(folder)
-  database.change(
-    trial,
-    (edit contents) => tables.open(contents, table_name).put(edit contents, key, fields),
-  )
+  database.change(trial, (edit contents) => {
+    tables.open(contents, table_name).put(edit contents, key.text(), arguments.fields(fields))
+  })
+
   "put 1 row\n"
 }
 
 fn update(folder: Path, trial: Name, table_name: Name, options: Update) -> Text {
-  var edits = options.fields.map(((column, value)) => (copy column, Edit.set(value)))
-  for (column, text) in options.factors {
+  var edits =
+    arguments.fields(options.fields).map(((column, value)) => (copy column, Edit.set(value)))
+  for (column, text) in arguments.fields(options.factors) {
     factor =
       amounts.parse(text) else fail error.other("the factor {text} isn't a number such as 1.05")
     edits.push((column, :scale(factor, options.places)))
@@ -188,18 +194,19 @@ fn update(folder: Path, trial: Name, table_name: Name, options: Update) -> Text 
 
   var database = store.open_to_write(folder)
   count = database.change(trial, (edit contents) => {
-    tables.open(contents, table_name).update(edit contents, options.conditions, edits)
+    tables.open(contents, table_name)
+      .update(edit contents, arguments.fields(options.conditions), edits)
   })
 
   "changed {row_count(count)}\n"
 }
 
-fn delete(folder: Path, trial: Name, table_name: Name, conditions: [Field]) -> Text {
+fn delete(folder: Path, trial: Name, table_name: Name, conditions: Pairs) -> Text {
   var database = store.open_to_write(folder)
-  count = database.change(
-    trial,
-    (edit contents) => tables.open(contents, table_name).delete(edit contents, conditions),
-  )
+  count = database.change(trial, (edit contents) => {
+    tables.open(contents, table_name).delete(edit contents, arguments.fields(conditions))
+  })
+
   "deleted {row_count(count)}\n"
 }
 
