@@ -773,3 +773,30 @@ test "a damaged manifest is reported, wherever the damage is" with scenarios {
     }
   })
 }
+
+test "a discard that has been saved succeeds, even if the trial's file can't be removed"
+    with scenarios {
+  with_catalog(() => {
+    run_all(["start sale", "put sale items z"])
+    main_host().edit_disk(disk => disk.denied = ["db/sale.1.overlay"])
+    result = run_command("db discard sale")
+    expect refusal("rows sale items") == "there's no trial sale"
+    expect result.exit_code == 0 and result.stderr.contains("db/sale.1.overlay")
+
+    main_host().edit_disk(disk => disk.denied = [])
+    run_all(["start later"])
+    expect read_file_bytes("db/sale.1.overlay") is none
+  })
+}
+
+const may_be_saved = ", but the change may have been saved\n"
+
+test "an update whose last sync fails warns against scaling the prices twice" with scenarios {
+  with_catalog(() => {
+    run_all(["start sale"])
+    main_host().edit_disk(disk => disk.syncs_before_failure = 4)
+    result = run_command("db update sale items --scale price=2")
+    expect overlay("rows sale items").contains("19.00")
+    expect result.exit_code == 1 and result.stderr.ends_with(may_be_saved)
+  })
+}
