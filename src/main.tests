@@ -800,3 +800,45 @@ test "an update whose last sync fails warns against scaling the prices twice" wi
     expect result.exit_code == 1 and result.stderr.ends_with(may_be_saved)
   })
 }
+
+const writing_commands: List<Text> = [
+  "start later --on sale",
+  "load lower items more.csv",
+  "put lower items z",
+  "update lower items --scale price=2",
+  "delete idle items --where price=1",
+  "discard lower",
+  "accept sale",
+]
+
+test "whichever disk call fails, a command that changed any rows says so" with scenarios {
+  set_time_limit(120s)
+  command = "db {each(writing_commands)}"
+  with_trials(() => {
+    files = database_files()
+    before = every_layer()
+    printed = run_command(command).stdout
+    after = every_layer()
+    var working_calls = 0, has_failed = true
+    while has_failed {
+      restore(files)
+      main_host().edit_disk(disk => disk.failing_calls = [working_calls])
+      result = run_command(command)
+      has_failed = main_host().edit_disk(disk => replace(edit disk.failing_calls, [])).is_empty()
+      working_calls += 1
+
+      shown = every_layer()
+      if result.exit_code == 0 {
+        expect result.stdout == printed and shown == after
+        continue
+      }
+
+      expect (result.exit_code, result.stdout) == (1, "")
+      if result.stderr.contains("sale is accepted") {
+        expect shown == after or (shown[0] == after[0] and shown[1..] == before[1..])
+      } else {
+        expect shown == before or (shown == after and result.stderr.ends_with(may_be_saved))
+      }
+    }
+  })
+}

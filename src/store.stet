@@ -353,6 +353,9 @@ fn Store.commit(edit self) {
       and saved == encoded
   }
 
+  // Once it's saved, nothing makes it look as if it had failed.
+  claim if io.save returned _ { succeeds }
+
   @generation += 1
   io.save("{@folder}/{manifest_name}", encode_manifest(@generation, @stack))
   @retire_old_manifest()
