@@ -33,6 +33,8 @@
   be edited or discarded. Once it ends the trial is gone, so accepting it again says there's none.
 - Commands that write take turns, so one waits for a running fold, but not for a paused one. They
   also wait for reads that began before their last commit.
+- A command that fails has changed no layer's rows, unless its message says that the change may have
+  been saved, or that the trial is accepted. Failing to free unused space is only a warning.
 - A read may show the change of a command that was killed or failed in its last sync. A power cut
   can undo that change, whole, until the next command that writes.
 - Names of tables and trials are 1 to 64 ASCII letters, digits, `_` or `-`. A key is 1 to 500 bytes

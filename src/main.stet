@@ -253,7 +253,10 @@ fn accept(folder: Path, trial: Name, options: Accept) -> Text {
   var database = store.open_to_write(folder), steps = 0
   database.accept(trial, options.overwrite)
   while database.stack.fold is not none and steps != options.steps {
-    database.fold_step(options.step_size)
+    database.fold_step(options.step_size) catch e {
+      fail error.other("{e}. {trial} is accepted, so accept it again to go on")
+    }
+
     steps += 1
   }
 

@@ -834,10 +834,14 @@ test "whichever disk call fails, a command that changed any rows says so" with s
       }
 
       expect (result.exit_code, result.stdout) == (1, "")
+
+      // Until its fold ends, an accepted trial is still there.
+      is_made = shown == after
+        or (command == "db accept sale" and shown[0] == after[0] and shown[1..] == before[1..])
       if result.stderr.contains("sale is accepted") {
-        expect shown == after or (shown[0] == after[0] and shown[1..] == before[1..])
+        expect is_made
       } else {
-        expect shown == before or (shown == after and result.stderr.ends_with(may_be_saved))
+        expect shown == before or (is_made and result.stderr.ends_with(may_be_saved))
       }
     }
   })

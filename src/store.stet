@@ -4,9 +4,9 @@
 // manifest. So a crash leaves the old state or the new one, and there's nothing to repair.
 //
 // Readers never wait for a writer. Manifests are numbered, and a reader holds one of two shared
-// locks, by whether its manifest's number is even. After each commit the writer waits for the lock
-// that new readers no longer take. From then on, nobody needs what only the old manifest pointed
-// to.
+// locks, by whether its manifest's number is even. Before it changes any file, the writer waits for
+// the lock that new readers no longer take. From then on, nobody needs what only the old manifest
+// pointed to.
 import bytes
 import crc
 import error
@@ -97,7 +97,7 @@ pub fn open_to_write(folder: Path) -> Store {
   // The last writer may have been killed in the middle of its commit. If its manifest isn't
   // durable, a power cut would bring back the one before, whose slots we're about to use again.
   io.sync(folder)
-  database.retire_old_manifest()
+  database.tidy()
   database
 }
 
@@ -258,6 +258,7 @@ fn Store.overwrite(edit self, numbers: [Int]) {
   proved require @stack.is_shielded(stack.base, numbers)
   claim before Batch.write_to(_, _, written, kept) {
     stack.only_loses_spare_places(old @stack, stack.base, written, kept)
+      and Store.wait_for_old_readers returned _
   }
 
   // They count as folded only once what the trial shows for them is safely in their own slots.
@@ -270,6 +271,7 @@ fn Store.overwrite(edit self, numbers: [Int]) {
       and written.map(slot => Int(slot)) == folded
   }
 
+  @wait_for_old_readers()
   file = io.open_to_write("{@folder}/{view.base_file_name}", create: false)
   slots = numbers.map(number => Size(number))
   @view(@stack.database()).read(numbers).write_to(file, slots, @stack.base_slot_count)
@@ -331,12 +333,14 @@ fn Store.write(self, layer: Layer, batch: Batch) -> List<Size> {
 
   claim before Batch.write_to(_, _, written, kept) {
     stack.only_loses_spare_places(@stack, layer, written, kept)
+      and Store.wait_for_old_readers returned _
   }
 
   claim if succeeds {
     last Batch.write_to(saved, _, written, _) returned _ and saved == batch and written == result
   }
 
+  @wait_for_old_readers()
   trial = @stack.trials[layer]
   slots = trial.free_slots(batch.numbers.size)
   file = io.open_to_write("{@folder}/{view.file_name(@stack, layer)}")
@@ -356,17 +360,34 @@ fn Store.commit(edit self) {
   // Once it's saved, nothing makes it look as if it had failed.
   claim if io.save returned _ { succeeds }
 
+  // Two locks can only tell the readers of two manifests apart.
+  claim before io.save(_, _) { Store.wait_for_old_readers returned _ }
+
+  @wait_for_old_readers()
   @generation += 1
-  io.save("{@folder}/{manifest_name}", encode_manifest(@generation, @stack))
-  @retire_old_manifest()
+  io.save("{@folder}/{manifest_name}", encode_manifest(@generation, @stack)) catch e {
+    fail error.other("{e}, but the change may have been saved")
+  }
+
+  @tidy()
 }
 
-// Waits until no reader is using the manifest before this one, and removes the files of trials that
-// are gone.
-fn Store.retire_old_manifest(self) {
+// Waits until no reader is using the manifest before this one.
+fn Store.wait_for_old_readers(self) {
   drained = io.lock("{@folder}/{readers_lock_name(@generation + 1)}")
   _ = take drained
+}
 
+// No rows depend on this, and the next writer tries again, so its failure is only a warning.
+fn Store.tidy(self) {
+  @free_unused_space() catch e { Log.line("overlay: couldn't free unused space: {e}") }
+}
+
+// Removes the files of trials that are gone.
+fn Store.free_unused_space(self) {
+  claim before io.remove(_, _) { Store.wait_for_old_readers returned _ }
+
+  @wait_for_old_readers()
   in_use = Set.of(@stack.trials.keys().map(layer => view.file_name(@stack, layer)))
   for name in io.list_names(@folder) {
     if name.ends_with(view.overlay_suffix) and not in_use.has(name) {
