@@ -846,3 +846,13 @@ test "whichever disk call fails, a command that changed any rows says so" with s
     }
   })
 }
+
+test "a trial can be discarded after an edit of it has run out of room" with scenarios {
+  with_catalog(() => {
+    write_file("more.csv", numbered_items(0, 200, "1"))
+    run_all(["start sale"])
+    main_host().edit_disk(disk => disk.free_bytes = 20_000)
+    expect refusal("load sale items more.csv") == `"db/sale.1.overlay": the disk is full`
+    expect overlay("discard sale") == "discarded sale\n"
+  })
+}
