@@ -856,3 +856,50 @@ test "a trial can be discarded after an edit of it has run out of room" with sce
     expect overlay("discard sale") == "discarded sale\n"
   })
 }
+
+// How much of the layers' files lies past the last slot that the manifest needs in each.
+fn wasted_bytes() -> Int {
+  disk = main_host().edit_disk(disk => copy disk)
+  slot_count = with Fs, Disk, FileInfo, FileControl = take disk, Process = unix.FakeProcess.new() {
+    database = store.open_to_read("db")
+    layers = database.stack
+    layers.base_slot_count + layers.trials.values().sum(trial => trial.slot_count())
+  }
+
+  sizes = database_files().map((path, bytes) => {
+    if path == "db/database" or path.ends_with(".overlay") { bytes.size } else { 0 }
+  })
+
+  sizes.sum() - slot_count * 512
+}
+
+test "wherever the disk fills up, a command gives back the room that it didn't commit"
+    with scenarios {
+  set_time_limit(120s)
+  command = "db {each(writing_commands)}"
+  with_trials(() => {
+    files = database_files()
+    for room in 0..100_000 by 300 {
+      main_host().edit_disk(disk => disk.free_bytes = room)
+      result = run_command(command)
+      expect wasted_bytes() == 0
+      if result.exit_code == 0 { return }
+
+      expect result.exit_code == 1 and result.stderr.contains("the disk is full")
+      main_host().edit_disk(disk => disk.free_bytes = 1_000_000)
+      restore(files)
+    }
+
+    panic("the command fits in that much room")
+  })
+}
+
+test "the next writer frees whatever an interrupted command left" with scenarios {
+  set_time_limit(120s)
+  command = each("db load lower items more.csv", "db discard lower", "db accept sale")
+  with_trials(() => {
+    simulate(() => _ = run_command(command))
+    run_all(["start later"])
+    expect wasted_bytes() == 0
+  })
+}
