@@ -48,4 +48,6 @@
   cell that isn't a plain decimal number of up to 18 places refuses the whole update, and so does a
   number or an answer whose digits don't fit in 64 bits.
 - An edit never writes over the copy that it replaces, so a trial's file can be up to twice the size
-  of its sectors. The database's file never shrinks, though the pages of deleted rows are used again.
+  of its sectors. The database's file keeps the pages of deleted rows, which are used again.
+- A command that fails gives back the room that it hadn't committed. After a kill, the next command
+  that writes does.

@@ -115,7 +115,8 @@ fn run(folder: Path, command: Command) -> Text {
     :delete(trial, table_name, options) => delete(folder, trial, table_name, options.conditions)
     :changes(trial, options) => list_changes(folder, trial, options.against)
     :space => show_space(folder)
-    :accept(trial, options) => accept(folder, trial, options)
+    :accept(trial, options) =>
+      store.as_writer(folder, (edit database) => accept(edit database, trial, options))
     :discard(trial) => discard(folder, trial)
   }
 }
@@ -159,8 +160,7 @@ fn list_rows(folder: Path, layer: Name, table_name: Name, conditions: Pairs) -> 
 }
 
 fn start(folder: Path, trial: Name, parent: Name) -> Text {
-  var database = store.open_to_write(folder)
-  database.start(trial, parent)
+  store.as_writer(folder, (edit database) => database.start(trial, parent))
   "started {trial} on {parent}\n"
 }
 
@@ -168,15 +168,13 @@ fn load(folder: Path, trial: Name, table_name: Name, file: cli.FileOrDash) -> Te
   // The input may come from another command, so it's read before any lock is taken.
   text = io.reader_or_stdin(file.path()).read_all().into_text()
     else fail error.other("the rows aren't UTF-8")
-  var database = store.open_to_write(folder)
   count =
-    database.change(trial, (edit contents) => tables.import_csv(edit contents, table_name, text))
+    edit_trial(folder, trial, (edit contents) => tables.import_csv(edit contents, table_name, text))
   "loaded {row_count(count)}\n"
 }
 
 fn put(folder: Path, trial: Name, table_name: Name, key: Word, fields: Pairs) -> Text {
-  var database = store.open_to_write(folder)
-  database.change(trial, (edit contents) => {
+  edit_trial(folder, trial, (edit contents) => {
     tables.open(contents, table_name).put(edit contents, key.text(), arguments.fields(fields))
   })
 
@@ -192,8 +190,7 @@ fn update(folder: Path, trial: Name, table_name: Name, options: Update) -> Text 
     edits.push((column, :scale(factor, options.places)))
   }
 
-  var database = store.open_to_write(folder)
-  count = database.change(trial, (edit contents) => {
+  count = edit_trial(folder, trial, (edit contents) => {
     tables.open(contents, table_name)
       .update(edit contents, arguments.fields(options.conditions), edits)
   })
@@ -202,12 +199,15 @@ fn update(folder: Path, trial: Name, table_name: Name, options: Update) -> Text 
 }
 
 fn delete(folder: Path, trial: Name, table_name: Name, conditions: Pairs) -> Text {
-  var database = store.open_to_write(folder)
-  count = database.change(trial, (edit contents) => {
+  count = edit_trial(folder, trial, (edit contents) => {
     tables.open(contents, table_name).delete(edit contents, arguments.fields(conditions))
   })
 
   "deleted {row_count(count)}\n"
+}
+
+fn edit_trial<R: Owned, E>(folder: Path, trial: Name, work: fn(edit Tree) -> R fails E) -> R {
+  store.as_writer(folder, (edit database) => database.change(trial, work))
 }
 
 fn list_changes(folder: Path, trial: Name, against: Name?) -> Text {
@@ -249,9 +249,9 @@ fn show_space(folder: Path) -> Text {
   output
 }
 
-fn accept(folder: Path, trial: Name, options: Accept) -> Text {
-  var database = store.open_to_write(folder), steps = 0
+fn accept(edit database: store.Store, trial: Name, options: Accept) -> Text {
   database.accept(trial, options.overwrite)
+  var steps = 0
   while database.stack.fold is not none and steps != options.steps {
     database.fold_step(options.step_size) catch e {
       fail error.other("{e}. {trial} is accepted, so accept it again to go on")
@@ -264,8 +264,7 @@ fn accept(folder: Path, trial: Name, options: Accept) -> Text {
 }
 
 fn discard(folder: Path, trial: Name) -> Text {
-  var database = store.open_to_write(folder)
-  database.discard(trial)
+  store.as_writer(folder, (edit database) => database.discard(trial))
   "discarded {trial}\n"
 }
 

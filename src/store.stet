@@ -1,7 +1,7 @@
 // A database's folder. Its manifest holds the stack of trials, and says where every sector is.
 //
 // A writer only writes where the saved manifest doesn't point, syncs that, and then replaces the
-// manifest. So a crash leaves the old state or the new one, and there's nothing to repair.
+// manifest. So a crash leaves the old state or the new one, and at worst some space to free.
 //
 // Readers never wait for a writer. Manifests are numbered, and a reader holds one of two shared
 // locks, by whether its manifest's number is even. Before it changes any file, the writer waits for
@@ -87,18 +87,36 @@ pub fn open_to_read(folder: Path) -> Store {
   }
 }
 
+// Runs a command that writes. If it fails, the room that it took without committing is given back.
+pub fn as_writer<R: Owned, E>(folder: Path, work: fn(edit Store) -> R fails E) -> R {
+  var database = open_to_write(folder)
+  work(edit database) catch e {
+    // Only the saved manifest can say how far it got. If this fails too, the next writer tidies up.
+    database.recover() catch _ {}
+    fail e
+  }
+}
+
 // Writers take turns.
 pub fn open_to_write(folder: Path) -> Store {
   _ = open_manifest(folder)  // This says so if there's no database.
-  lock = io.lock("{folder}/")
-  (generation, layers) = read_manifest(folder)
-  database = Store { folder, generation, stack: layers, _lock: lock }
+  var database = Store { folder, generation: 0, stack: Stack(0), _lock: io.lock("{folder}/") }
+  database.recover()
+  database
+}
+
+// Starts again from the saved manifest, however the last change ended.
+fn Store.recover(edit self) {
+  claim before Store.tidy(_) { io.sync returned _ }
+
+  (generation, layers) = read_manifest(@folder)
+  @generation = generation
+  @stack = layers
 
   // The last writer may have been killed in the middle of its commit. If its manifest isn't
   // durable, a power cut would bring back the one before, whose slots we're about to use again.
-  io.sync(folder)
-  database.tidy()
-  database
+  io.sync(@folder)
+  @tidy()
 }
 
 pub fn Store.layer(self, name: Str) -> Layer {
@@ -383,17 +401,34 @@ fn Store.tidy(self) {
   @free_unused_space() catch e { Log.line("overlay: couldn't free unused space: {e}") }
 }
 
-// Removes the files of trials that are gone.
+// Cuts off what lies past the last slot that each file needs, and removes the files of trials that
+// are gone.
 fn Store.free_unused_space(self) {
+  claim before io.File.resize(_, _) { Store.wait_for_old_readers returned _ }
   claim before io.remove(_, _) { Store.wait_for_old_readers returned _ }
 
   @wait_for_old_readers()
+  for layer, trial in @stack.trials { @trim(layer, trial.slot_count()) }
+  if @stack.fold is not none { @trim(stack.base, @stack.base_slot_count) }
+
   in_use = Set.of(@stack.trials.keys().map(layer => view.file_name(@stack, layer)))
   for name in io.list_names(@folder) {
     if name.ends_with(view.overlay_suffix) and not in_use.has(name) {
       io.remove("{@folder}/{name}")
     }
   }
+}
+
+fn Store.trim(self, layer: Layer, kept_slots: Int) {
+  proved require stack.only_loses_spare_places(@stack, layer, [], kept_slots)
+  claim before io.File.resize(_, size) { size >= kept_slots * sectors.slot_size }
+
+  needed = kept_slots * sectors.slot_size
+  if @file_size(layer) <= needed { return }
+
+  file = io.open_to_write("{@folder}/{view.file_name(@stack, layer)}", create: false)
+  file.resize(needed)
+  file.sync()
 }
 
 fn readers_lock_name(generation: u64) -> Text { "readers.{generation % 2}" }
