@@ -903,3 +903,12 @@ test "the next writer frees whatever an interrupted command left" with scenarios
     expect wasted_bytes() == 0
   })
 }
+
+test "a copy that someone made of a trial's file is kept" with scenarios {
+  with_catalog(() => {
+    run_all(["start sale", "put sale items z"])
+    write_file("db/sale.1 copy.overlay", "a backup")
+    run_all(["start later"])
+    expect read_file_bytes("db/sale.1 copy.overlay") is not none
+  })
+}
