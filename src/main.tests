@@ -912,3 +912,22 @@ test "a copy that someone made of a trial's file is kept" with scenarios {
     expect read_file_bytes("db/sale.1 copy.overlay") is not none
   })
 }
+
+test "the only files that are removed are those of trials that are gone" with scenarios {
+  with_catalog(() => {
+    run_all(["start sale", "start kept", "put sale items y", "put kept items z"])
+    for name in ["", "sale", "sale.1", "kept copy"] {
+      for id in ["", ".", ".0", ".01", ".+1", ".-1", ".2", ".old", ".20270107"] {
+        write_file("db/{name}{id}.overlay", "")
+      }
+    }
+
+    for name in ["sale.1", "sale.1.overlay.bak", "old sale.1.overlay"] {
+      write_file("db/{name}", "")
+    }
+
+    before = database_files().keys()
+    run_all([each("discard sale", "accept sale")])
+    expect before.filter(path => read_file_bytes(path) is none) == ["db/sale.1.overlay"]
+  })
+}
