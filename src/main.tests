@@ -918,7 +918,8 @@ test "the only files that are removed are those of trials that are gone" with sc
     run_all(["start sale", "start kept", "put sale items y", "put kept items z"])
     for name in ["", "sale", "sale.1", "kept copy"] {
       for id in ["", ".", ".0", ".01", ".+1", ".-1", ".2", ".old", ".20270107"] {
-        write_file("db/{name}{id}.overlay", "")
+        path: Text = "db/{name}{id}.overlay"
+        if path != "db/sale.1.overlay" { write_file(path, "") }
       }
     }
 

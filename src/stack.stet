@@ -77,6 +77,11 @@ pub fn Stack.find(self, name: Str) -> Layer? {
   none
 }
 
+// Whether a trial that has been discarded or accepted could have been this layer.
+pub fn Stack.is_gone(self, layer: Layer) -> Bool {
+  base < layer <= @last_id and not @trials.has(layer)
+}
+
 pub fn Stack.sector_count(self, layer: Layer) -> Int {
   claim result == if @trials.has(layer) { @trials[layer].sector_count } else { @base_sector_count }
 

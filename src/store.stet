@@ -405,15 +405,19 @@ fn Store.tidy(self) {
 // are gone.
 fn Store.free_unused_space(self) {
   claim before io.File.resize(_, _) { Store.wait_for_old_readers returned _ }
-  claim before io.remove(_, _) { Store.wait_for_old_readers returned _ }
+  claim before io.remove(_, _) {
+    Store.wait_for_old_readers returned _
+      and last view.layer_of_file(_) returned some(owner)
+      and owner != stack.base
+      and not @stack.trials.has(owner)
+  }
 
   @wait_for_old_readers()
   for layer, trial in @stack.trials { @trim(layer, trial.slot_count()) }
   if @stack.fold is not none { @trim(stack.base, @stack.base_slot_count) }
 
-  in_use = Set.of(@stack.trials.keys().map(layer => view.file_name(@stack, layer)))
   for name in io.list_names(@folder) {
-    if name.ends_with(view.overlay_suffix) and not in_use.has(name) {
+    if view.layer_of_file(name) is some(layer) and @stack.is_gone(layer) {
       io.remove("{@folder}/{name}")
     }
   }

@@ -2,11 +2,12 @@
 import io
 import ./sectors { Batch }
 import ./stack { Layer, Place, Stack }
+import ./tables
 
 pub type View { stack: read Stack, pub readonly layer: Layer, files: Map<Layer, io.File> }
 
 pub const base_file_name = "database"
-pub const overlay_suffix = ".overlay"
+const overlay_suffix = ".overlay"
 
 // A trial has no file until it has a sector.
 pub fn file_name(layers: Stack, layer: Layer) -> Text {
@@ -15,6 +16,13 @@ pub fn file_name(layers: Stack, layer: Layer) -> Text {
   } else {
     base_file_name
   }
+}
+
+// Returns none unless `file_name` could give this for a trial.
+pub fn layer_of_file(name: Str) -> Layer? {
+  (trial_name, some(digits)) = (try name.strip_suffix(overlay_suffix)).cut('.') else return none
+  layer = try digits.to_int()
+  if tables.is_name(trial_name) and digits == "{layer}" { layer } else { none }
 }
 
 pub fn View.new(folder: Path, layers: Stack, layer: Layer) -> View {
