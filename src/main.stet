@@ -8,6 +8,7 @@ import unicode
 import ./amounts
 import ./arguments { Pairs, Word }
 import ./rows
+import ./sectors
 import ./stack
 import ./store
 import ./tables { Edit, Name }
@@ -103,6 +104,29 @@ fn run(folder: Path, command: Command) -> Text {
       and store.Store.commit never called
       and io.open_to_write never called
   }
+
+  // An accepted trial is only undone if the user asked for that.
+  claim before store.Store.accept(_, name, may_overwrite) {
+    command is :accept(asked, flags) and name == asked and may_overwrite == flags.overwrite
+  }
+
+  // No command hides a commit that failed.
+  claim if succeeds { store.Store.commit never failed }
+
+  // Starting a trial copies no sector, for it or for any other.
+  claim if command is :start(_, _) { sectors.Batch.write_to never called }
+
+  // Files are only written or removed where the store's claims say what may be.
+  claim never uses files except [
+    files.read,
+    io.lock,
+    io.sync,
+    store.create,
+    store.Store.write,
+    store.Store.overwrite,
+    store.Store.commit,
+    store.Store.free_unused_space,
+  ]
 
   match command {
     :init(files) => init(folder, files)

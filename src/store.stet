@@ -33,6 +33,10 @@ pub type Store { folder: Path, generation: u64, pub readonly stack: Stack, _lock
     }
   }
 
+  claim every pub method {
+    if succeeds { Store.commit never failed }
+  }
+
 // Makes a database with the tree's pages. The folder appears whole or not at all.
 pub fn create(folder: Path, contents: Tree) {
   options = system.TreeOptions {
@@ -120,6 +124,13 @@ fn Store.recover(edit self) {
 }
 
 pub fn Store.layer(self, name: Str) -> Layer {
+  // No name leads to the database's file while that's half folded.
+  claim if name == base_name {
+    succeeds and result == if @stack.fold is some(fold) { fold.trial } else { stack.base }
+  } else if succeeds {
+    @stack.trials.has(result) and @stack.trials[result].name == name
+  }
+
   if name == base_name { return @stack.database() }
   @stack.find(name) else fail error.other("there's no trial {name}")
 }
@@ -132,6 +143,10 @@ pub fn Store.parent_name(self, layer: Layer) -> Str {
 pub fn Store.view(self, layer: Layer) -> View { View(@folder, @stack, layer) }
 
 pub fn Store.start(edit self, name: Str, parent_name: Str) {
+  claim before Stack.start(_, started, parent) {
+    started == name and Store.layer(_, parent_name) returned parent
+  }
+
   if name == base_name or @stack.find(name) is not none {
     fail error.other("the name {name} is taken")
   }
@@ -371,8 +386,9 @@ fn Store.commit(edit self) {
   claim if succeeds {
     last encode_manifest(_, layers) returned encoded
       and identical(layers, @stack)
-      and last io.save(_, saved) returned _
+      and last io.save(_, saved, is_durable) returned _
       and saved == encoded
+      and is_durable
   }
 
   // Once it's saved, nothing makes it look as if it had failed.
