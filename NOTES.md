@@ -7,9 +7,18 @@
 - **What does accepting a second sibling mean?** The database becomes exactly what that sibling
   shows, which undoes the first one. Sectors can't be merged row by row. So it's refused unless
   `--overwrite` is given.
-- **Does an older copy of a sector count as damage?** It passes its checksum, so if a disk loses a
-  synced write, or one file is restored from a backup, old rows can be shown. Noticing that would
-  take each copy's checksum in the manifest, which changes the format and makes every commit larger.
+- **What are a trial's changed rows?** They're those that differ from the layer under it now. So once
+  a sibling is accepted, a trial that was never edited lists that sibling's changes in reverse.
+  Listing just its own edits would take keeping what each trial began with.
+- **Should a fold be able to give up?** If one of the accepted trial's sectors is damaged after the
+  fold began, no trial can be accepted until that file is mended. Giving up would take keeping the
+  database's old sectors until the fold ends.
+- **Should `discard` work on a disk with no room at all?** It needs room for a new manifest before
+  it frees any. The alternative is to keep a file of that size in reserve.
+- **Does another copy of the same sector count as damage?** An older one, or another trial's, passes
+  its checksum. So if a disk loses a synced write, or one file is restored or replaced by itself, a
+  command can crash, show wrong rows or fold them into the database. Noticing that would take each
+  copy's checksum in the manifest, which changes the format and makes every commit larger.
 
 ## Rules that must always hold
 1. Editing, accepting or discarding one trial never changes what another trial reads.
@@ -51,3 +60,5 @@
   of its sectors. The database's file keeps the pages of deleted rows, which are used again.
 - A command that fails gives back the room that it hadn't committed. After a kill, the next command
   that writes does.
+- Other files in the database's folder are left alone, unless one is named NAME.N.overlay, where N is
+  a number that the database has used and that no remaining trial has.

@@ -38,6 +38,7 @@ A LAYER is a trial's name, or `base` for the database. A table's first column is
 | `discard TRIAL` | Throws a trial away |
 
 It exits with 1 if a command is refused or fails, 2 for a wrong command line, and 3 if output was lost.
+Back up the whole folder while no command is writing, and never restore one of its files by itself.
 
 ## How it works
 Rows are in a B+ tree of 4 KB pages (src/tree.stet), each assembled from the topmost copies of its
@@ -67,8 +68,8 @@ gives what was last written there and the manifest is one that this program save
 - The accepted trial and those under it can't be edited or discarded until then.
 - Only `accept` begins or continues a fold. Without `--overwrite`, it only begins one if the database
   is as the trial once was.
-- A change to the trials isn't reported as done until its manifest has been saved. The commands that
-  read never open the database as a writer, or commit.
+- A change to the trials isn't reported as done until its manifest has been saved and synced. The
+  commands that read never open the database as a writer, or commit.
 - A scaled number is the nearest to the exact product, with halves rounded away from zero.
 
 ### Where the proofs stop
@@ -77,21 +78,25 @@ Each step of a command is proved by itself. These are only tested:
   offset, that a command writes each trial's file once between commits, and that the manifest is
   replaced whole and read back the same.
 - The locks, and so all that's promised about commands that run at the same time.
+- Telling a trial's file by its name, and so which files are removed. Also that a failed command gives
+  back its room, and says whether it has made its change.
 - The tree, the tables, CSV, the list of changes and what `space` prints. That includes which sectors
   an edit changes, and that the right ones are passed on to be preserved.
 - That a valid command isn't refused, such as an `accept` that undoes nothing or a scaling whose
-  answer fits. Also reading and printing the numbers that are scaled.
+  answer fits. Also reading and printing the numbers that are scaled, and choosing their factor and
+  places.
 
 ### Checked at run time
 Every sector and manifest that's read is checked against its checksum. That notices changed, blank,
-missing and misplaced sectors, but not an older copy of the same sector, as a disk that loses a
-synced write or a file that's restored by itself would leave. Every edit is checked to list no sector
-twice, and to write each one that the trial grows by.
+missing and misplaced sectors, but not an older copy of the same sector or another trial's, as a disk
+that loses a synced write or a file that's replaced by itself would leave. Every edit is checked to
+list no sector twice, and to write each one that the trial grows by.
 
 ### The tests
 - Random commands are compared with plain models that copy the database for each trial. They predict
   all that's printed, each refusal, and exactly which sectors each trial stores.
 - Kills, power cuts and disk failures are tried during init, a start, an edit, a discard and a fold.
+  After init, each command that writes also has each disk call fail in turn, and runs out of room.
 - Every slot of every file is damaged, before and during a fold, and each command but `init` has to
   report that or do just what it would have. Every byte of a manifest is damaged under a read.
 - Commands run at the same time, and a real fold of a million rows is killed.
