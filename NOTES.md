@@ -1,20 +1,6 @@
 # Notes
 
 ## Open questions about the spec
-- **Where does a stacked trial fold to?** Folding it into the trial under it would change what that
-  trial reads, which the spec forbids. So accepting always folds into the database, which takes the
-  trial's rows, including those that it got from the trials under it. Those trials stay as they were.
-- **What does accepting a second sibling mean?** The database becomes exactly what that sibling
-  shows, which undoes the first one. Sectors can't be merged row by row. So it's refused unless
-  `--overwrite` is given.
-- **What are a trial's changed rows?** They're those that differ from the layer under it now. So once
-  a sibling is accepted, a trial that was never edited lists that sibling's changes in reverse.
-  Listing just its own edits would take keeping what each trial began with.
-- **Should a fold be able to give up?** If one of the accepted trial's sectors is damaged after the
-  fold began, no trial can be accepted until that file is mended. Giving up would take keeping the
-  database's old sectors until the fold ends.
-- **Should `discard` work on a disk with no room at all?** It needs room for a new manifest before
-  it frees any. The alternative is to keep a file of that size in reserve.
 - **Does another copy of the same sector count as damage?** An older one, or another trial's, passes
   its checksum. So if a disk loses a synced write, or one file is restored or replaced by itself, a
   command can crash, show wrong rows or fold them into the database. Noticing that would take each
@@ -31,13 +17,19 @@
 
 ## Other rules
 - A trial is a snapshot. Later edits of the layer under it, and trials accepted later, don't show in
-  it. So `changes` against a layer that has them lists them too, in reverse. No layer is under
-  the database, so `changes base` lists nothing without `--against`.
+  it.
+- A plain `changes` compares with the layer under the trial as it is now, so it lists that layer's
+  later changes too, in reverse. No layer is under the database, so `changes base` lists nothing
+  without `--against`.
+- A stacked trial folds into the database, which takes its rows, including those that it got from the
+  trials under it. Those trials stay as they were.
 - `accept` needs `--overwrite` unless the database is as the trial once was: as the database was when
-  the lowest trial under it began, or after some of the edits that led from there to the trial.
+  the lowest trial under it began, or after some of the edits that led from there to the trial. So a
+  plain `accept` of a second sibling, which would undo the first, is refused.
 - A trial on one that's discarded or accepted keeps its rows, and moves down.
 - The database shows a trial's rows from the moment that `accept` begins folding, which can't be
   undone. It doesn't begin if a sector that it would copy is damaged.
+- A fold never gives up. If it meets damage, it stays paused until that's mended.
 - Until a fold ends, no other trial can be accepted, and the accepted trial and those under it can't
   be edited or discarded. Once it ends the trial is gone, so accepting it again says there's none.
 - Commands that write take turns, so one waits for a running fold, but not for a paused one. They
@@ -60,5 +52,6 @@
   of its sectors. The database's file keeps the pages of deleted rows, which are used again.
 - A command that fails gives back the room that it hadn't committed. After a kill, the next command
   that writes does.
+- `discard` may need room for one manifest before it frees any.
 - Other files in the database's folder are left alone, unless one is named NAME.N.overlay, where N is
   a number that the database has used and that no remaining trial has.

@@ -40,6 +40,12 @@ A LAYER is a trial's name, or `base` for the database. A table's first column is
 It exits with 1 if a command is refused or fails, 2 for a wrong command line, and 3 if output was lost.
 Back up the whole folder while no command is writing, and never restore one of its files by itself.
 
+A fold never gives up. If it stops at a damaged file, put the right file back and accept the trial
+again, or restore the whole folder.
+
+`discard` may need room on the disk for one more manifest before it frees any. Reading a trial opens
+the file of each layer under it, so the limit on open files bounds a stack's depth.
+
 ## How it works
 Rows are in a B+ tree of 4 KB pages (src/tree.stet), each assembled from the topmost copies of its
 eight sectors (src/view.stet). A manifest says where every copy is (src/stack.stet). A writer only
