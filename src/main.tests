@@ -932,3 +932,29 @@ test "the only files that are removed are those of trials that are gone" with sc
     expect before.filter(path => read_file_bytes(path) is none) == ["db/sale.1.overlay"]
   })
 }
+
+// The first format's program made this, by the commands of `with_trials` and then `pause_fold`.
+const first_format = embed "../test/first-format/"
+const pause_fold = "accept sale --step-size 10 --steps 3"
+
+fn first_format_files() -> Map<Text, List<u8>> {
+  var files = database_files()
+  files.retain((path, _) => not path.starts_with("db/"))
+  for (name, bytes) in first_format { files["db/{name}"] = bytes }
+  files
+}
+
+test "a database in the first format acts just as a new one does, with its trials and its fold"
+    with scenarios {
+  commands = [each(every_command), "accept sale", "put above items z", "accept above", "space"]
+  with_trials(() => {
+    run_all([pause_fold])
+    before = every_layer()
+    outcomes = commands.map(command => (run_command("db {command}"), every_layer()))
+
+    restore(first_format_files())
+    expect every_layer() == before
+    expect commands.map(command => (run_command("db {command}"), every_layer())) == outcomes
+    expect overlay("rows base items").ends_with("z,,\n")
+  })
+}
