@@ -958,3 +958,52 @@ test "a database in the first format acts just as a new one does, with its trial
     expect overlay("rows base items").ends_with("z,,\n")
   })
 }
+
+fn bytes_of(path: Str) -> List<u8> { read_file_bytes(path) else panic("the file is there") }
+
+// While the file holds `wrong`, each command has to say that it's damaged. Then it's put back.
+fn check_wrong_file(path: Str, wrong: [u8], commands: [Str]) {
+  right = bytes_of(path)
+  write_file(path, wrong)
+  for command in commands { expect refusal(command).starts_with("\"{path}\" is damaged") }
+  write_file(path, right)
+}
+
+fn hammer_at(price: Str) -> Text { "sku,kind,price\nhammer,tool,{price}\nkite,toy,4.00\n" }
+
+fn with_two_prices(scene: fn()) {
+  scenarios.run(main, autostart: false, () => {
+    write_file("items.csv", hammer_at("9.50"))
+    run_all(["init items.csv", "start sale", "start other"])
+    run_all(["put sale items hammer --set price=1.00", "put other items hammer --set price=7.00"])
+    scene()
+  })
+}
+
+test "the database's file from before an accept is damaged" with scenarios {
+  with_two_prices(() => {
+    backup = bytes_of("db/database")
+    run_all(["accept sale"])
+    check_wrong_file("db/database", backup, ["rows base items"])
+    expect overlay("rows base items") == hammer_at("1.00")
+  })
+}
+
+test "an older copy of a trial's file is damaged" with scenarios {
+  with_two_prices(() => {
+    backup = bytes_of("db/sale.1.overlay")
+    run_all(["put sale items hammer --set price=2.00", "put sale items hammer --set price=3.00"])
+    check_wrong_file("db/sale.1.overlay", backup, ["rows sale items"])
+    expect overlay("rows sale items") == hammer_at("3.00")
+  })
+}
+
+test "another trial's file is damaged, and isn't accepted" with scenarios {
+  with_two_prices(() => {
+    foreign = bytes_of("db/other.2.overlay")
+    check_wrong_file("db/sale.1.overlay", foreign, ["rows sale items", "accept sale"])
+    expect overlay("rows base items") == hammer_at("9.50")
+    run_all(["accept sale"])
+    expect overlay("rows base items") == hammer_at("1.00")
+  })
+}
