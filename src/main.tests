@@ -1007,3 +1007,66 @@ test "another trial's file is damaged, and isn't accepted" with scenarios {
     expect overlay("rows base items") == hammer_at("1.00")
   })
 }
+
+fn layer_files() -> Map<Text, List<u8>> {
+  var files = database_files()
+  files.retain((path, _) => path == "db/database" or path.ends_with(".overlay"))
+  files
+}
+
+fn slot_of(file: [u8], slot: Int) -> [u8]? { file.slice(slot * 512, (slot + 1) * 512) }
+
+// The other file as a whole, and the right one with each single slot that differs taken from it.
+fn mixtures(right: List<u8>, other: List<u8>) -> List<List<u8>> {
+  var all: List<List<u8>> = [other]
+  for slot in 0..right.size / 512 {
+    if slot_of(other, slot) is some(sector) and slot_of(right, slot) != sector {
+      all.push(concat([right[..slot * 512], sector, right[(slot + 1) * 512..]]))
+    }
+  }
+
+  all
+}
+
+const history: List<Text> = [
+  "put busy items 020 --set price=6",
+  "put busy items 020 --set price=5",
+  "update lower items --scale price=2",
+  "update lower items --scale price=3",
+  pause_fold,
+  "accept sale",
+]
+
+test "any copy of a sector but the last one committed stops just the layers that read it"
+    with scenarios {
+  set_time_limit(120s)
+  layer = each("base", "idle", "busy", "lower", "above")
+  commands = history[..history.size - each(0..3)]  // after the fold, during it and before it
+  with_trials(() => {
+    expect run_command("another init more.csv").exit_code == 0
+    var copies = Set.of(layer_files().values() + [bytes_of("another/database")])
+    for command in commands {
+      run_all([command])
+      copies.extend(layer_files().values())
+    }
+
+    shown = overlay("rows {layer} items")
+    needed = slots_of_rows(layer)
+    for path, right in layer_files() {
+      for wrong in Set.of(copies.keys().flat_map(other => mixtures(right, other))) {
+        write_file(path, wrong)
+        if needed.any(
+          ((file, slot)) => file == path and slot_of(wrong, slot) != slot_of(right, slot)
+        ) {
+          expect refusal("rows {layer} items").starts_with("\"{path}\" is damaged")
+        } else {
+          expect overlay("rows {layer} items") == shown
+        }
+      }
+
+      write_file(path, right)
+    }
+
+    expect overlay("rows {layer} items") == shown
+  })
+}
