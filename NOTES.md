@@ -1,10 +1,7 @@
 # Notes
 
 ## Open questions about the spec
-- **Does another copy of the same sector count as damage?** An older one, or another trial's, passes
-  its checksum. So if a disk loses a synced write, or one file is restored or replaced by itself, a
-  command can crash, show wrong rows or fold them into the database. Noticing that would take each
-  copy's checksum in the manifest, which changes the format and makes every commit larger.
+None.
 
 ## Rules that must always hold
 1. Editing, accepting or discarding one trial never changes what another trial reads.
@@ -13,7 +10,10 @@
 4. A killed fold resumes to exactly the rows that the trial showed.
 5. An edit happens whole or not at all, and one that was reported as done survives a power cut.
 6. A read never waits for a fold or an edit, and never shows half of one.
-7. A damaged sector is reported, and never shown as rows. (But see the last question above.)
+7. A sector that isn't what was last committed there is reported as damage, and is never shown as
+   rows, preserved or folded. One from the first format only has its checksum until it's next written.
+8. A kill, a power cut or a failed command never makes a sound database look damaged.
+9. A database in the first format shows the same rows in every layer, and can be edited and folded.
 
 ## Other rules
 - A trial is a snapshot. Later edits of the layer under it, and trials accepted later, don't show in
@@ -29,6 +29,8 @@
 - A trial on one that's discarded or accepted keeps its rows, and moves down.
 - The database shows a trial's rows from the moment that `accept` begins folding, which can't be
   undone. It doesn't begin if a sector that it would copy is damaged.
+- A command that needs a damaged sector exits with 1, says "damaged" and names the file. Commands
+  that need none work as usual.
 - A fold never gives up. If it meets damage, it stays paused until that's mended.
 - Until a fold ends, no other trial can be accepted, and the accepted trial and those under it can't
   be edited or discarded. Once it ends the trial is gone, so accepting it again says there's none.

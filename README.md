@@ -48,8 +48,9 @@ the file of each layer under it, so the limit on open files bounds a stack's dep
 
 ## How it works
 Rows are in a B+ tree of 4 KB pages (src/tree.stet), each assembled from the topmost copies of its
-eight sectors (src/view.stet). A manifest says where every copy is (src/stack.stet). A writer only
-writes where the saved manifest doesn't point, and then replaces it (src/store.stet).
+eight sectors (src/view.stet). A manifest says where every copy is, and has its digest
+(src/stack.stet). A writer only writes where the saved manifest doesn't point, and then replaces it
+(src/store.stet).
 
 Accepting first points `base` at the trial, in one commit. Each step then either preserves a batch
 of sectors for the trials that still read them from the database's file, or overwrites that batch.
@@ -93,10 +94,16 @@ Each step of a command is proved by itself. These are only tested:
   places.
 
 ### Checked at run time
-Every sector and manifest that's read is checked against its checksum. That notices changed, blank,
-missing and misplaced sectors, but not an older copy of the same sector or another trial's, as a disk
-that loses a synced write or a file that's replaced by itself would leave. Every edit is checked to
-list no sector twice, and to write each one that the trial grows by.
+Every manifest that's read is checked against its checksum, and every sector against a 64-bit digest
+of what was last committed there, which is in the manifest. That notices changed, blank, missing and
+misplaced sectors, and older copies, another trial's and another database's. It guards against
+accidents, and not forgery.
+
+A database in the first format, which had no digests, still opens. The sectors that it already holds
+keep just their own checksums until they're next written, so an older or foreign copy of one of those
+isn't noticed. Once this program has changed a database, the first one can't open it.
+
+Every edit is checked to list no sector twice, and to write each one that the trial grows by.
 
 ### The tests
 - Random commands are compared with plain models that copy the database for each trial. They predict

@@ -1070,3 +1070,25 @@ test "any copy of a sector but the last one committed stops just the layers that
     expect overlay("rows {layer} items") == shown
   })
 }
+
+test "a sector in the first format keeps its checksum, and gets a digest when it's next written"
+    with scenarios {
+  with_trials(() => {
+    restore(first_format_files())
+    flip_bit("db/idle.1.overlay", 0)
+    expect refusal("rows idle items").contains("is damaged")
+
+    restore(first_format_files())
+    before = layer_files()
+    run_all(["accept sale", "put above items 008 --set price=6", "accept above"])
+    run_all(["put busy items 020 --set price=6"])
+    layer = each("base", "idle", "busy")  // whose sectors were folded, preserved and edited
+    written = slots_of_rows(layer)
+      .filter(((path, slot)) => slot_of(bytes_of(path), slot) != slot_of(before[path], slot))
+    expect not written.is_empty()
+    for (path, slot) in written {
+      wrong = Damage.resealed(slot).done_to(bytes_of(path)) else panic("the file stays")
+      check_wrong_file(path, wrong, ["rows {layer} items"])
+    }
+  })
+}

@@ -2,15 +2,24 @@
 //
 // Every sector has its own checksum. One for the whole page would make each edit change a second
 // sector. It covers the sector's number too, so a sector that's in the wrong slot is noticed.
+//
+// Any whole copy of the sector passes that checksum, however old or whoever's it is. So a read goes
+// by the digest that the manifest has for the slot, and only by the checksum if it has none.
 import crc
 import error
 import io
+import xxh
 
 pub const slot_size = 512
 pub const payload_size = 508
 pub const per_page = 8
 
 pub fn of_page(page: [u8], index: Int) -> [u8] { page[index * payload_size..][..payload_size] }
+
+pub type Digest = u64
+
+// This stands for none. Every command reads all of the digests, and optionals would slow that down.
+pub const no_digest: Digest = 0
 
 // Some sectors' numbers, and their contents one after another.
 pub type Batch { pub readonly numbers: List<Int> = [], pub readonly payloads: List<u8> = [] }
@@ -24,24 +33,31 @@ pub fn Batch.add(edit self, number: Int, payload: [u8]) {
   @payloads.extend(payload)
 }
 
-// Adds the given sectors, which the file holds in a row from `first_slot` on.
-pub fn Batch.read_from(edit self, file: io.File, first_slot: Int, numbers: [Int]) {
+// Adds the given sectors, which the file holds in a row from `first_slot` on. `committed` has the
+// digest that each one should have.
+pub fn Batch.read_from(
+  edit self,
+  file: io.File,
+  first_slot: Int,
+  numbers: [Int],
+  committed: [Digest],
+) {
   stored = file.read_exact(first_slot * slot_size, numbers.size * slot_size)
     else fail error.other("{file.name} is damaged: it's too short")
 
   for index, number in numbers {
-    payload = stored[index * slot_size..][..payload_size]
-    if stored.load_le32(index * slot_size + payload_size) != checksum(number, payload) {
+    sealed = stored[index * slot_size..][..slot_size]
+    if not is_intact(number, sealed, committed[index]) {
       fail error.other("{file.name} is damaged: sector {number} fails its checksum")
     }
 
-    @add(number, payload)
+    @add(number, sealed[..payload_size])
   }
 }
 
-// Writes each sector to its slot, and syncs the file. Only the first `kept_slots` hold anything
-// that's needed.
-pub fn Batch.write_to(self, file: io.File, slots: [Size], kept_slots: Int) {
+// Writes each sector to its slot, syncs the file and returns their digests. Only the first
+// `kept_slots` hold anything that's needed.
+pub fn Batch.write_to(self, file: io.File, slots: [Size], kept_slots: Int) -> List<Digest> {
   require slots.size == @numbers.size
   claim before io.File.resize(_, size) { size >= kept_slots * slot_size }
 
@@ -52,9 +68,9 @@ pub fn Batch.write_to(self, file: io.File, slots: [Size], kept_slots: Int) {
   // What a failed run added may never have reached the disk, and writing over it doesn't mend that.
   if file.size() > kept_slots * slot_size { file.resize(kept_slots * slot_size) }
 
-  var run = List<u8>()
+  var run = List<u8>(), digests = List<Digest>()
   for index, slot in slots {
-    seal(edit run, @numbers[index], @payloads[index * payload_size..][..payload_size])
+    digests.push(seal(edit run, @numbers[index], @payloads[index * payload_size..][..payload_size]))
     if slots.get(index + 1) != slot + 1 or run.size >= max_write_size {
       file.write_at((slot + 1) * slot_size - run.size, run)
       run.clear()
@@ -62,14 +78,26 @@ pub fn Batch.write_to(self, file: io.File, slots: [Size], kept_slots: Int) {
   }
 
   file.sync()
+  digests
 }
 
 const max_write_size = 1 << 20
 
-// Adds a sector as it's stored.
-pub fn seal(edit out: List<u8>, number: Int, payload: [u8]) {
+// Adds a sector as it's stored, and returns its digest.
+pub fn seal(edit out: List<u8>, number: Int, payload: [u8]) -> Digest {
   out.extend(payload)
   out.put_le32(checksum(number, payload))
+  digest(number, out.last_items(slot_size))
+}
+
+fn is_intact(number: Int, sealed: [u8], committed: Digest) -> Bool {
+  if committed != no_digest { return digest(number, sealed) == committed }
+  sealed.load_le32(payload_size) == checksum(number, sealed[..payload_size])
+}
+
+fn digest(number: Int, sealed: [u8]) -> Digest {
+  hash = xxh.xxh64(sealed, seed: u64(number))
+  if hash == no_digest { ~hash } else { hash }
 }
 
 fn checksum(number: Int, payload: [u8]) -> u32 {

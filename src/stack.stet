@@ -3,6 +3,7 @@
 part stack_contents, stack_lemmas
 
 import bytes { Bytes }
+import ./sectors { Digest, no_digest }
 
 // A layer is a trial or the database's own file.
 pub type Layer = Int
@@ -39,6 +40,10 @@ pub type Stack {
   pub readonly fold: Fold? = none,
   base_version: Version = 0,
   last_id: Size = 0,  // for both layers and versions
+
+  // What was last committed to each slot of each layer's file. The first format had no digests, so
+  // a slot that it filled has none until it's next written.
+  digests: Map<Layer, List<Digest>> = Map(),
 }
   // A trial lies on an older one or on the database's file, so there are no cycles.
   claim every layer, trial in @trials {
@@ -117,6 +122,21 @@ pub spec fn source(trials: Trials, layer: Layer, sector: Int) -> Place? {
   if sector >= trial.sector_count or not 0 <= trial.parent < layer { return none }
   if trial.copies.has(sector) { return Place { layer, slot: trial.copies[sector].slot } }
   source(trials, trial.parent, sector)
+}
+
+pub fn Stack.digest_at(self, place: Place) -> Digest {
+  @digests.get(place.layer)?.get(place.slot) else no_digest
+}
+
+// Notes what has been written to these slots of the layer's file.
+pub fn Stack.record_digests(edit self, layer: Layer, slots: [Size], digests: [Digest]) {
+  require slots.size == digests.size
+
+  edit known = @digests.get_or_insert(layer, [])
+  for index, slot in slots {
+    known.grow_to(slot + 1, no_digest)
+    known[slot] = digests[index]
+  }
 }
 
 pub fn Stack.start(edit self, name: Str, parent: Layer) -> Layer {
@@ -375,6 +395,7 @@ pub fn Stack.discard(edit self, layer: Layer) {
   claim every files: Files { keeps_contents(old self, self, files, except: none) }
 
   remove(edit @trials, layer, @trials[layer].parent)
+  _ = @digests.swap_remove(layer)
 }
 
 // The layer that shows the database's rows. That's a trial from the moment it's accepted, so that
@@ -595,6 +616,7 @@ pub fn Stack.finish_fold(edit self, layer: Layer) {
   @base_sector_count = @trials[layer].sector_count
   @base_version = @trials[layer].version
   remove(edit @trials, layer, base)
+  _ = @digests.swap_remove(layer)
 }
 
 fn Stack.is_version_shared(self, layer: Layer) -> Bool {

@@ -13,7 +13,7 @@ import error
 import file_trees
 import io
 import system
-import ./sectors { Batch }
+import ./sectors { Batch, Digest }
 import ./stack { Layer, Stack }
 import ./tree { Tree }
 import ./view { View }
@@ -46,16 +46,14 @@ pub fn create(folder: Path, contents: Tree) {
   }
 
   file_trees.save_tree_with(folder, options, (edit files) => {
+    var digests = List<Digest>()
     files.add_file(view.base_file_name, fill: add => {
       var sealed = List<u8>()
       for number in 0..contents.page_count {
         page = contents.page(number)
         for index in 0..sectors.per_page {
-          sectors.seal(
-            edit sealed,
-            number * sectors.per_page + index,
-            sectors.of_page(page.bytes, index),
-          )
+          payload = sectors.of_page(page.bytes, index)
+          digests.push(sectors.seal(edit sealed, number * sectors.per_page + index, payload))
         }
 
         add(sealed)
@@ -63,7 +61,8 @@ pub fn create(folder: Path, contents: Tree) {
       }
     })
 
-    layers = Stack(contents.page_count * sectors.per_page)
+    var layers = Stack(digests.size)
+    layers.record_digests(stack.base, List.filled_by(digests.size, slot => Size(slot)), digests)
     files.add_file(manifest_name, fill: add => add(encode_manifest(0, layers)))
     for generation in [u64(0), 1] {
       files.add_file(readers_lock_name(generation), fill: _ => {})
@@ -176,9 +175,10 @@ pub fn Store.change<R: Owned, E>(edit self, name: Str, work: fn(edit Tree) -> R 
   if changed.numbers.is_empty() { return outcome }
 
   @shield(layer, changed.numbers)
+  slots = @write(layer, changed)
 
   // allow(slow-guard): the stack checks that no sector is repeated or missing, which costs little.
-  @stack.record_edit(layer, changed.numbers, @write(layer, changed), sector_count)
+  @stack.record_edit(layer, changed.numbers, slots, sector_count)
   @commit()
   outcome
 }
@@ -307,7 +307,8 @@ fn Store.overwrite(edit self, numbers: [Int]) {
   @wait_for_old_readers()
   file = io.open_to_write("{@folder}/{view.base_file_name}", create: false)
   slots = numbers.map(number => Size(number))
-  @view(@stack.database()).read(numbers).write_to(file, slots, @stack.base_slot_count)
+  digests = @view(@stack.database()).read(numbers).write_to(file, slots, @stack.base_slot_count)
+  @stack.record_digests(stack.base, slots, digests)
   @stack.record_folded(numbers)
 }
 
@@ -352,20 +353,21 @@ fn Store.preserve(edit self, layer: Layer, changing: [Int]) {
   needed = @stack.trials[layer].to_preserve(changing)
   if needed.is_empty() { return }
   batch = @view(layer).read(needed)
+  slots = @write(layer, batch)
 
   // allow(slow-guard): the stack checks that no sector comes twice, which costs little.
-  @stack.record_preserved(layer, needed, @write(layer, batch))
+  @stack.record_preserved(layer, needed, slots)
 }
 
 // Writes to free slots of the trial's file, and returns those. Call it at most once for a trial
 // between commits, since the saved manifest still needs the slots that the first call frees.
-fn Store.write(self, layer: Layer, batch: Batch) -> List<Size> {
+fn Store.write(edit self, layer: Layer, batch: Batch) -> List<Size> {
   claim if succeeds {
     @stack.trials.has(layer) and stack.are_free(@stack.trials[layer], result)
   }
 
   claim before Batch.write_to(_, _, written, kept) {
-    stack.only_loses_spare_places(@stack, layer, written, kept)
+    stack.only_loses_spare_places(old @stack, layer, written, kept)
       and Store.wait_for_old_readers returned _
   }
 
@@ -377,7 +379,8 @@ fn Store.write(self, layer: Layer, batch: Batch) -> List<Size> {
   trial = @stack.trials[layer]
   slots = trial.free_slots(batch.numbers.size)
   file = io.open_to_write("{@folder}/{view.file_name(@stack, layer)}")
-  batch.write_to(file, slots, trial.slot_count())
+  digests = batch.write_to(file, slots, trial.slot_count())
+  @stack.record_digests(layer, slots, digests)
   slots
 }
 

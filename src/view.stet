@@ -57,10 +57,16 @@ pub fn View.shares_page(self, other: View, number: Int) -> Bool {
 // Sectors that lie side by side in one file are read together.
 pub fn View.read(self, numbers: [Int]) -> Batch {
   places = numbers.map(number => @stack.place(@layer, number) else panic("the layer shows it"))
+  committed = places.map(place => @stack.digest_at(place))
   var batch = Batch(), first = 0
   for index, place in places {
     if places.get(index + 1) == Place { layer: place.layer, slot: place.slot + 1 } { continue }
-    batch.read_from(@files[place.layer], places[first].slot, numbers[first..index + 1])
+    batch.read_from(
+      @files[place.layer],
+      places[first].slot,
+      numbers[first..index + 1],
+      committed[first..index + 1],
+    )
     first = index + 1
   }
 
