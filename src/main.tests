@@ -1092,3 +1092,32 @@ test "a sector in the first format keeps its checksum, and gets a digest when it
     }
   })
 }
+
+test "a fold doesn't resume on a copy of the database's file that lacks what it has folded"
+    with scenarios {
+  with_trials(() => {
+    shown = overlay("rows sale items")
+    backup = bytes_of("db/database")
+    run_all([pause_fold])
+    check_wrong_file("db/database", backup, ["accept sale"])
+    run_all(["accept sale"])
+    expect overlay("rows base items") == shown
+  })
+}
+
+test "two trials' files that were swapped can be swapped back, even after a refused accept"
+    with scenarios {
+  with_trials(() => {
+    before = every_layer()
+    swap_files("db/sale.6.overlay", "db/busy.2.overlay")
+    expect refusal("accept sale").contains("is damaged")
+    swap_files("db/sale.6.overlay", "db/busy.2.overlay")
+    expect every_layer() == before
+  })
+}
+
+fn swap_files(first: Str, second: Str) {
+  held = bytes_of(first)
+  write_file(first, bytes_of(second))
+  write_file(second, held)
+}
