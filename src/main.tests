@@ -1121,3 +1121,39 @@ fn swap_files(first: Str, second: Str) {
   write_file(first, bytes_of(second))
   write_file(second, held)
 }
+
+test "a fold that ends has left every sector that it folded, whenever one is lost" with scenarios {
+  steps = each(0..8)
+  with_trials(() => {
+    shown = overlay("rows sale items")
+    backup = bytes_of("db/database")
+    if overlay("accept sale --step-size 6 --steps {steps}") == "accepted sale\n" { return }
+
+    files = database_files()
+    for wrong in mixtures(files["db/database"], backup) {
+      restore(files)
+      if wrong != files["db/database"] { check_wrong_file("db/database", wrong, ["accept sale"]) }
+      run_all(["accept sale"])
+      expect overlay("rows base items") == shown
+    }
+  })
+}
+
+test "whichever two files were swapped, a command that stores no sector loses none" with scenarios {
+  command = each("start later", "put base items z")
+  is_folding = each(false, true)
+  with_trials(() => {
+    if is_folding { run_all([pause_fold]) }
+    files = database_files()
+    right = layer_files()
+    for first, _ in right {
+      for second, _ in right {
+        restore(files)
+        swap_files(first, second)
+        _ = run_command("db {command}")
+        swap_files(first, second)
+        expect layer_files() == right
+      }
+    }
+  })
+}

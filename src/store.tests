@@ -86,3 +86,13 @@ test "a slow reader of the database keeps its rows while a fold would overwrite 
 
   expect prices == ["1", "2"]
 }
+
+test "a running fold doesn't let go of the trial if the disk has lost what it wrote" {
+  var writer = with_sale()
+  before = io.read("db/database")
+  writer.accept("sale", false)
+  writer.fold_step(100)
+  io.save("db/database", before)
+  expect writer.fold_step(100) fails error.Error { .. }
+  expect open_to_read("db").price(base_name) == "1"
+}
