@@ -1,7 +1,11 @@
 # Notes
 
 ## Open questions about the spec
-None.
+- **Should a command refuse to write to a file whose other sectors are damaged?** The owner's rules
+  are that commands which need no damaged sector work as usual, and that putting the right file back
+  mends everything. They clash when an edit or an `accept` stores sectors in a wrong file without
+  needing any of its damaged ones, since the right file then lacks those. Today the command works.
+  Refusing would take reading the whole of each file that a command writes to.
 
 ## Rules that must always hold
 1. Editing, accepting or discarding one trial never changes what another trial reads.
@@ -31,7 +35,8 @@ None.
   undone. It doesn't begin if a sector that it would copy is damaged.
 - A command that needs a damaged sector exits with 1, says "damaged" and names the file. Commands
   that need none work as usual.
-- A fold never gives up. If it meets damage, it stays paused until that's mended.
+- A fold never gives up. If it meets damage, it stays paused until that's mended. It needs the
+  sectors that it has already folded, both to resume and to end.
 - Until a fold ends, no other trial can be accepted, and the accepted trial and those under it can't
   be edited or discarded. Once it ends the trial is gone, so accepting it again says there's none.
 - Commands that write take turns, so one waits for a running fold, but not for a paused one. They
@@ -53,7 +58,7 @@ None.
 - An edit never writes over the copy that it replaces, so a trial's file can be up to twice the size
   of its sectors. The database's file keeps the pages of deleted rows, which are used again.
 - A command that fails gives back the room that it hadn't committed. After a kill, the next command
-  that writes does.
+  that writes does, except in a damaged file, which may be another one under the wrong name.
 - `discard` may need room for one manifest before it frees any.
 - Other files in the database's folder are left alone, unless one is named NAME.N.overlay, where N is
   a number that the database has used and that no remaining trial has.

@@ -40,6 +40,11 @@ A LAYER is a trial's name, or `base` for the database. A table's first column is
 It exits with 1 if a command is refused or fails, 2 for a wrong command line, and 3 if output was lost.
 Back up the whole folder while no command is writing, and never restore one of its files by itself.
 
+A file that's an older copy, another trial's or another database's is damaged wherever it differs. A
+command that needs such a sector fails and names the file, and putting the right file back mends that.
+Do so before any more edits or accepts: one that needs no damaged sector works as usual, and may
+store sectors in the wrong file, which the right one then lacks.
+
 A fold never gives up. If it stops at a damaged file, put the right file back and accept the trial
 again, or restore the whole folder.
 

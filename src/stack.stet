@@ -471,6 +471,16 @@ pub spec fn overlaid(trials: Trials, layer: Layer, first: Int, end: Int) -> [Int
   range_list(first, end).filter(sector => source(trials, layer, sector)?.layer != base)
 }
 
+// The sectors that the layer's own file has to hold. That leaves out those of the database's file
+// that a killed fold may have overwritten already.
+pub fn Stack.held_sectors(self, layer: Layer) -> List<Int> {
+  if @trials.get(layer) is some(trial) { return trial.copies.keys() }
+
+  all = List.filled_by(@base_slot_count, sector => sector)
+  fold = @fold else return all
+  all.filter(sector => sector < fold.next_sector or @place(fold.trial, sector)?.layer == base)
+}
+
 pub spec fn Stack.version_of(self, layer: Layer) -> Version {
   @trials.get(layer)?.version else @base_version
 }

@@ -14,7 +14,7 @@ import file_trees
 import io
 import system
 import ./sectors { Batch, Digest }
-import ./stack { Layer, Stack }
+import ./stack { Fold, Layer, Stack }
 import ./tree { Tree }
 import ./view { View }
 
@@ -25,7 +25,13 @@ const checksum_size = 4
 // What commands call the database, in place of a trial's name.
 pub const base_name = "base"
 
-pub type Store { folder: Path, generation: u64, pub readonly stack: Stack, _lock: io.Lock }
+pub type Store {
+  folder: Path,
+  generation: u64,
+  pub readonly stack: Stack,
+  written_layers: Set<Layer> = Set(),  // those whose files this command has begun to write
+  _lock: io.Lock,
+}
   // A change isn't reported as done until it has been committed.
   claim every pub method {
     if succeeds and not identical(@stack, old @stack) {
@@ -199,8 +205,9 @@ pub fn Store.accept(edit self, name: Str, may_overwrite: Bool) {
 
   layer = @trial(name)
   if @stack.fold is some(fold) {
-    if fold.trial == layer { return }
-    fail @unfinished_fold()
+    if fold.trial != layer { fail @unfinished_fold() }
+    @check_folded(fold)
+    return
   }
 
   if @stack.is_outdated(layer) and not may_overwrite {
@@ -233,7 +240,10 @@ pub fn Store.fold_step(edit self, step_size: Int) {
       proof stack.batch_is_kept(before, @stack, fold, numbers, before.sector_count(fold.trial))
     }
     :overwrite(numbers) => @overwrite(numbers)
-    :finish => @stack.finish_fold(fold.trial)
+    :finish => {
+      @check_folded(fold)
+      @stack.finish_fold(fold.trial)
+    }
   }
 
   @commit()
@@ -280,6 +290,13 @@ fn Store.check_fold(self, layer: Layer) {
   }
 }
 
+// If a fold resumed on the wrong file, the right one would lack the rest. If it ended on one, it
+// would remove the last good copy of what it had folded.
+fn Store.check_folded(self, fold: Fold) {
+  folded = @stack.overlaid_sectors(fold.trial).filter(sector => sector < fold.next_sector)
+  @check_sectors(stack.base, folded)
+}
+
 fn Store.check_sectors(self, layer: Layer, numbers: [Int]) {
   source = @view(layer)
   for chunk in numbers.chunks(2048) { _ = source.read(chunk) }
@@ -306,6 +323,7 @@ fn Store.overwrite(edit self, numbers: [Int]) {
 
   @wait_for_old_readers()
   file = io.open_to_write("{@folder}/{view.base_file_name}", create: false)
+  @written_layers.add(stack.base)
   slots = numbers.map(number => Size(number))
   digests = @view(@stack.database()).read(numbers).write_to(file, slots, @stack.base_slot_count)
   @stack.record_digests(stack.base, slots, digests)
@@ -379,6 +397,7 @@ fn Store.write(edit self, layer: Layer, batch: Batch) -> List<Size> {
   trial = @stack.trials[layer]
   slots = trial.free_slots(batch.numbers.size)
   file = io.open_to_write("{@folder}/{view.file_name(@stack, layer)}")
+  @written_layers.add(layer)
   digests = batch.write_to(file, slots, trial.slot_count())
   @stack.record_digests(layer, slots, digests)
   slots
@@ -448,6 +467,11 @@ fn Store.trim(self, layer: Layer, kept_slots: Int) {
 
   needed = kept_slots * sectors.slot_size
   if @file_size(layer) <= needed { return }
+
+  // A file that's too long may be another one under the wrong name, whose end is still needed.
+  if not @written_layers.has(layer) {
+    @check_sectors(layer, @stack.held_sectors(layer)) catch error.Error(_) { return }
+  }
 
   file = io.open_to_write("{@folder}/{view.file_name(@stack, layer)}", create: false)
   file.resize(needed)
