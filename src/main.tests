@@ -1157,3 +1157,19 @@ test "whichever two files were swapped, a command that stores no sector loses no
     }
   })
 }
+
+test "--places needs --scale" with scenarios {
+  scenarios.run(main, autostart: false, () => {
+    write_file("items.csv", hammer_at("9.50"))
+    run_all(["init items.csv", "start sale"])
+    result = run_command("db update sale items --set price=3 --places 2")
+    expect (result.exit_code, result.stdout) == (2, "")
+    expect result.stderr.contains("--places needs --scale")
+    expect overlay("changes sale") == ""
+
+    expect overlay("update sale items --where kind=tool --set price=3 --scale price=1 --places 2")
+      == "changed 1 row\n"
+    expect overlay("accept sale") == "accepted sale\n"
+    expect overlay("rows base items") == hammer_at("3.00")
+  })
+}
