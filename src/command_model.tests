@@ -73,6 +73,7 @@ pub fn Model.apply(edit self, action: Action, payloads_of: fn(Str) -> Payloads) 
       "started {trial} on {on}\n"
     }
     :change(trial, name, change) => {
+      change.check_options()
       @check_editable(trial)
       (after, printed) = change.applied(@shown(trial), name)
       @tables[trial] = after

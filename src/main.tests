@@ -540,7 +540,7 @@ test "reads and an edit go on beside a fold" with scenarios {
 fn check_command(words: [Text], input: Str, model: fn() -> Text fails Refusal) {
   result = run_command("db {shlex.join(words.map(word => word[..]))}", input: input)
   printed = model() catch refused {
-    expect (result.exit_code, result.stdout) == (1, "")
+    expect (result.exit_code, result.stdout) == (refused.exit_code, "")
     expect result.stderr.first_bytes(9 + refused.start.size) == "overlay: {refused.start}"
     return
   }
@@ -1171,5 +1171,32 @@ test "--places needs --scale" with scenarios {
       == "changed 1 row\n"
     expect overlay("accept sale") == "accepted sale\n"
     expect overlay("rows base items") == hammer_at("3.00")
+  })
+}
+
+test "each option of an update makes a difference, or the command line is refused" with scenarios {
+  options: List<Text> = [
+    "--where kind=tool",
+    "--set kind=sold",
+    "--scale price=2",
+    "--places {each(0, 3)}",
+  ]
+  chosen = options.filter(_ => each(false, true))
+  with_catalog(() => {
+    run_all(["start sale"])
+    files = database_files()
+    result = run_command("db update sale items {chosen.join(" ")}")
+    if result.exit_code != 0 {
+      expect result.exit_code == 2 and database_files() == files
+      expect not chosen.has("--scale price=2") and result.stderr.contains("--scale")
+      return
+    }
+
+    shown = overlay("rows sale items")
+    for dropped in chosen {
+      restore(files)
+      _ = run_command("db update sale items {chosen.filter(option => option != dropped).join(" ")}")
+      expect overlay("rows sale items") != shown
+    }
   })
 }

@@ -9,7 +9,7 @@ pub type Field = (Text, Text)
 pub type Tables = Map<Text, Map<Text, Row>>
 
 // How the message of a refused command begins.
-pub data Refusal { start: Text }
+pub data Refusal { start: Text, exit_code: Int = 1 }
 
 pub data Update { conditions: List<Field>, fields: List<Field>, factors: List<Field>, places: Int? }
 
@@ -118,8 +118,16 @@ pub fn TableEdit.command(self, trial: Text, table_name: Text) -> (List<Text>, Te
   }
 }
 
+// A wrong command line is refused before anything is looked up.
+pub fn TableEdit.check_options(self) {
+  if self is :update(update) and update.places is not none and update.factors.is_empty() {
+    fail Refusal { start: "--places needs --scale", exit_code: 2 }
+  }
+}
+
 // Returns the tables afterward, and what the command prints.
 pub fn TableEdit.applied(self, take tables: Tables, table_name: Text) -> (Tables, Text) {
+  @check_options()
   if self is :load(_) { _ = tables.get_or_insert(table_name, Map()) }
   edit rows = tables.get(table_name) else fail Refusal { start: "there's no table {table_name}" }
   printed = match self {
