@@ -30,7 +30,7 @@ A LAYER is a trial's name, or `base` for the database. A table's first column is
 | `rows LAYER TABLE [--where C=V]…` | Prints rows as CSV |
 | `load TRIAL TABLE FILE` | Adds or replaces rows from CSV (`-` is standard input), and makes the table if it's new |
 | `put TRIAL TABLE KEY [--set C=V]…` | Adds or changes one row |
-| `update TRIAL TABLE [--where C=V]… [--set C=V]… [--scale C=FACTOR]… [--places N]` | Changes many rows |
+| `update TRIAL TABLE [--where C=V]… [--set C=V]… [--scale C=FACTOR]… [--places N]` | Changes many rows. `--places` needs `--scale` |
 | `delete TRIAL TABLE --where C=V…` | Removes rows |
 | `changes TRIAL [--against LAYER]` | Lists the rows that differ from the layer under it. `--against base` shows what accepting would do |
 | `space` | Shows each layer's own sectors, how many of them were preserved for it, and its file's size |

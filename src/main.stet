@@ -60,7 +60,9 @@ data Update {
   fields: Pairs,      // give a column this value
   factors: Pairs,     // multiply a column's numbers, as in price=1.05
   places: Places?,    // round those to N decimal places, and not to as many as each had
-} where fields.size + factors.size > 0, "--set or --scale is needed"
+}
+  where places is none or not factors.is_empty(), "--places needs --scale",
+    fields.size + factors.size > 0, "--set or --scale is needed"
 
 Update is cli.Cli {
   conditions as "--where COLUMN=VALUE"
