@@ -1200,3 +1200,12 @@ test "each option of an update makes a difference, or the command line is refuse
     }
   })
 }
+
+test "init in . or .. says to name a new folder" with scenarios {
+  folder = each(".", "./", "..")
+  with_catalog(() => {
+    result = run_command("{folder} init items.csv")
+    expect (result.exit_code, result.stdout) == (1, "")
+    expect result.stderr.contains("name a new folder")
+  })
+}
