@@ -23,3 +23,18 @@ sed 's/9.50/8.55/' items.csv > expected
 
 "$PROGRAM" db discard control
 [ "$(ls db | tr '\n' ' ')" = 'database manifest readers.0 readers.1 ' ]
+
+# However a path with no name of its own is spelled, init says what to do, and makes nothing.
+mkdir empty
+before=$(ls -A . empty)
+for start in '' ./ ../ empty/ empty// empty/../ missing/ "$PWD/"; do
+  for end in . .. ../ ..//; do
+    status=0
+    message=$("$PROGRAM" "$start$end" init items.csv 2>&1) || status=$?
+    case "$status $message" in
+      '1 '*'name a new folder'*) ;;
+      *) echo "$start$end: $status $message"; exit 1 ;;
+    esac
+  done
+done
+[ "$(ls -A . empty)" = "$before" ]
