@@ -161,7 +161,11 @@ fn init(folder: Path, files: [cli.File]) -> Text {
     }
   }
 
-  store.create(folder, contents)
+  store.create(folder, contents) catch error.Error { code: "invalid", .. } {
+    // The folder is renamed into place, which can't be done to . or .., or with too long a name.
+    fail error.other("can't make a database at {folder.display()}: name a new folder for it")
+  }
+
   "made a database of {row_count(count)}\n"
 }
 
