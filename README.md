@@ -82,13 +82,18 @@ gives what was last written there and the manifest is one that this program save
   is as the trial once was.
 - A change to the trials isn't reported as done until its manifest has been saved and synced. The
   commands that read never open the database as a writer, or commit.
-- A scaled number is the nearest to the exact product, with halves rounded away from zero.
+- A sector that has a digest is only read if it matches the digest of the copy that the layer shows.
+  Editing, preserving and folding give a digest to each slot that they write, and change no other's.
+ the nearest to the exact product, with halves rounded away from zero.
 
 ### Where the proofs stop
 Each step of a command is proved by itself. These are only tested:
 - That the steps fit together on a real disk: that a sector goes to and comes from the right file and
   offset, that a command writes each trial's file once between commits, and that the manifest is
   replaced whole and read back the same.
+- That a digest is made from the bytes that are written, so that a sound database never looks damaged,
+  and that `init` gives every sector one. Also which sectors are checked before a fold begins, resumes
+  or ends and before a file is cut, and reading the first format.
 - The locks, and so all that's promised about commands that run at the same time.
 - Telling a trial's file by its name, and so which files are removed. Also that a failed command gives
   back its room, and says whether it has made its change.

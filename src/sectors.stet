@@ -42,6 +42,16 @@ pub fn Batch.read_from(
   numbers: [Int],
   committed: [Digest],
 ) {
+  // It only succeeds if each slot that has a digest matches it.
+  claim if succeeds {
+    last io.File.read_exact(_, at, _) returned some(found)
+      and at == first_slot * slot_size
+      and every index, number in numbers {
+        committed[index] == no_digest
+          or committed[index] == digest(number, found[index * slot_size..][..slot_size])
+      }
+  }
+
   stored = file.read_exact(first_slot * slot_size, numbers.size * slot_size)
     else fail error.other("{file.name} is damaged: it's too short")
 
@@ -60,6 +70,7 @@ pub fn Batch.read_from(
 pub fn Batch.write_to(self, file: io.File, slots: [Size], kept_slots: Int) -> List<Digest> {
   require slots.size == @numbers.size
   claim before io.File.resize(_, size) { size >= kept_slots * slot_size }
+  claim if succeeds { not result.has(no_digest) }
 
   // It doesn't succeed until all that it wrote is synced.
   claim if succeeds { io.File.sync returned _ and io.File.write_at never failed }
@@ -96,6 +107,8 @@ fn is_intact(number: Int, sealed: [u8], committed: Digest) -> Bool {
 }
 
 fn digest(number: Int, sealed: [u8]) -> Digest {
+  claim result != no_digest
+
   hash = xxh.xxh64(sealed, seed: u64(number))
   if hash == no_digest { ~hash } else { hash }
 }

@@ -55,6 +55,13 @@ pub type Stack {
     keeps_history(old self, self, except: none)
   }
 
+  // Only a write changes what a slot of a remaining file has to hold.
+  claim every method except [record_digests] {
+    every place: Place {
+      if remains(old self, self, place.layer) { @digest_at(place) == (old self).digest_at(place) }
+    }
+  }
+
   // This is about changes and not values, since every read of the manifest would have to test it.
   claim every method {
     if is_sound(old self) { is_sound(self) }
@@ -128,12 +135,38 @@ pub fn Stack.digest_at(self, place: Place) -> Digest {
   @digests.get(place.layer)?.get(place.slot) else no_digest
 }
 
+// Each of these slots of the layer's file has its new digest, and every other slot has its old one.
+pub spec fn gains_digests(
+  before: Stack,
+  after: Stack,
+  layer: Layer,
+  slots: [Size],
+  digests: [Digest],
+) -> Bool {
+  slots.size == digests.size
+    and (every index, slot in slots { after.digest_at(Place { layer, slot }) == digests[index] })
+    and every place: Place {
+      (place.layer == layer and any slot in slots { slot == place.slot })
+        or after.digest_at(place) == before.digest_at(place)
+    }
+}
+
 // Notes what has been written to these slots of the layer's file.
 pub fn Stack.record_digests(edit self, layer: Layer, slots: [Size], digests: [Digest]) {
   require slots.size == digests.size
+  proved require every i in 1..slots.size { slots[i - 1] < slots[i] }
+  claim gains_digests(old self, self, layer, slots, digests)
+  claim identical(self, Stack { ..old self, digests: @digests })
 
   edit known = @digests.get_or_insert(layer, [])
+  spec before = known
   for index, slot in slots {
+    invariant every done in 0..index { known.get(slots[done]) == digests[done] }
+    invariant every other: Int {
+      (any written in slots { written == other })
+        or (known.get(other) else no_digest) == (before.get(other) else no_digest)
+    }
+
     known.grow_to(slot + 1, no_digest)
     known[slot] = digests[index]
   }
@@ -277,7 +310,7 @@ pub spec fn gains_copies(
     }
 }
 
-fn is_rising(sectors: [Int]) -> Bool {
+pub fn is_rising(sectors: [Int]) -> Bool {
   every i in 1..sectors.size { sectors[i - 1] < sectors[i] }
 }
 
@@ -559,6 +592,7 @@ pub fn Stack.next_step(self, fold: Fold, step_size: Int) -> FoldStep {
   claim (result is :finish) == @is_done(fold)
   claim if result is :preserve(sectors) | :overwrite(sectors) {
     @is_next_batch(fold, sectors)
+      and is_rising(sectors)
       and sectors.size <= step_size
       and @is_shielded(base, sectors) == (result is :overwrite(_))
   }

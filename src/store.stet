@@ -232,6 +232,10 @@ pub fn Store.fold_step(edit self, step_size: Int) {
     }
   }
 
+  claim before Stack.finish_fold(layers, _) {
+    last Store.check_folded(_, checked) returned _ and layers.fold == checked
+  }
+
   fold = @stack.fold else panic("a fold is under way")
   match @stack.next_step(fold, step_size) {
     :preserve(numbers) => {
@@ -305,7 +309,7 @@ fn Store.check_sectors(self, layer: Layer, numbers: [Int]) {
 // Copies these sectors of the accepted trial to the database's file.
 fn Store.overwrite(edit self, numbers: [Int]) {
   proved require @stack.fold is some(fold) and @stack.is_next_batch(fold, numbers)
-  proved require @stack.is_shielded(stack.base, numbers)
+  proved require @stack.is_shielded(stack.base, numbers), stack.is_rising(numbers)
   claim before Batch.write_to(_, _, written, kept) {
     stack.only_loses_spare_places(old @stack, stack.base, written, kept)
       and Store.wait_for_old_readers returned _
@@ -319,6 +323,11 @@ fn Store.overwrite(edit self, numbers: [Int]) {
       and last Batch.write_to(batch, _, written, _) returned _
       and batch == read_batch
       and written.map(slot => Int(slot)) == folded
+  }
+
+  claim before Stack.record_folded(layers, _) {
+    last Batch.write_to(_, _, written, _) returned sealed
+      and stack.gains_digests(old @stack, layers, stack.base, written, sealed)
   }
 
   @wait_for_old_readers()
@@ -391,6 +400,11 @@ fn Store.write(edit self, layer: Layer, batch: Batch) -> List<Size> {
 
   claim if succeeds {
     last Batch.write_to(saved, _, written, _) returned _ and saved == batch and written == result
+  }
+
+  claim if succeeds {
+    last Batch.write_to(_, _, written, _) returned sealed
+      and stack.gains_digests(old @stack, @stack, layer, written, sealed)
   }
 
   @wait_for_old_readers()

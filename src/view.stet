@@ -56,6 +56,14 @@ pub fn View.shares_page(self, other: View, number: Int) -> Bool {
 
 // Sectors that lie side by side in one file are read together.
 pub fn View.read(self, numbers: [Int]) -> Batch {
+  // Each is checked against the digest of the copy that this layer shows.
+  claim before Batch.read_from(_, _, _, asked, expected) {
+    asked.size == expected.size and every index, number in asked {
+      stack.source(@stack.trials, @layer, number) is some(shown)
+        and expected[index] == @stack.digest_at(shown)
+    }
+  }
+
   places = numbers.map(number => @stack.place(@layer, number) else panic("the layer shows it"))
   committed = places.map(place => @stack.digest_at(place))
   var batch = Batch(), first = 0
