@@ -27,6 +27,7 @@ pub fn layer_of_file(name: Str) -> Layer? {
 
 pub fn View.new(folder: Path, layers: Stack, layer: Layer) -> View {
   from layers
+  claim if succeeds { result.layer == layer }
 
   var files = Map<Layer, io.File>(), next = layer
   while layers.trials.get(next) is some(trial) {
