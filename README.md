@@ -60,9 +60,11 @@ eight sectors (src/view.stet). A manifest says where every copy is, and has its 
 Accepting first points `base` at the trial, in one commit. Each step then either preserves a batch
 of sectors for the trials that still read them from the database's file, or overwrites that batch.
 
-On a million rows (84 MB), reading a row takes about 10 ms, repricing them all 1.6 s and 300 MB of
-memory, and folding that under two siblings 1 s. A command holds its input, its output and the pages
-that it edits in memory. The disk has to write one sector without damaging its neighbors.
+On a million rows (84 MB), reading a row takes about 10 ms, putting one 25 ms, repricing them all 1 s
+and 300 MB of memory, and folding that under two siblings 0.5 s. Every command reads the whole
+manifest, so each trial that stores every sector accounts for about 5 ms of a read and 10 ms of a put.
+A command holds its input, its output and the pages that it edits in memory. The disk has to write one
+sector without damaging its neighbors.
 
 ## What's proved, and what's tested
 ### Proved
@@ -107,7 +109,8 @@ Each step of a command is proved by itself. These are only tested:
 Every manifest that's read is checked against its checksum, and every sector against a 64-bit digest
 of what was last committed there, which is in the manifest. That notices changed, blank, missing and
 misplaced sectors, and older copies, another trial's and another database's. It guards against
-accidents, and not forgery.
+accidents, and not forgery. The manifest is what says what was committed, so an older copy of it is
+believed: it shows the rows of its time, or makes the files that have changed since look damaged.
 
 A database in the first format, which had no digests, still opens. The sectors that it already holds
 keep just their own checksums until they're next written, so an older or foreign copy of one of those
@@ -122,4 +125,7 @@ Every edit is checked to list no sector twice, and to write each one that the tr
   After init, each command that writes also has each disk call fail in turn, and runs out of room.
 - Every slot of every file is damaged, before and during a fold, and each command but `init` has to
   report that or do just what it would have. Every byte of a manifest is damaged under a read.
+- Older and foreign copies of each file are put in its place, whole and a slot at a time, before,
+  during and after a fold. They have to stop just the layers that read a sector that differs.
+- A database in the first format, with trials and a paused fold, has to act just as a new one does.
 - Commands run at the same time, and a real fold of a million rows is killed.

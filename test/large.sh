@@ -21,6 +21,7 @@ check_reads() {
 catalog 1 > products.csv
 catalog 2 > after
 "$PROGRAM" db init products.csv
+cp db/database backup
 "$PROGRAM" db start sale
 "$PROGRAM" db start control
 "$PROGRAM" db update sale products --scale price=2
@@ -42,3 +43,13 @@ done
 
 [ "$("$PROGRAM" db accept sale)" = 'accepted sale' ]
 check_reads
+
+# A copy of the whole folder works, but not with the database's file from before the fold.
+cp -R db copied
+"$PROGRAM" copied rows base products | cmp after -
+mv backup copied/database
+status=0
+"$PROGRAM" copied rows base products > shown 2> message || status=$?
+[ "$status" -eq 1 ]
+[ ! -s shown ]
+grep -q '"copied/database" is damaged' message
