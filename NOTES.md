@@ -1,14 +1,11 @@
 # Notes
 
 ## Open questions about the spec
-- **Should a command refuse to write to a file whose other sectors are damaged?** The owner's rules
-  are that commands which need no damaged sector work as usual, and that putting the right file back
-  mends everything. They clash when an edit or an `accept` stores sectors in a wrong file without
-  needing any of its damaged ones, since the right file then lacks those. Today the command works.
-  Refusing would take reading the whole of each file that a command writes to.
+None.
 
 ## Rules that must always hold
-1. Editing, accepting or discarding one trial never changes what another trial reads.
+1. Editing, accepting or discarding one trial never changes what another trial reads. A rebase never
+   changes what any other layer reads.
 2. The database is untouched until a trial is accepted.
 3. A sector is preserved for a trial only if that trial lacks its own copy.
 4. A killed fold resumes to exactly the rows that the trial showed.
@@ -17,7 +14,13 @@
 7. A sector that isn't what was last committed there is reported as damage, and is never shown as
    rows, preserved or folded. One from the first format only has its checksum until it's next written.
 8. A kill, a power cut or a failed command never makes a sound database look damaged.
-9. A database in the first format shows the same rows in every layer, and can be edited and folded.
+9. A database in an earlier format shows the same rows in every layer, and can be edited and folded.
+10. A rebase loses neither side's edit and invents none, except for listed conflicts that `--prefer`
+    settles.
+11. A trial's starting point is what the layer under it showed when it was started or last rebased.
+    Nothing else moves it. It takes room only in proportion to the trial's own edits, and goes with it.
+12. A rebase or an edit that's killed or fails leaves the rows and the starting point both as before,
+    or both as after.
 
 ## Other rules
 - A trial is a snapshot. Later edits of the layer under it, and trials accepted later, don't show in
@@ -30,15 +33,27 @@
 - `accept` needs `--overwrite` unless the database is as the trial once was: as the database was when
   the lowest trial under it began, or after some of the edits that led from there to the trial. So a
   plain `accept` of a second sibling, which would undo the first, is refused.
+- A rebased trial is as if just started on its layer and edited once. If it equals the layer, that's
+  an edit that changed nothing, so accepting it outdates no more than accepting the layer would.
+- `rebase` only looks at the layer directly under the trial, so a stack is rebased from the bottom up.
+- A trial's own edits are how it differs from its starting point now. An edit that it has undone is
+  none, so it neither conflicts nor counts as editing a table.
+- In a row that both sides added, an empty cell conflicts with a filled one.
+- A trial on a rebased one is preserved each sector that it lacks and that the rebase drops or
+  writes, even if the bytes come out the same.
+- `conflicts` and `changes --own` work during a fold, when `base` shows the accepted trial's rows.
+- Only `rebase`, `conflicts` and `changes --own` need a starting point's sectors, and they need all.
 - A trial on one that's discarded or accepted keeps its rows, and moves down.
 - The database shows a trial's rows from the moment that `accept` begins folding, which can't be
   undone. It doesn't begin if a sector that it would copy is damaged.
 - A command that needs a damaged sector exits with 1, says "damaged" and names the file. Commands
-  that need none work as usual.
+  that need none work as usual, and may write to a damaged file, so that the right one then lacks
+  those sectors.
 - A fold never gives up. If it meets damage, it stays paused until that's mended. It needs the
   sectors that it has already folded, both to resume and to end.
-- Until a fold ends, no other trial can be accepted, and the accepted trial and those under it can't
-  be edited or discarded. Once it ends the trial is gone, so accepting it again says there's none.
+- Until a fold ends, no trial can be rebased, no other can be accepted, and the accepted trial and
+  those under it can't be edited or discarded. Once it ends the trial is gone, so accepting it again
+  says there's none.
 - Commands that write take turns, so one waits for a running fold, but not for a paused one. They
   also wait for reads that began before their last commit.
 - A command that fails has changed no layer's rows, unless its message says that the change may have
@@ -56,9 +71,12 @@
   cell that isn't a plain decimal number of up to 18 places refuses the whole update, and so does a
   number or an answer whose digits don't fit in 64 bits.
 - An edit never writes over the copy that it replaces, so a trial's file can be up to twice the size
-  of its sectors. The database's file keeps the pages of deleted rows, which are used again.
+  of its sectors. Its starting point takes at most one more sector for each that it has edited, even
+  if it has undone the edit. The database's file keeps the pages of deleted rows, which are used again.
 - A command that fails gives back the room that it hadn't committed. After a kill, the next command
   that writes does, except in a damaged file, which may be another one under the wrong name.
 - `discard` may need room for one manifest before it frees any.
-- Other files in the database's folder are left alone, unless one is named NAME.N.overlay, where N is
-  a number that the database has used and that no remaining trial has.
+- A trial's files are NAME.N.overlay and NAME.N.start, with .rK after the N once it's been rebased K
+  times. Other files in the database's folder are left alone, unless one is named like those, and
+  either N is a number that the database has used and that no remaining trial has, or just the K
+  differs from a remaining trial's.
