@@ -86,7 +86,7 @@ gives what was last written there and the manifest is one that this program save
   commands that read never open the database as a writer, or commit.
 - A sector that has a digest is only read if it matches the digest of the copy that the layer shows.
   Editing, preserving and folding give a digest to each slot that they write, and change no other's.
- the nearest to the exact product, with halves rounded away from zero.
+- A scaled number is the nearest to the exact product, with halves rounded away from zero.
 
 ### Where the proofs stop
 Each step of a command is proved by itself. These are only tested:
