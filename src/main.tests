@@ -933,26 +933,35 @@ test "the only files that are removed are those of trials that are gone" with sc
   })
 }
 
-// The first format's program made this, by the commands of `with_trials` and then `pause_fold`.
+// Each format's program made these, by the commands of `with_trials` and then `pause_fold`. The
+// first has no digests, and neither has starting points.
 const first_format = embed "../test/first-format/"
+const second_format = embed "../test/second-format/"
 const pause_fold = "accept sale --step-size 10 --steps 3"
 
-fn first_format_files() -> Map<Text, List<u8>> {
+type Format = first | second
+
+fn files_in(format: Format) -> Map<Text, List<u8>> {
   var files = database_files()
   files.retain((path, _) => not path.starts_with("db/"))
-  for (name, bytes) in first_format { files["db/{name}"] = bytes }
+  match format {
+    :first => for (name, bytes) in first_format { files["db/{name}"] = bytes }
+    :second => for (name, bytes) in second_format { files["db/{name}"] = bytes }
+  }
+
   files
 }
 
-test "a database in the first format acts just as a new one does, with its trials and its fold"
+test "a database in an earlier format acts just as a new one does, with its trials and its fold"
     with scenarios {
   commands = [each(every_command), "accept sale", "put above items z", "accept above", "space"]
+  format = each(Format.all)
   with_trials(() => {
     run_all([pause_fold])
     before = every_layer()
     outcomes = commands.map(command => (run_command("db {command}"), every_layer()))
 
-    restore(first_format_files())
+    restore(files_in(format))
     expect every_layer() == before
     expect commands.map(command => (run_command("db {command}"), every_layer())) == outcomes
     expect overlay("rows base items").ends_with("z,,\n")
@@ -1074,11 +1083,11 @@ test "any copy of a sector but the last one committed stops just the layers that
 test "a sector in the first format keeps its checksum, and gets a digest when it's next written"
     with scenarios {
   with_trials(() => {
-    restore(first_format_files())
+    restore(files_in(:first))
     flip_bit("db/idle.1.overlay", 0)
     expect refusal("rows idle items").contains("is damaged")
 
-    restore(first_format_files())
+    restore(files_in(:first))
     before = layer_files()
     run_all(["accept sale", "put above items 008 --set price=6", "accept above"])
     run_all(["put busy items 020 --set price=6"])
