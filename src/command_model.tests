@@ -8,10 +8,15 @@ pub type Action =
   | start(trial: Text, on: Text)
   | change(trial: Text, table_name: Text, TableEdit)
   | changes(trial: Text, against: Text?)
+  | own_changes(trial: Text)
   | accept(trial: Text, may_overwrite: Bool, steps: Int?, step_size: Int)
   | discard(trial: Text)
 
-pub data Model { tables: Map<Text, Tables>, stored: SectorModel }
+pub data Model {
+  tables: Map<Text, Tables>,
+  stored: SectorModel,
+  starting_points: Map<Text, Tables> = Map(),
+}
 
 pub fn Model.new(take tables: Tables, take payloads: Payloads) -> Model {
   Model { tables: Map.of_pairs([("base", tables)]), stored: SectorModel(payloads) }
@@ -29,11 +34,12 @@ pub fn Model.random_action(self, edit rng: Rng) -> Action {
   }
 
   if not is_careless and not @tables.has(trial) { return :start(trial, layer) }
-  match rng.below(20) {
+  match rng.below(22) {
     0 => :start(trial, layer)
     1 | 2 => :discard(trial)
     3..=5 => random_accept(edit rng, trial)
     6..=8 => :changes(trial, if rng.below(2) == 0 { layer } else { none })
+    9 | 10 => :own_changes(trial)
     else => {
       name = table_model.random_table(edit rng)
       :change(trial, name, table_model.random_edit(edit rng, name))
@@ -53,6 +59,7 @@ pub fn Action.command(self) -> (List<Text>, Text) {
     :change(trial, name, change) => change.command(trial, name)
     :changes(trial, none) => (["changes", trial], "")
     :changes(trial, some(layer)) => (["changes", trial, "--against", layer], "")
+    :own_changes(trial) => (["changes", trial, "--own"], "")
     :discard(trial) => (["discard", trial], "")
     :accept(trial, may_overwrite, steps, step_size) => {
       var words: List<Text> = ["accept", trial, "--step-size", "{step_size}"]
@@ -69,6 +76,7 @@ pub fn Model.apply(edit self, action: Action, payloads_of: fn(Str) -> Payloads) 
     :start(trial, on) => {
       if @tables.has(trial) { fail Refusal { start: "the name {trial} is taken" } }
       @tables[trial] = @shown(on)
+      @starting_points[trial] = @shown(on)
       @stored.start(trial, on)
       "started {trial} on {on}\n"
     }
@@ -85,6 +93,7 @@ pub fn Model.apply(edit self, action: Action, payloads_of: fn(Str) -> Payloads) 
       below = if trial == "base" { "base" } else { copy @stored.layers[trial].parent }
       table_model.changes(@shown(against else below), after)
     }
+    :own_changes(trial) => table_model.changes(@starting_point(trial), @shown(trial))
     :accept(trial, may_overwrite, steps, step_size) => {
       @accept(trial, may_overwrite)
       @fold(trial, steps, step_size)
@@ -147,6 +156,11 @@ fn Model.fold_status(self) -> Text? {
 
 fn Model.shown(self, layer: Text) -> Tables {
   @tables.get(layer) else fail Refusal { start: "there's no trial {layer}" }
+}
+
+fn Model.starting_point(self, trial: Text) -> Tables {
+  _ = @shown(trial)
+  @starting_points.get(trial) else fail Refusal { start: "{trial} has no starting point" }
 }
 
 fn Model.check_trial(self, name: Text) {

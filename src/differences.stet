@@ -1,10 +1,10 @@
 // Compares two layers. It reads only the pages that they don't share, since an entry is in exactly
 // one leaf, and the entries of a shared leaf are the same in both.
 import ./node { Node }
-import ./view { View }
+import ./tree { Tree }
 
 // Visits each key whose value differs, in order, with its values before and after.
-pub fn each_difference<E>(before: View, after: View, visit: fn([u8], [u8]?, [u8]?) fails E) {
+pub fn each_difference<E>(before: Tree, after: Tree, visit: fn([u8], [u8]?, [u8]?) fails E) {
   var was = unshared_entries(before, after), now = unshared_entries(after, before)
   loop {
     match next_side(was.key(), now.key()) {
@@ -38,11 +38,11 @@ fn next_side(before: [u8]?, after: [u8]?) -> Side {
 // The leaves that are left, last first, and a position in the one that comes next.
 type Entries { leaves: List<Node>, index: Int = 0 }
 
-fn unshared_entries(layer: View, other: View) -> Entries {
+fn unshared_entries(layer: Tree, other: Tree) -> Entries {
   var leaves = List<Node>()
-  for number in 0..layer.page_count() {
+  for number in 0..layer.page_count {
     if layer.shares_page(other, number) { continue }
-    page = Node.of_bytes(layer.page(number))
+    page = layer.page(number)
     if page.kind() == :leaf and page.count() > 0 { leaves.push(page) }
   }
 

@@ -78,7 +78,8 @@ Delete is cli.Cli { conditions as "--where COLUMN=VALUE" }
 
 data Changes {
   against: Name?,  // the layer to compare it with, if not the one that it's stacked on
-}
+  own: Bool,       // compare it with its starting point, to list just its own edits
+} where against is none or not own, "--own can't be used with --against"
 
 Changes is cli.Cli { against as "--against LAYER" }
 
@@ -125,6 +126,7 @@ fn run(folder: Path, command: Command) -> Text {
     io.sync,
     store.create,
     store.Store.write,
+    store.Store.keep_originals,
     store.Store.overwrite,
     store.Store.commit,
     store.Store.free_unused_space,
@@ -139,7 +141,7 @@ fn run(folder: Path, command: Command) -> Text {
     :put(trial, table_name, key, options) => put(folder, trial, table_name, key, options.fields)
     :update(trial, table_name, options) => update(folder, trial, table_name, options)
     :delete(trial, table_name, options) => delete(folder, trial, table_name, options.conditions)
-    :changes(trial, options) => list_changes(folder, trial, options.against)
+    :changes(trial, options) => list_changes(folder, trial, options)
     :space => show_space(folder)
     :accept(trial, options) =>
       store.as_writer(folder, (edit database) => accept(edit database, trial, options))
@@ -240,13 +242,16 @@ fn edit_trial<R: Owned, E>(folder: Path, trial: Name, work: fn(edit Tree) -> R f
   store.as_writer(folder, (edit database) => database.change(trial, work))
 }
 
-fn list_changes(folder: Path, trial: Name, against: Name?) -> Text {
+fn list_changes(folder: Path, trial: Name, options: Changes) -> Text {
   database = store.open_to_read(folder)
   after = database.layer(trial)
+  if options.own {
+    return tables.list_changes(database.starting_point(trial), Tree.over(database.view(after)))
+  }
 
   // During a fold the database is read through a trial, whose parent isn't the database's.
   below = if trial == store.base_name { store.base_name } else { database.parent_name(after) }
-  before = database.layer(against else below)
+  before = database.layer(options.against else below)
   tables.list_changes(Tree.over(database.view(before)), Tree.over(database.view(after)))
 }
 
@@ -270,7 +275,7 @@ fn show_space(folder: Path) -> Text {
       database.parent_name(layer),
       trial.copies.size.with_commas(),
       trial.copies.count((_, own) => own.is_preserved).with_commas(),
-      database.file_size(layer).with_commas(),
+      (database.file_size(layer) + database.starting_point_size(layer)).with_commas(),
     ])
   }
 

@@ -222,6 +222,8 @@ test "whatever fails, an edit under another trial is made whole or not at all" w
       "db rows base items",
       "db rows lower items",
       "db rows upper items",
+      "db changes lower --own",
+      "db changes upper --own",
     ])
   })
 }
@@ -313,9 +315,9 @@ test "a new price takes one sector, and a trial with its own copy is preserved n
     expect overlay("space") == """
       layer  on     sectors  preserved  file bytes
       base   -           16          -       8,192
-      lower  base         1          0         512
+      lower  base         1          0       1,024
       idle   lower        1          1         512
-      busy   lower        1          0         512
+      busy   lower        1          0       1,024
 
       """
   })
@@ -373,7 +375,7 @@ test "accepting a trial changes the database, and no other trial" with scenarios
       layer  on    sectors  preserved  file bytes
       base   -          16          -       8,192
       idle   base        1          1         512
-      busy   base        1          0         512
+      busy   base        1          0       1,024
       above  base        0          0           0
 
       """
@@ -632,7 +634,12 @@ test "every command agrees with a model that copies the database for each trial"
       }
     }
 
-    for layer, shown in model.tables {
+    for layer, shown in copy model.tables {
+      check_command(
+        ["changes", layer, "--own"],
+        "",
+        () => model.apply(:own_changes(layer), payloads_of),
+      )
       expect overlay("tables {layer}") == shown.keys().sorted().map(name => "{name}\n").join("")
       for name, _ in shown {
         expect overlay("rows {layer} {name}") == table_model.listing(shown, name, [])
@@ -657,9 +664,17 @@ const every_command: List<Text> = [
   "accept sale --step-size 10",
 ]
 
+// A trial from an earlier format refuses these.
+const starting_point_commands: List<Text> = ["changes sale --own"]
+
+const layer_names: List<Text> = ["base", "idle", "busy", "lower", "sale", "above", "later"]
+
 fn every_layer() -> List<CommandResult> {
-  layers = ["base", "idle", "busy", "lower", "sale", "above", "later"]
-  layers.map(name => run_command("db rows {name} items"))
+  layer_names.map(name => run_command("db rows {name} items"))
+}
+
+fn every_layer_and_starting_point() -> List<CommandResult> {
+  every_layer() + layer_names.map(name => run_command("db changes {name} --own"))
 }
 
 fn restore(files: Map<Text, List<u8>>) {
@@ -705,7 +720,7 @@ fn without_file_sizes(result: CommandResult) -> CommandResult {
 test "whatever is damaged, each command reports that or does just what it would have"
     with scenarios {
   set_time_limit(120s)
-  command = "db {each(every_command)}"
+  command = "db {each(every_command + starting_point_commands)}"
   is_folding = each(false, true)
   with_trials(() => {
     if is_folding { run_all(["accept sale --step-size 10 --steps 3"]) }
@@ -744,8 +759,7 @@ test "a damaged sector stops just the layers that read it" with scenarios {
     run_all(["accept sale --step-size 10 --steps 3"])
     shown = overlay("rows {layer} items")
     needed = slots_of_rows(layer)
-    for path, bytes in database_files() {
-      if path != "db/database" and not path.ends_with(".overlay") { continue }
+    for path, bytes in layer_files() {
       for slot in 0..bytes.size / 512 {
         flip_bit(path, slot * 512 + slot)
         result = run_command("db rows {layer} items")
@@ -794,7 +808,7 @@ const may_be_saved = ", but the change may have been saved\n"
 test "an update whose last sync fails warns against scaling the prices twice" with scenarios {
   with_catalog(() => {
     run_all(["start sale"])
-    main_host().edit_disk(disk => disk.syncs_before_failure = 4)
+    main_host().edit_disk(disk => disk.syncs_before_failure = 6)
     result = run_command("db update sale items --scale price=2")
     expect overlay("rows sale items").contains("19.00")
     expect result.exit_code == 1 and result.stderr.ends_with(may_be_saved)
@@ -816,9 +830,9 @@ test "whichever disk call fails, a command that changed any rows says so" with s
   command = "db {each(writing_commands)}"
   with_trials(() => {
     files = database_files()
-    before = every_layer()
+    before = every_layer_and_starting_point()
     printed = run_command(command).stdout
-    after = every_layer()
+    after = every_layer_and_starting_point()
     var working_calls = 0, has_failed = true
     while has_failed {
       restore(files)
@@ -827,7 +841,7 @@ test "whichever disk call fails, a command that changed any rows says so" with s
       has_failed = main_host().edit_disk(disk => replace(edit disk.failing_calls, [])).is_empty()
       working_calls += 1
 
-      shown = every_layer()
+      shown = every_layer_and_starting_point()
       if result.exit_code == 0 {
         expect result.stdout == printed and shown == after
         continue
@@ -863,14 +877,12 @@ fn wasted_bytes() -> Int {
   slot_count = with Fs, Disk, FileInfo, FileControl = take disk, Process = unix.FakeProcess.new() {
     database = store.open_to_read("db")
     layers = database.stack
-    layers.base_slot_count + layers.trials.values().sum(trial => trial.slot_count())
+    layers.base_slot_count + layers.trials.values().sum(trial => {
+      trial.slot_count() + (trial.starting_point?.sectors.size else 0)
+    })
   }
 
-  sizes = database_files().map((path, bytes) => {
-    if path == "db/database" or path.ends_with(".overlay") { bytes.size } else { 0 }
-  })
-
-  sizes.sum() - slot_count * 512
+  layer_files().values().sum(bytes => bytes.size) - slot_count * 512
 }
 
 test "wherever the disk fills up, a command gives back the room that it didn't commit"
@@ -918,8 +930,8 @@ test "the only files that are removed are those of trials that are gone" with sc
     run_all(["start sale", "start kept", "put sale items y", "put kept items z"])
     for name in ["", "sale", "sale.1", "kept copy"] {
       for id in ["", ".", ".0", ".01", ".+1", ".-1", ".2", ".old", ".20270107"] {
-        path: Text = "db/{name}{id}.overlay"
-        if path != "db/sale.1.overlay" { write_file(path, "") }
+        if "{name}{id}" == "sale.1" { continue }
+        for suffix in [".overlay", ".start"] { write_file("db/{name}{id}{suffix}", "") }
       }
     }
 
@@ -929,7 +941,8 @@ test "the only files that are removed are those of trials that are gone" with sc
 
     before = database_files().keys()
     run_all([each("discard sale", "accept sale")])
-    expect before.filter(path => read_file_bytes(path) is none) == ["db/sale.1.overlay"]
+    expect before.filter(path => read_file_bytes(path) is none)
+      == ["db/sale.1.start", "db/sale.1.overlay"]
   })
 }
 
@@ -952,6 +965,15 @@ fn files_in(format: Format) -> Map<Text, List<u8>> {
   files
 }
 
+// What the command prints and leaves, with no room taken by starting points.
+fn outcome(command: Str) -> (CommandResult, List<CommandResult>) {
+  for path, _ in database_files() {
+    if command == "space" and path.ends_with(".start") { remove_file(path) }
+  }
+
+  (run_command("db {command}"), every_layer())
+}
+
 test "a database in an earlier format acts just as a new one does, with its trials and its fold"
     with scenarios {
   commands = [each(every_command), "accept sale", "put above items z", "accept above", "space"]
@@ -959,11 +981,11 @@ test "a database in an earlier format acts just as a new one does, with its tria
   with_trials(() => {
     run_all([pause_fold])
     before = every_layer()
-    outcomes = commands.map(command => (run_command("db {command}"), every_layer()))
+    outcomes = commands.map(command => outcome(command))
 
     restore(files_in(format))
     expect every_layer() == before
-    expect commands.map(command => (run_command("db {command}"), every_layer())) == outcomes
+    expect commands.map(command => outcome(command)) == outcomes
     expect overlay("rows base items").ends_with("z,,\n")
   })
 }
@@ -1019,7 +1041,9 @@ test "another trial's file is damaged, and isn't accepted" with scenarios {
 
 fn layer_files() -> Map<Text, List<u8>> {
   var files = database_files()
-  files.retain((path, _) => path == "db/database" or path.ends_with(".overlay"))
+  files.retain(
+    (path, _) => path == "db/database" or path.ends_with(".overlay") or path.ends_with(".start")
+  )
   files
 }
 
@@ -1216,5 +1240,46 @@ test "init in . or .. says to name a new folder" with scenarios {
     result = run_command("{folder} init items.csv")
     expect (result.exit_code, result.stdout) == (1, "")
     expect result.stderr.contains("name a new folder")
+  })
+}
+
+test "a trial's own edits stay apart from what happens under it" with scenarios {
+  with_catalog(() => {
+    run_all(["start lower", "put lower items a --set price=1", "start upper --on lower"])
+    run_all(["put upper items b --set price=2", "put upper items b --set price=3"])
+    run_all(["put upper items z", "delete upper items --where sku=z", "start sale"])
+    for command in ["put lower items x", "discard lower", "put sale items y", "accept sale"] {
+      run_all([command])
+      expect overlay("changes upper --own") == "- items: b,toy,4.00\n+ items: b,toy,3\n"
+    }
+
+    expect run_command("db changes upper --own --against base").exit_code == 2
+  })
+}
+
+test "the database and a trial from an earlier format have no starting point" with scenarios {
+  with_trials(() => {
+    restore(files_in(each(Format.all)))
+    run_all(["put busy items y", "start later --on busy", "put later items z"])
+    expect overlay("changes later --own") == "+ items: z,,\n"
+    expect refusal("changes base --own") == "base has no starting point, since it isn't a trial"
+    expect refusal("changes busy --own")
+      == "the trial busy has no starting point, since an older version started it"
+  })
+}
+
+test "any damage to a starting point is reported, and so is an older or a foreign one"
+    with scenarios {
+  with_trials(() => {
+    older = bytes_of("db/busy.2.start")
+    run_all(["put busy items 001 --set price=6"])
+    right = bytes_of("db/busy.2.start")
+    own = overlay("changes busy --own")
+    damaged = damage.of_slots(right.size).filter_map(harm => harm.done_to(right))
+    for wrong in damaged + [older, bytes_of("db/sale.6.start"), bytes_of("db/busy.2.overlay")] {
+      check_wrong_file("db/busy.2.start", wrong, ["changes busy --own"])
+    }
+
+    expect overlay("changes busy --own") == own
   })
 }

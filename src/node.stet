@@ -135,4 +135,4 @@ fn Node.load(self, at: Int) -> Int { @bytes.load_le16(at) }
 
 fn Node.store(edit self, at: Int, number: Int) { @bytes.store_le16(at, u16(number)) }
 
-fn Node.write(edit self, at: Int, bytes: [u8]) { @bytes[at..at + bytes.size].copy_from(bytes) }
+pub fn Node.write(edit self, at: Int, bytes: [u8]) { @bytes[at..at + bytes.size].copy_from(bytes) }

@@ -76,7 +76,7 @@ pub fn table_names(tree: Tree) -> List<Text> {
 // Visits each row that differs, in order, with its table's name and what it is before and after.
 pub fn each_change<E>(before: Tree, after: Tree, visit: fn(Str, Row?, Row?) fails E) {
   var last_long_row = List<u8>()
-  differences.each_difference(before.view(), after.view(), (key, was, now) => {
+  differences.each_difference(before, after, (key, was, now) => {
     (table_name, row_key) = split_key(key)
     first_key = entry_key(table_name, row_key, 0)
     if key == first_key and was?.size != piece_size and now?.size != piece_size {

@@ -9,6 +9,7 @@ pub data ModelLayer {
   parent: Text = "",
   shown: Payloads,
   own: Map<Int, Bool> = Map(),  // whether each sector that it stores was preserved for it
+  starting_size: Int = 0,  // how many sectors it began with
   history: List<Int> = [0],  // numbers the states that it has been through, from the database's on
 }
 
@@ -37,7 +38,8 @@ pub fn SectorModel.resolved(self, name: Text) -> Text {
 
 pub fn SectorModel.start(edit self, name: Text, on: Text) {
   parent = @resolved(on)
-  @layers[name] = ModelLayer { ..@layers[parent], parent, own: Map() }
+  below = @layers[parent]
+  @layers[name] = ModelLayer { ..below, parent, own: Map(), starting_size: below.shown.size }
 }
 
 // The tree decides what an edit's bytes are, so the model is told.
@@ -109,6 +111,10 @@ pub fn SectorModel.check(self, database: Store) {
     copies = database.stack.trials[database.layer(name)].copies
     expect Map.of_pairs(copies.map((sector, own) => (sector, own.is_preserved))) == layer.own
     expect database.file_size(database.layer(name)) <= 2 * copies.size * sectors.slot_size
+
+    edited =
+      layer.own.count((sector, is_preserved) => sector < layer.starting_size and not is_preserved)
+    expect database.starting_point_size(database.layer(name)) == edited * sectors.slot_size
   }
 }
 

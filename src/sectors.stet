@@ -33,6 +33,8 @@ pub fn Batch.add(edit self, number: Int, payload: [u8]) {
   @payloads.extend(payload)
 }
 
+pub fn Batch.payload(self, index: Int) -> [u8] { @payloads[index * payload_size..][..payload_size] }
+
 // Adds the given sectors, which the file holds in a row from `first_slot` on. `committed` has the
 // digest that each one should have.
 pub fn Batch.read_from(
@@ -66,8 +68,14 @@ pub fn Batch.read_from(
 }
 
 // Writes each sector to its slot, syncs the file and returns their digests. Only the first
-// `kept_slots` hold anything that's needed.
-pub fn Batch.write_to(self, file: io.File, slots: [Size], kept_slots: Int) -> List<Digest> {
+// `kept_slots` hold anything that's needed. `mark` is passed to `seal`.
+pub fn Batch.write_to(
+  self,
+  file: io.File,
+  slots: [Size],
+  kept_slots: Int,
+  mark: u32 = 0,
+) -> List<Digest> {
   require slots.size == @numbers.size
   claim before io.File.resize(_, size) { size >= kept_slots * slot_size }
   claim if succeeds { not result.has(no_digest) }
@@ -81,7 +89,7 @@ pub fn Batch.write_to(self, file: io.File, slots: [Size], kept_slots: Int) -> Li
 
   var run = List<u8>(), digests = List<Digest>()
   for index, slot in slots {
-    digests.push(seal(edit run, @numbers[index], @payloads[index * payload_size..][..payload_size]))
+    digests.push(seal(edit run, @numbers[index], @payload(index), mark))
     if slots.get(index + 1) != slot + 1 or run.size >= max_write_size {
       file.write_at((slot + 1) * slot_size - run.size, run)
       run.clear()
@@ -94,10 +102,11 @@ pub fn Batch.write_to(self, file: io.File, slots: [Size], kept_slots: Int) -> Li
 
 const max_write_size = 1 << 20
 
-// Adds a sector as it's stored, and returns its digest.
-pub fn seal(edit out: List<u8>, number: Int, payload: [u8]) -> Digest {
+// Adds a sector as it's stored, and returns its digest. A `mark` sets it apart from other copies
+// with the same contents, and it can then only be checked by its digest.
+pub fn seal(edit out: List<u8>, number: Int, payload: [u8], mark: u32 = 0) -> Digest {
   out.extend(payload)
-  out.put_le32(checksum(number, payload))
+  out.put_le32(checksum(number, payload) ^ mark)
   digest(number, out.last_items(slot_size))
 }
 

@@ -17,6 +17,10 @@ pub data SectorCopy { slot: Size, is_preserved: Bool }
 // Names what a layer showed at some time. Each edit makes a new one.
 pub type Version = Int
 
+// What a trial showed when it began. That's what it still shows, but for the sectors that it has
+// edited, whose originals fill the slots of a second file in the order of these lists.
+pub data StartingPoint { sector_count: Int, sectors: List<Int> = [], digests: List<Digest> = [] }
+
 pub data Trial {
   name: Text,
   parent: Layer,
@@ -24,6 +28,7 @@ pub data Trial {
   copies: Map<Int, SectorCopy> = Map(),
   version: Version,
   origins: List<Version>,  // the versions that it came from, if other layers showed them too
+  starting_point: StartingPoint? = none,  // A trial from an earlier format has none.
 }
 
 pub type Trials = Map<Layer, Trial>
@@ -209,7 +214,9 @@ pub fn Stack.start(edit self, name: Str, parent: Layer) -> Layer {
   version = @trials.get(parent)?.version else @base_version
   origins = if @trials.get(parent) is some(below) { below.origins + [version] } else { [version] }
   @last_id += 1
-  @trials[@last_id] = Trial { name, parent, sector_count: @sector_count(parent), version, origins }
+  sector_count = @sector_count(parent)
+  starting_point = StartingPoint { sector_count }
+  @trials[@last_id] = Trial { name, parent, sector_count, version, origins, starting_point }
   @last_id
 }
 
@@ -358,6 +365,22 @@ pub fn Stack.record_preserved(edit self, layer: Layer, sectors: [Int], slots: [S
   }
 
   @trials[layer].add_copies(sectors, slots, true)
+}
+
+// The sectors whose originals have to be kept, before the trial edits those in `changing`.
+pub fn StartingPoint.to_keep(self, changing: [Int]) -> List<Int> {
+  var is_kept = List.filled(@sector_count, false)
+  for sector in @sectors { is_kept[sector] = true }
+  changing.filter(sector => sector < @sector_count and not is_kept[sector])
+}
+
+// Notes that the originals of these sectors have been added to the file of the starting point.
+pub fn Stack.record_originals(edit self, layer: Layer, sectors: [Int], digests: [Digest]) {
+  require sectors.size == digests.size
+
+  edit point = @trials[layer].starting_point else panic("the trial has a starting point")
+  point.sectors.extend(sectors)
+  point.digests.extend(digests)
 }
 
 // Notes that `slots` now hold the trial's new contents for these sectors.

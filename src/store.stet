@@ -29,7 +29,7 @@ pub type Store {
   folder: Path,
   generation: u64,
   pub readonly stack: Stack,
-  written_layers: Set<Layer> = Set(),  // those whose files this command has begun to write
+  written_files: Set<Text> = Set(),  // those that this command has begun to write
   _lock: io.Lock,
 }
   // A change isn't reported as done until it has been committed.
@@ -147,6 +147,13 @@ pub fn Store.parent_name(self, layer: Layer) -> Str {
 
 pub fn Store.view(self, layer: Layer) -> View { View(@folder, @stack, layer) }
 
+// What the layer under the trial showed when the trial began.
+pub fn Store.starting_point(self, name: Str) -> Tree {
+  layer = @trial_with_starting_point(name)
+  point = @stack.trials[layer].starting_point else panic("that was checked")
+  Tree.rewound(@view(layer), @originals(layer), point.sector_count / sectors.per_page)
+}
+
 pub fn Store.start(edit self, name: Str, parent_name: Str) {
   claim before Stack.start(_, started, parent) {
     started == name and Store.layer(_, parent_name) returned parent
@@ -180,6 +187,7 @@ pub fn Store.change<R: Owned, E>(edit self, name: Str, work: fn(edit Tree) -> R 
   _ = take contents
   if changed.numbers.is_empty() { return outcome }
 
+  @keep_originals(layer, changed.numbers)
   @shield(layer, changed.numbers)
   slots = @write(layer, changed)
 
@@ -261,9 +269,13 @@ pub fn Store.fold_status(self) -> Text? {
   "{name} is accepted, with {left.with_noun("sector", "sectors")} left to fold. Accept it again to go on"
 }
 
-pub fn Store.file_size(self, layer: Layer) -> Int {
-  io.stat("{@folder}/{view.file_name(@stack, layer)}")?.size else 0
+pub fn Store.file_size(self, layer: Layer) -> Int { @size_of(view.file_name(@stack, layer)) }
+
+pub fn Store.starting_point_size(self, trial: Layer) -> Int {
+  @size_of(view.originals_file_name(@stack, trial))
 }
+
+fn Store.size_of(self, file_name: Str) -> Int { io.stat("{@folder}/{file_name}")?.size else 0 }
 
 fn Store.trial(self, name: Str) -> Layer {
   if name == base_name {
@@ -278,6 +290,19 @@ fn Store.unfrozen_trial(self, name: Str) -> Layer {
 
   layer = @trial(name)
   if @stack.is_frozen(layer) { fail @unfinished_fold() }
+  layer
+}
+
+fn Store.trial_with_starting_point(self, name: Str) -> Layer {
+  if name == base_name {
+    fail error.other("base has no starting point, since it isn't a trial")
+  }
+
+  layer = @layer(name)
+  if @stack.trials[layer].starting_point is none {
+    fail error.other("the trial {name} has no starting point, since an older version started it")
+  }
+
   layer
 }
 
@@ -332,7 +357,7 @@ fn Store.overwrite(edit self, numbers: [Int]) {
 
   @wait_for_old_readers()
   file = io.open_to_write("{@folder}/{view.base_file_name}", create: false)
-  @written_layers.add(stack.base)
+  @written_files.add(view.base_file_name)
   slots = numbers.map(number => Size(number))
   digests = @view(@stack.database()).read(numbers).write_to(file, slots, @stack.base_slot_count)
   @stack.record_digests(stack.base, slots, digests)
@@ -386,6 +411,41 @@ fn Store.preserve(edit self, layer: Layer, changing: [Int]) {
   @stack.record_preserved(layer, needed, slots)
 }
 
+// The sectors that the trial has edited, as they were at its starting point.
+fn Store.originals(self, layer: Layer) -> Batch {
+  var batch = Batch()
+  if @stack.trials[layer].starting_point is some(point) and not point.sectors.is_empty() {
+    file = io.open("{@folder}/{view.originals_file_name(@stack, layer)}")
+    batch.read_from(file, 0, point.sectors, point.digests)
+  }
+
+  batch
+}
+
+// Lets the trial edit these sectors without its starting point seeing that.
+fn Store.keep_originals(edit self, layer: Layer, changing: [Int]) {
+  point = @stack.trials[layer].starting_point else return
+  needed = point.to_keep(changing)
+  if needed.is_empty() { return }
+  batch = @view(layer).read(needed)
+  kept_slots = point.sectors.size
+  slots = List.filled_by(needed.size, index => Size(kept_slots + index))
+
+  @wait_for_old_readers()
+  file = @open_trial_file(view.originals_file_name(@stack, layer))
+
+  // Other files often begin with the same sectors. Without the mark, one that had been given this
+  // name would pass for this file, and be cut short.
+  digests = batch.write_to(file, slots, kept_slots, mark: u32.wrap(layer))
+  @stack.record_originals(layer, needed, digests)
+}
+
+fn Store.open_trial_file(edit self, name: Str) -> io.File {
+  file = io.open_to_write("{@folder}/{name}")
+  @written_files.add(name)
+  file
+}
+
 // Writes to free slots of the trial's file, and returns those. Call it at most once for a trial
 // between commits, since the saved manifest still needs the slots that the first call frees.
 fn Store.write(edit self, layer: Layer, batch: Batch) -> List<Size> {
@@ -408,10 +468,9 @@ fn Store.write(edit self, layer: Layer, batch: Batch) -> List<Size> {
   }
 
   @wait_for_old_readers()
+  file = @open_trial_file(view.file_name(@stack, layer))
   trial = @stack.trials[layer]
   slots = trial.free_slots(batch.numbers.size)
-  file = io.open_to_write("{@folder}/{view.file_name(@stack, layer)}")
-  @written_layers.add(layer)
   digests = batch.write_to(file, slots, trial.slot_count())
   @stack.record_digests(layer, slots, digests)
   slots
@@ -465,7 +524,13 @@ fn Store.free_unused_space(self) {
   }
 
   @wait_for_old_readers()
-  for layer, trial in @stack.trials { @trim(layer, trial.slot_count()) }
+  for layer, trial in @stack.trials {
+    @trim(layer, trial.slot_count())
+    if trial.starting_point is some(point) {
+      @cut(view.originals_file_name(@stack, layer), point.sectors.size, () => _ = @originals(layer))
+    }
+  }
+
   if @stack.fold is not none { @trim(stack.base, @stack.base_slot_count) }
 
   for name in io.list_names(@folder) {
@@ -479,15 +544,23 @@ fn Store.trim(self, layer: Layer, kept_slots: Int) {
   proved require stack.only_loses_spare_places(@stack, layer, [], kept_slots)
   claim before io.File.resize(_, size) { size >= kept_slots * sectors.slot_size }
 
+  name = view.file_name(@stack, layer)
+  @cut(name, kept_slots, () => @check_sectors(layer, @stack.held_sectors(layer)))
+}
+
+// `check` reads the sectors that the file should have.
+fn Store.cut(self, name: Str, kept_slots: Int, check: fn() fails error.Error | io.Error) {
+  claim before io.File.resize(_, size) { size >= kept_slots * sectors.slot_size }
+
   needed = kept_slots * sectors.slot_size
-  if @file_size(layer) <= needed { return }
+  if @size_of(name) <= needed { return }
 
   // A file that's too long may be another one under the wrong name, whose end is still needed.
-  if not @written_layers.has(layer) {
-    @check_sectors(layer, @stack.held_sectors(layer)) catch error.Error(_) { return }
+  if not @written_files.has(name) {
+    check() catch error.Error(_) { return }
   }
 
-  file = io.open_to_write("{@folder}/{view.file_name(@stack, layer)}", create: false)
+  file = io.open_to_write("{@folder}/{name}", create: false)
   file.resize(needed)
   file.sync()
 }

@@ -29,12 +29,36 @@ pub fn Tree.over(take stored: View) -> Tree {
   Tree { stored, pages: Map(), page_count }
 }
 
+// The tree as it was when it had `page_count` pages, and these sectors in place of the stored ones.
+pub fn Tree.rewound(take stored: View, originals: Batch, page_count: Int) -> Tree {
+  from stored
+
+  var tree = Tree { stored, pages: Map(), page_count }
+  for index, sector in originals.numbers {
+    number = sector / sectors.per_page
+    tree.touch(number)
+    tree.pages[number].write(
+      sector % sectors.per_page * sectors.payload_size,
+      originals.payload(index),
+    )
+  }
+
+  tree
+}
+
 pub fn Tree.page(self, number: Int) -> Node {
   if @pages.get(number) is some(touched) { return touched }
   Node.of_bytes(@view().page(number))
 }
 
-pub fn Tree.view(self) -> read View { @stored else panic("the tree was read from a layer") }
+fn Tree.view(self) -> read View { @stored else panic("the tree was read from a layer") }
+
+// Whether both trees read all of this page from the same place.
+pub fn Tree.shares_page(self, other: Tree, number: Int) -> Bool {
+  @is_stored(number) and other.is_stored(number) and @view().shares_page(other.view(), number)
+}
+
+fn Tree.is_stored(self, number: Int) -> Bool { number < @page_count and not @pages.has(number) }
 
 // The sectors that differ from the stored ones, in order. Those of a new page all count.
 pub fn Tree.changed_sectors(self) -> Batch {

@@ -8,6 +8,7 @@ pub type View { stack: read Stack, pub readonly layer: Layer, files: Map<Layer, 
 
 pub const base_file_name = "database"
 const overlay_suffix = ".overlay"
+const originals_suffix = ".start"
 
 // A trial has no file until it has a sector.
 pub fn file_name(layers: Stack, layer: Layer) -> Text {
@@ -18,9 +19,15 @@ pub fn file_name(layers: Stack, layer: Layer) -> Text {
   }
 }
 
-// Returns none unless `file_name` could give this for a trial.
+// The file of a trial's starting point, which has the originals of the sectors that it has edited.
+pub fn originals_file_name(layers: Stack, layer: Layer) -> Text {
+  "{layers.trials[layer].name}.{layer}{originals_suffix}"
+}
+
+// Returns none unless this could be the name of one of a trial's files.
 pub fn layer_of_file(name: Str) -> Layer? {
-  (trial_name, some(digits)) = (try name.strip_suffix(overlay_suffix)).cut('.') else return none
+  stem = try (name.strip_suffix(overlay_suffix) else name.strip_suffix(originals_suffix))
+  (trial_name, some(digits)) = stem.cut('.') else return none
   layer = try digits.to_int()
   if tables.is_name(trial_name) and digits == "{layer}" { layer } else { none }
 }
