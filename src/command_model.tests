@@ -1,6 +1,7 @@
 // A plain model of the whole program, in which each trial is a full copy of the tables, and random
 // commands for it.
 import random { Rng }
+import ./rebase_model { Rebased }
 import ./sector_model { Payloads, SectorModel }
 import ./table_model { Refusal, TableEdit, Tables, pick }
 
@@ -9,6 +10,7 @@ pub type Action =
   | change(trial: Text, table_name: Text, TableEdit)
   | changes(trial: Text, against: Text?)
   | own_changes(trial: Text)
+  | conflicts(trial: Text)
   | accept(trial: Text, may_overwrite: Bool, steps: Int?, step_size: Int)
   | discard(trial: Text)
 
@@ -34,12 +36,13 @@ pub fn Model.random_action(self, edit rng: Rng) -> Action {
   }
 
   if not is_careless and not @tables.has(trial) { return :start(trial, layer) }
-  match rng.below(22) {
+  match rng.below(24) {
     0 => :start(trial, layer)
     1 | 2 => :discard(trial)
     3..=5 => random_accept(edit rng, trial)
     6..=8 => :changes(trial, if rng.below(2) == 0 { layer } else { none })
     9 | 10 => :own_changes(trial)
+    11 | 12 => :conflicts(trial)
     else => {
       name = table_model.random_table(edit rng)
       :change(trial, name, table_model.random_edit(edit rng, name))
@@ -60,6 +63,7 @@ pub fn Action.command(self) -> (List<Text>, Text) {
     :changes(trial, none) => (["changes", trial], "")
     :changes(trial, some(layer)) => (["changes", trial, "--against", layer], "")
     :own_changes(trial) => (["changes", trial, "--own"], "")
+    :conflicts(trial) => (["conflicts", trial], "")
     :discard(trial) => (["discard", trial], "")
     :accept(trial, may_overwrite, steps, step_size) => {
       var words: List<Text> = ["accept", trial, "--step-size", "{step_size}"]
@@ -94,6 +98,7 @@ pub fn Model.apply(edit self, action: Action, payloads_of: fn(Str) -> Payloads) 
       table_model.changes(@shown(against else below), after)
     }
     :own_changes(trial) => table_model.changes(@starting_point(trial), @shown(trial))
+    :conflicts(trial) => @rebased(trial, false).listing()
     :accept(trial, may_overwrite, steps, step_size) => {
       @accept(trial, may_overwrite)
       @fold(trial, steps, step_size)
@@ -161,6 +166,11 @@ fn Model.shown(self, layer: Text) -> Tables {
 fn Model.starting_point(self, trial: Text) -> Tables {
   _ = @shown(trial)
   @starting_points.get(trial) else fail Refusal { start: "{trial} has no starting point" }
+}
+
+fn Model.rebased(self, trial: Text, prefers_trial: Bool) -> Rebased {
+  start = @starting_point(trial)
+  rebase_model.rebased(start, @shown(trial), @shown(@stored.layers[trial].parent), prefers_trial)
 }
 
 fn Model.check_trial(self, name: Text) {

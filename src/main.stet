@@ -7,6 +7,7 @@ import io
 import unicode
 import ./amounts
 import ./arguments { Pairs, Word }
+import ./rebasing
 import ./rows
 import ./sectors
 import ./stack
@@ -33,6 +34,7 @@ type Command =
   | update(trial: Name, table: Name, Update)  // change many rows
   | delete(trial: Name, table: Name, Delete)  // remove rows
   | changes(trial: Name, Changes)  // list a trial's changed rows
+  | conflicts(trial: Name)  // list a trial's edits that clash with the layer under it
   | space  // show the space that each layer uses
   | accept(trial: Name, Accept)  // fold a trial into the database, or resume that
   | discard(trial: Name)  // throw a trial away
@@ -102,7 +104,7 @@ fn run(folder: Path, command: Command) -> Text {
   }
 
   // A read doesn't take the writers' lock, and saves nothing.
-  claim if command is :tables(_) | :rows(_, _, _) | :changes(_, _) | :space {
+  claim if command is :tables(_) | :rows(_, _, _) | :changes(_, _) | :conflicts(_) | :space {
     store.open_to_write never called
       and store.Store.commit never called
       and io.open_to_write never called
@@ -142,6 +144,7 @@ fn run(folder: Path, command: Command) -> Text {
     :update(trial, table_name, options) => update(folder, trial, table_name, options)
     :delete(trial, table_name, options) => delete(folder, trial, table_name, options.conditions)
     :changes(trial, options) => list_changes(folder, trial, options)
+    :conflicts(trial) => list_conflicts(folder, trial)
     :space => show_space(folder)
     :accept(trial, options) =>
       store.as_writer(folder, (edit database) => accept(edit database, trial, options))
@@ -253,6 +256,16 @@ fn list_changes(folder: Path, trial: Name, options: Changes) -> Text {
   below = if trial == store.base_name { store.base_name } else { database.parent_name(after) }
   before = database.layer(options.against else below)
   tables.list_changes(Tree.over(database.view(before)), Tree.over(database.view(after)))
+}
+
+fn list_conflicts(folder: Path, trial: Name) -> Text {
+  database = store.open_to_read(folder)
+  layer = database.layer(trial)
+  rebasing.list_conflicts(
+    database.starting_point(trial),
+    Tree.over(database.view(layer)),
+    Tree.over(database.view(database.layer(database.parent_name(layer)))),
+  )
 }
 
 fn show_space(folder: Path) -> Text {

@@ -665,7 +665,7 @@ const every_command: List<Text> = [
 ]
 
 // A trial from an earlier format refuses these.
-const starting_point_commands: List<Text> = ["changes sale --own"]
+const starting_point_commands: List<Text> = ["changes sale --own", "conflicts sale"]
 
 const layer_names: List<Text> = ["base", "idle", "busy", "lower", "sale", "above", "later"]
 
@@ -1262,9 +1262,11 @@ test "the database and a trial from an earlier format have no starting point" wi
     restore(files_in(each(Format.all)))
     run_all(["put busy items y", "start later --on busy", "put later items z"])
     expect overlay("changes later --own") == "+ items: z,,\n"
-    expect refusal("changes base --own") == "base has no starting point, since it isn't a trial"
-    expect refusal("changes busy --own")
-      == "the trial busy has no starting point, since an older version started it"
+    for command in ["changes --own", "conflicts"] {
+      expect refusal("{command} base") == "base has no starting point, since it isn't a trial"
+      expect refusal("{command} busy")
+        == "the trial busy has no starting point, since an older version started it"
+    }
   })
 }
 
@@ -1277,9 +1279,90 @@ test "any damage to a starting point is reported, and so is an older or a foreig
     own = overlay("changes busy --own")
     damaged = damage.of_slots(right.size).filter_map(harm => harm.done_to(right))
     for wrong in damaged + [older, bytes_of("db/sale.6.start"), bytes_of("db/busy.2.overlay")] {
-      check_wrong_file("db/busy.2.start", wrong, ["changes busy --own"])
+      check_wrong_file("db/busy.2.start", wrong, ["changes busy --own", "conflicts busy"])
     }
 
     expect overlay("changes busy --own") == own
+  })
+}
+
+fn load_rows(trial: Str, table_name: Str, lines: [Str]) {
+  expect run_command("db load {trial} {table_name} -", input: lines.join("\n")).exit_code == 0
+}
+
+const no_conflicts = "table,key,column,was,trial,under\n"
+
+// "counts" is on "sale", and they've changed two prices differently.
+fn with_clashing_trials(scene: fn()) {
+  header = "sku,kind,price,stock"
+  scenarios.run(main, autostart: false, () => {
+    write_file("items.csv", "{header}\nhammer,tool,9.50,10\nkite,toy,4.00,5\nsaw,tool,12.00,3\n")
+    run_all(["init items.csv", "start sale", "start counts --on sale"])
+    load_rows("sale", "items", [
+      header,
+      "hammer,tool,8.55,10",
+      "kite,toy,3.00,5",
+      "saw,tool,10.80,3",
+      "yoyo,toy,2.00,7",
+    ])
+    load_rows("counts", "items", [
+      header,
+      "hammer,tool,9.50,8",
+      "kite,toy,3.50,4",
+      "rope,tool,1.25,40",
+      "yoyo,toy,2.50,7",
+    ])
+    scene()
+  })
+}
+
+test "conflicts lists the cells that both sides changed differently, and changes nothing"
+    with scenarios {
+  with_clashing_trials(() => {
+    files = database_files()
+    expect overlay("conflicts counts")
+      == "{no_conflicts}items,kite,price,4.00,3.50,3.00\nitems,yoyo,price,,2.50,2.00\n"
+    expect overlay("conflicts sale") == no_conflicts
+    expect database_files() == files
+  })
+}
+
+test "a row that one side deleted and the other changed conflicts, even during a fold"
+    with scenarios {
+  with_catalog(() => {
+    run_all(["start sale", "start counts", "put sale items a --set price=1"])
+    run_all(["delete sale items --where sku=b", "put counts items b --set price=2"])
+    run_all(["delete counts items --where kind=tool", "accept sale --steps {each(0..4)}"])
+    expect overlay("conflicts counts")
+      == "{no_conflicts}items,a,,,deleted,changed\nitems,b,,,changed,deleted\n"
+  })
+}
+
+const combining_commands: List<Text> = ["conflicts upper"]
+
+test "a table that the trial has edited can't be combined with one that's lost or has other columns"
+    with scenarios {
+  command = each(combining_commands)
+  with_catalog(() => {
+    run_all(["start lowest", "start lower --on lowest"])
+    load_rows("lower", "kinds", ["kind,label"])
+    run_all(["start upper --on lower", "put upper kinds toy", "discard lower"])
+    run_all(["put upper items a --set price=1", "put lowest items a --set price=2"])
+    expect refusal(command)
+      == "the trial has edited the table kinds, which the layer under it has lost"
+    load_rows("lowest", "kinds", ["kind,title"])
+    expect refusal(command) == "the layer under the trial has the table kinds with other columns"
+
+    // An edit that has been undone is none.
+    run_all(["delete upper kinds --where kind=toy", "put upper items a --set price=9.50", command])
+  })
+}
+
+test "a table that both sides made needs the same columns" with scenarios {
+  with_catalog(() => {
+    run_all(["start lower", "start upper --on lower"])
+    load_rows("lower", "kinds", [each("kind", "label,kind", "kind,label,tax")])
+    load_rows("upper", "kinds", ["kind,label"])
+    expect refusal(each(combining_commands)).contains("the table kinds with other columns")
   })
 }

@@ -20,7 +20,7 @@ pub type TableEdit =
   | delete(conditions: List<Field>)
 
 // One name begins with another, and one table has nothing but its key.
-const columns_of: Map<Text, Row> = Map.of_pairs([
+pub const columns_of: Map<Text, Row> = Map.of_pairs([
   ("items", ["sku", "kind", "price", "a, note"]),
   ("item", ["sku"]),
   ("rates", ["sku", "price", "tax"]),
@@ -236,7 +236,7 @@ pub fn csv_text(table_name: Text, rows: [Row]) -> Text {
   csv_line(columns_of[table_name]) + rows.map(row => csv_line(row)).join("")
 }
 
-fn csv_line(row: Row) -> Text {
+pub fn csv_line(row: Row) -> Text {
   cells = row.map(cell => {
     needs_quotes = cell.bytes.any(byte => byte is ',' | '"' | '\r' | '\n')
     if needs_quotes { "\"{cell.replace("\"", "\"\"")}\"" } else { copy cell }

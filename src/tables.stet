@@ -22,7 +22,11 @@ pub fn is_name(text: Str) -> Bool {
 pub type Table { pub readonly name: Text, pub readonly columns: List<Text> }
 
 pub fn open(tree: Tree, name: Str) -> Table {
-  header = rows.get(tree, name, "") else fail error.other("there's no table {name}")
+  find(tree, name) else fail error.other("there's no table {name}")
+}
+
+pub fn find(tree: Tree, name: Str) -> Table? {
+  header = try rows.get(tree, name, "")
   Table { name, columns: header[1..] }
 }
 
