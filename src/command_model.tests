@@ -11,6 +11,7 @@ pub type Action =
   | changes(trial: Text, against: Text?)
   | own_changes(trial: Text)
   | conflicts(trial: Text)
+  | rebase(trial: Text, prefer: Text?)
   | accept(trial: Text, may_overwrite: Bool, steps: Int?, step_size: Int)
   | discard(trial: Text)
 
@@ -36,13 +37,15 @@ pub fn Model.random_action(self, edit rng: Rng) -> Action {
   }
 
   if not is_careless and not @tables.has(trial) { return :start(trial, layer) }
-  match rng.below(24) {
+  match rng.below(28) {
     0 => :start(trial, layer)
     1 | 2 => :discard(trial)
     3..=5 => random_accept(edit rng, trial)
     6..=8 => :changes(trial, if rng.below(2) == 0 { layer } else { none })
     9 | 10 => :own_changes(trial)
     11 | 12 => :conflicts(trial)
+    13 => :rebase(trial, none)
+    14..=16 => :rebase(trial, pick(edit rng, ["trial", "under"]))
     else => {
       name = table_model.random_table(edit rng)
       :change(trial, name, table_model.random_edit(edit rng, name))
@@ -64,6 +67,8 @@ pub fn Action.command(self) -> (List<Text>, Text) {
     :changes(trial, some(layer)) => (["changes", trial, "--against", layer], "")
     :own_changes(trial) => (["changes", trial, "--own"], "")
     :conflicts(trial) => (["conflicts", trial], "")
+    :rebase(trial, none) => (["rebase", trial], "")
+    :rebase(trial, some(side)) => (["rebase", trial, "--prefer", side], "")
     :discard(trial) => (["discard", trial], "")
     :accept(trial, may_overwrite, steps, step_size) => {
       var words: List<Text> = ["accept", trial, "--step-size", "{step_size}"]
@@ -99,6 +104,24 @@ pub fn Model.apply(edit self, action: Action, payloads_of: fn(Str) -> Payloads) 
     }
     :own_changes(trial) => table_model.changes(@starting_point(trial), @shown(trial))
     :conflicts(trial) => @rebased(trial, false).listing()
+    :rebase(trial, prefer) => {
+      _ = @starting_point(trial)
+      if @stored.accepted is some(other) {
+        fail Refusal { start: "finish accepting {other} first" }
+      }
+
+      outcome = @rebased(trial, prefer == "trial")
+      if prefer is none and not outcome.conflicts.is_empty() {
+        fail Refusal { start: "the trial's edits clash" }
+      }
+
+      below = copy @stored.layers[trial].parent
+      @tables[trial] = outcome.tables
+      @starting_points[trial] = @shown(below)
+      @stored.rebase(trial, payloads_of(trial))
+      if @tables[trial] == @tables[below] { expect @stored.layers[trial].own.is_empty() }
+      "rebased {trial} on {below}\n"
+    }
     :accept(trial, may_overwrite, steps, step_size) => {
       @accept(trial, may_overwrite)
       @fold(trial, steps, step_size)

@@ -7,6 +7,7 @@ import io
 import unicode
 import ./amounts
 import ./arguments { Pairs, Word }
+import ./merging { Side }
 import ./rebasing
 import ./rows
 import ./sectors
@@ -35,6 +36,7 @@ type Command =
   | delete(trial: Name, table: Name, Delete)  // remove rows
   | changes(trial: Name, Changes)  // list a trial's changed rows
   | conflicts(trial: Name)  // list a trial's edits that clash with the layer under it
+  | rebase(trial: Name, Rebase)  // combine a trial's own edits with the layer under it
   | space  // show the space that each layer uses
   | accept(trial: Name, Accept)  // fold a trial into the database, or resume that
   | discard(trial: Name)  // throw a trial away
@@ -84,6 +86,12 @@ data Changes {
 } where against is none or not own, "--own can't be used with --against"
 
 Changes is cli.Cli { against as "--against LAYER" }
+
+data Rebase {
+  prefer: Side?,  // the side that wins each conflict
+}
+
+Rebase is cli.Cli { prefer as "--prefer" }
 
 data Accept {
   overwrite: Bool,  // even if that undoes a trial that was accepted since this one began
@@ -145,6 +153,7 @@ fn run(folder: Path, command: Command) -> Text {
     :delete(trial, table_name, options) => delete(folder, trial, table_name, options.conditions)
     :changes(trial, options) => list_changes(folder, trial, options)
     :conflicts(trial) => list_conflicts(folder, trial)
+    :rebase(trial, options) => rebase(folder, trial, options.prefer)
     :space => show_space(folder)
     :accept(trial, options) =>
       store.as_writer(folder, (edit database) => accept(edit database, trial, options))
@@ -266,6 +275,16 @@ fn list_conflicts(folder: Path, trial: Name) -> Text {
     Tree.over(database.view(layer)),
     Tree.over(database.view(database.layer(database.parent_name(layer)))),
   )
+}
+
+fn rebase(folder: Path, trial: Name, preferred: Side?) -> Text {
+  store.as_writer(folder, (edit database) => {
+    database.rebase(
+      trial,
+      (was, now, edit under) => rebasing.apply(was, now, edit under, preferred),
+    )
+    "rebased {trial} on {database.parent_name(database.layer(trial))}\n"
+  })
 }
 
 fn show_space(folder: Path) -> Text {

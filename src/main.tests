@@ -619,7 +619,7 @@ test "every command agrees with a model that copies the database for each trial"
     run_all(["init items.csv"])
     (tables, _) = table_model.TableEdit.load(first_rows).applied(Map(), "items")
     var model = Model(tables, payloads_of("base"))
-    for _ in 0..50 {
+    for _ in 0..70 {
       action = model.random_action(edit rng)
       file = read_file_bytes("db/database")
       (words, input) = action.command()
@@ -1262,7 +1262,7 @@ test "the database and a trial from an earlier format have no starting point" wi
     restore(files_in(each(Format.all)))
     run_all(["put busy items y", "start later --on busy", "put later items z"])
     expect overlay("changes later --own") == "+ items: z,,\n"
-    for command in ["changes --own", "conflicts"] {
+    for command in ["changes --own", "conflicts", "rebase"] {
       expect refusal("{command} base") == "base has no starting point, since it isn't a trial"
       expect refusal("{command} busy")
         == "the trial busy has no starting point, since an older version started it"
@@ -1279,7 +1279,9 @@ test "any damage to a starting point is reported, and so is an older or a foreig
     own = overlay("changes busy --own")
     damaged = damage.of_slots(right.size).filter_map(harm => harm.done_to(right))
     for wrong in damaged + [older, bytes_of("db/sale.6.start"), bytes_of("db/busy.2.overlay")] {
-      check_wrong_file("db/busy.2.start", wrong, ["changes busy --own", "conflicts busy"])
+      check_wrong_file("db/busy.2.start", wrong, [
+        "changes busy --own", "conflicts busy", "rebase busy",
+      ])
     }
 
     expect overlay("changes busy --own") == own
@@ -1338,7 +1340,12 @@ test "a row that one side deleted and the other changed conflicts, even during a
   })
 }
 
-const combining_commands: List<Text> = ["conflicts upper"]
+const combining_commands: List<Text> = [
+  "conflicts upper",
+  "rebase upper",
+  "rebase upper --prefer trial",
+  "rebase upper --prefer under",
+]
 
 test "a table that the trial has edited can't be combined with one that's lost or has other columns"
     with scenarios {
@@ -1364,5 +1371,101 @@ test "a table that both sides made needs the same columns" with scenarios {
     load_rows("lower", "kinds", [each("kind", "label,kind", "kind,label,tax")])
     load_rows("upper", "kinds", ["kind,label"])
     expect refusal(each(combining_commands)).contains("the table kinds with other columns")
+  })
+}
+
+test "a rebase that meets a conflict changes nothing, and says how to go on" with scenarios {
+  with_clashing_trials(() => {
+    files = database_files()
+    message = refusal("rebase counts")
+    expect message.contains("conflicts") and message.contains("--prefer")
+    expect run_command("db rebase counts --prefer both").exit_code == 2
+    expect database_files() == files
+  })
+}
+
+test "--prefer settles just the conflicts" with scenarios {
+  with_clashing_trials(() => {
+    files = database_files()
+    expect overlay("rebase counts --prefer under") == "rebased counts on sale\n"
+    expect overlay("changes counts --own") == """
+      - items: hammer,tool,8.55,10
+      + items: hammer,tool,8.55,8
+      - items: kite,toy,3.00,5
+      + items: kite,toy,3.00,4
+      + items: rope,tool,1.25,40
+
+      """
+
+    restore(files)
+    run_all(["rebase counts --prefer trial"])
+    expect overlay("rows counts items") == """
+      sku,kind,price,stock
+      hammer,tool,8.55,8
+      kite,toy,3.50,4
+      rope,tool,1.25,40
+      saw,tool,10.80,3
+      yoyo,toy,2.50,7
+
+      """
+  })
+}
+
+test "two siblings can both be accepted, once the second is rebased" with scenarios {
+  with_catalog(() => {
+    run_all(["start sale", "start kinds", "put sale items a --set price=9.75"])
+    run_all(["put kinds items a --set kind=toy", "accept sale"])
+    expect refusal("accept kinds").contains("rebase")
+    expect overlay("rebase kinds") == "rebased kinds on base\n"
+    run_all(["accept kinds"])
+    expect overlay("rows base items") == "sku,kind,price\na,toy,9.75\nb,toy,4.00\nc,tool,20\n"
+  })
+}
+
+// What `space` says of the trial, after its name.
+fn space_of(trial: Str) -> Text {
+  line = overlay("space")
+      .lines()
+      .map(line => copy line)
+      .first_where(line => line.starts_with("{trial} "))
+    else panic("the trial is listed")
+  line.words().list()[1..].join(" ")
+}
+
+test "a rebased trial takes the room of a new one with its edits" with scenarios {
+  with_trials(() => {
+    run_all(["accept sale", "start fresh", "put fresh items 020 --set price=7"])
+    for _ in 0..2 {
+      run_all(["rebase busy --prefer trial", "rebase idle", "rebase lower"])
+      expect space_of("busy") == space_of("fresh")
+      expect space_of("idle") == "base 0 0 0" and space_of("lower") == "base 0 0 0"
+      expect wasted_bytes() == 0
+    }
+
+    // One that equals the database outdates no other.
+    run_all(["accept lower", "accept busy"])
+  })
+}
+
+test "a rebase drops what came from a discarded trial, which the trial on it keeps" with scenarios {
+  with_trials(() => {
+    run_all(["put above items y", "start later --on above", "put later items z"])
+    shown = overlay("rows later items")
+    run_all(["discard sale"])
+    expect overlay("rebase above") == "rebased above on lower\n"
+    expect overlay("rows above items") == "{overlay("rows lower items")}y,,\n"
+    expect overlay("rows later items") == shown and space_of("later").starts_with("above ")
+    expect overlay("changes later --own") == "+ items: z,,\n"
+  })
+}
+
+test "a trial keeps its rows when the one under it is rebased on a database that has shrunk"
+    with scenarios {
+  with_trials(() => {
+    run_all(["accept sale", "start later --on above", "accept idle --overwrite"])
+    shown = overlay("rows later items")
+    run_all(["rebase above"])
+    expect overlay("rows above items") == numbered_items(0, 24, "1")
+    expect overlay("rows later items") == shown
   })
 }

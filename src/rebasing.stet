@@ -9,6 +9,17 @@ import ./tree { Tree }
 // A row that the trial has edited: as it was at the starting point, and as each side has it now.
 data EditedRow { key: Str, was: [Text]?, trial: [Text]?, under: [Text]? }
 
+// Gives `under` the trial's own edits. It fails if there's a conflict and no side is preferred.
+pub fn apply(start: Tree, trial: Tree, edit under: Tree, preferred: Side?) {
+  var has_conflict = false
+  replay(start, trial, edit under, preferred else :under, (_, _, _) => has_conflict = true)
+  if has_conflict and preferred is none {
+    fail error.other(
+      "the trial's edits clash with the layer under it. List them with the conflicts command, and add --prefer trial or --prefer under to settle them"
+    )
+  }
+}
+
 pub fn list_conflicts(start: Tree, trial: Tree, take under: Tree) -> Text {
   var lines = "table,key,column,was,trial,under\n"
   replay(start, trial, edit under, :under, (target, row, conflict) => {

@@ -53,6 +53,16 @@ pub fn SectorModel.record_edit(edit self, name: Text, take now: Payloads) {
   layer.shown = now
 }
 
+// It's as if the trial had just been started, and edited once.
+pub fn SectorModel.rebase(edit self, name: Text, take now: Payloads) {
+  was = copy @layers[name]
+  end = @layers[was.parent].shown.size
+  dropped = all_sectors(was.shown).filter(sector => was.own.has(sector) or sector >= end)
+  _ = @preserve_above(name, dropped)
+  @start(name, was.parent)
+  @record_edit(name, now)
+}
+
 pub fn SectorModel.discard(edit self, name: Text) {
   _ = @preserve_above(name, @layers[name].own.keys())
   @remove(name, copy @layers[name].parent)

@@ -29,6 +29,7 @@ pub data Trial {
   version: Version,
   origins: List<Version>,  // the versions that it came from, if other layers showed them too
   starting_point: StartingPoint? = none,  // A trial from an earlier format has none.
+  rebase_count: Size = 0,  // This is in its files' names, so each rebase writes new ones.
 }
 
 pub type Trials = Map<Layer, Trial>
@@ -211,13 +212,38 @@ pub fn Stack.start(edit self, name: Str, parent: Layer) -> Layer {
 
   claim every files: Files { keeps_contents(old self, self, files, except: none) }
 
+  trial = @new_trial(name, parent)
+  @last_id += 1
+  @trials[@last_id] = trial
+  @last_id
+}
+
+fn Stack.new_trial(self, name: Str, parent: Layer) -> Trial {
   version = @trials.get(parent)?.version else @base_version
   origins = if @trials.get(parent) is some(below) { below.origins + [version] } else { [version] }
-  @last_id += 1
   sector_count = @sector_count(parent)
   starting_point = StartingPoint { sector_count }
-  @trials[@last_id] = Trial { name, parent, sector_count, version, origins, starting_point }
-  @last_id
+  Trial { name, parent, sector_count, version, origins, starting_point }
+}
+
+// The sectors that the trial doesn't share with its parent: its own, and any past the parent's end.
+pub fn Stack.unshared_sectors(self, layer: Layer) -> List<Int> {
+  trial = @trials[layer]
+  end = @sector_count(trial.parent)
+  var found = trial.copies.keys().filter(sector => sector < end).sorted()
+  for sector in end..trial.sector_count { found.push(sector) }
+  found
+}
+
+// The trial begins again on its parent, with new files, once the trials on it have been given what
+// they read from it.
+pub fn Stack.restart(edit self, layer: Layer) {
+  proved require @trials.has(layer), @fold is none
+  proved require @is_shielded(layer, @unshared_sectors(layer))
+
+  was = @trials[layer]
+  @trials[layer] = Trial { ..@new_trial(was.name, was.parent), rebase_count: was.rebase_count + 1 }
+  _ = @digests.swap_remove(layer)
 }
 
 // Whether the trial reads this sector from the layer under it.

@@ -16,7 +16,7 @@ import system
 import ./sectors { Batch, Digest }
 import ./stack { Fold, Layer, Stack }
 import ./tree { Tree }
-import ./view { View }
+import ./view { FileOwner, View }
 
 const manifest_name = "manifest"
 const generation_size = 8
@@ -147,7 +147,7 @@ pub fn Store.parent_name(self, layer: Layer) -> Str {
 
 pub fn Store.view(self, layer: Layer) -> View { View(@folder, @stack, layer) }
 
-// What the layer under the trial showed when the trial began.
+// What the layer under the trial showed when the trial was started or last rebased.
 pub fn Store.starting_point(self, name: Str) -> Tree {
   layer = @trial_with_starting_point(name)
   point = @stack.trials[layer].starting_point else panic("that was checked")
@@ -187,14 +187,38 @@ pub fn Store.change<R: Owned, E>(edit self, name: Str, work: fn(edit Tree) -> R 
   _ = take contents
   if changed.numbers.is_empty() { return outcome }
 
+  @write_edit(layer, changed, sector_count)
+  @commit()
+  outcome
+}
+
+// Starts the trial again and edits it, in one commit. `replay` is given its starting point and its
+// rows, and makes its edits to the rows of the layer under it.
+pub fn Store.rebase<E>(edit self, name: Str, replay: fn(Tree, Tree, edit Tree) fails E) {
+  layer = @trial_with_starting_point(name)
+  if @stack.fold is not none { fail @unfinished_fold() }
+
+  var contents = Tree.over(@view(@stack.trials[layer].parent))
+  replay(@starting_point(name), Tree.over(@view(layer)), edit contents)
+  changed = contents.changed_sectors()
+  sector_count = contents.page_count * sectors.per_page
+  _ = take contents
+
+  @shield(layer, @stack.unshared_sectors(layer))
+  @stack.restart(layer)
+  if not changed.numbers.is_empty() { @write_edit(layer, changed, sector_count) }
+  @commit()
+}
+
+fn Store.write_edit(edit self, layer: Layer, changed: Batch, sector_count: Int) {
+  proved require @stack.trials.has(layer), not @stack.is_frozen(layer)
+
   @keep_originals(layer, changed.numbers)
   @shield(layer, changed.numbers)
   slots = @write(layer, changed)
 
   // allow(slow-guard): the stack checks that no sector is repeated or missing, which costs little.
   @stack.record_edit(layer, changed.numbers, slots, sector_count)
-  @commit()
-  outcome
 }
 
 pub fn Store.discard(edit self, name: Str) {
@@ -220,7 +244,7 @@ pub fn Store.accept(edit self, name: Str, may_overwrite: Bool) {
 
   if @stack.is_outdated(layer) and not may_overwrite {
     fail error.other(
-      "accepting {name} would undo a trial that was accepted since it began. To do that, add --overwrite"
+      "accepting {name} would undo a trial that was accepted since it began. To do that, add --overwrite. To keep both, rebase it, after any trials under it"
     )
   }
 
@@ -446,8 +470,9 @@ fn Store.open_trial_file(edit self, name: Str) -> io.File {
   file
 }
 
-// Writes to free slots of the trial's file, and returns those. Call it at most once for a trial
-// between commits, since the saved manifest still needs the slots that the first call frees.
+// Writes to free slots of the trial's file, and returns those. Once an edit of the trial is
+// recorded, commit before calling it again, since the saved manifest needs the slots that were
+// freed.
 fn Store.write(edit self, layer: Layer, batch: Batch) -> List<Size> {
   claim if succeeds {
     @stack.trials.has(layer) and stack.are_free(@stack.trials[layer], result)
@@ -512,15 +537,15 @@ fn Store.tidy(self) {
   @free_unused_space() catch e { Log.line("overlay: couldn't free unused space: {e}") }
 }
 
-// Cuts off what lies past the last slot that each file needs, and removes the files of trials that
-// are gone.
+// Cuts off what lies past the last slot that each file needs, and removes the files that no trial
+// has any more.
 fn Store.free_unused_space(self) {
   claim before io.File.resize(_, _) { Store.wait_for_old_readers returned _ }
   claim before io.remove(_, _) {
     Store.wait_for_old_readers returned _
-      and last view.layer_of_file(_) returned some(owner)
-      and owner != stack.base
-      and not @stack.trials.has(owner)
+      and last view.owner_of_file(_) returned some(owner)
+      and owner.layer != stack.base
+      and @stack.trials.get(owner.layer)?.rebase_count != owner.rebase_count
   }
 
   @wait_for_old_readers()
@@ -534,10 +559,17 @@ fn Store.free_unused_space(self) {
   if @stack.fold is not none { @trim(stack.base, @stack.base_slot_count) }
 
   for name in io.list_names(@folder) {
-    if view.layer_of_file(name) is some(layer) and @stack.is_gone(layer) {
+    if view.owner_of_file(name) is some(owner) and @is_left_over(owner) {
       io.remove("{@folder}/{name}")
     }
   }
+}
+
+// Whether these are the files of a trial that's gone, from before a rebase, or from a rebase that
+// wasn't committed.
+fn Store.is_left_over(self, owner: FileOwner) -> Bool {
+  trial = @stack.trials.get(owner.layer) else return @stack.is_gone(owner.layer)
+  trial.name == owner.name and trial.rebase_count != owner.rebase_count
 }
 
 fn Store.trim(self, layer: Layer, kept_slots: Int) {

@@ -10,10 +10,22 @@ pub const base_file_name = "database"
 const overlay_suffix = ".overlay"
 const originals_suffix = ".start"
 
+// What the names of a trial's files say about it.
+pub data FileOwner { name: Text, layer: Layer, rebase_count: Size }
+
+fn owner(layers: Stack, layer: Layer) -> FileOwner {
+  trial = layers.trials[layer]
+  FileOwner { name: trial.name, layer, rebase_count: trial.rebase_count }
+}
+
+fn FileOwner.stem(self) -> Text {
+  if @rebase_count == 0 { "{@name}.{@layer}" } else { "{@name}.{@layer}.r{@rebase_count}" }
+}
+
 // A trial has no file until it has a sector.
 pub fn file_name(layers: Stack, layer: Layer) -> Text {
-  if layers.trials.get(layer) is some(trial) {
-    "{trial.name}.{layer}{overlay_suffix}"
+  if layers.trials.has(layer) {
+    owner(layers, layer).stem() + overlay_suffix
   } else {
     base_file_name
   }
@@ -21,15 +33,17 @@ pub fn file_name(layers: Stack, layer: Layer) -> Text {
 
 // The file of a trial's starting point, which has the originals of the sectors that it has edited.
 pub fn originals_file_name(layers: Stack, layer: Layer) -> Text {
-  "{layers.trials[layer].name}.{layer}{originals_suffix}"
+  owner(layers, layer).stem() + originals_suffix
 }
 
 // Returns none unless this could be the name of one of a trial's files.
-pub fn layer_of_file(name: Str) -> Layer? {
-  stem = try (name.strip_suffix(overlay_suffix) else name.strip_suffix(originals_suffix))
-  (trial_name, some(digits)) = stem.cut('.') else return none
-  layer = try digits.to_int()
-  if tables.is_name(trial_name) and digits == "{layer}" { layer } else { none }
+pub fn owner_of_file(file: Str) -> FileOwner? {
+  stem = try (file.strip_suffix(overlay_suffix) else file.strip_suffix(originals_suffix))
+  (name, some(numbers)) = stem.cut('.') else return none
+  (layer, rebases) = numbers.cut_text(".r")
+  rebase_count = try Size.of(try (rebases else "0").to_int())
+  found = FileOwner { name, layer: try layer.to_int(), rebase_count }
+  if tables.is_name(name) and found.stem() == stem { found } else { none }
 }
 
 pub fn View.new(folder: Path, layers: Stack, layer: Layer) -> View {
