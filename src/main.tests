@@ -244,6 +244,10 @@ table Concurrent | arguments: Str {
   discard        | "db discard lower"
   read_base      | "db rows base items"
   accept         | "db accept lower"
+  rebase_lower   | "db rebase lower"
+  rebase_upper   | "db rebase upper"
+  own_changes    | "db changes lower --own"
+  conflicts      | "db conflicts upper"
 }
 
 test "two commands at once act as if one ran after the other" (
@@ -665,7 +669,9 @@ const every_command: List<Text> = [
 ]
 
 // A trial from an earlier format refuses these.
-const starting_point_commands: List<Text> = ["changes sale --own", "conflicts sale"]
+const starting_point_commands: List<Text> = [
+  "changes sale --own", "conflicts sale", "rebase lower", "rebase sale",
+]
 
 const layer_names: List<Text> = ["base", "idle", "busy", "lower", "sale", "above", "later"]
 
@@ -823,6 +829,7 @@ const writing_commands: List<Text> = [
   "delete idle items --where price=1",
   "discard lower",
   "accept sale",
+  "rebase lower",
 ]
 
 test "whichever disk call fails, a command that changed any rows says so" with scenarios {
@@ -908,7 +915,8 @@ test "wherever the disk fills up, a command gives back the room that it didn't c
 
 test "the next writer frees whatever an interrupted command left" with scenarios {
   set_time_limit(120s)
-  command = each("db load lower items more.csv", "db discard lower", "db accept sale")
+  command =
+    each("db load lower items more.csv", "db discard lower", "db accept sale", "db rebase lower")
   with_trials(() => {
     simulate(() => _ = run_command(command))
     run_all(["start later"])
@@ -1467,5 +1475,35 @@ test "a trial keeps its rows when the one under it is rebased on a database that
     run_all(["rebase above"])
     expect overlay("rows above items") == numbered_items(0, 24, "1")
     expect overlay("rows later items") == shown
+  })
+}
+
+test "whatever fails, a rebase moves both the rows and the starting point, or neither"
+    with scenarios {
+  set_time_limit(120s)
+  with_clashing_trials(() => {
+    run_all(["start above --on counts", "put above items z"])
+    reads = ["sale", "counts", "above"].flat_map(name => [
+      "db rows {name} items",
+      "db changes {name} --own",
+    ])
+    check_all_or_nothing("db rebase counts --prefer under", reads: reads)
+  })
+}
+
+test "a rebase removes just the files that it replaces" with scenarios {
+  with_catalog(() => {
+    run_all(["start sale", "put sale items z", "rebase sale"])
+    for stem in [
+      "backup.1", "backup.1.r1", "sale.1.r", "sale.1.r0", "sale.1.r01", "sale.1.r-1",
+      "sale.1.r1.old",
+    ] {
+      write_file("db/{stem}.overlay", "")
+    }
+
+    before = database_files().keys()
+    run_all(["rebase sale"])
+    expect before.filter(path => read_file_bytes(path) is none).sorted()
+      == ["db/sale.1.r1.overlay", "db/sale.1.r1.start"]
   })
 }

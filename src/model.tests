@@ -46,6 +46,19 @@ fn edit_rows(edit database: Store, edit model: Model, edit rng: random.Rng, name
   )
 }
 
+// The engine leaves it to its caller which rows are carried over.
+fn rebase(edit database: Store, edit model: Model, edit rng: random.Rng, name: Text) {
+  was = copy model[name]
+  kept = copy was.keys().first_items(rng.below(3) * 10)
+  database.rebase(
+    name,
+    (_, _, edit under) => for key in kept { rows.put(edit under, "t", [key, was[key]]) },
+  )
+
+  model[name] = copy model[database.parent_name(database.layer(name))]
+  for key in kept { model[name][key] = was[key] }
+}
+
 fn act(edit database: Store, edit model: Model, edit stored: SectorModel, edit rng: random.Rng) {
   name = names[rng.below(names.size)]
   if database.stack.fold is some(fold) and rng.below(3) > 0 {
@@ -60,7 +73,7 @@ fn act(edit database: Store, edit model: Model, edit stored: SectorModel, edit r
     stored.start(name, parent)
     model[name] = copy model[parent]
   } else if not database.stack.is_frozen(database.layer(name)) {
-    match rng.below(8) {
+    match rng.below(10) {
       0 => {
         database.discard(name)
         stored.discard(name)
@@ -72,6 +85,10 @@ fn act(edit database: Store, edit model: Model, edit stored: SectorModel, edit r
         database.accept(name, would_undo)
         stored.accept(name)
         model["base"] = copy model[name]
+      }
+      3 | 4 if database.stack.fold is none => {
+        rebase(edit database, edit model, edit rng, name)
+        stored.rebase(name, payloads_of(database, name))
       }
       else => {
         edit_rows(edit database, edit model, edit rng, name)
@@ -101,7 +118,12 @@ fn check_preserved(before: Stack, after: Stack) {
   for layer, trial in after.trials {
     earlier = before.trials.get(layer) else continue
     for sector, had in earlier.copies {
-      expect trial.copies[sector] == had or not trial.copies[sector].is_preserved
+      now = trial.copies.get(sector) else {
+        expect trial.rebase_count > earlier.rebase_count
+        continue
+      }
+
+      expect now == had or not now.is_preserved
     }
   }
 }

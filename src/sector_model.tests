@@ -9,7 +9,7 @@ pub data ModelLayer {
   parent: Text = "",
   shown: Payloads,
   own: Map<Int, Bool> = Map(),  // whether each sector that it stores was preserved for it
-  starting_size: Int = 0,  // how many sectors it began with
+  starting_point: Payloads = [],
   history: List<Int> = [0],  // numbers the states that it has been through, from the database's on
 }
 
@@ -39,7 +39,7 @@ pub fn SectorModel.resolved(self, name: Text) -> Text {
 pub fn SectorModel.start(edit self, name: Text, on: Text) {
   parent = @resolved(on)
   below = @layers[parent]
-  @layers[name] = ModelLayer { ..below, parent, own: Map(), starting_size: below.shown.size }
+  @layers[name] = ModelLayer { ..below, parent, own: Map(), starting_point: below.shown }
 }
 
 // The tree decides what an edit's bytes are, so the model is told.
@@ -122,9 +122,13 @@ pub fn SectorModel.check(self, database: Store) {
     expect Map.of_pairs(copies.map((sector, own) => (sector, own.is_preserved))) == layer.own
     expect database.file_size(database.layer(name)) <= 2 * copies.size * sectors.slot_size
 
-    edited =
-      layer.own.count((sector, is_preserved) => sector < layer.starting_size and not is_preserved)
+    edited = layer.own.count(
+      (sector, is_preserved) => sector < layer.starting_point.size and not is_preserved
+    )
     expect database.starting_point_size(database.layer(name)) == edited * sectors.slot_size
+    start = database.starting_point(name)
+    expect List.filled_by(start.page_count, number => start.page(number).bytes).join([])
+      == layer.starting_point.join([])
   }
 }
 

@@ -96,3 +96,21 @@ test "a running fold doesn't let go of the trial if the disk has lost what it wr
   expect writer.fold_step(100) fails error.Error { .. }
   expect open_to_read("db").price(base_name) == "1"
 }
+
+test "a slow reader keeps its rows while a rebase would remove their file" {
+  _ = with_sale()
+  prices = tasks.map_index(2, task => {
+    if task == 0 {
+      reader = open_to_read("db")
+      _ = tasks.sleep(5s)
+      return reader.price("sale")
+    }
+
+    _ = tasks.sleep(1s)
+    var writer = open_to_write("db")
+    writer.rebase("sale", (_, _, edit under) => rows.put(edit under, "items", ["a", "2"]))
+    writer.price("sale")
+  })
+
+  expect prices == ["1", "2"]
+}
