@@ -74,7 +74,8 @@ None.
   of its sectors. Its starting point takes at most one more sector for each that it has edited, even
   if it has undone the edit. The database's file keeps the pages of deleted rows, which are used again.
 - A command that fails gives back the room that it hadn't committed. After a kill, the next command
-  that writes does, except in a damaged file, which may be another one under the wrong name.
+  that writes does, except in a damaged file, which may be another one under the wrong name. A killed
+  rebase's files also stay for as long as its trial's sectors can't be read.
 - `discard` may need room for one manifest before it frees any.
 - A trial's files are NAME.N.overlay and NAME.N.start, with .rK after the N once it's been rebased K
   times. Other files in the database's folder are left alone, unless one is named like those, and

@@ -91,7 +91,7 @@ data Rebase {
   prefer: Side?,  // the side that wins each conflict
 }
 
-Rebase is cli.Cli { prefer as "--prefer" }
+Rebase is cli.Cli { prefer as "--prefer SIDE" }
 
 data Accept {
   overwrite: Bool,  // even if that undoes a trial that was accepted since this one began

@@ -1507,3 +1507,16 @@ test "a rebase removes just the files that it replaces" with scenarios {
       == ["db/sale.1.r1.overlay", "db/sale.1.r1.start"]
   })
 }
+
+test "a manifest from before a rebase doesn't cost the trial its new files" with scenarios {
+  with_two_prices(() => {
+    backup = bytes_of("db/manifest")
+    run_all(["rebase sale"])
+    right = bytes_of("db/manifest")
+    write_file("db/manifest", backup)
+    expect refusal("accept sale").contains("db/sale.1.overlay")
+
+    write_file("db/manifest", right)
+    expect overlay("changes sale --own") == "- items: hammer,tool,9.50\n+ items: hammer,tool,1.00\n"
+  })
+}

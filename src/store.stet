@@ -559,17 +559,25 @@ fn Store.free_unused_space(self) {
   if @stack.fold is not none { @trim(stack.base, @stack.base_slot_count) }
 
   for name in io.list_names(@folder) {
-    if view.owner_of_file(name) is some(owner) and @is_left_over(owner) {
+    if view.owner_of_file(name) is some(owner) and @is_left_over(name, owner) {
       io.remove("{@folder}/{name}")
     }
   }
 }
 
-// Whether these are the files of a trial that's gone, from before a rebase, or from a rebase that
-// wasn't committed.
-fn Store.is_left_over(self, owner: FileOwner) -> Bool {
+// Whether the file is from a trial that's gone, from before a rebase, or from a rebase that wasn't
+// committed.
+fn Store.is_left_over(self, name: Str, owner: FileOwner) -> Bool {
   trial = @stack.trials.get(owner.layer) else return @stack.is_gone(owner.layer)
-  trial.name == owner.name and trial.rebase_count != owner.rebase_count
+  if trial.name != owner.name or trial.rebase_count == owner.rebase_count { return false }
+
+  // If the trial's sectors can't be read, the manifest may be an older copy, and this their new
+  // home.
+  if owner.rebase_count > trial.rebase_count and not @written_files.has(name) {
+    @check_sectors(owner.layer, @stack.held_sectors(owner.layer)) catch _ { return false }
+  }
+
+  true
 }
 
 fn Store.trim(self, layer: Layer, kept_slots: Int) {
