@@ -56,13 +56,13 @@ pub type Stack {
     0 <= trial.parent < layer <= @last_id and (trial.parent == base or @trials.has(trial.parent))
   }
 
-  // Only an edit or the end of a fold changes what accepting a trial would undo.
-  claim every method except [record_edit, finish_fold] {
+  // Only an edit, a rebase or the end of a fold changes what accepting a trial would undo.
+  claim every method except [record_edit, restart, finish_fold] {
     keeps_history(old self, self, except: none)
   }
 
   // Only a write changes what a slot of a remaining file has to hold.
-  claim every method except [record_digests] {
+  claim every method except [record_digests, restart] {
     every place: Place {
       if remains(old self, self, place.layer) { @digest_at(place) == (old self).digest_at(place) }
     }
@@ -226,8 +226,19 @@ fn Stack.new_trial(self, name: Str, parent: Layer) -> Trial {
   Trial { name, parent, sector_count, version, origins, starting_point }
 }
 
-// The sectors that the trial doesn't share with its parent: its own, and any past the parent's end.
+// The trial has its own copy of the sector, or shows it past its parent's end.
+pub spec fn Stack.is_unshared(self, layer: Layer, sector: Int) -> Bool {
+  trial = @trials.get(layer) else return false
+  if sector < @sector_count(trial.parent) {
+    trial.copies.has(sector)
+  } else {
+    sector < trial.sector_count
+  }
+}
+
 pub fn Stack.unshared_sectors(self, layer: Layer) -> List<Int> {
+  claim every sector: Int { result.has(sector) == @is_unshared(layer, sector) }
+
   trial = @trials[layer]
   end = @sector_count(trial.parent)
   var found = trial.copies.keys().filter(sector => sector < end).sorted()
@@ -239,7 +250,43 @@ pub fn Stack.unshared_sectors(self, layer: Layer) -> List<Int> {
 // they read from it.
 pub fn Stack.restart(edit self, layer: Layer) {
   proved require @trials.has(layer), @fold is none
-  proved require @is_shielded(layer, @unshared_sectors(layer))
+  proved require every sector: Int {
+    if @is_unshared(layer, sector) { is_hidden(@trials, layer, sector) }
+  }
+
+  spec parent = (old @trials)[layer].parent
+  claim differ_only_in(old @trials, @trials, layer) and @fold is none
+  claim @trials[layer].name == (old @trials)[layer].name
+
+  // Only its own files are replaced.
+  claim @trials[layer].rebase_count > (old @trials)[layer].rebase_count
+  claim every place: Place {
+    place.layer == layer or @digest_at(place) == (old self).digest_at(place)
+  }
+
+  // It has seen what its parent has, and no more.
+  claim keeps_history(old self, self, except: layer)
+  claim @version_of(layer) == @version_of(parent)
+  claim every version: Version { @has_seen(layer, version) == @has_seen(parent, version) }
+
+  // It holds nothing, and shows just what its parent does.
+  claim @trials[layer].copies.is_empty() and @sector_count(layer) == @sector_count(parent)
+  claim every sector in 0..@sector_count(layer) {
+    source(@trials, layer, sector) == source(@trials, parent, sector)
+  }
+
+  // Every other layer reads each of its sectors from where it did.
+  claim every reader: Layer {
+    every sector: Int {
+      if reader != layer and source(old @trials, reader, sector) is not none {
+        source(@trials, reader, sector) == source(old @trials, reader, sector)
+      }
+    }
+  } by {
+    restart_is_unseen(old @trials, @trials, layer, reader, sector)
+  }
+
+  claim every files: Files { keeps_contents(old self, self, files, except: layer) }
 
   was = @trials[layer]
   @trials[layer] = Trial { ..@new_trial(was.name, was.parent), rebase_count: was.rebase_count + 1 }
@@ -403,6 +450,10 @@ pub fn StartingPoint.to_keep(self, changing: [Int]) -> List<Int> {
 // Notes that the originals of these sectors have been added to the file of the starting point.
 pub fn Stack.record_originals(edit self, layer: Layer, sectors: [Int], digests: [Digest]) {
   require sectors.size == digests.size
+  claim differ_only_in(old @trials, @trials, layer)
+  claim every other: Layer { @is_frozen(other) == (old self).is_frozen(other) } by {
+    order_is_kept(old @trials, @trials, layer, @database(), other)
+  }
 
   edit point = @trials[layer].starting_point else panic("the trial has a starting point")
   point.sectors.extend(sectors)

@@ -83,6 +83,27 @@ proof fn edit_is_unseen(before: Trials, after: Trials, layer: Layer, reader: Lay
   }
 }
 
+proof fn restart_is_unseen(
+  before: Trials,
+  after: Trials,
+  layer: Layer,
+  reader: Layer,
+  sector: Int,
+) {
+  require is_acyclic(before), differ_only_in(before, after, layer), after[layer].copies.is_empty()
+  require (reader != layer and is_hidden(before, layer, sector))
+    or sector >= before[layer].sector_count
+    or (sector < after[layer].sector_count and not before[layer].copies.has(sector))
+  decreases reader
+  claim if source(before, reader, sector) is not none {
+    source(after, reader, sector) == source(before, reader, sector)
+  }
+
+  if before.get(reader) is some(trial) and trial.relies_on(sector) {
+    restart_is_unseen(before, after, layer, trial.parent, sector)
+  }
+}
+
 proof fn only_readers_of_the_copy_move(
   before: Trials,
   after: Trials,

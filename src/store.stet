@@ -195,6 +195,16 @@ pub fn Store.change<R: Owned, E>(edit self, name: Str, work: fn(edit Tree) -> R 
 // Starts the trial again and edits it, in one commit. `replay` is given its starting point and its
 // rows, and makes its edits to the rows of the layer under it.
 pub fn Store.rebase<E>(edit self, name: Str, replay: fn(Tree, Tree, edit Tree) fails E) {
+  // The slots that it records have been given the sectors that changed.
+  claim before Stack.record_edit(_, edited, recorded, slots, _) {
+    last Tree.changed_sectors(_) returned batch
+      and batch.numbers == recorded
+      and last Store.write(_, target, written) returned filled
+      and target == edited
+      and written == batch
+      and filled == slots
+  }
+
   layer = @trial_with_starting_point(name)
   if @stack.fold is not none { fail @unfinished_fold() }
 
@@ -448,6 +458,8 @@ fn Store.originals(self, layer: Layer) -> Batch {
 
 // Lets the trial edit these sectors without its starting point seeing that.
 fn Store.keep_originals(edit self, layer: Layer, changing: [Int]) {
+  claim every other: Layer { @stack.is_frozen(other) == (old @stack).is_frozen(other) }
+
   point = @stack.trials[layer].starting_point else return
   needed = point.to_keep(changing)
   if needed.is_empty() { return }
