@@ -68,6 +68,11 @@ pub type Stack {
     }
   }
 
+  // Only a rebase moves a starting point, and only keeping originals adds to one.
+  claim every method except [record_originals, restart] {
+    keeps_starting_points(old @trials, @trials)
+  }
+
   // This is about changes and not values, since every read of the manifest would have to test it.
   claim every method {
     if is_sound(old self) { is_sound(self) }
@@ -195,6 +200,7 @@ pub fn Stack.start(edit self, name: Str, parent: Layer) -> Layer {
   // It copies nothing, and shows just what its parent does.
   claim @trials[result].copies.is_empty()
   claim @sector_count(result) == (old self).sector_count(parent)
+  claim @trials[result].is_at_starting_point()
   claim every sector in 0..@sector_count(result) {
     source(@trials, result, sector) == source(old @trials, parent, sector)
   } by {
@@ -271,6 +277,7 @@ pub fn Stack.restart(edit self, layer: Layer) {
 
   // It holds nothing, and shows just what its parent does.
   claim @trials[layer].copies.is_empty() and @sector_count(layer) == @sector_count(parent)
+  claim @trials[layer].is_at_starting_point()
   claim every sector in 0..@sector_count(layer) {
     source(@trials, layer, sector) == source(@trials, parent, sector)
   }
@@ -440,10 +447,45 @@ pub fn Stack.record_preserved(edit self, layer: Layer, sectors: [Int], slots: [S
   @trials[layer].add_copies(sectors, slots, true)
 }
 
+pub spec fn keeps_starting_points(before: Trials, after: Trials) -> Bool {
+  every layer, trial in after {
+    if before.get(layer) is some(was) { trial.starting_point == was.starting_point }
+  }
+}
+
+// Its starting point is just what it shows.
+pub spec fn Trial.is_at_starting_point(self) -> Bool {
+  @starting_point is some(point)
+    and point.sector_count == @sector_count
+    and point.sectors.is_empty()
+    and point.digests.is_empty()
+}
+
+// Whether the starting point reads this sector from its trial.
+pub spec fn StartingPoint.relies_on(self, sector: Int) -> Bool {
+  sector < @sector_count and not @sectors.has(sector)
+}
+
+// These sectors can change in the trial without its starting point seeing that.
+pub spec fn Trial.has_originals(self, changing: [Int]) -> Bool {
+  if @starting_point is some(point) {
+    every sector in changing { not point.relies_on(sector) }
+  }
+}
+
 // The sectors whose originals have to be kept, before the trial edits those in `changing`.
 pub fn StartingPoint.to_keep(self, changing: [Int]) -> List<Int> {
+  claim every sector: Int {
+    result.has(sector) == (changing.has(sector) and @relies_on(sector))
+  }
+
   var is_kept = List.filled(@sector_count, false)
-  for sector in @sectors { is_kept[sector] = true }
+  for index, sector in @sectors {
+    invariant every other, is_marked in is_kept { is_marked == @sectors[..index].has(other) }
+
+    is_kept[sector] = true
+  }
+
   changing.filter(sector => sector < @sector_count and not is_kept[sector])
 }
 
@@ -454,6 +496,13 @@ pub fn Stack.record_originals(edit self, layer: Layer, sectors: [Int], digests: 
   claim every other: Layer { @is_frozen(other) == (old self).is_frozen(other) } by {
     order_is_kept(old @trials, @trials, layer, @database(), other)
   }
+
+  // It keeps every original that it had, in the same slot.
+  claim (old @trials)[layer].starting_point is some(was)
+    and @trials[layer].starting_point is some(now)
+    and now.sector_count == was.sector_count
+    and now.sectors == was.sectors + sectors
+    and now.digests == was.digests + digests
 
   edit point = @trials[layer].starting_point else panic("the trial has a starting point")
   point.sectors.extend(sectors)
@@ -471,6 +520,7 @@ pub fn Stack.record_edit(
   require is_rising(sectors), ends_with_range(sectors, @trials[layer].sector_count, sector_count)
   proved require @trials.has(layer) and are_free(@trials[layer], slots)
   proved require @is_shielded(layer, sectors), not @is_frozen(layer)
+  proved require @trials[layer].has_originals(sectors)
   claim differ_only_in(old @trials, @trials, layer)
   claim gains_copies((old @trials)[layer], @trials[layer], sectors, slots, false)
   claim @trials[layer].sector_count == sector_count

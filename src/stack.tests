@@ -1,4 +1,6 @@
 fn Stack.write(edit self, layer: Layer, sectors: [Int], sector_count: Int = 8) {
+  originals = @trials[layer].starting_point?.to_keep(sectors) else panic("it has a starting point")
+  @record_originals(layer, originals, List.filled(originals.size, no_digest))
   @record_edit(layer, sectors, @trials[layer].free_slots(sectors.size), sector_count)
 }
 

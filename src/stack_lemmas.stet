@@ -132,6 +132,7 @@ spec fn is_removal(before: Trials, after: Trials, layer: Layer, new_parent: Laye
         and trial.sector_count == before[other].sector_count
         and trial.name == before[other].name
         and trial.version == before[other].version
+        and trial.starting_point == before[other].starting_point
         and trial.origins == before[other].origins
         and trial.parent
           == if before[other].parent == layer { new_parent } else { before[other].parent }

@@ -407,11 +407,13 @@ fn Store.shield(edit self, layer: Layer, changing: [Int]) {
   }
 
   claim every other: Layer { @stack.is_frozen(other) == (old @stack).is_frozen(other) }
+  claim stack.keeps_starting_points(old @stack.trials, @stack.trials)
 
   children = @stack.children(layer)
   for index, child in children {
     invariant stack.preserves_just(old @stack.trials, @stack.trials, children[..index], changing)
     invariant every other: Layer { @stack.is_frozen(other) == (old @stack).is_frozen(other) }
+    invariant stack.keeps_starting_points(old @stack.trials, @stack.trials)
 
     @preserve(child, changing)
   }
@@ -424,6 +426,7 @@ fn Store.preserve(edit self, layer: Layer, changing: [Int]) {
   }
 
   claim every other: Layer { @stack.is_frozen(other) == (old @stack).is_frozen(other) }
+  claim stack.keeps_starting_points(old @stack.trials, @stack.trials)
 
   // The slots that it records have been given what the trial shows for those sectors.
   claim before Stack.record_preserved(_, gainer, recorded, slots) {
@@ -459,6 +462,26 @@ fn Store.originals(self, layer: Layer) -> Batch {
 // Lets the trial edit these sectors without its starting point seeing that.
 fn Store.keep_originals(edit self, layer: Layer, changing: [Int]) {
   claim every other: Layer { @stack.is_frozen(other) == (old @stack).is_frozen(other) }
+  claim if succeeds { @stack.trials[layer].has_originals(changing) }
+
+  // It writes over none of those that it has kept before.
+  claim before Batch.write_to(_, _, written, kept) {
+    kept == (old @stack).trials[layer].starting_point?.sectors.size
+      and (every index, slot in written { slot == kept + index })
+      and Store.wait_for_old_readers returned _
+  }
+
+  // Those that it records have been written, as the trial shows them, and it had none of them.
+  claim before Stack.record_originals(layers, keeper, recorded, sealed) {
+    last View.read(source, asked) returned read_batch
+      and source.layer == keeper
+      and asked == recorded
+      and last Batch.write_to(written, _, _, _) returned made
+      and written == read_batch
+      and made == sealed
+      and layers.trials[keeper].starting_point is some(was)
+      and every sector in recorded { changing.has(sector) and was.relies_on(sector) }
+  }
 
   point = @stack.trials[layer].starting_point else return
   needed = point.to_keep(changing)
