@@ -123,6 +123,11 @@ fn run(folder: Path, command: Command) -> Text {
     command is :accept(asked, flags) and name == asked and may_overwrite == flags.overwrite
   }
 
+  // A side is only preferred if the user asked for that.
+  claim before rebasing.apply(_, _, _, preferred) {
+    command is :rebase(_, flags) and preferred == flags.prefer
+  }
+
   // No command hides a commit that failed.
   claim if succeeds { store.Store.commit never failed }
 

@@ -11,6 +11,9 @@ data EditedRow { key: Str, was: [Text]?, trial: [Text]?, under: [Text]? }
 
 // Gives `under` the trial's own edits. It fails if there's a conflict and no side is preferred.
 pub fn apply(start: Tree, trial: Tree, edit under: Tree, preferred: Side?) {
+  // A conflict is only settled for the side that was asked for.
+  claim before merging.combine(_, _, _, side) { preferred is none or preferred == side }
+
   var has_conflict = false
   replay(start, trial, edit under, preferred else :under, (_, _, _) => has_conflict = true)
   if has_conflict and preferred is none {
