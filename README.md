@@ -32,8 +32,10 @@ A LAYER is a trial's name, or `base` for the database. A table's first column is
 | `put TRIAL TABLE KEY [--set C=V]…` | Adds or changes one row |
 | `update TRIAL TABLE [--where C=V]… [--set C=V]… [--scale C=FACTOR]… [--places N]` | Changes many rows. `--places` needs `--scale` |
 | `delete TRIAL TABLE --where C=V…` | Removes rows |
-| `changes TRIAL [--against LAYER]` | Lists the rows that differ from the layer under it. `--against base` shows what accepting would do |
-| `space` | Shows each layer's own sectors, how many of them were preserved for it, and its file's size |
+| `changes TRIAL [--against LAYER \| --own]` | Lists the rows that differ from the layer under it. `--against base` shows what accepting would do, and `--own` just the trial's own edits |
+| `conflicts TRIAL` | Prints, as CSV, where its own edits clash with the layer under it |
+| `rebase TRIAL [--prefer trial\|under]` | Combines its own edits with what the layer under it shows now |
+| `space` | Shows each layer's own sectors, how many of them were preserved for it, and its files' size, with its starting point |
 | `accept TRIAL [--steps N] [--step-size SECTORS] [--overwrite]` | Makes the database show exactly the trial's rows. Run it again to resume |
 | `discard TRIAL` | Throws a trial away |
 
@@ -51,6 +53,32 @@ again, or restore the whole folder.
 `discard` may need room on the disk for one more manifest before it frees any. Reading a trial opens
 the file of each layer under it, so the limit on open files bounds a stack's depth.
 
+## Rebasing
+Once a trial is accepted, accepting its sibling would undo it. To keep both, rebase the sibling first:
+
+    overlay shop put control items hammer --set kind=hardware
+    overlay shop rebase control
+    overlay shop accept control
+    overlay shop rows base items    # the hammer is hardware, and costs 8.55
+
+A trial's *starting point* is what the layer under it showed when it was started or last rebased, and
+its *own edits* are how it differs from that. A rebase keeps just those, so it drops what the trial
+inherited from a discarded one. Comparing exact text with the starting point:
+- A table, row or cell that only one side added, changed or lost follows that side. What both did
+  alike stands.
+- A cell that they changed differently is a conflict. So is each differing cell of a row that both
+  added, and a row that one deleted and the other changed.
+- A table that both made combines by row. If the trial made or edited a table that the layer has lost,
+  or has with other columns, `rebase` and `conflicts` are refused.
+
+A conflict stops the rebase, unless `--prefer` gives each one that side's cell, or for a deletion its
+whole row or absence. `conflicts` lists them under `table,key,column,was,trial,under`. For a row that
+both added, `was` is empty. For a deletion `column` is too, and the sides read `deleted` or `changed`.
+
+Afterward the trial is as if just started on that layer and edited once. Trials on it keep their rows
+and starting points. A trial that an older version started has no starting point, so `rebase`,
+`conflicts` and `--own` refuse it.
+
 ## How it works
 Rows are in a B+ tree of 4 KB pages (src/tree.stet), each assembled from the topmost copies of its
 eight sectors (src/view.stet). A manifest says where every copy is, and has its digest
@@ -60,18 +88,31 @@ eight sectors (src/view.stet). A manifest says where every copy is, and has its 
 Accepting first points `base` at the trial, in one commit. Each step then either preserves a batch
 of sectors for the trials that still read them from the database's file, or overwrites that batch.
 
+Before a trial first edits a sector, the original is added to a second file. Those sectors, laid over
+the trial, are its starting point. A rebase replays the rows that differ (src/rebasing.stet,
+src/merging.stet), and writes the trial's two files under new names, which one commit switches to.
+
 On a million rows (84 MB), reading a row takes about 10 ms, putting one 25 ms, repricing them all 1 s
 and 300 MB of memory, and folding that under two siblings 0.5 s. Every command reads the whole
-manifest, so each trial that stores every sector accounts for about 5 ms of a read and 10 ms of a put.
+manifest, so each trial that stores every sector accounts for about 5 ms of a read and 10 ms of a put,
+or a fifth more if it edited them all. Rebasing 5,000 rows over the repricing takes 0.2 s, and rebasing
+a million 2 s.
 A command holds its input, its output and the pages that it edits in memory. The disk has to write one
 sector without damaging its neighbors.
 
 ## What's proved, and what's tested
 ### Proved
-The proofs are about sectors, and not rows. They hold whatever the files contain, as long as a read
+Most proofs are about sectors, and not rows. They hold whatever the files contain, as long as a read
 gives what was last written there and the manifest is one that this program saved.
-- Starting, editing, discarding or folding a trial leaves every other trial with the same sectors. A
-  new trial shows just what its parent does. No two sectors share a slot, and none lacks one.
+- Starting, editing, rebasing, discarding or folding a trial leaves every other trial with the same
+  sectors. A new trial shows just what its parent does. No two sectors share a slot, and none lacks one.
+- A rebase leaves the database's sectors alone, and never runs during a fold. Before its one edit, the
+  trial holds nothing, and has its parent's sectors and history, with those as its starting point.
+- A trial that has a starting point never edits a sector of it until the original has been kept. None
+  is kept for a sector that isn't being edited or already has one, and none is written over. Only a
+  rebase replaces a starting point, and only its own trial's.
+- In combining one row, each cell comes from one of the sides, and a side only loses an edit in a
+  conflict for which the other is preferred. The row's conflicts are exactly those described above.
 - When sectors change in a layer, each trial directly on it is preserved exactly those that it shows
   and has no copy of. No other trial is preserved any.
 - A writer only writes over, or cuts off, slots that no layer reads and that a fold hasn't finished
@@ -91,8 +132,11 @@ gives what was last written there and the manifest is one that this program save
 ### Where the proofs stop
 Each step of a command is proved by itself. These are only tested:
 - That the steps fit together on a real disk: that a sector goes to and comes from the right file and
-  offset, that a command writes each trial's file once between commits, and that the manifest is
-  replaced whole and read back the same.
+  offset, that a command doesn't use a slot that it has freed until it commits, that a rebase's files
+  have new names, and that the manifest is replaced whole and read back the same. So it's only tested
+  that the rows and the starting point change together.
+- Reading a starting point back, and how much of its file tidying keeps. Finding the rows and tables
+  that a rebase combines, storing the combined rows, stopping at a conflict, and what `conflicts` prints.
 - That a digest is made from the bytes that are written, so that a sound database never looks damaged,
   and that `init` gives every sector one. Also which sectors are checked before a fold begins, resumes
   or ends and before a file is cut, and reading the first format.
@@ -114,18 +158,21 @@ believed: it shows the rows of its time, or makes the files that have changed si
 
 A database in the first format, which had no digests, still opens. The sectors that it already holds
 keep just their own checksums until they're next written, so an older or foreign copy of one of those
-isn't noticed. Once this program has changed a database, the first one can't open it.
+isn't noticed. Once this program has changed a database, an older one may not open it.
 
 Every edit is checked to list no sector twice, and to write each one that the trial grows by.
 
 ### The tests
 - Random commands are compared with plain models that copy the database for each trial. They predict
   all that's printed, each refusal, and exactly which sectors each trial stores.
-- Kills, power cuts and disk failures are tried during init, a start, an edit, a discard and a fold.
-  After init, each command that writes also has each disk call fail in turn, and runs out of room.
+- Kills, power cuts and disk failures are tried during init, a start, an edit, a rebase, a discard
+  and a fold. After init, each command that writes also has each disk call fail in turn, and runs out
+  of room.
 - Every slot of every file is damaged, before and during a fold, and each command but `init` has to
   report that or do just what it would have. Every byte of a manifest is damaged under a read.
 - Older and foreign copies of each file are put in its place, whole and a slot at a time, before,
   during and after a fold. They have to stop just the layers that read a sector that differs.
-- A database in the first format, with trials and a paused fold, has to act just as a new one does.
-- Commands run at the same time, and a real fold of a million rows is killed.
+- A database in each earlier format, with trials and a paused fold, has to act just as a new one does,
+  but for starting points.
+- Commands run at the same time, and a real fold of a million rows is killed. Two siblings of that size
+  are rebased and accepted in each order.
