@@ -195,6 +195,12 @@ pub fn Store.change<R: Owned, E>(edit self, name: Str, work: fn(edit Tree) -> R 
 // Starts the trial again and edits it, in one commit. `replay` is given its starting point and its
 // rows, and makes its edits to the rows of the layer under it.
 pub fn Store.rebase<E>(edit self, name: Str, replay: fn(Tree, Tree, edit Tree) fails E) {
+  // The trial is started again before it's edited, and nothing is committed in between.
+  claim if succeeds { Stack.restart returned _ }
+  claim before Stack.record_edit(_, edited, _, _, _) {
+    Stack.restart(_, edited) returned _ and Store.commit never called
+  }
+
   // The slots that it records have been given the sectors that changed.
   claim before Stack.record_edit(_, edited, recorded, slots, _) {
     last Tree.changed_sectors(_) returned batch
@@ -222,6 +228,11 @@ pub fn Store.rebase<E>(edit self, name: Str, replay: fn(Tree, Tree, edit Tree) f
 
 fn Store.write_edit(edit self, layer: Layer, changed: Batch, sector_count: Int) {
   proved require @stack.trials.has(layer), not @stack.is_frozen(layer)
+
+  // A starting point only grows by what its own trial edits.
+  claim before Store.keep_originals(_, keeper, changing) {
+    keeper == layer and changing == changed.numbers
+  }
 
   @keep_originals(layer, changed.numbers)
   @shield(layer, changed.numbers)
