@@ -1,11 +1,13 @@
 # Notes
 
 ## Open questions about the spec
-None.
+- Should `reset` also bring a trial up to date with the layer under it? The ticket only takes back its
+  own edits, and rule 11 keeps its starting point, so it doesn't. If that layer has changed, the trial
+  keeps the sectors that shield it from the change, and `space` only shows 0 after a `rebase`.
 
 ## Rules that must always hold
-1. Editing, accepting or discarding one trial never changes what another trial reads. A rebase never
-   changes what any other layer reads.
+1. Editing, accepting or discarding one trial never changes what another trial reads. A rebase or a
+   reset never changes what any other layer reads.
 2. The database is untouched until a trial is accepted.
 3. A sector is preserved for a trial only if that trial lacks its own copy.
 4. A killed fold resumes to exactly the rows that the trial showed.
@@ -19,8 +21,9 @@ None.
     settles.
 11. A trial's starting point is what the layer under it showed when it was started or last rebased.
     Nothing else moves it. It takes room only in proportion to the trial's own edits, and goes with it.
-12. A rebase or an edit that's killed or fails leaves the rows and the starting point both as before,
-    or both as after.
+12. A rebase, a reset or an edit that's killed or fails leaves the rows and the starting point both as
+    before, or both as after.
+13. After a reset, none of the trial's own edits is left: it shows just its starting point.
 
 ## Other rules
 - A trial is a snapshot. Later edits of the layer under it, and trials accepted later, don't show in
@@ -35,14 +38,25 @@ None.
   plain `accept` of a second sibling, which would undo the first, is refused.
 - A rebased trial is as if just started on its layer and edited once. If it equals the layer, that's
   an edit that changed nothing, so accepting it outdates no more than accepting the layer would.
+- A reset trial is as it was at its starting point, so it needs `--overwrite` if the database has moved
+  on since, even by accepting a trial that was started on its edits.
+- The version before `reset` didn't save all that a trial came from. So after resetting a trial that it
+  started or rebased, `accept` may ask for `--overwrite` needlessly, but never fails to ask. That takes
+  a stack: a rebased trial that has been in one and differs from its layer, or a lower trial that it
+  edited after the upper one.
 - `rebase` only looks at the layer directly under the trial, so a stack is rebased from the bottom up.
 - A trial's own edits are how it differs from its starting point now. An edit that it has undone is
   none, so it neither conflicts nor counts as editing a table.
 - In a row that both sides added, an empty cell conflicts with a filled one.
 - A trial on a rebased one is preserved each sector that it lacks and that the rebase drops or
   writes, even if the bytes come out the same.
+- A reset trial keeps the sectors that were preserved for it, and is preserved the original of each
+  edited one that the layer under it no longer has. It needs room to copy those before it frees any.
+- A trial on a reset one is preserved each sector that it lacks and that the reset one had edited, even
+  if the edit had been undone.
 - `conflicts` and `changes --own` work during a fold, when `base` shows the accepted trial's rows.
-- Only `rebase`, `conflicts` and `changes --own` need a starting point's sectors, and they need all.
+- Only `rebase`, `reset`, `conflicts` and `changes --own` need a starting point's sectors, and they need
+  all. `reset` also needs the same sectors of the layer under the trial, and those that it copies.
 - A trial on one that's discarded or accepted keeps its rows, and moves down.
 - The database shows a trial's rows from the moment that `accept` begins folding, which can't be
   undone. It doesn't begin if a sector that it would copy is damaged.
@@ -51,9 +65,9 @@ None.
   those sectors.
 - A fold never gives up. If it meets damage, it stays paused until that's mended. It needs the
   sectors that it has already folded, both to resume and to end.
-- Until a fold ends, no trial can be rebased, no other can be accepted, and the accepted trial and
-  those under it can't be edited or discarded. Once it ends the trial is gone, so accepting it again
-  says there's none.
+- Until a fold ends, no trial can be rebased or reset, no other can be accepted, and the accepted trial
+  and those under it can't be edited or discarded. Once it ends the trial is gone, so accepting it
+  again says there's none.
 - Commands that write take turns, so one waits for a running fold, but not for a paused one. They
   also wait for reads that began before their last commit.
 - A command that fails has changed no layer's rows, unless its message says that the change may have
@@ -75,9 +89,9 @@ None.
   if it has undone the edit. The database's file keeps the pages of deleted rows, which are used again.
 - A command that fails gives back the room that it hadn't committed. After a kill, the next command
   that writes does, except in a damaged file, which may be another one under the wrong name. A killed
-  rebase's files also stay for as long as its trial's sectors can't be read.
+  rebase's or reset's files also stay for as long as its trial's sectors can't be read.
 - `discard` may need room for one manifest before it frees any.
-- A trial's files are NAME.N.overlay and NAME.N.start, with .rK after the N once it's been rebased K
-  times. Other files in the database's folder are left alone, unless one is named like those, and
-  either N is a number that the database has used and that no remaining trial has, or just the K
-  differs from a remaining trial's.
+- A trial's files are NAME.N.overlay and NAME.N.start, with .rK after the N once it's been rebased, or
+  had edits reset, K times. Other files in the database's folder are left alone, unless one is named
+  like those, and either N is a number that the database has used and that no remaining trial has, or
+  just the K differs from a remaining trial's.
