@@ -962,9 +962,14 @@ const pause_fold = "accept sale --step-size 10 --steps 3"
 
 type Format = first | second
 
-fn files_in(format: Format) -> Map<Text, List<u8>> {
+fn files_outside_database() -> Map<Text, List<u8>> {
   var files = database_files()
   files.retain((path, _) => not path.starts_with("db/"))
+  files
+}
+
+fn files_in(format: Format) -> Map<Text, List<u8>> {
+  var files = files_outside_database()
   match format {
     :first => for (name, bytes) in first_format { files["db/{name}"] = bytes }
     :second => for (name, bytes) in second_format { files["db/{name}"] = bytes }
@@ -1518,5 +1523,59 @@ test "a manifest from before a rebase doesn't cost the trial its new files" with
 
     write_file("db/manifest", right)
     expect overlay("changes sale --own") == "- items: hammer,tool,9.50\n+ items: hammer,tool,1.00\n"
+  })
+}
+
+// The program from before `reset` made this from the catalog, by these commands.
+const third_format = embed "../test/third-format/"
+
+const third_format_commands: List<Text> = [
+  "start idle",
+  "start plain",
+  "put plain items a --set price=1",
+  "start snapshot --on plain",
+  "put plain items a --set price=2",
+  "start rebased",
+  "rebase rebased",
+  "put rebased items c --set price=3",
+  "start copied --on rebased",
+  "put rebased items c --set price=4",
+  "start lower",
+  "start upper --on lower",
+  "start behind --on lower",
+  "put lower items b --set price=5",
+  "rebase behind",
+  "put lower items b --set price=6",
+  "rebase upper",
+  "put upper items c --set price=7",
+  "put behind items c --set price=8",
+]
+
+const third_format_trials: List<Text> = [
+  "idle", "plain", "snapshot", "rebased", "copied", "lower", "upper", "behind",
+]
+
+// Runs these on a new database and on the same one in the third format, and returns both results.
+fn in_new_and_third_format(commands: [Text]) -> (List<CommandResult>, List<CommandResult>) {
+  for command in third_format_commands { _ = overlay(command) }
+  in_new = commands.map(command => run_command("db {command}"))
+
+  var files = files_outside_database()
+  for (name, bytes) in third_format { files["db/{name}"] = bytes }
+  restore(files)
+  (in_new, commands.map(command => run_command("db {command}")))
+}
+
+test "a database in the third format acts just as a new one does" with scenarios {
+  trial = each(third_format_trials)
+  with_catalog(() => {
+    (in_new, in_third) = in_new_and_third_format([
+      "put {trial} items z",
+      "changes {trial} --own",
+      "accept {trial}",
+      "rows base items",
+      "space",
+    ])
+    expect in_third == in_new and in_new.all(result => result.exit_code == 0)
   })
 }
