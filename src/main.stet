@@ -37,6 +37,7 @@ type Command =
   | changes(trial: Name, Changes)  // list a trial's changed rows
   | conflicts(trial: Name)  // list a trial's edits that clash with the layer under it
   | rebase(trial: Name, Rebase)  // combine a trial's own edits with the layer under it
+  | reset(trial: Name)  // take back all of a trial's own edits
   | space  // show the space that each layer uses
   | accept(trial: Name, Accept)  // fold a trial into the database, or resume that
   | discard(trial: Name)  // throw a trial away
@@ -142,6 +143,7 @@ fn run(folder: Path, command: Command) -> Text {
     store.create,
     store.Store.write,
     store.Store.keep_originals,
+    store.Store.write_next_file,
     store.Store.overwrite,
     store.Store.commit,
     store.Store.free_unused_space,
@@ -159,6 +161,7 @@ fn run(folder: Path, command: Command) -> Text {
     :changes(trial, options) => list_changes(folder, trial, options)
     :conflicts(trial) => list_conflicts(folder, trial)
     :rebase(trial, options) => rebase(folder, trial, options.prefer)
+    :reset(trial) => reset(folder, trial)
     :space => show_space(folder)
     :accept(trial, options) =>
       store.as_writer(folder, (edit database) => accept(edit database, trial, options))
@@ -290,6 +293,11 @@ fn rebase(folder: Path, trial: Name, preferred: Side?) -> Text {
     )
     "rebased {trial} on {database.parent_name(database.layer(trial))}\n"
   })
+}
+
+fn reset(folder: Path, trial: Name) -> Text {
+  store.as_writer(folder, (edit database) => database.reset(trial))
+  "reset {trial}\n"
 }
 
 fn show_space(folder: Path) -> Text {

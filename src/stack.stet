@@ -19,7 +19,12 @@ pub type Version = Int
 
 // What a trial showed when it began. That's what it still shows, but for the sectors that it has
 // edited, whose originals fill the slots of a second file in the order of these lists.
-pub data StartingPoint { sector_count: Int, sectors: List<Int> = [], digests: List<Digest> = [] }
+pub data StartingPoint {
+  sector_count: Int,
+  sectors: List<Int> = [],
+  digests: List<Digest> = [],
+  origins: List<Version> = [],  // the trial's, ending with its version. The third format has none.
+}
 
 pub data Trial {
   name: Text,
@@ -29,7 +34,7 @@ pub data Trial {
   version: Version,
   origins: List<Version>,  // the versions that it came from, if other layers showed them too
   starting_point: StartingPoint? = none,  // A trial from an earlier format has none.
-  rebase_count: Size = 0,  // This is in its files' names, so each rebase writes new ones.
+  rebase_count: Size = 0,  // Resets count too. It's in its files' names, so each writes new ones.
 }
 
 pub type Trials = Map<Layer, Trial>
@@ -228,7 +233,7 @@ fn Stack.new_trial(self, name: Str, parent: Layer) -> Trial {
   version = @trials.get(parent)?.version else @base_version
   origins = if @trials.get(parent) is some(below) { below.origins + [version] } else { [version] }
   sector_count = @sector_count(parent)
-  starting_point = StartingPoint { sector_count }
+  starting_point = StartingPoint { sector_count, origins }
   Trial { name, parent, sector_count, version, origins, starting_point }
 }
 
@@ -298,6 +303,63 @@ pub fn Stack.restart(edit self, layer: Layer) {
   was = @trials[layer]
   @trials[layer] = Trial { ..@new_trial(was.name, was.parent), rebase_count: was.rebase_count + 1 }
   _ = @digests.swap_remove(layer)
+}
+
+// The sectors that the trial has written since its starting point, even if it undid the edit.
+pub fn Trial.edited_sectors(self) -> List<Int> {
+  point = @starting_point else panic("the trial has a starting point")
+  var found = point.sectors.sorted()
+  for sector in point.sector_count..@sector_count { found.push(sector) }
+  found
+}
+
+// The sectors that the trial holds and hasn't edited.
+pub fn Trial.unedited_sectors(self) -> List<Int> {
+  point = @starting_point else panic("the trial has a starting point")
+  point.to_keep(@copies.keys().sorted())
+}
+
+// How many sectors a trial could read from this layer.
+pub fn Stack.readable_count(self, layer: Layer) -> Int {
+  @trials.get(layer)?.sector_count else @base_slot_count
+}
+
+// The trial goes back to its starting point, once the trials on it have been given the sectors that
+// it edited. Its new file holds those in `kept`, in that order.
+pub fn Stack.reset(edit self, layer: Layer, kept: [Int], digests: [Digest]) {
+  require kept.size == digests.size
+
+  was = @trials[layer]
+  point = was.starting_point else panic("the trial has a starting point")
+  origins = @starting_origins(layer)
+  version = origins[origins.size - 1]
+  @last_id = max(@last_id, Size(version))
+  @trials[layer] = Trial {
+    ..was,
+    sector_count: point.sector_count,
+    copies: preserved_copies(kept),
+    version,
+    origins,
+    starting_point: StartingPoint { sector_count: point.sector_count, origins },
+    rebase_count: was.rebase_count + 1,
+  }
+
+  @digests[layer] = digests
+}
+
+fn preserved_copies(sectors: [Int]) -> Map<Int, SectorCopy> {
+  var copies = Map<Int, SectorCopy>()
+  for slot, sector in sectors { copies[sector] = SectorCopy { slot, is_preserved: true } }
+  copies
+}
+
+// The versions that the trial had seen at its starting point, ending with the one that it showed.
+fn Stack.starting_origins(self, layer: Layer) -> List<Version> {
+  trial = @trials[layer]
+  if trial.starting_point is some(point) and not point.origins.is_empty() { return point.origins }
+
+  // The third format doesn't say, so it gets a version that no other layer has seen.
+  [trial.origins[0], @last_id + 1]
 }
 
 // Whether the trial reads this sector from the layer under it.
@@ -551,7 +613,8 @@ pub fn Stack.record_edit(
   is_shared = @is_version_shared(layer)
   edit trial = @trials[layer]
 
-  // A trial that shows this version may be accepted, and this one wouldn't undo that.
+  // A trial that shows this version, or is reset to it, may be accepted. This one wouldn't undo
+  // that.
   if is_shared { _ = trial.origins.push_unique(trial.version) }
   trial.version = @last_id
   trial.add_copies(sectors, slots, false)
@@ -816,7 +879,9 @@ pub fn Stack.finish_fold(edit self, layer: Layer) {
 fn Stack.is_version_shared(self, layer: Layer) -> Bool {
   version = @trials[layer].version
   version == @base_version
-    or @trials.any((other, trial) => other != layer and trial.version == version)
+    or @trials.any(
+      (other, trial) => other != layer and (trial.version == version or trial.origins.has(version))
+    )
 }
 
 fn remove(edit trials: Trials, layer: Layer, new_parent: Layer) {

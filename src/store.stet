@@ -242,6 +242,21 @@ fn Store.write_edit(edit self, layer: Layer, changed: Batch, sector_count: Int) 
   @stack.record_edit(layer, changed.numbers, slots, sector_count)
 }
 
+// Takes the trial back to its starting point, in one commit.
+pub fn Store.reset(edit self, name: Str) {
+  layer = @trial_with_starting_point(name)
+  if @stack.fold is not none { fail @unfinished_fold() }
+
+  edited = @stack.trials[layer].edited_sectors()
+  if edited.is_empty() { return }
+
+  kept = @kept_by_reset(layer)
+  @shield(layer, edited)
+  digests = @write_next_file(layer, kept)
+  @stack.reset(layer, kept.numbers, digests)
+  @commit()
+}
+
 pub fn Store.discard(edit self, name: Str) {
   layer = @unfrozen_trial(name)
   @shield(layer, @stack.trials[layer].copies.keys().sorted())
@@ -470,6 +485,29 @@ fn Store.originals(self, layer: Layer) -> Batch {
   batch
 }
 
+// What the trial has to hold to show its starting point: the sectors that were preserved for it,
+// and the originals that the layer under it no longer has.
+fn Store.kept_by_reset(self, layer: Layer) -> Batch {
+  trial = @stack.trials[layer]
+  var kept = @view(layer).read(trial.unedited_sectors())
+  originals = @originals(layer)
+  below = @view(trial.parent)
+  end = @stack.readable_count(trial.parent)
+  for index, sector in originals.numbers {
+    original = originals.payload(index)
+    if sector >= end or below.read([sector]).payloads != original { kept.add(sector, original) }
+  }
+
+  kept
+}
+
+// Writes the file that will replace the trial's, with no gaps, and returns its digests.
+fn Store.write_next_file(edit self, layer: Layer, batch: Batch) -> List<Digest> {
+  if batch.numbers.is_empty() { return [] }
+  file = @open_trial_file(view.next_file_name(@stack, layer))
+  batch.write_to(file, List.filled_by(batch.numbers.size, slot => Size(slot)), 0)
+}
+
 // Lets the trial edit these sectors without its starting point seeing that.
 fn Store.keep_originals(edit self, layer: Layer, changing: [Int]) {
   claim every other: Layer { @stack.is_frozen(other) == (old @stack).is_frozen(other) }
@@ -611,8 +649,8 @@ fn Store.free_unused_space(self) {
   }
 }
 
-// Whether the file is from a trial that's gone, from before a rebase, or from a rebase that wasn't
-// committed.
+// Whether the file is from a trial that's gone, from before a rebase or a reset, or from one that
+// wasn't committed.
 fn Store.is_left_over(self, name: Str, owner: FileOwner) -> Bool {
   trial = @stack.trials.get(owner.layer) else return @stack.is_gone(owner.layer)
   if trial.name != owner.name or trial.rebase_count == owner.rebase_count { return false }

@@ -31,6 +31,12 @@ pub fn file_name(layers: Stack, layer: Layer) -> Text {
   }
 }
 
+// The name that a trial's file will have once the trial has been reset.
+pub fn next_file_name(layers: Stack, layer: Layer) -> Text {
+  now = owner(layers, layer)
+  FileOwner { ..now, rebase_count: now.rebase_count + 1 }.stem() + overlay_suffix
+}
+
 // The file of a trial's starting point, which has the originals of the sectors that it has edited.
 pub fn originals_file_name(layers: Stack, layer: Layer) -> Text {
   owner(layers, layer).stem() + originals_suffix
