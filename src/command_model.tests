@@ -12,6 +12,7 @@ pub type Action =
   | own_changes(trial: Text)
   | conflicts(trial: Text)
   | rebase(trial: Text, prefer: Text?)
+  | reset(trial: Text)
   | accept(trial: Text, may_overwrite: Bool, steps: Int?, step_size: Int)
   | discard(trial: Text)
 
@@ -37,7 +38,7 @@ pub fn Model.random_action(self, edit rng: Rng) -> Action {
   }
 
   if not is_careless and not @tables.has(trial) { return :start(trial, layer) }
-  match rng.below(28) {
+  match rng.below(31) {
     0 => :start(trial, layer)
     1 | 2 => :discard(trial)
     3..=5 => random_accept(edit rng, trial)
@@ -46,6 +47,7 @@ pub fn Model.random_action(self, edit rng: Rng) -> Action {
     11 | 12 => :conflicts(trial)
     13 => :rebase(trial, none)
     14..=16 => :rebase(trial, pick(edit rng, ["trial", "under"]))
+    17 | 18 => :reset(trial)
     else => {
       name = table_model.random_table(edit rng)
       :change(trial, name, table_model.random_edit(edit rng, name))
@@ -69,6 +71,7 @@ pub fn Action.command(self) -> (List<Text>, Text) {
     :conflicts(trial) => (["conflicts", trial], "")
     :rebase(trial, none) => (["rebase", trial], "")
     :rebase(trial, some(side)) => (["rebase", trial, "--prefer", side], "")
+    :reset(trial) => (["reset", trial], "")
     :discard(trial) => (["discard", trial], "")
     :accept(trial, may_overwrite, steps, step_size) => {
       var words: List<Text> = ["accept", trial, "--step-size", "{step_size}"]
@@ -106,9 +109,7 @@ pub fn Model.apply(edit self, action: Action, payloads_of: fn(Str) -> Payloads) 
     :conflicts(trial) => @rebased(trial, false).listing()
     :rebase(trial, prefer) => {
       _ = @starting_point(trial)
-      if @stored.accepted is some(other) {
-        fail Refusal { start: "finish accepting {other} first" }
-      }
+      @check_no_fold()
 
       outcome = @rebased(trial, prefer == "trial")
       if prefer is none and not outcome.conflicts.is_empty() {
@@ -121,6 +122,13 @@ pub fn Model.apply(edit self, action: Action, payloads_of: fn(Str) -> Payloads) 
       @stored.rebase(trial, payloads_of(trial))
       if @tables[trial] == @tables[below] { expect @stored.layers[trial].own.is_empty() }
       "rebased {trial} on {below}\n"
+    }
+    :reset(trial) => {
+      start = @starting_point(trial)
+      @check_no_fold()
+      @tables[trial] = start
+      @stored.reset(trial)
+      "reset {trial}\n"
     }
     :accept(trial, may_overwrite, steps, step_size) => {
       @accept(trial, may_overwrite)
@@ -156,7 +164,7 @@ pub fn Model.space(self, file_size: fn(Str) -> Int) -> List<Text> {
 fn Model.accept(edit self, trial: Text, may_overwrite: Bool) {
   @check_trial(trial)
   if @stored.accepted == trial { return }
-  if @stored.accepted is some(other) { fail Refusal { start: "finish accepting {other} first" } }
+  @check_no_fold()
   if @stored.would_undo(trial) and not may_overwrite {
     fail Refusal { start: "accepting {trial} would undo" }
   }
@@ -194,6 +202,10 @@ fn Model.starting_point(self, trial: Text) -> Tables {
 fn Model.rebased(self, trial: Text, prefers_trial: Bool) -> Rebased {
   start = @starting_point(trial)
   rebase_model.rebased(start, @shown(trial), @shown(@stored.layers[trial].parent), prefers_trial)
+}
+
+fn Model.check_no_fold(self) {
+  if @stored.accepted is some(other) { fail Refusal { start: "finish accepting {other} first" } }
 }
 
 fn Model.check_trial(self, name: Text) {

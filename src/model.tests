@@ -59,7 +59,13 @@ fn rebase(edit database: Store, edit model: Model, edit rng: random.Rng, name: T
   for key in kept { model[name][key] = was[key] }
 }
 
-fn act(edit database: Store, edit model: Model, edit stored: SectorModel, edit rng: random.Rng) {
+fn act(
+  edit database: Store,
+  edit model: Model,
+  edit starting_points: Model,
+  edit stored: SectorModel,
+  edit rng: random.Rng,
+) {
   name = names[rng.below(names.size)]
   if database.stack.fold is some(fold) and rng.below(3) > 0 {
     accepted = copy database.stack.trials[fold.trial].name
@@ -72,8 +78,9 @@ fn act(edit database: Store, edit model: Model, edit stored: SectorModel, edit r
     database.start(name, parent)
     stored.start(name, parent)
     model[name] = copy model[parent]
+    starting_points[name] = copy model[parent]
   } else if not database.stack.is_frozen(database.layer(name)) {
-    match rng.below(10) {
+    match rng.below(12) {
       0 => {
         database.discard(name)
         stored.discard(name)
@@ -89,6 +96,12 @@ fn act(edit database: Store, edit model: Model, edit stored: SectorModel, edit r
       3 | 4 if database.stack.fold is none => {
         rebase(edit database, edit model, edit rng, name)
         stored.rebase(name, payloads_of(database, name))
+        starting_points[name] = copy model[stored.layers[name].parent]
+      }
+      5 if database.stack.fold is none => {
+        database.reset(name)
+        stored.reset(name)
+        model[name] = copy starting_points[name]
       }
       else => {
         edit_rows(edit database, edit model, edit rng, name)
@@ -113,10 +126,11 @@ fn check_changes(database: Store, model: Model, before: Text, after: Text) {
   expect listed == expected
 }
 
-// A copy that a trial had is never replaced by a preserved one.
+// Only a reset replaces a copy that a trial had by a preserved one.
 fn check_preserved(before: Stack, after: Stack) {
   for layer, trial in after.trials {
     earlier = before.trials.get(layer) else continue
+    if trial.rebase_count > earlier.rebase_count and trial.edited_sectors().is_empty() { continue }
     for sector, had in earlier.copies {
       now = trial.copies.get(sector) else {
         expect trial.rebase_count > earlier.rebase_count
@@ -132,12 +146,12 @@ test "every layer shows what a full copy would, and stores only what it must" (s
   set_time_limit(120s)
   store.create("db", Tree.empty())
   var database = store.open_to_write("db"), rng = random.new(seed)
-  var model: Model = Map.of_pairs([("base", Map())])
+  var model: Model = Map.of_pairs([("base", Map())]), starting_points: Model = Map()
   var stored = SectorModel(payloads_of(database, "base"))
   for _ in 0..80 {
     before = copy database.stack
     file = io.read("db/database")
-    act(edit database, edit model, edit stored, edit rng)
+    act(edit database, edit model, edit starting_points, edit stored, edit rng)
 
     reader = store.open_to_read("db")
     for name, expected in model { expect reader.shown(name) == expected }

@@ -11,6 +11,7 @@ pub data ModelLayer {
   own: Map<Int, Bool> = Map(),  // whether each sector that it stores was preserved for it
   starting_point: Payloads = [],
   history: List<Int> = [0],  // numbers the states that it has been through, from the database's on
+  starting_history: List<Int> = [],
 }
 
 // `layers` are in the order that they began, and "base" is the database's file.
@@ -19,6 +20,7 @@ pub data SectorModel {
   accepted: Text? = none,
   unfolded: List<Int> = [],
   edit_count: Int = 0,
+  past_end: Payloads = [],  // what the database's file still has beyond the sectors that it shows
 }
 
 pub fn payloads_of(database: Store, name: Str) -> Payloads {
@@ -39,7 +41,13 @@ pub fn SectorModel.resolved(self, name: Text) -> Text {
 pub fn SectorModel.start(edit self, name: Text, on: Text) {
   parent = @resolved(on)
   below = @layers[parent]
-  @layers[name] = ModelLayer { ..below, parent, own: Map(), starting_point: below.shown }
+  @layers[name] = ModelLayer {
+    ..below,
+    parent,
+    own: Map(),
+    starting_point: below.shown,
+    starting_history: below.history,
+  }
 }
 
 // The tree decides what an edit's bytes are, so the model is told.
@@ -63,6 +71,29 @@ pub fn SectorModel.rebase(edit self, name: Text, take now: Payloads) {
   @record_edit(name, now)
 }
 
+// It shows its starting point again, and only keeps an edited sector's room if the layer under it
+// has something else there.
+pub fn SectorModel.reset(edit self, name: Text) {
+  was = copy @layers[name]
+  edited = was.own.keys().filter(sector => not was.own[sector])
+  _ = @preserve_above(name, edited)
+
+  below = if was.parent == "base" { @base_file() } else { copy @layers[was.parent].shown }
+  var own = Map<Int, Bool>()
+  for sector, payload in was.starting_point {
+    if was.own.get(sector) == true or below.get(sector) != payload { own[sector] = true }
+  }
+
+  @layers[name] = ModelLayer {
+    ..was,
+    shown: was.starting_point,
+    own,
+    history: was.starting_history,
+  }
+}
+
+fn SectorModel.base_file(self) -> Payloads { @layers["base"].shown + @past_end }
+
 pub fn SectorModel.discard(edit self, name: Text) {
   _ = @preserve_above(name, @layers[name].own.keys())
   @remove(name, copy @layers[name].parent)
@@ -84,6 +115,8 @@ pub fn SectorModel.fold_step(edit self, step_size: Int) {
   name = copy @accepted else panic("a fold is under way")
   batch = copy @unfolded.first_items(step_size)
   if batch.is_empty() {
+    file = @base_file()
+    @past_end = file.last_items(max(file.size - @layers[name].shown.size, 0))
     @layers["base"] = ModelLayer {
       shown: @layers[name].shown,
       history: @layers[name].history.last_items(1),
