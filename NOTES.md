@@ -41,9 +41,9 @@
 - A reset trial is as it was at its starting point, so it needs `--overwrite` if the database has moved
   on since, even by accepting a trial that was started on its edits.
 - The version before `reset` didn't save all that a trial came from. So after resetting a trial that it
-  started or rebased, `accept` may ask for `--overwrite` needlessly, but never fails to ask. That takes
-  a stack: a rebased trial that has been in one and differs from its layer, or a lower trial that it
-  edited after the upper one.
+  started or rebased, `accept` may ask for `--overwrite` needlessly, but never fails to ask. That only
+  happens to trials that were stacked: a rebased one that differs from its layer once it's reset, or
+  a lower one that was edited after the upper one.
 - `rebase` only looks at the layer directly under the trial, so a stack is rebased from the bottom up.
 - A trial's own edits are how it differs from its starting point now. An edit that it has undone is
   none, so it neither conflicts nor counts as editing a table.

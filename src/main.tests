@@ -1693,3 +1693,35 @@ test "a trial that went on from a snapshot undoes nothing if that's reset and ac
     expect overlay("rows base items") == "{items}x,,\nz,,\n"
   })
 }
+
+test "a trial in the third format counts as unedited once it's reset" with scenarios {
+  set_time_limit(120s)
+  trial = each(third_format_trials)
+  other = each(third_format_trials.filter(name => name != trial))
+  (first, second) = each((trial, other), (other, trial))
+  with_catalog(() => {
+    (in_new, in_third) = in_new_and_third_format([
+      "reset {trial}",
+      "rows {trial} items",
+      "space",
+      "accept {first}",
+      "accept {second}",
+    ])
+    expect in_third == in_new and in_new[..4].all(result => result.exit_code == 0)
+  })
+}
+
+test "a reset trial whose starting version the third format has lost doesn't pass for another"
+    with scenarios {
+  with_catalog(() => {
+    (in_new, in_third) = in_new_and_third_format([
+      "discard lower",
+      "reset behind",
+      "accept behind",
+      "rows base items",
+      "accept idle",
+    ])
+    expect in_third == in_new and in_third[3].stdout == items.replace("4.00", "5")
+    expect in_third[4].stderr.contains("--overwrite")
+  })
+}

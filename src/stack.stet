@@ -331,7 +331,12 @@ pub fn Stack.reset(edit self, layer: Layer, kept: [Int], digests: [Digest]) {
 
   was = @trials[layer]
   point = was.starting_point else panic("the trial has a starting point")
-  origins = @starting_origins(layer)
+  origins = if point.origins.is_empty() {
+    @inferred_origins(layer, kept.is_empty() and point.sector_count == @sector_count(was.parent))
+  } else {
+    copy point.origins
+  }
+
   version = origins[origins.size - 1]
   @last_id = max(@last_id, Size(version))
   @trials[layer] = Trial {
@@ -353,13 +358,28 @@ fn preserved_copies(sectors: [Int]) -> Map<Int, SectorCopy> {
   copies
 }
 
-// The versions that the trial had seen at its starting point, ending with the one that it showed.
-fn Stack.starting_origins(self, layer: Layer) -> List<Version> {
+// The origins of a starting point in the third format, as far as they can be told from the trial's
+// own versions. `equals_parent` says that the layer under it shows just that starting point.
+fn Stack.inferred_origins(self, layer: Layer, equals_parent: Bool) -> List<Version> {
   trial = @trials[layer]
-  if trial.starting_point is some(point) and not point.origins.is_empty() { return point.origins }
 
-  // The third format doesn't say, so it gets a version that no other layer has seen.
-  [trial.origins[0], @last_id + 1]
+  // Its own versions have higher numbers than it has. After a rebase, so may some of the others.
+  // But its own never come first, and only reach the trial under it if that's rebased too.
+  inherited = trial.origins.filter(origin => {
+    origin < layer
+      or origin == trial.origins[0]
+      or (@trials.get(trial.parent) is some(below)
+        and below.rebase_count == 0
+        and below.knows(origin))
+  })
+
+  if trial.rebase_count == 0 or inherited.size == trial.origins.size { return inherited }
+
+  restarted = @new_trial(trial.name, trial.parent)
+  if equals_parent and trial.origins.has(restarted.version) { return inherited + restarted.origins }
+
+  // With a version that no other layer has seen, it can't pass for one that it isn't.
+  inherited + [@last_id + 1]
 }
 
 // Whether the trial reads this sector from the layer under it.
@@ -756,8 +776,11 @@ pub fn Stack.is_outdated(self, layer: Layer) -> Bool {
   claim result == not @has_seen(layer, @version_of(base))
 
   trial = @trials[layer]
-  trial.version != @base_version and not trial.origins.has(@base_version)
+  not trial.knows(@base_version)
 }
+
+// Whether the trial shows this version, or came from it.
+fn Trial.knows(self, version: Version) -> Bool { @version == version or @origins.has(version) }
 
 pub fn Stack.begin_fold(edit self, layer: Layer) {
   require @fold is none, @trials.has(layer)
@@ -878,10 +901,7 @@ pub fn Stack.finish_fold(edit self, layer: Layer) {
 
 fn Stack.is_version_shared(self, layer: Layer) -> Bool {
   version = @trials[layer].version
-  version == @base_version
-    or @trials.any(
-      (other, trial) => other != layer and (trial.version == version or trial.origins.has(version))
-    )
+  version == @base_version or @trials.any((other, trial) => other != layer and trial.knows(version))
 }
 
 fn remove(edit trials: Trials, layer: Layer, new_parent: Layer) {
