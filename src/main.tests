@@ -246,6 +246,8 @@ table Concurrent | arguments: Str {
   accept         | "db accept lower"
   rebase_lower   | "db rebase lower"
   rebase_upper   | "db rebase upper"
+  reset_lower    | "db reset lower"
+  reset_upper    | "db reset upper"
   own_changes    | "db changes lower --own"
   conflicts      | "db conflicts upper"
 }
@@ -488,6 +490,14 @@ fn with_trials(scene: fn()) {
   )
 }
 
+// Before a reset the layer under "sale" moves on, so that there are sectors of each kind to keep.
+fn with_trials_for(command: Str, scene: fn()) {
+  with_trials(() => {
+    if command == "db reset sale" { run_all(["update lower items --scale price=2"]) }
+    scene()
+  })
+}
+
 fn other_trials() -> List<Text> {
   ["idle", "busy", "lower", "above"].map(name => overlay("rows {name} items"))
 }
@@ -670,7 +680,7 @@ const every_command: List<Text> = [
 
 // A trial from an earlier format refuses these.
 const starting_point_commands: List<Text> = [
-  "changes sale --own", "conflicts sale", "rebase lower", "rebase sale",
+  "changes sale --own", "conflicts sale", "rebase lower", "rebase sale", "reset sale",
 ]
 
 const layer_names: List<Text> = ["base", "idle", "busy", "lower", "sale", "above", "later"]
@@ -728,7 +738,7 @@ test "whatever is damaged, each command reports that or does just what it would 
   set_time_limit(120s)
   command = "db {each(every_command + starting_point_commands)}"
   is_folding = each(false, true)
-  with_trials(() => {
+  with_trials_for(command, () => {
     if is_folding { run_all(["accept sale --step-size 10 --steps 3"]) }
     files = database_files()
     before = every_layer()
@@ -830,12 +840,13 @@ const writing_commands: List<Text> = [
   "discard lower",
   "accept sale",
   "rebase lower",
+  "reset sale",
 ]
 
 test "whichever disk call fails, a command that changed any rows says so" with scenarios {
   set_time_limit(120s)
   command = "db {each(writing_commands)}"
-  with_trials(() => {
+  with_trials_for(command, () => {
     files = database_files()
     before = every_layer_and_starting_point()
     printed = run_command(command).stdout
@@ -896,7 +907,7 @@ test "wherever the disk fills up, a command gives back the room that it didn't c
     with scenarios {
   set_time_limit(120s)
   command = "db {each(writing_commands)}"
-  with_trials(() => {
+  with_trials_for(command, () => {
     files = database_files()
     for room in 0..100_000 by 300 {
       main_host().edit_disk(disk => disk.free_bytes = room)
@@ -915,9 +926,14 @@ test "wherever the disk fills up, a command gives back the room that it didn't c
 
 test "the next writer frees whatever an interrupted command left" with scenarios {
   set_time_limit(120s)
-  command =
-    each("db load lower items more.csv", "db discard lower", "db accept sale", "db rebase lower")
-  with_trials(() => {
+  command = each(
+    "db load lower items more.csv",
+    "db discard lower",
+    "db accept sale",
+    "db rebase lower",
+    "db reset sale",
+  )
+  with_trials_for(command, () => {
     simulate(() => _ = run_command(command))
     run_all(["start later"])
     expect wasted_bytes() == 0
@@ -1293,7 +1309,7 @@ test "any damage to a starting point is reported, and so is an older or a foreig
     damaged = damage.of_slots(right.size).filter_map(harm => harm.done_to(right))
     for wrong in damaged + [older, bytes_of("db/sale.6.start"), bytes_of("db/busy.2.overlay")] {
       check_wrong_file("db/busy.2.start", wrong, [
-        "changes busy --own", "conflicts busy", "rebase busy",
+        "changes busy --own", "conflicts busy", "rebase busy", "reset busy",
       ])
     }
 
@@ -1723,5 +1739,24 @@ test "a reset trial whose starting version the third format has lost doesn't pas
     ])
     expect in_third == in_new and in_third[3].stdout == items.replace("4.00", "5")
     expect in_third[4].stderr.contains("--overwrite")
+  })
+}
+
+test "whatever fails, a trial is reset wholly or not at all" with scenarios {
+  set_time_limit(120s)
+  with_trials_for("db reset sale", () => {
+    reads = ["lower", "sale", "above"].flat_map(name => [
+      "db rows {name} items",
+      "db changes {name} --own",
+    ])
+    check_all_or_nothing("db reset sale", reads: reads)
+  })
+}
+
+test "a reset needs none of the edits that it takes back" with scenarios {
+  with_two_prices(() => {
+    flip_bit("db/sale.1.overlay", 5)
+    run_all(["reset sale"])
+    expect overlay("rows sale items") == hammer_at("9.50")
   })
 }

@@ -114,3 +114,22 @@ test "a slow reader keeps its rows while a rebase would remove their file" {
 
   expect prices == ["1", "2"]
 }
+
+test "a slow reader keeps its rows while a reset would remove their file" {
+  _ = with_sale()
+  prices = tasks.map_index(2, task => {
+    if task == 0 {
+      reader = open_to_read("db")
+      _ = tasks.sleep(5s)
+      return reader.price("sale")
+    }
+
+    _ = tasks.sleep(1s)
+    var writer = open_to_write("db")
+    writer.reset("sale")
+    writer.set_price("sale", "2")
+    writer.price("sale")
+  })
+
+  expect prices == ["1", "2"]
+}
