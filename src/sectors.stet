@@ -44,6 +44,8 @@ pub fn Batch.read_from(
   numbers: [Int],
   committed: [Digest],
 ) {
+  claim if succeeds { @numbers == old @numbers + numbers }
+
   // It only succeeds if each slot that has a digest matches it.
   claim if succeeds {
     last io.File.read_exact(_, at, _) returned some(found)

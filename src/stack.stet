@@ -61,20 +61,21 @@ pub type Stack {
     0 <= trial.parent < layer <= @last_id and (trial.parent == base or @trials.has(trial.parent))
   }
 
-  // Only an edit, a rebase or the end of a fold changes what accepting a trial would undo.
-  claim every method except [record_edit, restart, finish_fold] {
+  // Only an edit, a rebase, a reset or the end of a fold changes what accepting a trial would undo.
+  claim every method except [record_edit, restart, reset, finish_fold] {
     keeps_history(old self, self, except: none)
   }
 
   // Only a write changes what a slot of a remaining file has to hold.
-  claim every method except [record_digests, restart] {
+  claim every method except [record_digests, restart, reset] {
     every place: Place {
       if remains(old self, self, place.layer) { @digest_at(place) == (old self).digest_at(place) }
     }
   }
 
-  // Only a rebase moves a starting point, and only keeping originals adds to one.
-  claim every method except [record_originals, restart] {
+  // Only a rebase moves a starting point, only keeping originals adds to one, and only a reset
+  // takes them back.
+  claim every method except [record_originals, restart, reset] {
     keeps_starting_points(old @trials, @trials)
   }
 
@@ -305,8 +306,15 @@ pub fn Stack.restart(edit self, layer: Layer) {
   _ = @digests.swap_remove(layer)
 }
 
-// The sectors that the trial has written since its starting point, even if it undid the edit.
+// Whether the trial has written the sector since its starting point, even if it undid the edit.
+pub spec fn Trial.has_edited(self, sector: Int) -> Bool {
+  @starting_point is some(point)
+    and (point.sectors.has(sector) or point.sector_count <= sector < @sector_count)
+}
+
 pub fn Trial.edited_sectors(self) -> List<Int> {
+  claim every sector: Int { result.has(sector) == @has_edited(sector) }
+
   point = @starting_point else panic("the trial has a starting point")
   var found = point.sectors.sorted()
   for sector in point.sector_count..@sector_count { found.push(sector) }
@@ -315,6 +323,10 @@ pub fn Trial.edited_sectors(self) -> List<Int> {
 
 // The sectors that the trial holds and hasn't edited.
 pub fn Trial.unedited_sectors(self) -> List<Int> {
+  claim @starting_point is some(start) and every sector: Int {
+    result.has(sector) == (@copies.has(sector) and start.relies_on(sector))
+  }
+
   point = @starting_point else panic("the trial has a starting point")
   point.to_keep(@copies.keys().sorted())
 }
@@ -324,10 +336,54 @@ pub fn Stack.readable_count(self, layer: Layer) -> Int {
   @trials.get(layer)?.sector_count else @base_slot_count
 }
 
+// `kept` has each sector that the trial holds and hasn't edited, and each original that lies past
+// the end of the layer under it.
+pub spec fn Stack.keeps_enough(self, layer: Layer, kept: [Int]) -> Bool {
+  trial = @trials.get(layer) else return false
+  point = trial.starting_point else return false
+  (every sector, _ in trial.copies { kept.has(sector) or not point.relies_on(sector) })
+    and every sector in point.sectors { kept.has(sector) or sector < @readable_count(trial.parent) }
+}
+
 // The trial goes back to its starting point, once the trials on it have been given the sectors that
 // it edited. Its new file holds those in `kept`, in that order.
 pub fn Stack.reset(edit self, layer: Layer, kept: [Int], digests: [Digest]) {
   require kept.size == digests.size
+  require @trials[layer].starting_point is some(start)
+    and 0 <= start.sector_count <= @trials[layer].sector_count
+  proved require @trials.has(layer), @fold is none, @keeps_enough(layer, kept)
+  proved require every sector: Int {
+    if @trials[layer].has_edited(sector) { is_hidden(@trials, layer, sector) }
+  }
+
+  claim differ_only_in(old @trials, @trials, layer) and @fold is none
+  claim @trials[layer].name == (old @trials)[layer].name
+
+  // Only its own files are replaced.
+  claim @trials[layer].rebase_count == (old @trials)[layer].rebase_count + 1
+  claim every slot, digest in digests { @digest_at(Place { layer, slot }) == digest }
+  claim every place: Place {
+    place.layer == layer or @digest_at(place) == (old self).digest_at(place)
+  }
+
+  // It holds just what's kept, with no gaps, and none of that as an edit.
+  claim are_preserved_in_order(@trials[layer].copies, kept)
+  claim @trials[layer].is_at_starting_point()
+
+  // It has the size and the history that it had at its starting point.
+  claim keeps_history(old self, self, except: layer)
+  claim (old @trials)[layer].starting_point is some(start)
+    and @sector_count(layer) == start.sector_count
+    and (start.origins.is_empty() or @trials[layer].origins == start.origins)
+
+  // It shows its starting point, and every other layer shows what it did.
+  claim every files: ResetFiles {
+    if is_sound(old self) and files.are_ready(old self, layer, kept) {
+      files.show_reset(old self, self, layer)
+    }
+  } by {
+    reset_shows_starting_point(old self, self, files, layer, kept)
+  }
 
   was = @trials[layer]
   point = was.starting_point else panic("the trial has a starting point")
@@ -352,9 +408,21 @@ pub fn Stack.reset(edit self, layer: Layer, kept: [Int], digests: [Digest]) {
   @digests[layer] = digests
 }
 
+spec fn are_preserved_in_order(copies: Map<Int, SectorCopy>, sectors: [Int]) -> Bool {
+  (every sector in sectors { copies.has(sector) })
+    and every sector, own in copies { own.is_preserved and sectors.get(own.slot) == sector }
+}
+
 fn preserved_copies(sectors: [Int]) -> Map<Int, SectorCopy> {
+  claim are_preserved_in_order(result, sectors)
+
   var copies = Map<Int, SectorCopy>()
-  for slot, sector in sectors { copies[sector] = SectorCopy { slot, is_preserved: true } }
+  for slot, sector in sectors {
+    invariant are_preserved_in_order(copies, sectors[..slot])
+
+    copies[sector] = SectorCopy { slot, is_preserved: true }
+  }
+
   copies
 }
 
@@ -541,6 +609,8 @@ pub spec fn Trial.is_at_starting_point(self) -> Bool {
     and point.sector_count == @sector_count
     and point.sectors.is_empty()
     and point.digests.is_empty()
+    and point.origins == @origins
+    and @origins.last() == @version
 }
 
 // Whether the starting point reads this sector from its trial.
@@ -583,6 +653,7 @@ pub fn Stack.record_originals(edit self, layer: Layer, sectors: [Int], digests: 
   claim (old @trials)[layer].starting_point is some(was)
     and @trials[layer].starting_point is some(now)
     and now.sector_count == was.sector_count
+    and now.origins == was.origins
     and now.sectors == was.sectors + sectors
     and now.digests == was.digests + digests
 
@@ -606,6 +677,13 @@ pub fn Stack.record_edit(
   claim differ_only_in(old @trials, @trials, layer)
   claim gains_copies((old @trials)[layer], @trials[layer], sectors, slots, false)
   claim @trials[layer].sector_count == sector_count
+
+  // It remembers the version that it leaves, if another layer shows that or can be reset to it.
+  claim every other: Layer {
+    if other != layer and (old self).has_seen(other, (old self).version_of(layer)) {
+      @has_seen(layer, (old self).version_of(layer))
+    }
+  }
 
   // No other layer has seen this edit, and the trial has seen as much of the others as it had.
   claim keeps_history(old self, self, except: layer)

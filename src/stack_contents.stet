@@ -14,7 +14,11 @@ pub spec fn is_sound(stack: Stack) -> Bool {
 
 spec fn has_only_past_versions(stack: Stack) -> Bool {
   stack.base_version <= stack.last_id and every _, trial in stack.trials {
-    trial.version <= stack.last_id and every origin in trial.origins { origin <= stack.last_id }
+    trial.version <= stack.last_id
+      and (every origin in trial.origins { origin <= stack.last_id })
+      and if trial.starting_point is some(point) {
+        every origin in point.origins { origin <= stack.last_id }
+      }
   }
 }
 
@@ -92,6 +96,44 @@ pub spec fn holds_copies(
 ) -> Bool {
   sectors.size == slots.size and every index, sector in sectors {
     files.get(Place { layer, slot: slots[index] }) == contents(stack, files, layer, sector)
+  }
+}
+
+// The files before and after a reset, and the originals that the trial's starting point had.
+spec data ResetFiles { was: Files, now: Files, originals: Map<Int, List<u8>> }
+
+spec fn ResetFiles.starting_contents(self, before: Stack, layer: Layer, sector: Int) -> List<u8>? {
+  if before.trials.get(layer)?.has_edited(sector) == true {
+    @originals.get(sector)
+  } else {
+    contents(before, @was, layer, sector)
+  }
+}
+
+// Only the trial's file is new. It holds the starting point's sectors in `kept`, and the layer
+// under the trial has each other original.
+spec fn ResetFiles.are_ready(self, before: Stack, layer: Layer, kept: [Int]) -> Bool {
+  trial = before.trials.get(layer) else return false
+  point = trial.starting_point else return false
+  (every place: Place { place.layer == layer or @now.get(place) == @was.get(place) })
+    and (every slot, sector in kept {
+      @now.get(Place { layer, slot }) == @starting_contents(before, layer, sector)
+    })
+    and every sector in point.sectors {
+      kept.has(sector) or contents(before, @was, trial.parent, sector) == @originals.get(sector)
+    }
+}
+
+spec fn ResetFiles.show_reset(self, before: Stack, after: Stack, layer: Layer) -> Bool {
+  every reader: Layer {
+    every sector in 0..after.sector_count(reader) {
+      contents(after, @now, reader, sector)
+        == if reader == layer {
+          @starting_contents(before, layer, sector)
+        } else {
+          contents(before, @was, reader, sector)
+        }
+    }
   }
 }
 

@@ -104,6 +104,69 @@ proof fn restart_is_unseen(
   }
 }
 
+// A reader either reads the sector through `layer`, or doesn't notice any change to that.
+proof fn only_readers_of_the_layer_move(
+  before: Trials,
+  after: Trials,
+  layer: Layer,
+  reader: Layer,
+  sector: Int,
+) {
+  require is_acyclic(before), differ_only_in(before, after, layer)
+  decreases reader
+  claim (source(after, reader, sector) == source(before, reader, sector)
+      and source(before, reader, sector)?.layer != layer)
+    or (source(after, reader, sector) == source(after, layer, sector)
+      and source(before, reader, sector) == source(before, layer, sector)
+      and (reader == layer or (reader > layer and not is_hidden(before, layer, sector))))
+
+  if before.get(reader) is some(trial) {
+    only_readers_of_the_layer_move(before, after, layer, trial.parent, sector)
+  }
+}
+
+proof fn reset_shows_starting_point(
+  before: Stack,
+  after: Stack,
+  files: ResetFiles,
+  layer: Layer,
+  kept: [Int],
+) {
+  require is_sound(before), before.fold is none, after.fold is none
+  require after.base_sector_count == before.base_sector_count
+  require differ_only_in(before.trials, after.trials, layer)
+  require before.trials[layer].starting_point?.sector_count == after.trials[layer].sector_count
+  require after.trials[layer].sector_count <= before.trials[layer].sector_count
+  require are_preserved_in_order(after.trials[layer].copies, kept)
+  require before.keeps_enough(layer, kept), files.are_ready(before, layer, kept)
+  require every sector: Int {
+    if before.trials[layer].has_edited(sector) { is_hidden(before.trials, layer, sector) }
+  }
+
+  claim files.show_reset(before, after, layer)
+
+  prove every sector in 0..after.sector_count(layer) {
+    contents(after, files.now, layer, sector) == files.starting_contents(before, layer, sector)
+  } by {
+    only_readers_of_the_layer_move(
+      before.trials,
+      after.trials,
+      layer,
+      before.trials[layer].parent,
+      sector,
+    )
+  }
+
+  prove every reader: Layer {
+    every sector in 0..after.sector_count(reader) {
+      reader == layer
+        or contents(after, files.now, reader, sector) == contents(before, files.was, reader, sector)
+    }
+  } by {
+    only_readers_of_the_layer_move(before.trials, after.trials, layer, reader, sector)
+  }
+}
+
 proof fn only_readers_of_the_copy_move(
   before: Trials,
   after: Trials,

@@ -244,6 +244,22 @@ fn Store.write_edit(edit self, layer: Layer, changed: Batch, sector_count: Int) 
 
 // Takes the trial back to its starting point, in one commit.
 pub fn Store.reset(edit self, name: Str) {
+  // However it succeeds, the trial is left with no edit.
+  claim if succeeds {
+    last Store.trial_with_starting_point(_, name) returned target
+      and every sector: Int { not @stack.trials[target].has_edited(sector) }
+  }
+
+  // The sectors that it records have been written, and nothing is committed before that.
+  claim before Stack.reset(_, target, recorded, sealed) {
+    last Store.kept_by_reset(_, target) returned batch
+      and batch.numbers == recorded
+      and last Store.write_next_file(_, target, written) returned made
+      and written == batch
+      and made == sealed
+      and Store.commit never called
+  }
+
   layer = @trial_with_starting_point(name)
   if @stack.fold is not none { fail @unfinished_fold() }
 
@@ -476,6 +492,10 @@ fn Store.preserve(edit self, layer: Layer, changing: [Int]) {
 
 // The sectors that the trial has edited, as they were at its starting point.
 fn Store.originals(self, layer: Layer) -> Batch {
+  claim if succeeds and @stack.trials[layer].starting_point is some(start) {
+    result.numbers == start.sectors
+  }
+
   var batch = Batch()
   if @stack.trials[layer].starting_point is some(point) and not point.sectors.is_empty() {
     file = io.open("{@folder}/{view.originals_file_name(@stack, layer)}")
@@ -488,12 +508,23 @@ fn Store.originals(self, layer: Layer) -> Batch {
 // What the trial has to hold to show its starting point: the sectors that were preserved for it,
 // and the originals that the layer under it no longer has.
 fn Store.kept_by_reset(self, layer: Layer) -> Batch {
+  claim if succeeds { @stack.keeps_enough(layer, result.numbers) }
+
+  // No edited sector is read from the trial.
+  claim before View.read(source, asked) {
+    source.layer != layer or every sector in asked { not @stack.trials[layer].has_edited(sector) }
+  }
+
   trial = @stack.trials[layer]
-  var kept = @view(layer).read(trial.unedited_sectors())
+  unedited = trial.unedited_sectors()
+  var kept = @view(layer).read(unedited)
   originals = @originals(layer)
   below = @view(trial.parent)
   end = @stack.readable_count(trial.parent)
   for index, sector in originals.numbers {
+    invariant every held in unedited { kept.numbers.has(held) }
+    invariant every done in originals.numbers[..index] { kept.numbers.has(done) or done < end }
+
     original = originals.payload(index)
     if sector >= end or below.read([sector]).payloads != original { kept.add(sector, original) }
   }
@@ -503,6 +534,14 @@ fn Store.kept_by_reset(self, layer: Layer) -> Batch {
 
 // Writes the file that will replace the trial's, with no gaps, and returns its digests.
 fn Store.write_next_file(edit self, layer: Layer, batch: Batch) -> List<Digest> {
+  claim before Store.open_trial_file(_, opened) { opened == view.next_file_name(old @stack, layer) }
+  claim if succeeds and not batch.numbers.is_empty() {
+    last Batch.write_to(saved, _, written, _) returned sealed
+      and saved == batch
+      and sealed == result
+      and every index, slot in written { slot == index }
+  }
+
   if batch.numbers.is_empty() { return [] }
   file = @open_trial_file(view.next_file_name(@stack, layer))
   batch.write_to(file, List.filled_by(batch.numbers.size, slot => Size(slot)), 0)

@@ -84,6 +84,8 @@ pub fn View.shares_page(self, other: View, number: Int) -> Bool {
 
 // Sectors that lie side by side in one file are read together.
 pub fn View.read(self, numbers: [Int]) -> Batch {
+  claim if succeeds { result.numbers == numbers }
+
   // Each is checked against the digest of the copy that this layer shows.
   claim before Batch.read_from(_, _, _, asked, expected) {
     asked.size == expected.size and every index, number in asked {
@@ -96,6 +98,9 @@ pub fn View.read(self, numbers: [Int]) -> Batch {
   committed = places.map(place => @stack.digest_at(place))
   var batch = Batch(), first = 0
   for index, place in places {
+    invariant first <= index and batch.numbers == numbers[..first]
+    invariant index < places.size or first == index
+
     if places.get(index + 1) == Place { layer: place.layer, slot: place.slot + 1 } { continue }
     batch.read_from(
       @files[place.layer],
