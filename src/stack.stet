@@ -179,6 +179,8 @@ pub fn Stack.record_digests(edit self, layer: Layer, slots: [Size], digests: [Di
   spec before = known
   for index, slot in slots {
     invariant every done in 0..index { known.get(slots[done]) == digests[done] }
+
+    // Growing the list gives no other slot a digest.
     invariant every other: Int {
       (any written in slots { written == other })
         or (known.get(other) else no_digest) == (before.get(other) else no_digest)
@@ -417,12 +419,7 @@ fn preserved_copies(sectors: [Int]) -> Map<Int, SectorCopy> {
   claim are_preserved_in_order(result, sectors)
 
   var copies = Map<Int, SectorCopy>()
-  for slot, sector in sectors {
-    invariant are_preserved_in_order(copies, sectors[..slot])
-
-    copies[sector] = SectorCopy { slot, is_preserved: true }
-  }
-
+  for slot, sector in sectors { copies[sector] = SectorCopy { slot, is_preserved: true } }
   copies
 }
 

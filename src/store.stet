@@ -516,13 +516,11 @@ fn Store.kept_by_reset(self, layer: Layer) -> Batch {
   }
 
   trial = @stack.trials[layer]
-  unedited = trial.unedited_sectors()
-  var kept = @view(layer).read(unedited)
+  var kept = @view(layer).read(trial.unedited_sectors())
   originals = @originals(layer)
   below = @view(trial.parent)
   end = @stack.readable_count(trial.parent)
   for index, sector in originals.numbers {
-    invariant every held in unedited { kept.numbers.has(held) }
     invariant every done in originals.numbers[..index] { kept.numbers.has(done) or done < end }
 
     original = originals.payload(index)
