@@ -35,6 +35,7 @@ A LAYER is a trial's name, or `base` for the database. A table's first column is
 | `changes TRIAL [--against LAYER \| --own]` | Lists the rows that differ from the layer under it. `--against base` shows what accepting would do, and `--own` just the trial's own edits |
 | `conflicts TRIAL` | Prints, as CSV, where its own edits clash with the layer under it |
 | `rebase TRIAL [--prefer trial\|under]` | Combines its own edits with what the layer under it shows now |
+| `reset TRIAL` | Takes back all of its own edits, and gives back their room |
 | `space` | Shows each layer's own sectors, how many of them were preserved for it, and its files' size, with its starting point |
 | `accept TRIAL [--steps N] [--step-size SECTORS] [--overwrite]` | Makes the database show exactly the trial's rows. Run it again to resume |
 | `discard TRIAL` | Throws a trial away |
@@ -77,7 +78,24 @@ both added, `was` is empty. For a deletion `column` is too, and the sides read `
 
 Afterward the trial is as if just started on that layer and edited once. Trials on it keep their rows
 and starting points. A trial that an older version started has no starting point, so `rebase`,
-`conflicts` and `--own` refuse it.
+`reset`, `conflicts` and `--own` refuse it.
+
+## Resetting
+To try another price in the same trial, reset it:
+
+    overlay shop start spring
+    overlay shop update spring items --scale price=0.9
+    overlay shop reset spring
+    overlay shop space              # spring takes no sectors again
+    overlay shop update spring items --scale price=0.95
+
+A reset takes a trial back to its starting point, so the edits that a rebase carried over go too. Their
+room comes back at once, even if they'd been undone by hand. The trial keeps its name and its layer,
+and for `accept` it has made no edit. Trials on it keep their rows and starting points. Like a rebase,
+it's refused until any paused fold ends.
+
+It doesn't catch up with the layer under it. If that has changed since the starting point, the trial
+still stores the sectors that hide the change, until it's rebased.
 
 ## How it works
 Rows are in a B+ tree of 4 KB pages (src/tree.stet), each assembled from the topmost copies of its
@@ -91,12 +109,14 @@ of sectors for the trials that still read them from the database's file, or over
 Before a trial first edits a sector, the original is added to a second file. Those sectors, laid over
 the trial, are its starting point. A rebase replays the rows that differ (src/rebasing.stet,
 src/merging.stet), and writes the trial's two files under new names, which one commit switches to.
+A reset switches to a new file too, with just the starting point's sectors that were preserved for the
+trial or that the layer under it no longer has.
 
 On a million rows (84 MB), reading a row takes about 10 ms, putting one 25 ms, repricing them all 1 s
 and 300 MB of memory, and folding that under two siblings 0.5 s. Every command reads the whole
 manifest, so each trial that stores every sector accounts for about 5 ms of a read and 10 ms of a put,
 or a fifth more if it edited them all. Rebasing 5,000 rows over the repricing takes 0.2 s, and rebasing
-a million 2 s.
+a million 2 s. Resetting the repricing takes 0.2 s, or 0.5 s between two layers that have changed.
 A command holds its input, its output and the pages that it edits in memory. The disk has to write one
 sector without damaging its neighbors.
 
@@ -110,7 +130,12 @@ gives what was last written there and the manifest is one that this program save
   trial holds nothing, and has its parent's sectors and history, with those as its starting point.
 - A trial that has a starting point never edits a sector of it until the original has been kept. None
   is kept for a sector that isn't being edited or already has one, and none is written over. Only a
-  rebase replaces a starting point, and only its own trial's.
+  rebase or a reset replaces a starting point or drops its originals, and only its own trial's.
+- After a reset, no sector of the trial counts as edited. One that had edits to take back has its
+  starting point's size, and its history if that was saved. It holds only preserved copies, with no
+  gaps between them, and no fold was under way.
+- If the reset's new file has the starting point's bytes, and the layer under it has each original that
+  it leaves out, then the trial shows just its starting point, and every other layer what it did.
 - In combining one row, each cell comes from one of the sides, and a side only loses an edit in a
   conflict for which the other is preferred. The row's conflicts are exactly those described above.
 - When sectors change in a layer, each trial directly on it is preserved exactly those that it shows
@@ -132,11 +157,13 @@ gives what was last written there and the manifest is one that this program save
 ### Where the proofs stop
 Each step of a command is proved by itself. These are only tested:
 - That the steps fit together on a real disk: that a sector goes to and comes from the right file and
-  offset, that a command doesn't use a slot that it has freed until it commits, that a rebase's files
-  have new names, and that the manifest is replaced whole and read back the same. So it's only tested
-  that the rows and the starting point change together.
+  offset, that a command doesn't use a slot that it has freed until it commits, that the files of a
+  rebase or a reset have new names, and that the manifest is replaced whole and read back the same. So
+  it's only tested that the rows and the starting point change together.
 - Reading a starting point back, and how much of its file tidying keeps. Finding the rows and tables
   that a rebase combines, storing the combined rows, stopping at a conflict, and what `conflicts` prints.
+- That a reset keeps the right bytes, leaves out just the originals that the layer under it has, and
+  frees the old files. Also working out the history of a trial from before `reset`, which didn't save it.
 - That a digest is made from the bytes that are written, so that a sound database never looks damaged,
   and that `init` gives every sector one. Also which sectors are checked before a fold begins, resumes
   or ends and before a file is cut, and reading the first format.
@@ -165,14 +192,14 @@ Every edit is checked to list no sector twice, and to write each one that the tr
 ### The tests
 - Random commands are compared with plain models that copy the database for each trial. They predict
   all that's printed, each refusal, and exactly which sectors each trial stores.
-- Kills, power cuts and disk failures are tried during init, a start, an edit, a rebase, a discard
-  and a fold. After init, each command that writes also has each disk call fail in turn, and runs out
-  of room.
+- Kills, power cuts and disk failures are tried during init, a start, an edit, a rebase, a reset, a
+  discard and a fold. After init, each command that writes also has each disk call fail in turn, and
+  runs out of room.
 - Every slot of every file is damaged, before and during a fold, and each command but `init` has to
   report that or do just what it would have. Every byte of a manifest is damaged under a read.
 - Older and foreign copies of each file are put in its place, whole and a slot at a time, before,
   during and after a fold. They have to stop just the layers that read a sector that differs.
-- A database in each earlier format, with trials and a paused fold, has to act just as a new one does,
-  but for starting points.
+- A database in each of the first two formats, with trials and a paused fold, has to act just as a new
+  one does, but for starting points. One in the third has to as well, with each of its trials reset.
 - Commands run at the same time, and a real fold of a million rows is killed. Two siblings of that size
-  are rebased and accepted in each order.
+  are rebased and accepted in each order, and a repricing of that size has to be reset in under 3 s.
