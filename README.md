@@ -124,34 +124,45 @@ sector without damaging its neighbors.
 ### Proved
 Most proofs are about sectors, and not rows. They hold whatever the files contain, as long as a read
 gives what was last written there and the manifest is one that this program saved.
-- Starting, editing, rebasing, discarding or folding a trial leaves every other trial with the same
-  sectors. A new trial shows just what its parent does. No two sectors share a slot, and none lacks one.
-- A rebase leaves the database's sectors alone, and never runs during a fold. Before its one edit, the
-  trial holds nothing, and has its parent's sectors and history, with those as its starting point.
-- A trial that has a starting point never edits a sector of it until the original has been kept. None
-  is kept for a sector that isn't being edited or already has one, and none is written over. Only a
-  rebase or a reset replaces a starting point or drops its originals, and only its own trial's.
-- After a reset, no sector of the trial counts as edited. One that had edits to take back has its
-  starting point's size, and its history if that was saved. It holds only preserved copies, with no
-  gaps between them, and no fold was under way.
-- If the reset's new file has the starting point's bytes, and the layer under it has each original that
-  it leaves out, then the trial shows just its starting point, and every other layer what it did.
+
+Trials:
+- Starting, editing, rebasing, discarding or folding a trial doesn't change what any other trial shows.
+  A new trial shows just what the layer under it does.
+- When sectors change in a layer, each trial directly on it gets a preserved copy of exactly those that
+  it shows and has no copy of. No other trial gets any.
+- Before a trial edits a sector of its starting point, the original is kept. It's kept just once, and
+  never written over. None is kept for a sector that isn't being edited.
+- Only a rebase or a reset replaces a starting point or drops its originals, and only for its own trial.
+
+Rebasing and resetting:
+- Neither changes a trial during a fold.
+- A rebase leaves the database's sectors alone. It makes the trial as if just started on the layer under
+  it, and only then stores the combined edits.
 - In combining one row, each cell comes from one of the sides, and a side only loses an edit in a
   conflict for which the other is preferred. The row's conflicts are exactly those described above.
-- When sectors change in a layer, each trial directly on it is preserved exactly those that it shows
-  and has no copy of. No other trial is preserved any.
-- A writer only writes over, or cuts off, slots that no layer reads and that a fold hasn't finished
-  with. Whatever a kill leaves in those, every layer shows what it did and the fold can resume.
-- A fold resumes just past the sectors that it has written and synced, and skips none. At least
-  every second step of one size moves it on. It only ends when none is left, and the database's file
-  then shows exactly the sectors that the trial did.
-- The accepted trial and those under it can't be edited or discarded until then.
-- Only `accept` begins or continues a fold. Without `--overwrite`, it only begins one if the database
-  is as the trial once was.
+- After a reset, none of the trial's sectors is recorded as edited. A reset that takes back edits also
+  restores the trial's history, by which `accept` decides whether it needs `--overwrite`.
+- A reset trial shows just its starting point, and every other layer shows what it did, provided that
+  the reset copies the right sectors to the trial's new file. That it does so is only tested.
+
+Accepting:
+- Only `accept` begins or continues a fold. Without `--overwrite`, it only begins one if the database's
+  version number is in the trial's history. That this never undoes an accepted trial is only tested.
+- A fold resumes just past the sectors that it has written and synced, and skips none. With a fixed
+  `--step-size`, it never takes two steps in a row without moving on.
+- A fold only ends when no sector is left, and the database's file then shows exactly what the trial
+  did. Until then, the accepted trial and those under it can't be edited or discarded.
+
+Saving and reading:
+- Every sector that a layer shows has a slot in a file, and no two sectors share one.
+- A writer only writes over, or cuts off, slots that no layer reads and that hold nothing that a fold
+  has moved. Whatever a kill leaves in those, every layer shows what it did and the fold can resume.
 - A change to the trials isn't reported as done until its manifest has been saved and synced. The
   commands that read never open the database as a writer, or commit.
 - A sector that has a digest is only read if it matches the digest of the copy that the layer shows.
   Editing, preserving and folding give a digest to each slot that they write, and change no other's.
+
+Scaling:
 - A scaled number is the nearest to the exact product, with halves rounded away from zero.
 
 ### Where the proofs stop
@@ -160,10 +171,11 @@ Each step of a command is proved by itself. These are only tested:
   offset, that a command doesn't use a slot that it has freed until it commits, that the files of a
   rebase or a reset have new names, and that the manifest is replaced whole and read back the same. So
   it's only tested that the rows and the starting point change together.
+- That a command acts on the trial that it names.
 - Reading a starting point back, and how much of its file tidying keeps. Finding the rows and tables
   that a rebase combines, storing the combined rows, stopping at a conflict, and what `conflicts` prints.
-- That a reset keeps the right bytes, leaves out just the originals that the layer under it has, and
-  frees the old files. Also working out the history of a trial from before `reset`, which didn't save it.
+- That a reset gives back the room: that its new file holds no more than it needs, and the old ones are
+  removed. Also restoring the history of a trial that was started or rebased before `reset` existed.
 - That a digest is made from the bytes that are written, so that a sound database never looks damaged,
   and that `init` gives every sector one. Also which sectors are checked before a fold begins, resumes
   or ends and before a file is cut, and reading the first format.
