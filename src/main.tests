@@ -1,12 +1,14 @@
 // These tests run the real main on a simulated machine.
+import file_details
 import random
 import shlex
+import sim
 import system
 import tasks
 import unix
 import server/scenarios {
   CommandResult, check_all_or_nothing, check_concurrent, main_host, power_loss, read_file_bytes,
-  remove_file, run_command, write_file,
+  remove_file, run_command, start_command, write_file,
 }
 import ./command_model { Model }
 import ./damage { Damage }
@@ -1758,5 +1760,114 @@ test "a reset needs none of the edits that it takes back" with scenarios {
     flip_bit("db/sale.1.overlay", 5)
     run_all(["reset sale"])
     expect overlay("rows sale items") == hammer_at("9.50")
+  })
+}
+
+// Runs `work` on the disk that the commands use.
+fn on_disk<R: Owned>(work: fn() -> R fails io.Error) -> R {
+  main_host().run_function(() => work() catch e { panic("{e}") })
+}
+
+fn files_of(folder: Path) -> Map<Text, List<u8>> {
+  on_disk(() => Map.of(io.list_names(folder), name => (copy name, io.read("{folder}/{name}"))))
+}
+
+type Restoring = by_renaming | by_link
+
+// Makes "db" a folder that holds `current`, or a link to one, and "backup" one that holds `saved`.
+fn Restoring.prepare(self, current: Map<Text, List<u8>>, saved: Map<Text, List<u8>>) {
+  on_disk(() => {
+    for folder in ["db", "mistake", "backup"] { io.remove_tree("./{folder}") }
+    io.make_folders(if self == :by_link { "mistake" } else { "db" })
+    if self == :by_link { file_details.make_symlink("mistake", "db") }
+    io.make_folders("backup")
+    for name, bytes in current { io.save("db/{name}", bytes, durable: false) }
+    for name, bytes in saved { io.save("backup/{name}", bytes, durable: false) }
+  })
+}
+
+// Afterward "db" is the backup, and "mistake" is the folder that it replaced.
+fn Restoring.finish(self) {
+  on_disk(() => match self {
+    :by_renaming => {
+      io.rename("db", "mistake")
+      io.rename("backup", "db")
+    }
+    :by_link => {
+      io.remove("db")
+      file_details.make_symlink("backup", "db")
+    }
+  })
+}
+
+// Restores the backup just before that file operation of the command. Returns none if it has fewer.
+fn Restoring.during(self, command: Str, operation: Int) -> CommandResult? {
+  (result, restored) =
+    sim.pause_at_file_operation(operation, 1m, () => run_command("db {command}"), _ => @finish())
+  if restored is none { none } else { result }
+}
+
+test "whenever a backup is restored, a running command finishes in the folder that it began in"
+    with scenarios {
+  set_time_limit(120s)
+  command = each(every_command + starting_point_commands)
+  way = each(Restoring.all)
+  with_trials_for("db {command}", () => {
+    saved = files_of("db")
+    run_all(["put sale items 020 --set price=0"])
+    current = files_of("db")
+    expected = CommandResult { stdout: overlay(command) }
+    after = files_of("db")
+
+    // A command has begun once it has made its first file operation.
+    var operation = 2
+    loop {
+      way.prepare(current, saved)
+      result = way.during(command, operation) else break
+      expect result == expected
+      expect files_of("db") == saved and files_of("mistake") == after
+      operation += 1
+    }
+
+    expect operation > 2
+  })
+}
+
+test "whenever a backup is restored, a running init leaves it alone" with scenarios {
+  way = each(Restoring.all)
+  with_trials(() => {
+    saved = files_of("db")
+    var operation = 1
+    loop {
+      way.prepare(Map(), saved)
+      result = way.during("init more.csv", operation) else break
+      expect files_of("db") == saved
+      expect result.exit_code == if files_of("mistake").is_empty() { 1 } else { 0 }
+      operation += 1
+    }
+
+    expect operation > 1
+  })
+}
+
+test "a command that's waiting for its turn or its input stays in the folder that it began in"
+    with scenarios {
+  command = each("put sale items z", "load sale items -")
+  way = each(Restoring.all)
+  with_catalog(() => {
+    run_all(["start sale"])
+    saved = files_of("db")
+    way.prepare(saved, saved)
+    turn = on_disk(() => io.lock("db/"))
+    waiting = start_command("db {command}")
+    expect waiting.wait_for_exit(1s) is none
+
+    way.finish()
+    waiting.type_text("sku,kind,price\nz,,\n")
+    waiting.close_input()
+    _ = take turn
+    expect waiting.wait_for_exit(1m) == 0
+    expect run_command("mistake changes sale").stdout == "+ items: z,,\n"
+    expect files_of("db") == saved
   })
 }
