@@ -24,6 +24,7 @@
 12. A rebase, a reset or an edit that's killed or fails leaves the rows and the starting point both as
     before, or both as after.
 13. After a reset, none of the trial's own edits is left: it shows just its starting point.
+14. A command never changes a folder that took its database's place while it ran.
 
 ## Other rules
 - A trial is a snapshot. Later edits of the layer under it, and trials accepted later, don't show in

@@ -41,7 +41,6 @@ A LAYER is a trial's name, or `base` for the database. A table's first column is
 | `discard TRIAL` | Throws a trial away |
 
 It exits with 1 if a command is refused or fails, 2 for a wrong command line, and 3 if output was lost.
-Back up the whole folder while no command is writing, and never restore one of its files by itself.
 
 A file that's an older copy, another trial's or another database's is damaged wherever it differs. A
 command that needs such a sector fails and names the file, and putting the right file back mends that.
@@ -53,6 +52,24 @@ again, or restore the whole folder.
 
 `discard` may need room on the disk for one more manifest before it frees any. Reading a trial opens
 the file of each layer under it, so the limit on open files bounds a stack's depth.
+
+## Backing up and restoring
+Back up the whole folder while no command is writing, as with `cp -a shop backup`. A backup needs real
+copies, and not hard links, since files are changed in place. It has to be writable to be read, since a
+read takes a lock in it.
+
+To restore, move the folder aside and rename a complete copy into its place:
+
+    cp -a backup restored
+    mv shop mistake
+    mv restored shop
+
+If `shop` is a link, you can switch it instead, with `ln -sfn restored shop`. Both are safe at any time.
+A command that's running, or waiting for its turn or its input, finishes in the folder that it began in
+or exits with 1. So the restored folder doesn't get its change.
+
+Copying files into a folder that's in use isn't safe. Never restore one of the files by itself, and
+don't replace one with a link, which isn't followed.
 
 ## Rebasing
 Once a trial is accepted, accepting its sibling would undo it. To keep both, rebase the sibling first:
@@ -179,6 +196,7 @@ Each step of a command is proved by itself. These are only tested:
 - That a digest is made from the bytes that are written, so that a sound database never looks damaged,
   and that `init` gives every sector one. Also which sectors are checked before a fold begins, resumes
   or ends and before a file is cut, and reading the first format.
+- That a command stays in the folder that it began in.
 - The locks, and so all that's promised about commands that run at the same time.
 - Telling a trial's file by its name, and so which files are removed. Also that a failed command gives
   back its room, and says whether it has made its change.
@@ -213,5 +231,6 @@ Every edit is checked to list no sector twice, and to write each one that the tr
   during and after a fold. They have to stop just the layers that read a sector that differs.
 - A database in each of the first two formats, with trials and a paused fold, has to act just as a new
   one does, but for starting points. One in the third has to as well, with each of its trials reset.
+- A backup is restored before each file operation of each command, by renaming and by switching a link.
 - Commands run at the same time, and a real fold of a million rows is killed. Two siblings of that size
   are rebased and accepted in each order, and a repricing of that size has to be reset in under 3 s.

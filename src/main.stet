@@ -106,7 +106,7 @@ Accept is cli.Cli { step_size as "--step-size SECTORS" }
 
 // Returns what to print. Printing waits until the locks are gone, so that a slow pipe holds up no
 // other command.
-fn run(folder: Path, command: Command) -> Text {
+fn run(path: Path, command: Command) -> Text {
   // Only accept folds anything into the database.
   claim if command is not :accept(_, _) {
     stack.Stack.begin_fold never called and store.Store.fold_step never called
@@ -116,7 +116,9 @@ fn run(folder: Path, command: Command) -> Text {
   claim if command is :tables(_) | :rows(_, _, _) | :changes(_, _) | :conflicts(_) | :space {
     store.open_to_write never called
       and store.Store.commit never called
-      and io.open_to_write never called
+      and store.Store.open_trial_file never called
+      and io.File.write_at never called
+      and io.File.resize never called
   }
 
   // An accepted trial is only undone if the user asked for that.
@@ -138,9 +140,12 @@ fn run(folder: Path, command: Command) -> Text {
   // Files are only written or removed where the store's claims say what may be.
   claim never uses files except [
     files.read,
-    io.lock,
-    io.sync,
+    io.File.lock,
+    io.Folder.lock,
+    io.Folder.sync,
     store.create,
+    store.open_folder,
+    store.open_readers_lock,
     store.Store.write,
     store.Store.keep_originals,
     store.Store.write_next_file,
@@ -149,8 +154,12 @@ fn run(folder: Path, command: Command) -> Text {
     store.Store.free_unused_space,
   ]
 
+  if command is :init(files) { return init(path, files) }
+
+  // This comes before any wait, for a lock or for input, during which the folder could be replaced.
+  folder = store.open_folder(path)
   match command {
-    :init(files) => init(folder, files)
+    :init(_) => panic("init has returned")
     :tables(layer) => list_tables(folder, layer)
     :rows(layer, table_name, select) => list_rows(folder, layer, table_name, select.conditions)
     :start(trial, options) => start(folder, trial, options.on)
@@ -191,13 +200,13 @@ fn init(folder: Path, files: [cli.File]) -> Text {
   "made a database of {row_count(count)}\n"
 }
 
-fn list_tables(folder: Path, layer: Name) -> Text {
+fn list_tables(take folder: io.Folder, layer: Name) -> Text {
   database = store.open_to_read(folder)
   contents = Tree.over(database.view(database.layer(layer)))
   rows.table_names(contents).map(name => "{name}\n").join("")
 }
 
-fn list_rows(folder: Path, layer: Name, table_name: Name, conditions: Pairs) -> Text {
+fn list_rows(take folder: io.Folder, layer: Name, table_name: Name, conditions: Pairs) -> Text {
   database = store.open_to_read(folder)
   contents = Tree.over(database.view(database.layer(layer)))
   target = tables.open(contents, table_name)
@@ -211,12 +220,12 @@ fn list_rows(folder: Path, layer: Name, table_name: Name, conditions: Pairs) -> 
   output
 }
 
-fn start(folder: Path, trial: Name, parent: Name) -> Text {
+fn start(take folder: io.Folder, trial: Name, parent: Name) -> Text {
   store.as_writer(folder, (edit database) => database.start(trial, parent))
   "started {trial} on {parent}\n"
 }
 
-fn load(folder: Path, trial: Name, table_name: Name, file: cli.FileOrDash) -> Text {
+fn load(take folder: io.Folder, trial: Name, table_name: Name, file: cli.FileOrDash) -> Text {
   // The input may come from another command, so it's read before any lock is taken.
   text = io.reader_or_stdin(file.path()).read_all().into_text()
     else fail error.other("the rows aren't UTF-8")
@@ -225,7 +234,7 @@ fn load(folder: Path, trial: Name, table_name: Name, file: cli.FileOrDash) -> Te
   "loaded {row_count(count)}\n"
 }
 
-fn put(folder: Path, trial: Name, table_name: Name, key: Word, fields: Pairs) -> Text {
+fn put(take folder: io.Folder, trial: Name, table_name: Name, key: Word, fields: Pairs) -> Text {
   edit_trial(folder, trial, (edit contents) => {
     tables.open(contents, table_name).put(edit contents, key.text(), arguments.fields(fields))
   })
@@ -233,7 +242,7 @@ fn put(folder: Path, trial: Name, table_name: Name, key: Word, fields: Pairs) ->
   "put 1 row\n"
 }
 
-fn update(folder: Path, trial: Name, table_name: Name, options: Update) -> Text {
+fn update(take folder: io.Folder, trial: Name, table_name: Name, options: Update) -> Text {
   var edits =
     arguments.fields(options.fields).map(((column, value)) => (copy column, Edit.set(value)))
   for (column, text) in arguments.fields(options.factors) {
@@ -250,7 +259,7 @@ fn update(folder: Path, trial: Name, table_name: Name, options: Update) -> Text 
   "changed {row_count(count)}\n"
 }
 
-fn delete(folder: Path, trial: Name, table_name: Name, conditions: Pairs) -> Text {
+fn delete(take folder: io.Folder, trial: Name, table_name: Name, conditions: Pairs) -> Text {
   count = edit_trial(folder, trial, (edit contents) => {
     tables.open(contents, table_name).delete(edit contents, arguments.fields(conditions))
   })
@@ -258,11 +267,15 @@ fn delete(folder: Path, trial: Name, table_name: Name, conditions: Pairs) -> Tex
   "deleted {row_count(count)}\n"
 }
 
-fn edit_trial<R: Owned, E>(folder: Path, trial: Name, work: fn(edit Tree) -> R fails E) -> R {
+fn edit_trial<R: Owned, E>(
+  take folder: io.Folder,
+  trial: Name,
+  work: fn(edit Tree) -> R fails E,
+) -> R {
   store.as_writer(folder, (edit database) => database.change(trial, work))
 }
 
-fn list_changes(folder: Path, trial: Name, options: Changes) -> Text {
+fn list_changes(take folder: io.Folder, trial: Name, options: Changes) -> Text {
   database = store.open_to_read(folder)
   after = database.layer(trial)
   if options.own {
@@ -275,7 +288,7 @@ fn list_changes(folder: Path, trial: Name, options: Changes) -> Text {
   tables.list_changes(Tree.over(database.view(before)), Tree.over(database.view(after)))
 }
 
-fn list_conflicts(folder: Path, trial: Name) -> Text {
+fn list_conflicts(take folder: io.Folder, trial: Name) -> Text {
   database = store.open_to_read(folder)
   layer = database.layer(trial)
   rebasing.list_conflicts(
@@ -285,7 +298,7 @@ fn list_conflicts(folder: Path, trial: Name) -> Text {
   )
 }
 
-fn rebase(folder: Path, trial: Name, preferred: Side?) -> Text {
+fn rebase(take folder: io.Folder, trial: Name, preferred: Side?) -> Text {
   store.as_writer(folder, (edit database) => {
     database.rebase(
       trial,
@@ -295,12 +308,12 @@ fn rebase(folder: Path, trial: Name, preferred: Side?) -> Text {
   })
 }
 
-fn reset(folder: Path, trial: Name) -> Text {
+fn reset(take folder: io.Folder, trial: Name) -> Text {
   store.as_writer(folder, (edit database) => database.reset(trial))
   "reset {trial}\n"
 }
 
-fn show_space(folder: Path) -> Text {
+fn show_space(take folder: io.Folder) -> Text {
   database = store.open_to_read(folder)
   var lines: List<List<Text>> = [
     ["layer", "on", "sectors", "preserved", "file bytes"],
@@ -343,7 +356,7 @@ fn accept(edit database: store.Store, trial: Name, options: Accept) -> Text {
   if database.fold_status() is some(status) { "{status}\n" } else { "accepted {trial}\n" }
 }
 
-fn discard(folder: Path, trial: Name) -> Text {
+fn discard(take folder: io.Folder, trial: Name) -> Text {
   store.as_writer(folder, (edit database) => database.discard(trial))
   "discarded {trial}\n"
 }

@@ -596,7 +596,9 @@ test "the commands for tables agree with plain maps" (seed: u32) with scenarios 
 fn payloads_of(layer: Str) -> Payloads {
   disk = main_host().edit_disk(disk => copy disk)
   with Fs, Disk, FileInfo, FileControl = take disk, Process = unix.FakeProcess.new() {
-    sector_model.payloads_of(store.open_to_read("db"), layer) catch e { panic("{e}") }
+    sector_model.payloads_of(store.open_to_read(store.open_folder("db")), layer) catch e {
+      panic("{e}")
+    }
   }
 }
 
@@ -604,7 +606,7 @@ fn payloads_of(layer: Str) -> Payloads {
 fn slots_of_rows(layer: Str) -> List<(Text, Int)> {
   disk = main_host().edit_disk(disk => copy disk)
   with Fs, Disk, FileInfo, FileControl = take disk, Process = unix.FakeProcess.new() {
-    database = store.open_to_read("db")
+    database = store.open_to_read(store.open_folder("db"))
     layers = database.stack
     top = database.layer(layer)
 
@@ -895,7 +897,7 @@ test "a trial can be discarded after an edit of it has run out of room" with sce
 fn wasted_bytes() -> Int {
   disk = main_host().edit_disk(disk => copy disk)
   slot_count = with Fs, Disk, FileInfo, FileControl = take disk, Process = unix.FakeProcess.new() {
-    database = store.open_to_read("db")
+    database = store.open_to_read(store.open_folder("db"))
     layers = database.stack
     layers.base_slot_count + layers.trials.values().sum(trial => {
       trial.slot_count() + (trial.starting_point?.sectors.size else 0)

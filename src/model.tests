@@ -145,7 +145,7 @@ fn check_preserved(before: Stack, after: Stack) {
 test "every layer shows what a full copy would, and stores only what it must" (seed: u32) {
   set_time_limit(120s)
   store.create("db", Tree.empty())
-  var database = store.open_to_write("db"), rng = random.new(seed)
+  var database = store.open_to_write(store.open_folder("db")), rng = random.new(seed)
   var model: Model = Map.of_pairs([("base", Map())]), starting_points: Model = Map()
   var stored = SectorModel(payloads_of(database, "base"))
   for _ in 0..80 {
@@ -153,7 +153,7 @@ test "every layer shows what a full copy would, and stores only what it must" (s
     file = io.read("db/database")
     act(edit database, edit model, edit starting_points, edit stored, edit rng)
 
-    reader = store.open_to_read("db")
+    reader = store.open_to_read(store.open_folder("db"))
     for name, expected in model { expect reader.shown(name) == expected }
     check_changes(
       reader,

@@ -7,6 +7,9 @@
 // locks, by whether its manifest's number is even. Before it changes any file, the writer waits for
 // the lock that new readers no longer take. From then on, nobody needs what only the old manifest
 // pointed to.
+//
+// A command opens the folder once, and reaches every file through that. The folder's path may lead
+// to another one by the time it ends, such as a restored backup.
 import bytes
 import crc
 import error
@@ -25,12 +28,15 @@ const checksum_size = 4
 // What commands call the database, in place of a trial's name.
 pub const base_name = "base"
 
+// A writer locks the folder, and a reader one of the two files that are there for that.
+type Lock = writer(io.Lock) | reader(io.File)
+
 pub type Store {
-  folder: Path,
+  folder: io.Folder,
   generation: u64,
   pub readonly stack: Stack,
   written_files: Set<Text> = Set(),  // those that this command has begun to write
-  _lock: io.Lock,
+  _lock: Lock,
 }
   // A change isn't reported as done until it has been committed.
   claim every pub method {
@@ -76,28 +82,29 @@ pub fn create(folder: Path, contents: Tree) {
   })
 }
 
-pub fn open_to_read(folder: Path) -> Store {
+pub fn open_folder(path: Path) -> io.Folder {
+  io.Folder.open_to_edit(path) catch io.Error { reason: :missing, .. } {
+    fail no_database(path.display())
+  }
+}
+
+pub fn open_to_read(take folder: io.Folder) -> Store {
   loop {
     expected = peek_generation(folder)
 
     // A writer only takes this lock once it has saved a later manifest, so look again.
-    lock = io.lock(
-      "{folder}/{readers_lock_name(expected)}",
-      wait: 1ms,
-      shared: true,
-    ) catch io.Error { reason: :busy, .. } {
-      continue
-    }
+    lock = open_readers_lock(folder, expected)
+    lock.lock(wait: 1ms, shared: true) catch io.Error { reason: :busy, .. } { continue }
 
     (generation, layers) = read_manifest(folder)
     if generation == expected {
-      return Store { folder, generation, stack: layers, _lock: lock }
+      return Store { folder, generation, stack: layers, _lock: :reader(lock) }
     }
   }
 }
 
 // Runs a command that writes. If it fails, the room that it took without committing is given back.
-pub fn as_writer<R: Owned, E>(folder: Path, work: fn(edit Store) -> R fails E) -> R {
+pub fn as_writer<R: Owned, E>(take folder: io.Folder, work: fn(edit Store) -> R fails E) -> R {
   var database = open_to_write(folder)
   work(edit database) catch e {
     // Only the saved manifest can say how far it got. If this fails too, the next writer tidies up.
@@ -107,16 +114,17 @@ pub fn as_writer<R: Owned, E>(folder: Path, work: fn(edit Store) -> R fails E) -
 }
 
 // Writers take turns.
-pub fn open_to_write(folder: Path) -> Store {
+pub fn open_to_write(take folder: io.Folder) -> Store {
   _ = open_manifest(folder)  // This says so if there's no database.
-  var database = Store { folder, generation: 0, stack: Stack(0), _lock: io.lock("{folder}/") }
+  lock = folder.lock()
+  var database = Store { folder, generation: 0, stack: Stack(0), _lock: :writer(lock) }
   database.recover()
   database
 }
 
 // Starts again from the saved manifest, however the last change ended.
 fn Store.recover(edit self) {
-  claim before Store.tidy(_) { io.sync returned _ }
+  claim before Store.tidy(_) { io.Folder.sync returned _ }
 
   (generation, layers) = read_manifest(@folder)
   @generation = generation
@@ -124,7 +132,7 @@ fn Store.recover(edit self) {
 
   // The last writer may have been killed in the middle of its commit. If its manifest isn't
   // durable, a power cut would bring back the one before, whose slots we're about to use again.
-  io.sync(@folder)
+  @folder.sync()
   @tidy()
 }
 
@@ -351,7 +359,7 @@ pub fn Store.starting_point_size(self, trial: Layer) -> Int {
   @size_of(view.originals_file_name(@stack, trial))
 }
 
-fn Store.size_of(self, file_name: Str) -> Int { io.stat("{@folder}/{file_name}")?.size else 0 }
+fn Store.size_of(self, file_name: Str) -> Int { @folder.stat(file_name)?.size else 0 }
 
 fn Store.trial(self, name: Str) -> Layer {
   if name == base_name {
@@ -432,7 +440,7 @@ fn Store.overwrite(edit self, numbers: [Int]) {
   }
 
   @wait_for_old_readers()
-  file = io.open_to_write("{@folder}/{view.base_file_name}", create: false)
+  file = @folder.open_to_write(view.base_file_name, create: false)
   @written_files.add(view.base_file_name)
   slots = numbers.map(number => Size(number))
   digests = @view(@stack.database()).read(numbers).write_to(file, slots, @stack.base_slot_count)
@@ -498,7 +506,7 @@ fn Store.originals(self, layer: Layer) -> Batch {
 
   var batch = Batch()
   if @stack.trials[layer].starting_point is some(point) and not point.sectors.is_empty() {
-    file = io.open("{@folder}/{view.originals_file_name(@stack, layer)}")
+    file = @folder.open(view.originals_file_name(@stack, layer))
     batch.read_from(file, 0, point.sectors, point.digests)
   }
 
@@ -586,7 +594,7 @@ fn Store.keep_originals(edit self, layer: Layer, changing: [Int]) {
 }
 
 fn Store.open_trial_file(edit self, name: Str) -> io.File {
-  file = io.open_to_write("{@folder}/{name}")
+  file = @folder.open_to_write(name)
   @written_files.add(name)
   file
 }
@@ -627,20 +635,20 @@ fn Store.commit(edit self) {
   claim if succeeds {
     last encode_manifest(_, layers) returned encoded
       and identical(layers, @stack)
-      and last io.save(_, saved, is_durable) returned _
+      and last io.Folder.save(_, _, saved, _, is_durable) returned _
       and saved == encoded
       and is_durable
   }
 
   // Once it's saved, nothing makes it look as if it had failed.
-  claim if io.save returned _ { succeeds }
+  claim if io.Folder.save returned _ { succeeds }
 
   // Two locks can only tell the readers of two manifests apart.
-  claim before io.save(_, _) { Store.wait_for_old_readers returned _ }
+  claim before io.Folder.save(_, _, _) { Store.wait_for_old_readers returned _ }
 
   @wait_for_old_readers()
   @generation += 1
-  io.save("{@folder}/{manifest_name}", encode_manifest(@generation, @stack)) catch e {
+  @folder.save(manifest_name, encode_manifest(@generation, @stack)) catch e {
     fail error.other("{e}, but the change may have been saved")
   }
 
@@ -649,7 +657,8 @@ fn Store.commit(edit self) {
 
 // Waits until no reader is using the manifest before this one.
 fn Store.wait_for_old_readers(self) {
-  drained = io.lock("{@folder}/{readers_lock_name(@generation + 1)}")
+  drained = open_readers_lock(@folder, @generation + 1)
+  drained.lock()
   _ = take drained
 }
 
@@ -662,7 +671,7 @@ fn Store.tidy(self) {
 // has any more.
 fn Store.free_unused_space(self) {
   claim before io.File.resize(_, _) { Store.wait_for_old_readers returned _ }
-  claim before io.remove(_, _) {
+  claim before io.Folder.remove(_, _) {
     Store.wait_for_old_readers returned _
       and last view.owner_of_file(_) returned some(owner)
       and owner.layer != stack.base
@@ -679,9 +688,9 @@ fn Store.free_unused_space(self) {
 
   if @stack.fold is not none { @trim(stack.base, @stack.base_slot_count) }
 
-  for name in io.list_names(@folder) {
+  for name in @folder.list_names() {
     if view.owner_of_file(name) is some(owner) and @is_left_over(name, owner) {
-      io.remove("{@folder}/{name}")
+      @folder.remove(name)
     }
   }
 }
@@ -721,12 +730,16 @@ fn Store.cut(self, name: Str, kept_slots: Int, check: fn() fails error.Error | i
     check() catch error.Error(_) { return }
   }
 
-  file = io.open_to_write("{@folder}/{name}", create: false)
+  file = @folder.open_to_write(name, create: false)
   file.resize(needed)
   file.sync()
 }
 
 fn readers_lock_name(generation: u64) -> Text { "readers.{generation % 2}" }
+
+fn open_readers_lock(folder: io.Folder, generation: u64) -> io.File {
+  folder.open_to_write(readers_lock_name(generation), mode: 0o600, durable: false)
+}
 
 fn encode_manifest(generation: u64, layers: Stack) -> List<u8> {
   var encoded = List<u8>()
@@ -736,18 +749,20 @@ fn encode_manifest(generation: u64, layers: Stack) -> List<u8> {
   encoded
 }
 
-fn open_manifest(folder: Path) -> io.File {
-  io.open("{folder}/{manifest_name}") catch io.Error { reason: :missing, .. } {
-    fail error.other("there's no database in {folder.display()}")
+fn open_manifest(folder: io.Folder) -> io.File {
+  folder.open(manifest_name) catch io.Error { reason: :missing, .. } {
+    fail no_database(folder.name)
   }
 }
 
-fn peek_generation(folder: Path) -> u64 {
+fn no_database(path: Str) -> error.Error { error.other("there's no database in {path}") }
+
+fn peek_generation(folder: io.Folder) -> u64 {
   start = open_manifest(folder).read_exact(0, generation_size) else fail damaged_manifest(folder)
   start.load_le64(0)
 }
 
-fn read_manifest(folder: Path) -> (u64, Stack) {
+fn read_manifest(folder: io.Folder) -> (u64, Stack) {
   saved = open_manifest(folder).read_all()
   end = saved.size - checksum_size
   if end < generation_size or saved.le32(end) != crc.crc32c(0, saved[..end]) {
@@ -755,10 +770,10 @@ fn read_manifest(folder: Path) -> (u64, Stack) {
   }
 
   layers = bytes.try_decode<Stack>(saved[generation_size..end])
-    else fail error.other("the manifest in {folder.display()} is from another version")
+    else fail error.other("the manifest in {folder.name} is from another version")
   (saved.load_le64(0), layers)
 }
 
-fn damaged_manifest(folder: Path) -> error.Error {
-  error.other("the manifest in {folder.display()} is damaged")
+fn damaged_manifest(folder: io.Folder) -> error.Error {
+  error.other("the manifest in {folder.name} is damaged")
 }

@@ -52,17 +52,17 @@ pub fn owner_of_file(file: Str) -> FileOwner? {
   if tables.is_name(name) and found.stem() == stem { found } else { none }
 }
 
-pub fn View.new(folder: Path, layers: Stack, layer: Layer) -> View {
+pub fn View.new(folder: io.Folder, layers: Stack, layer: Layer) -> View {
   from layers
   claim if succeeds { result.layer == layer }
 
   var files = Map<Layer, io.File>(), next = layer
   while layers.trials.get(next) is some(trial) {
-    if not trial.copies.is_empty() { files[next] = io.open("{folder}/{file_name(layers, next)}") }
+    if not trial.copies.is_empty() { files[next] = folder.open(file_name(layers, next)) }
     next = trial.parent
   }
 
-  files[stack.base] = io.open("{folder}/{base_file_name}")
+  files[stack.base] = folder.open(base_file_name)
   View { stack: layers, layer, files }
 }
 
