@@ -1873,3 +1873,17 @@ test "a command that's waiting for its turn or its input stays in the folder tha
     expect files_of("db") == saved
   })
 }
+
+test "a price isn't silently left uncut" with scenarios {
+  scenarios.run(main, autostart: false, () => {
+    write_file("items.csv", "sku,price\nfree,0\nhammer,9.5\nkite,4\nsaw,12\n")
+    run_all(["init items.csv", "start sale"])
+    expect refusal("update sale items --scale price=0.9")
+      == "can't scale the price of kite: it would round back to 4. Give --places to say how to round"
+    expect overlay("update sale items --scale price=1") == "changed 0 rows\n"
+    expect overlay("update sale items --where sku=kite --scale price=0.9 --places 0")
+      == "changed 0 rows\n"
+    expect overlay("update sale items --scale price=0.5") == "changed 3 rows\n"
+    expect overlay("rows sale items") == "sku,price\nfree,0\nhammer,4.8\nkite,2\nsaw,6\n"
+  })
+}
