@@ -176,9 +176,14 @@ fn Update.apply(self, edit rows: Map<Text, Row>, table_name: Text) -> Int {
 fn scaled(cell: Str, factor: Str, wanted_places: Int?) -> Text {
   digits = cell.replace(".", "").to_int() else fail Refusal { start: "can't scale the" }
   product = digits * (factor.replace(".", "").to_int() else panic("a factor is a number"))
+  is_changed = product != digits * 10.pow(places_of(factor))
   places = wanted_places else places_of(cell)
   longer = product.abs() * 10.pow(places + 1) / 10.pow(places_of(cell) + places_of(factor))
   kept = (longer + 5) / 10
+  if wanted_places is none and is_changed and kept * product.sign() == digits {
+    fail Refusal { start: "can't scale the" }
+  }
+
   text = kept.zero_pad(places + 1)
   sign = if product < 0 and kept > 0 { "-" } else { "" }
   point = text.size - places

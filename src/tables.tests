@@ -42,3 +42,30 @@ test import_failure {
   "new", "a\n1\n2\n1"           => "two rows have the key 1"
   "items", "sku,price"          => "the columns of items are \"sku,kind,price\""
 }
+
+type Units = Int where -120 <= it <= 120
+type FewPlaces = Int where 0 <= it <= 2
+
+test "without places, a scaling moves the number or is refused, unless it changes nothing exactly" (
+  units: Units,
+  places: FewPlaces,
+) {
+  factor_text = each("0", "1", "1.00", "-1", "0.5", "0.9", "1.004", "1.5", "0.999999999999999999")
+  factor = amounts.parse(factor_text) else panic("it's a number")
+  amount = Amount { units, places }
+  prefix = if units < 0 { "" } else { each("", "+", "00") }
+  var tree = Tree.empty(), rounded = Tree.empty()
+  text = "sku,price\na,{prefix}{amount.text()}\n"
+  _ = import_csv(edit tree, "items", text)
+  _ = import_csv(edit rounded, "items", text)
+  items = open(tree, "items")
+  _ = items.update(edit rounded, [], [("price", :scale(factor, places))])
+
+  has_moved = selected(rounded, []) != ["a {amount.text()}"]
+  if has_moved or units == 0 or factor_text is "1" | "1.00" {
+    _ = items.update(edit tree, [], [("price", :scale(factor, none))])
+    expect selected(tree, []) == selected(rounded, [])
+  } else {
+    expect items.update(edit tree, [], [("price", :scale(factor, none))]) fails error.Error { .. }
+  }
+}
