@@ -25,6 +25,7 @@
     before, or both as after.
 13. After a reset, none of the trial's own edits is left: it shows just its starting point.
 14. A command never changes a folder that took its database's place while it ran.
+15. Without `--places`, rounding never silently swallows a cell's whole change.
 
 ## Other rules
 - A trial is a snapshot. Later edits of the layer under it, and trials accepted later, don't show in
@@ -84,7 +85,8 @@
 - `update` applies `--set` and then `--scale`. Scaling is exact, rounds halves away from zero to as
   many places as the cell had unless `--places` is given, and leaves empty cells empty. Any other
   cell that isn't a plain decimal number of up to 18 places refuses the whole update, and so does a
-  number or an answer whose digits don't fit in 64 bits.
+  number or an answer whose digits don't fit in 64 bits. The message names the first key
+  that's refused for any reason. A number rounds back if its value does, so `+7` to `7` counts.
 - An edit never writes over the copy that it replaces, so a trial's file can be up to twice the size
   of its sectors. Its starting point takes at most one more sector for each that it has edited, even
   if it has undone the edit. The database's file keeps the pages of deleted rows, which are used again.

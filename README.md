@@ -12,7 +12,7 @@ Build it with `stet build -o overlay`. Then, with that on your PATH:
     overlay shop init items.csv
     overlay shop start sale
     overlay shop start control
-    overlay shop update sale items --where kind=tool --scale price=0.9
+    overlay shop update sale items --where kind=tool --scale price=0.9 --places 2
     overlay shop changes sale       # - items: hammer,tool,9.50
                                     # + items: hammer,tool,8.55
     overlay shop space              # sale takes one sector, and control none
@@ -41,6 +41,11 @@ A LAYER is a trial's name, or `base` for the database. A table's first column is
 | `discard TRIAL` | Throws a trial away |
 
 It exits with 1 if a command is refused or fails, 2 for a wrong command line, and 3 if output was lost.
+
+`--scale` rounds each number to as many places as it had, unless `--places` is given. Without that, the
+whole update is refused if a number would change but round back to itself, as 4 does at a factor of 0.9.
+That doesn't catch every price that has lost its trailing zeros: 12 alone still becomes 11, and not
+10.80. So prices need `--places 2`.
 
 A file that's an older copy, another trial's or another database's is damaged wherever it differs. A
 command that needs such a sector fails and names the file, and putting the right file back mends that.
@@ -101,10 +106,10 @@ and starting points. A trial that an older version started has no starting point
 To try another price in the same trial, reset it:
 
     overlay shop start spring
-    overlay shop update spring items --scale price=0.9
+    overlay shop update spring items --scale price=0.9 --places 2
     overlay shop reset spring
     overlay shop space              # spring takes no sectors again
-    overlay shop update spring items --scale price=0.95
+    overlay shop update spring items --scale price=0.95 --places 2
 
 A reset takes a trial back to its starting point, so the edits that a rebase carried over go too. Their
 room comes back at once, even if they'd been undone by hand. The trial keeps its name and its layer,
@@ -181,6 +186,7 @@ Saving and reading:
 
 Scaling:
 - A scaled number is the nearest to the exact product, with halves rounded away from zero.
+- If no places are asked for, a scaled number only stays the same when the exact product does.
 
 ### Where the proofs stop
 Each step of a command is proved by itself. These are only tested:

@@ -13,8 +13,29 @@ pub fn parse(text: Str) -> Amount? {
 
 pub fn Amount.text(self) -> Text { decimal.text(@units, @places) }
 
+pub type ScalingError = unusable_number | rounds_back
+
+// With no `places`, the answer has as many as this does.
+pub fn Amount.scaled(self, factor: Amount, places: Places?) -> Amount {
+  claim if succeeds { result == @times(factor, places else @places) }
+
+  // Unless the places were asked for, a number only stays the same if the exact product does.
+  spec is_exactly_the_same = @units * factor.units == @units * 10.power(factor.places)
+  claim if succeeds and places is none {
+    result.places == @places and (result.units != @units or is_exactly_the_same)
+  }
+
+  answer = @times(factor, places else @places) else fail ScalingError.unusable_number
+  is_one = factor.units == 10.pow(factor.places)
+  if places is none and answer == self and @units != 0 and not is_one {
+    fail ScalingError.rounds_back
+  }
+
+  answer
+}
+
 // Rounds once, with halves going away from zero. Returns none if the answer takes too many digits.
-pub fn Amount.times(self, factor: Amount, places: Places) -> Amount? {
+fn Amount.times(self, factor: Amount, places: Places) -> Amount? {
   // The true answer is `exact / unit` of the smallest units.
   spec exact = @units * factor.units * 10.power(places)
   spec unit = 10.power(@places) * 10.power(factor.places)

@@ -4,7 +4,7 @@
 import csv
 import decimal { Places }
 import error
-import ./amounts { Amount }
+import ./amounts { Amount, ScalingError }
 import ./rows { Row }
 import ./tree { Tree }
 
@@ -110,9 +110,13 @@ pub fn Table.update(self, edit tree: Tree, conditions: [Field], edits: [(Text, E
     var edited: List<Text> = row
     for index, (column, change) in edits {
       edit cell = edited[positions[index]]
-      cell = change.applied_to(cell) else fail error.other(
-        "can't scale the {column} of {row[0]}: {cell} isn't a number, or needs too many digits"
-      )
+      cell = change.applied_to(cell) catch e {
+        fail error.other(match e {
+          :unusable_number =>
+            "can't scale the {column} of {row[0]}: {cell} isn't a number, or needs too many digits"
+          :rounds_back => "can't scale the {column} of {row[0]}: it would round back to {cell}. Give --places to say how to round"
+        })
+      }
     }
 
     if edited != row { changed.push(edited) }
@@ -122,13 +126,13 @@ pub fn Table.update(self, edit tree: Tree, conditions: [Field], edits: [(Text, E
   changed.size
 }
 
-fn Edit.applied_to(self, cell: Str) -> Text? {
+fn Edit.applied_to(self, cell: Str) -> Text {
   match self {
     :set(value) => value
     :scale(_, _) if cell.is_empty() => ""
     :scale(factor, places) => {
-      amount = try amounts.parse(cell)
-      (try amount.times(factor, places else amount.places)).text()
+      amount = amounts.parse(cell) else fail ScalingError.unusable_number
+      amount.scaled(factor, places).text()
     }
   }
 }
