@@ -1887,3 +1887,21 @@ test "a price isn't silently left uncut" with scenarios {
     expect overlay("rows sale items") == "sku,price\nfree,0\nhammer,4.8\nkite,2\nsaw,6\n"
   })
 }
+
+test "several factors for a column leave it the same only if they cancel out" with scenarios {
+  tenths = [each(-10, 5, 9, 11, 19, 20), each(-10, 5, 9, 11, 19, 20)]
+  price = each(0, 4, 20, 1000)
+  with_catalog(() => {
+    run_all(["start sale", "put sale items z --set price={price}"])
+    files = database_files()
+    scales = tenths.map(units => "--scale price={amounts.Amount { units, places: 1 }.text()}")
+    result = run_command("db update sale items --where sku=z {scales.join(" ")}")
+    if price == 0 or tenths[0] * tenths[1] == 100 {
+      expect result == CommandResult { stdout: "changed 0 rows\n" }
+    } else if price == 1000 or database_files() != files {
+      expect result == CommandResult { stdout: "changed 1 row\n" }
+    } else {
+      expect result.exit_code == 1 and result.stderr.contains("of z: it would round back")
+    }
+  })
+}
