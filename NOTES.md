@@ -87,6 +87,8 @@
   cell that isn't a plain decimal number of up to 18 places refuses the whole update, and so does a
   number or an answer whose digits don't fit in 64 bits. The message names the first key
   that's refused for any reason. A number rounds back if its value does, so `+7` to `7` counts.
+- Several factors for one column apply in order, and each result is rounded. Without `--places`, the
+  update is refused if any one of them rounds back, or all of them together do.
 - An edit never writes over the copy that it replaces, so a trial's file can be up to twice the size
   of its sectors. Its starting point takes at most one more sector for each that it has edited, even
   if it has undone the edit. The database's file keeps the pages of deleted rows, which are used again.

@@ -186,7 +186,8 @@ Saving and reading:
 
 Scaling:
 - A scaled number is the nearest to the exact product, with halves rounded away from zero.
-- If no places are asked for, a scaled number only stays the same when the exact product does.
+- If no places are asked for, one factor only leaves a number the same when the exact product does. For
+  several factors together, that's only tested.
 
 ### Where the proofs stop
 Each step of a command is proved by itself. These are only tested:

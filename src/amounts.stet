@@ -1,4 +1,5 @@
 // Exact arithmetic on cells that hold decimal numbers, such as prices.
+import big
 import decimal { Places }
 
 // 12.50 is 1,250 units at 2 places.
@@ -13,10 +14,32 @@ pub fn parse(text: Str) -> Amount? {
 
 pub fn Amount.text(self) -> Text { decimal.text(@units, @places) }
 
-pub type ScalingError = unusable_number | rounds_back
+pub type ScalingError = unusable_number | rounds_back(Amount)
 
-// With no `places`, the answer has as many as this does.
-pub fn Amount.scaled(self, factor: Amount, places: Places?) -> Amount {
+// Multiplies by each factor in turn, rounding each time. With no `places`, the answer has as many
+// as this does.
+pub fn Amount.scaled(self, factors: [Amount], places: Places?) -> Amount {
+  var answer = self
+  for factor in factors { answer = answer.scaled_once(factor, places) }
+  if places is none and answer == self and @units != 0 and not cancel_out(factors) {
+    fail ScalingError.rounds_back(self)
+  }
+
+  answer
+}
+
+// Whether their product is exactly 1.
+fn cancel_out(factors: [Amount]) -> Bool {
+  var product = big.Integer.from_int(1), one = big.Integer.from_int(1)
+  for factor in factors {
+    product = product.mul_int(factor.units)
+    one = one.mul_int(10.pow(factor.places))
+  }
+
+  product == one
+}
+
+fn Amount.scaled_once(self, factor: Amount, places: Places?) -> Amount {
   claim if succeeds { result == @times(factor, places else @places) }
 
   // Unless the places were asked for, a number only stays the same if the exact product does.
@@ -28,7 +51,7 @@ pub fn Amount.scaled(self, factor: Amount, places: Places?) -> Amount {
   answer = @times(factor, places else @places) else fail ScalingError.unusable_number
   is_one = factor.units == 10.pow(factor.places)
   if places is none and answer == self and @units != 0 and not is_one {
-    fail ScalingError.rounds_back
+    fail ScalingError.rounds_back(self)
   }
 
   answer

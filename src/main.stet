@@ -245,11 +245,14 @@ fn put(take folder: io.Folder, trial: Name, table_name: Name, key: Word, fields:
 fn update(take folder: io.Folder, trial: Name, table_name: Name, options: Update) -> Text {
   var edits =
     arguments.fields(options.fields).map(((column, value)) => (copy column, Edit.set(value)))
+  var by_column = Map<Text, List<amounts.Amount>>()
   for (column, text) in arguments.fields(options.factors) {
     factor =
       amounts.parse(text) else fail error.other("the factor {text} isn't a number such as 1.05")
-    edits.push((column, :scale(factor, options.places)))
+    by_column.get_or_insert(column, []).push(factor)
   }
+
+  for column, factors in by_column { edits.push((column, :scale(factors, options.places))) }
 
   count = edit_trial(folder, trial, (edit contents) => {
     tables.open(contents, table_name)

@@ -161,9 +161,9 @@ fn Update.apply(self, edit rows: Map<Text, Row>, table_name: Text) -> Int {
   for was in selected(rows, table_name, @conditions) {
     edit row = rows[was[0]]
     for (column, value) in @fields { row[position(table_name, column)] = value }
-    for (column, factor) in @factors {
-      edit cell = row[position(table_name, column)]
-      if not cell.is_empty() { cell = scaled(cell, factor, @places) }
+    for at, column in columns_of[table_name] {
+      chain = @factors.filter(field => field.0 == column).map(field => copy field.1)
+      if not row[at].is_empty() { row[at] = scaled_by_each(row[at], chain, @places) }
     }
 
     if row != was { count += 1 }
@@ -172,22 +172,41 @@ fn Update.apply(self, edit rows: Map<Text, Row>, table_name: Text) -> Int {
   count
 }
 
+fn scaled_by_each(cell: Text, chain: [Text], wanted_places: Int?) -> Text {
+  var now = cell
+  for factor in chain {
+    was = replace(edit now, scaled(now, factor, wanted_places))
+    if wanted_places is none { check_moved(was, now, [factor]) }
+  }
+
+  if wanted_places is none and chain.size > 1 { check_moved(cell, now, chain) }
+  now
+}
+
+// `was` and `now` have as many places as each other.
+fn check_moved(was: Str, now: Str, chain: [Text]) {
+  var exact = digits_of(was)
+  for factor in chain { exact *= digits_of(factor) }
+  unchanged = digits_of(was) * 10.pow(chain.sum(factor => places_of(factor)))
+  if exact != unchanged and digits_of(now) == digits_of(was) {
+    fail Refusal { start: "can't scale the" }
+  }
+}
+
 // Multiplies as on paper: the digit after the last one that's kept decides the rounding.
 fn scaled(cell: Str, factor: Str, wanted_places: Int?) -> Text {
-  digits = cell.replace(".", "").to_int() else fail Refusal { start: "can't scale the" }
-  product = digits * (factor.replace(".", "").to_int() else panic("a factor is a number"))
-  is_changed = product != digits * 10.pow(places_of(factor))
+  product = digits_of(cell) * digits_of(factor)
   places = wanted_places else places_of(cell)
   longer = product.abs() * 10.pow(places + 1) / 10.pow(places_of(cell) + places_of(factor))
   kept = (longer + 5) / 10
-  if wanted_places is none and is_changed and kept * product.sign() == digits {
-    fail Refusal { start: "can't scale the" }
-  }
-
   text = kept.zero_pad(places + 1)
   sign = if product < 0 and kept > 0 { "-" } else { "" }
   point = text.size - places
   if places == 0 { "{sign}{text}" } else { "{sign}{text[..point]}.{text[point..]}" }
+}
+
+fn digits_of(number: Str) -> Int {
+  number.replace(".", "").to_int() else fail Refusal { start: "can't scale the" }
 }
 
 fn places_of(number: Str) -> Int { number.cut('.').1?.size else 0 }

@@ -100,7 +100,7 @@ pub fn Table.put(self, edit tree: Tree, key: Str, fields: [Field]) {
 }
 
 // What an update does to a cell. With no `places`, a scaled number keeps as many as it had.
-pub type Edit = set(Text) | scale(factor: Amount, places: Places?)
+pub type Edit = set(Text) | scale(factors: List<Amount>, places: Places?)
 
 // Makes the edits, in order, to each row that's selected. Returns how many rows that changed.
 pub fn Table.update(self, edit tree: Tree, conditions: [Field], edits: [(Text, Edit)]) -> Int {
@@ -114,7 +114,7 @@ pub fn Table.update(self, edit tree: Tree, conditions: [Field], edits: [(Text, E
         fail error.other(match e {
           :unusable_number =>
             "can't scale the {column} of {row[0]}: {cell} isn't a number, or needs too many digits"
-          :rounds_back => "can't scale the {column} of {row[0]}: it would round back to {cell}. Give --places to say how to round"
+          :rounds_back(number) => "can't scale the {column} of {row[0]}: it would round back to {number.text()}. Give --places to say how to round"
         })
       }
     }
@@ -130,9 +130,9 @@ fn Edit.applied_to(self, cell: Str) -> Text {
   match self {
     :set(value) => value
     :scale(_, _) if cell.is_empty() => ""
-    :scale(factor, places) => {
+    :scale(factors, places) => {
       amount = amounts.parse(cell) else fail ScalingError.unusable_number
-      amount.scaled(factor, places).text()
+      amount.scaled(factors, places).text()
     }
   }
 }

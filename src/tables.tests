@@ -59,13 +59,13 @@ test "without places, a scaling moves the number or is refused, unless it change
   _ = import_csv(edit tree, "items", text)
   _ = import_csv(edit rounded, "items", text)
   items = open(tree, "items")
-  _ = items.update(edit rounded, [], [("price", :scale(factor, places))])
+  _ = items.update(edit rounded, [], [("price", :scale([factor], places))])
 
   has_moved = selected(rounded, []) != ["a {amount.text()}"]
   if has_moved or units == 0 or factor_text is "1" | "1.00" {
-    _ = items.update(edit tree, [], [("price", :scale(factor, none))])
+    _ = items.update(edit tree, [], [("price", :scale([factor], none))])
     expect selected(tree, []) == selected(rounded, [])
   } else {
-    expect items.update(edit tree, [], [("price", :scale(factor, none))]) fails error.Error { .. }
+    expect items.update(edit tree, [], [("price", :scale([factor], none))]) fails error.Error { .. }
   }
 }
