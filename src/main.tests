@@ -1905,3 +1905,22 @@ test "several factors for a column leave it the same only if they cancel out" wi
     }
   })
 }
+
+// Who may do what with a file.
+data Access { mode: Int, group: Int }
+
+fn access_to_files() -> Map<Text, Access> {
+  on_disk(() => Map.of(io.list_names("db"), name => {
+    details = file_details.metadata("db/{name}", false) else panic("the file is there")
+    (copy name, Access { mode: details.mode, group: details.group })
+  }))
+}
+
+test "a trial doesn't expose a private database's rows" with scenarios {
+  with_catalog(() => {
+    on_disk(() => for name in io.list_names("db") { file_details.chmod("db/{name}", 0o600) })
+    run_all(["start sale", "put sale items a --set price=1"])
+    access = access_to_files()
+    expect access["sale.1.start"].mode == 0o600 and access["sale.1.overlay"].mode == 0o600
+  })
+}
