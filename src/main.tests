@@ -1,5 +1,6 @@
 // These tests run the real main on a simulated machine.
 import file_details
+import file_trees
 import random
 import shlex
 import sim
@@ -1922,5 +1923,68 @@ test "a trial doesn't expose a private database's rows" with scenarios {
     run_all(["start sale", "put sale items a --set price=1"])
     access = access_to_files()
     expect access["sale.1.start"].mode == 0o600 and access["sale.1.overlay"].mode == 0o600
+  })
+}
+
+fn Access.is_within(self, limit: Access) -> Bool {
+  // In a file of another group, anyone but the owner may count as a member, or as not one.
+  for_all = limit.mode & (limit.mode >> 3) & 0o7
+  allowed = if @group == limit.group { limit.mode } else { (limit.mode & 0o700) | (for_all * 0o11) }
+  @mode & ~allowed == 0
+}
+
+test "at no moment does a file that a command adds allow more than the database's" with scenarios {
+  set_time_limit(120s)
+  command = "db {each(writing_commands + ["rows sale items"])}"
+  limit = Access { mode: each(0o600, 0o640, 0o604, 0o444), group: 7 }
+  with_trials_for(command, () => {
+    main_host().edit_disk(disk => disk.ignores_modes = true)
+    on_disk(() => {
+      file_details.chown("db/database", none, limit.group)
+      file_details.chmod("db/database", limit.mode)
+    })
+
+    for lock in ["db/readers.0", "db/readers.1"] { remove_file(lock) }
+    files = database_files()
+    before = access_to_files()
+    var operation = 1, is_running = true
+    while is_running {
+      restore(files)
+      (result, paused) = sim.pause_at_file_operation(
+        operation,
+        1m,
+        () => run_command(command),
+        _ => access_to_files(),
+      )
+      expect result.exit_code == 0
+      is_running = paused is not none
+      operation += 1
+      for name, access in paused else access_to_files() {
+        if before.has(name) {
+          expect access == before[name]
+        } else if file_trees.is_unfinished(name) {
+          expect name.starts_with(".manifest.") and access.is_within(before["manifest"])
+        } else {
+          expect access.is_within(limit)
+        }
+      }
+    }
+  })
+}
+
+test "a trial's files are shared as the database's is, as far as the umask allows" with scenarios {
+  mode = each(0o600, 0o640, 0o664, 0o755)
+  umask = each(0o002, 0o022, 0o077)
+  with_catalog(() => {
+    main_host().edit_disk(disk => disk.default_umask = umask)
+    on_disk(() => {
+      file_details.chown("db/database", none, 7)
+      file_details.chmod("db/database", mode)
+    })
+
+    run_all(["start sale", "put sale items z"])
+    for name in ["sale.1.start", "sale.1.overlay"] {
+      expect access_to_files()[name] == Access { mode: mode & 0o666 & ~umask, group: 7 }
+    }
   })
 }
