@@ -1,9 +1,11 @@
 # Notes
 
 ## Open questions about the spec
-- Should `reset` also bring a trial up to date with the layer under it? The ticket only takes back its
-  own edits, and rule 11 keeps its starting point, so it doesn't. If that layer has changed, the trial
-  keeps the sectors that shield it from the change, and `space` only shows 0 after a `rebase`.
+- Should a trial's files be writable by their owner if `database` is write-protected? No new file may
+  grant what that one doesn't, so they aren't. Unless you're root, a second edit of such a trial is
+  denied until you make its files writable.
+- Should the manifest be made as private as `database`? It's an existing file and holds no rows, so it
+  keeps its mode, and the hidden draft that replaces it at each commit has that mode too.
 
 ## Rules that must always hold
 1. Editing, accepting or discarding one trial never changes what another trial reads. A rebase or a
@@ -26,6 +28,7 @@
 13. After a reset, none of the trial's own edits is left: it shows just its starting point.
 14. A command never changes a folder that took its database's place while it ran.
 15. Without `--places`, rounding never silently swallows a cell's whole change.
+16. A trial's new files are at least as private as the database's file.
 
 ## Other rules
 - A trial is a snapshot. Later edits of the layer under it, and trials accepted later, don't show in

@@ -58,6 +58,10 @@ again, or restore the whole folder.
 `discard` may need room on the disk for one more manifest before it frees any. Reading a trial opens
 the file of each layer under it, so the limit on open files bounds a stack's depth.
 
+A file that a command adds to the folder gets the group and permissions of the file `database`, less the
+umask, and never has more. If the user can't give it that group, it may be for its owner alone. Existing
+files keep their modes, so make a database private with `chmod 600 shop/*`.
+
 ## Backing up and restoring
 Back up the whole folder while no command is writing, as with `cp -a shop backup`. A backup needs real
 copies, and not hard links, since files are changed in place. It has to be writable to be read, since a
@@ -203,7 +207,7 @@ Each step of a command is proved by itself. These are only tested:
 - That a digest is made from the bytes that are written, so that a sound database never looks damaged,
   and that `init` gives every sector one. Also which sectors are checked before a fold begins, resumes
   or ends and before a file is cut, and reading the first format.
-- That a command stays in the folder that it began in.
+- That a command stays in the folder that it began in, and the permissions of the files that it adds.
 - The locks, and so all that's promised about commands that run at the same time.
 - Telling a trial's file by its name, and so which files are removed. Also that a failed command gives
   back its room, and says whether it has made its change.
@@ -239,5 +243,7 @@ Every edit is checked to list no sector twice, and to write each one that the tr
 - A database in each of the first two formats, with trials and a paused fold, has to act just as a new
   one does, but for starting points. One in the third has to as well, with each of its trials reset.
 - A backup is restored before each file operation of each command, by renaming and by switching a link.
+- Every file's mode and group are checked before each file operation of each command that writes, after
+  init. Access control lists aren't tested.
 - Commands run at the same time, and a real fold of a million rows is killed. Two siblings of that size
   are rebased and accepted in each order, and a repricing of that size has to be reset in under 3 s.

@@ -1988,3 +1988,25 @@ test "a trial's files are shared as the database's is, as far as the umask allow
     }
   })
 }
+
+test "a user who can't give a trial's files the database's group keeps them private"
+    with scenarios {
+  with_catalog(() => {
+    on_disk(() => {
+      for name in io.list_names("db") { file_details.chown("db/{name}", 5, 5) }
+      file_details.chown("db/database", 5, 7)
+      file_details.chmod("db/database", 0o640)
+    })
+
+    main_host().edit_disk(disk => (disk.user, disk.group) = (5, 5))
+    run_all(["start sale", "put sale items z"])
+    expect access_to_files()["sale.1.start"] == Access { mode: 0o600, group: 5 }
+  })
+}
+
+test "a trial can be edited on a disk whose files all have one mode" with scenarios {
+  scenarios.run(main, autostart: false, files: [("items.csv", items)], () => {
+    main_host().edit_disk(disk => disk.fixed_mode = 0o755)
+    run_all(["init items.csv", "start sale", "put sale items z"])
+  })
+}

@@ -2,7 +2,7 @@
 import error
 import io
 import random
-import system { FakeDisk }
+import system { Disks, FakeDisk }
 import unix
 import ./rows
 import ./sector_model { SectorModel, payloads_of }
@@ -10,7 +10,8 @@ import ./stack { Stack }
 import ./store { Store }
 import ./tree { Tree }
 
-with Fs, Disk, FileInfo, FileControl = FakeDisk.new(), Process = unix.FakeProcess.new()
+with Fs, Disk, FileInfo, FileControl, Disks = FakeDisk.new(),
+  Process, ProcessControl = unix.FakeProcess.new()
 
 // The rows that each layer shows, by its name.
 type Model = Map<Text, Map<Text, Text>>

@@ -16,6 +16,7 @@ import error
 import file_trees
 import io
 import system
+import ./permissions
 import ./sectors { Batch, Digest }
 import ./stack { Fold, Layer, Stack }
 import ./tree { Tree }
@@ -594,7 +595,7 @@ fn Store.keep_originals(edit self, layer: Layer, changing: [Int]) {
 }
 
 fn Store.open_trial_file(edit self, name: Str) -> io.File {
-  file = @folder.open_to_write(name)
+  file = permissions.open_or_add(@folder, name, durable: true)
   @written_files.add(name)
   file
 }
@@ -738,7 +739,7 @@ fn Store.cut(self, name: Str, kept_slots: Int, check: fn() fails error.Error | i
 fn readers_lock_name(generation: u64) -> Text { "readers.{generation % 2}" }
 
 fn open_readers_lock(folder: io.Folder, generation: u64) -> io.File {
-  folder.open_to_write(readers_lock_name(generation), mode: 0o600, durable: false)
+  permissions.open_or_add(folder, readers_lock_name(generation), durable: false)
 }
 
 fn encode_manifest(generation: u64, layers: Stack) -> List<u8> {

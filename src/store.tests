@@ -1,9 +1,10 @@
-import system { FakeDisk }
+import system { Disks, FakeDisk }
 import tasks
 import unix
 import ./rows
 
-with Fs, Disk, FileInfo, FileControl = FakeDisk.new(), Process = unix.FakeProcess.new()
+with Fs, Disk, FileInfo, FileControl, Disks = FakeDisk.new(),
+  Process, ProcessControl = unix.FakeProcess.new()
 
 fn Store.price(self, name: Str) -> Text {
   row = rows.get(Tree.over(@view(@layer(name))), "items", "a") else panic("the row is there")
