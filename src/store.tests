@@ -1,7 +1,9 @@
 import system { Disks, FakeDisk }
 import tasks
 import unix
+import ./rebasing
 import ./rows
+import ./tables
 
 with Fs, Disk, FileInfo, FileControl, Disks = FakeDisk.new(),
   Process, ProcessControl = unix.FakeProcess.new()
@@ -133,4 +135,62 @@ test "a slow reader keeps its rows while a reset would remove their file" {
   })
 
   expect prices == ["1", "2"]
+}
+
+// What a layer holds: maybe one long row, and maybe many others with a cell of this size.
+data Contents { has_long_row: Bool, cell_size: Int? }
+
+fn Store.fill(edit self, name: Str, contents: Contents, long_key: Str, long_size: Int) {
+  @change(name, (edit tree) => {
+    _ = tables.import_csv(edit tree, "items", "sku,note")
+    rows.remove(edit tree, "items", long_key)
+    if contents.has_long_row {
+      rows.put(edit tree, "items", [long_key, "x".repeat(long_size)])
+    }
+
+    for number in 0..60 {
+      match contents.cell_size {
+        some(size) => rows.put(edit tree, "items", ["m{number}", name.pad_end(size)])
+        none => rows.remove(edit tree, "items", "m{number}")
+      }
+    }
+  })
+}
+
+// How many bytes are read to compare the three layers in each way.
+fn bytes_to_compare(layers: [Contents], long_key: Str, long_size: Int) -> Int {
+  create("db{long_size}", Tree.empty())
+  var writer = open_to_write(open_folder("db{long_size}"))
+  writer.start("under", base_name)
+  writer.fill("under", layers[0], long_key, long_size)
+  writer.start("trial", "under")
+  writer.fill("trial", layers[1], long_key, long_size)
+  writer.fill("under", layers[2], long_key, long_size)
+
+  start = writer.starting_point("trial")
+  trial = Tree.over(writer.view(writer.layer("trial")))
+  under = Tree.over(writer.view(writer.layer("under")))
+  before = Disk.read_at.calls.size
+  _ = tables.list_changes(start, trial)
+  _ = tables.list_changes(under, trial)
+  _ = rebasing.list_conflicts(start, trial, under)
+  Disk.read_at.calls[before..].sum(call => if call.result is :ok(count) { count } else { 0 })
+}
+
+test "whichever layers have a long row, comparing them reads it just a few times" {
+  set_time_limit(120s)
+  size = each(5, 800)
+  long_key = each("a", "z")
+  layers = List.filled_by(3, _ => Contents {
+    has_long_row: each(false, true),
+    cell_size: each(none, size),
+  })
+
+  long_size = 50_000
+
+  // Three comparisons read it twice on each side, and the layer under the trial is read twice more.
+  // Its pages may be half empty.
+  allowance = (3 * 2 * 2 + 2) * 2 * long_size
+  expect bytes_to_compare(layers, long_key, long_size)
+    <= bytes_to_compare(layers, long_key, 1) + allowance
 }
