@@ -247,3 +247,4 @@ Every edit is checked to list no sector twice, and to write each one that the tr
   init. Access control lists aren't tested.
 - Commands run at the same time, and a real fold of a million rows is killed. Two siblings of that size
   are rebased and accepted in each order, and a repricing of that size has to be reset in under 3 s.
+- Layers are compared with a long row in each combination of them, and may only read it a few times.

@@ -40,20 +40,34 @@ pub fn remove(edit tree: Tree, table_name: Str, key: Str) {
 }
 
 pub fn get(tree: Tree, table_name: Str, key: Str) -> Row? {
-  var found: Row? = none
-  scan_rows(tree, entry_key(table_name, key, 0), (name, row) => {
-    if name == table_name and row[0] == key { found = row }
-    false
+  first_key = entry_key(table_name, key, 0)
+  var encoded = List<u8>(), is_there = false
+  tree.scan(first_key, (entry, value) => {
+    // If the row is missing, this is the next one, which may be very long.
+    if not is_there and entry != first_key { return false }
+
+    is_there = true
+    encoded.extend(value)
+    value.size == piece_size
   })
 
-  found
+  if is_there { decode(key, encoded) } else { none }
 }
 
 // Visits the table's rows in order of their keys.
 pub fn each_row<E>(tree: Tree, table_name: Str, visit: fn(Row) fails E) {
-  scan_rows(tree, entry_key(table_name, "", 0), (name, row) => {
-    if name == table_name { visit(row) }
-    name == table_name
+  var encoded = List<u8>()
+  tree.scan(entry_key(table_name, "", 0), (entry, value) => {
+    (name, key) = split_key(entry)
+    if name != table_name { return false }
+
+    encoded.extend(value)
+    if value.size < piece_size {
+      visit(decode(key, encoded))
+      encoded.clear()
+    }
+
+    true
   })
 }
 
@@ -86,23 +100,14 @@ pub fn each_change<E>(before: Tree, after: Tree, visit: fn(Str, Row?, Row?) fail
         now.map(value => decode(row_key, value)),
       )
     } else if first_key != last_long_row {
-      // Its other pieces may be in shared pages, so both rows are looked up.
-      visit(table_name, get(before, table_name, row_key), get(after, table_name, row_key))
+      // Its other pieces may be in shared pages, so it's looked up unless its first is missing.
+      visit(
+        table_name,
+        if key == first_key and was is none { none } else { get(before, table_name, row_key) },
+        if key == first_key and now is none { none } else { get(after, table_name, row_key) },
+      )
       last_long_row = first_key
     }
-  })
-}
-
-fn scan_rows<E>(tree: Tree, from: [u8], visit: fn(Str, Row) -> Bool fails E) {
-  var encoded = List<u8>()
-  tree.scan(from, (key, value) => {
-    encoded.extend(value)
-    if value.size == piece_size { return true }
-
-    (table_name, row_key) = split_key(key)
-    row = decode(row_key, encoded)
-    encoded.clear()
-    visit(table_name, row)
   })
 }
 
