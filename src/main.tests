@@ -2010,3 +2010,15 @@ test "a trial can be edited on a disk whose files all have one mode" with scenar
     run_all(["init items.csv", "start sale", "put sale items z"])
   })
 }
+
+test "a missing file stops only the commands that need its sectors" with scenarios {
+  with_two_prices(() => {
+    run_all(["start above --on sale", "put above items hammer --set price=3.00"])
+    remove_file("db/sale.1.overlay")
+    expect overlay("rows above items") == hammer_at("3.00")
+    expect refusal("rows sale items") == `"db/sale.1.overlay" is damaged: it's missing`
+    run_all(["accept other", "reset sale"])
+    expect overlay("rows base items") == hammer_at("7.00")
+    expect overlay("rows sale items") == hammer_at("9.50")
+  })
+}
