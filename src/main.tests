@@ -2022,3 +2022,31 @@ test "a missing file stops only the commands that need its sectors" with scenari
     expect overlay("rows sale items") == hammer_at("9.50")
   })
 }
+
+// What the command prints and leaves, but for how a file is said to be damaged.
+fn outcome_of_damage(command: Str) -> List<CommandResult> {
+  results = [run_command(command)] + every_layer_and_starting_point()
+  results.map(result => CommandResult {
+    ..result,
+    stderr: result.stderr.replace("is damaged: it's missing", "is damaged: it's too short"),
+  })
+}
+
+test "either of a trial's files acts as an emptied one when it's missing" with scenarios {
+  set_time_limit(120s)
+  command = "db {each(every_command + starting_point_commands)}"
+  is_folding = each(false, true)
+  with_trials_for(command, () => {
+    if is_folding { run_all([pause_fold]) }
+    files = database_files()
+    for path in layer_files().keys().filter(it => it != "db/database") {
+      restore(files)
+      write_file(path, "")
+      emptied = outcome_of_damage(command)
+
+      restore(files)
+      remove_file(path)
+      expect outcome_of_damage(command) == emptied
+    }
+  })
+}
