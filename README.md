@@ -50,7 +50,8 @@ That doesn't catch every price that has lost its trailing zeros: 12 alone still 
 A file that's an older copy, another trial's or another database's is damaged wherever it differs. A
 command that needs such a sector fails and names the file, and putting the right file back mends that.
 Do so before any more edits or accepts: one that needs no damaged sector works as usual, and may
-store sectors in the wrong file, which the right one then lacks.
+store sectors in the wrong file, which the right one then lacks. Either of a trial's files acts as an
+emptied one if it's missing.
 
 A fold never gives up. If it stops at a damaged file, put the right file back and accept the trial
 again, or restore the whole folder.
@@ -238,6 +239,7 @@ Every edit is checked to list no sector twice, and to write each one that the tr
   runs out of room.
 - Every slot of every file is damaged, before and during a fold, and each command but `init` has to
   report that or do just what it would have. Every byte of a manifest is damaged under a read.
+  Removing either of a trial's files has to do just what emptying it does.
 - Older and foreign copies of each file are put in its place, whole and a slot at a time, before,
   during and after a fold. They have to stop just the layers that read a sector that differs.
 - A database in each of the first two formats, with trials and a paused fold, has to act just as a new

@@ -21,6 +21,24 @@ pub type Digest = u64
 // This stands for none. Every command reads all of the digests, and optionals would slow that down.
 pub const no_digest: Digest = 0
 
+// A file to read sectors from. If it's missing, that's only damage once one of them is needed.
+pub type Source = found(io.File) | missing(name: Text)
+
+pub fn Source.open(folder: io.Folder, name: Str) -> Source {
+  file = folder.open(name) catch io.Error { reason: :missing, .. } {
+    return :missing(folder.name_of(name))
+  }
+
+  :found(file)
+}
+
+pub fn Source.file(self) -> read io.File {
+  match self {
+    :found(file) => file
+    :missing(name) => fail error.other("{name} is damaged: it's missing")
+  }
+}
+
 // Some sectors' numbers, and their contents one after another.
 pub type Batch { pub readonly numbers: List<Int> = [], pub readonly payloads: List<u8> = [] }
 

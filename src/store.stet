@@ -17,7 +17,7 @@ import file_trees
 import io
 import system
 import ./permissions
-import ./sectors { Batch, Digest }
+import ./sectors { Batch, Digest, Source }
 import ./stack { Fold, Layer, Stack }
 import ./tree { Tree }
 import ./view { FileOwner, View }
@@ -507,8 +507,8 @@ fn Store.originals(self, layer: Layer) -> Batch {
 
   var batch = Batch()
   if @stack.trials[layer].starting_point is some(point) and not point.sectors.is_empty() {
-    file = @folder.open(view.originals_file_name(@stack, layer))
-    batch.read_from(file, 0, point.sectors, point.digests)
+    source = Source.open(@folder, view.originals_file_name(@stack, layer))
+    batch.read_from(source.file(), 0, point.sectors, point.digests)
   }
 
   batch

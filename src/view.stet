@@ -1,10 +1,10 @@
 // Reads what one layer shows, by assembling each page from the topmost copies of its sectors.
 import io
-import ./sectors { Batch }
+import ./sectors { Batch, Source }
 import ./stack { Layer, Place, Stack }
 import ./tables
 
-pub type View { stack: read Stack, pub readonly layer: Layer, files: Map<Layer, io.File> }
+pub type View { stack: read Stack, pub readonly layer: Layer, files: Map<Layer, Source> }
 
 pub const base_file_name = "database"
 const overlay_suffix = ".overlay"
@@ -56,13 +56,13 @@ pub fn View.new(folder: io.Folder, layers: Stack, layer: Layer) -> View {
   from layers
   claim if succeeds { result.layer == layer }
 
-  var files = Map<Layer, io.File>(), next = layer
+  var files = Map<Layer, Source>(), next = layer
   while layers.trials.get(next) is some(trial) {
-    if not trial.copies.is_empty() { files[next] = folder.open(file_name(layers, next)) }
+    if not trial.copies.is_empty() { files[next] = Source.open(folder, file_name(layers, next)) }
     next = trial.parent
   }
 
-  files[stack.base] = folder.open(base_file_name)
+  files[stack.base] = :found(folder.open(base_file_name))
   View { stack: layers, layer, files }
 }
 
@@ -103,7 +103,7 @@ pub fn View.read(self, numbers: [Int]) -> Batch {
 
     if places.get(index + 1) == Place { layer: place.layer, slot: place.slot + 1 } { continue }
     batch.read_from(
-      @files[place.layer],
+      @files[place.layer].file(),
       places[first].slot,
       numbers[first..index + 1],
       committed[first..index + 1],
