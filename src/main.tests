@@ -2050,3 +2050,15 @@ test "either of a trial's files acts as an emptied one when it's missing" with s
     }
   })
 }
+
+test "a CSV syntax error is printed bare" with scenarios {
+  with_catalog(() => {
+    run_all(["start sale"])
+    (text, line) = each(("\"sku,price\n", 1), ("sku,price\n\"a,1\n", 2))
+    write_file("bad.csv", text)
+    message = "a quote isn't closed, on line {line}"
+    expect refusal("load sale bad bad.csv") == message
+    expect run_command("new init bad.csv")
+      == CommandResult { exit_code: 1, stderr: "overlay: in bad.csv: {message}\n" }
+  })
+}
