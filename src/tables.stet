@@ -4,6 +4,7 @@
 import csv
 import decimal { Places }
 import error
+import system
 import ./amounts { Amount, ScalingError }
 import ./rows { Row }
 import ./tree { Tree }
@@ -34,7 +35,7 @@ pub fn find(tree: Tree, name: Str) -> Table? {
 // line names the columns. It creates the table if there's none.
 pub fn import_csv(edit tree: Tree, name: Name, text: Str) -> Int {
   var reader = csv.reader(text, ',')
-  if not reader.next() { fail error.other("there's no line of column names") }
+  if not next_row(edit reader) { fail error.other("there's no line of column names") }
   if rows.get(tree, name, "") is none { create(edit tree, name, reader.row) }
 
   target = open(tree, name)
@@ -43,7 +44,7 @@ pub fn import_csv(edit tree: Tree, name: Name, text: Str) -> Int {
   }
 
   var added = List<Row>()
-  while reader.next() {
+  while next_row(edit reader) {
     if target.refusal(reader.row) is some(why) { fail error.other("line {reader.line}: {why}") }
     added.push(reader.row)
   }
@@ -59,6 +60,10 @@ pub fn import_csv(edit tree: Tree, name: Name, text: Str) -> Int {
   }
 
   added.size
+}
+
+fn next_row(edit reader: csv.Reader) -> Bool {
+  reader.next() catch e { fail error.other(system.unquoted_line(e.text())) }
 }
 
 // A line for each row that differs: - for what it was, and + for what it is. The column names of a
