@@ -73,6 +73,8 @@
 - Until a fold ends, no trial can be rebased or reset, no other can be accepted, and the accepted trial
   and those under it can't be edited or discarded. Once it ends the trial is gone, so accepting it
   again says there's none.
+- `init` has no folder to stay in until it has read its files. It makes the database where its path
+  leads then, and is refused if anything but an empty folder is there.
 - Commands that write take turns, so one waits for a running fold, but not for a paused one. They
   also wait for reads that began before their last commit.
 - A command that fails has changed no layer's rows, unless its message says that the change may have

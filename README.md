@@ -61,7 +61,8 @@ the file of each layer under it, so the limit on open files bounds a stack's dep
 
 A file that a command adds to the folder gets the group and permissions of the file `database`, less the
 umask, and never has more. If the user can't give it that group, it may be for its owner alone. Existing
-files keep their modes, so make a database private with `chmod 600 shop/*`.
+files keep their modes, as the manifest does when it's replaced. So make a database private with
+`chmod 600 shop/*`.
 
 ## Backing up and restoring
 Back up the whole folder while no command is writing, as with `cp -a shop backup`. A backup needs real
@@ -215,8 +216,8 @@ Each step of a command is proved by itself. These are only tested:
 - The tree, the tables, CSV, the list of changes and what `space` prints. That includes which sectors
   an edit changes, and that the right ones are passed on to be preserved.
 - That a valid command isn't refused, such as an `accept` that undoes nothing or a scaling whose
-  answer fits. Also reading and printing the numbers that are scaled, and choosing their factor and
-  places.
+  answer fits. Also reading and printing the numbers that are scaled, choosing their factors and
+  places, and applying each factor in turn.
 
 ### Checked at run time
 Every manifest that's read is checked against its checksum, and every sector against a 64-bit digest
