@@ -2062,3 +2062,30 @@ test "a CSV syntax error is printed bare" with scenarios {
       == CommandResult { exit_code: 1, stderr: "overlay: in bad.csv: {message}\n" }
   })
 }
+
+// The simulated disk holds a file's owner to its mode, even if that's root.
+fn set_database_mode(mode: Int) { on_disk(() => file_details.chmod("db/database", mode)) }
+
+const sale_prices = "sku,kind,price\nhammer,tool,8.55\nkite,toy,3.60\n"
+
+fn with_hammer_and_kite(scene: fn()) {
+  scenarios.run(main, autostart: false, () => {
+    write_file("items.csv", hammer_at("9.50"))
+    expect overlay("init items.csv") == "made a database of 2 rows\n"
+    scene()
+  })
+}
+
+test "a trial of a write-protected database can be edited again, and preserved for" with scenarios {
+  with_hammer_and_kite(() => {
+    set_database_mode(0o444)
+    expect overlay("start sale") == "started sale on base\n"
+    expect overlay("put sale items hammer --set price=8.55") == "put 1 row\n"
+    expect overlay("put sale items kite --set price=3.60") == "put 1 row\n"
+
+    set_database_mode(0o644)
+    write_file("more.csv", numbered_items(0, 200, "1"))
+    run_all(["start other", "load other items more.csv", "accept other"])
+    expect overlay("rows sale items") == sale_prices
+  })
+}
