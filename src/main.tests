@@ -1933,10 +1933,11 @@ fn Access.is_within(self, limit: Access) -> Bool {
   @mode & ~allowed == 0
 }
 
-test "at no moment does a file that a command adds allow more than the database's" with scenarios {
+test "at every moment, a new file lets its owner in, and others no further than the database's does"
+    with scenarios {
   set_time_limit(120s)
   command = "db {each(writing_commands + ["rows sale items"])}"
-  limit = Access { mode: each(0o600, 0o640, 0o604, 0o444), group: 7 }
+  limit = Access { mode: each(0o600, 0o640, 0o604, 0o444, 0o440), group: 7 }
   with_trials_for(command, () => {
     main_host().edit_disk(disk => disk.ignores_modes = true)
     on_disk(() => {
@@ -1965,7 +1966,10 @@ test "at no moment does a file that a command adds allow more than the database'
         } else if file_trees.is_unfinished(name) {
           expect name.starts_with(".manifest.") and access.is_within(before["manifest"])
         } else {
-          expect access.is_within(limit)
+          expect access.is_within(Access { ..limit, mode: limit.mode | 0o600 })
+
+          // No other command opens a hidden draft.
+          expect name.starts_with(".") or access.mode & 0o600 == 0o600
         }
       }
     }
@@ -1973,8 +1977,16 @@ test "at no moment does a file that a command adds allow more than the database'
 }
 
 test "a trial's files are shared as the database's is, as far as the umask allows" with scenarios {
-  mode = each(0o600, 0o640, 0o664, 0o755)
-  umask = each(0o002, 0o022, 0o077)
+  (mode, unmasked) = each(
+    (0o600, 0o600),
+    (0o640, 0o640),
+    (0o664, 0o664),
+    (0o755, 0o644),
+    (0o444, 0o644),
+    (0o440, 0o640),
+    (0o400, 0o600),
+  )
+  umask = each(0o002, 0o022, 0o077, 0o222)
   with_catalog(() => {
     main_host().edit_disk(disk => disk.default_umask = umask)
     on_disk(() => {
@@ -1984,18 +1996,19 @@ test "a trial's files are shared as the database's is, as far as the umask allow
 
     run_all(["start sale", "put sale items z"])
     for name in ["sale.1.start", "sale.1.overlay"] {
-      expect access_to_files()[name] == Access { mode: mode & 0o666 & ~umask, group: 7 }
+      expect access_to_files()[name] == Access { mode: unmasked & ~umask, group: 7 }
     }
   })
 }
 
 test "a user who can't give a trial's files the database's group keeps them private"
     with scenarios {
+  mode = each(0o640, 0o440)
   with_catalog(() => {
     on_disk(() => {
       for name in io.list_names("db") { file_details.chown("db/{name}", 5, 5) }
       file_details.chown("db/database", 5, 7)
-      file_details.chmod("db/database", 0o640)
+      file_details.chmod("db/database", mode)
     })
 
     main_host().edit_disk(disk => (disk.user, disk.group) = (5, 5))
@@ -2087,5 +2100,58 @@ test "a trial of a write-protected database can be edited again, and preserved f
     write_file("more.csv", numbered_items(0, 200, "1"))
     run_all(["start other", "load other items more.csv", "accept other"])
     expect overlay("rows sale items") == sale_prices
+  })
+}
+
+fn commands_but_accept() -> List<Text> {
+  (every_command + starting_point_commands).filter(command => not command.starts_with("accept"))
+}
+
+test "write-protecting the database makes no difference to any command but accept" with scenarios {
+  set_time_limit(120s)
+  command = "db {each(commands_but_accept())}"
+
+  // The later edits write to whichever files the command has added.
+  commands = [command] + layer_names.map(name => "db update {name} items --set price=5")
+  with_trials_for(command, () => {
+    files = database_files()
+    results = commands.map(it => run_command(it))
+    after = (database_files(), access_to_files())
+
+    restore(files)
+    set_database_mode(0o444)
+    expect commands.map(it => run_command(it)) == results
+    set_database_mode(0o644)
+    expect (database_files(), access_to_files()) == after
+  })
+}
+
+test "whatever fails, an edit above a write-protected database can be run again" with scenarios {
+  set_time_limit(120s)
+  with_catalog(() => {
+    set_database_mode(0o444)
+    run_all(["start sale", "start above --on sale"])
+    reads: List<Text> = ["db rows sale items", "db rows above items"]
+    check_all_or_nothing("db put sale items z", reads: reads)
+  })
+}
+
+test "two commands can both add the locks of a write-protected database" with scenarios {
+  set_time_limit(120s)
+  first = each("db rows sale items", "db put sale items y")
+  second = each("db rows sale items", "db put sale items z")
+  with_catalog(() => {
+    set_database_mode(0o444)
+    run_all(["start sale"])
+    for lock in ["db/readers.0", "db/readers.1"] { remove_file(lock) }
+    check_concurrent(first, second, reads: ["db rows sale items"])
+  })
+}
+
+test "a trial's file that was left read-only stays so" with scenarios {
+  with_two_prices(() => {
+    on_disk(() => file_details.chmod("db/sale.1.overlay", 0o444))
+    expect refusal("put sale items z") == `"db/sale.1.overlay": access is denied`
+    expect access_to_files()["sale.1.overlay"].mode == 0o444
   })
 }
