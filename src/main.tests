@@ -939,7 +939,11 @@ test "the next writer frees whatever an interrupted command left" with scenarios
     "db reset sale",
   )
   with_trials_for(command, () => {
-    simulate(() => _ = run_command(command))
+    result = simulate(() => run_command(command))
+
+    // A cut whose sync failed looks done until a power cut undoes it. Only a writer that comes
+    // after that can do it again.
+    if result.stderr.contains("couldn't free unused space") and wasted_bytes() == 0 { power_loss() }
     run_all(["start later"])
     expect wasted_bytes() == 0
   })
