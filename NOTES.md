@@ -1,12 +1,5 @@
 # Notes
 
-## Open questions about the spec
-- Should a trial's files be writable by their owner if `database` is write-protected? No new file may
-  grant what that one doesn't, so they aren't. Unless you're root, a second edit of such a trial is
-  denied until you make its files writable.
-- Should the manifest be made as private as `database`? It's an existing file and holds no rows, so it
-  keeps its mode, and the hidden draft that replaces it at each commit has that mode too.
-
 ## Rules that must always hold
 1. Editing, accepting or discarding one trial never changes what another trial reads. A rebase or a
    reset never changes what any other layer reads.
@@ -28,7 +21,8 @@
 13. After a reset, none of the trial's own edits is left: it shows just its starting point.
 14. A command never changes a folder that took its database's place while it ran.
 15. Without `--places`, rounding never silently swallows a cell's whole change.
-16. A trial's new files are at least as private as the database's file.
+16. A trial's new files give nobody but their owner a permission that the database's file doesn't.
+17. Write-protecting the database's file stops no command but `accept`.
 
 ## Other rules
 - A trial is a snapshot. Later edits of the layer under it, and trials accepted later, don't show in
@@ -106,3 +100,5 @@
   had edits reset, K times. Other files in the database's folder are left alone, unless one is named
   like those, and either N is a number that the database has used and that no remaining trial has, or
   just the K differs from a remaining trial's.
+- A new file begins as an empty draft, named .overlay-draft-N. A kill can leave one, so each command that
+  writes removes any file with such a name.

@@ -59,10 +59,14 @@ again, or restore the whole folder.
 `discard` may need room on the disk for one more manifest before it frees any. Reading a trial opens
 the file of each layer under it, so the limit on open files bounds a stack's depth.
 
-A file that a command adds to the folder gets the group and permissions of the file `database`, less the
-umask, and never has more. If the user can't give it that group, it may be for its owner alone. Existing
-files keep their modes, as the manifest does when it's replaced. So make a database private with
-`chmod 600 shop/*`.
+A file that a command adds to the folder gets the group and permissions of the file `database`, and also
+reading and writing for its owner, all less the umask. So with a umask of 022, a `database` of mode 444
+gives 644, 440 gives 640, and 400 gives 600. Its group and others never get a permission that `database`
+doesn't give them. If the user can't give it that group, it may be for its owner alone.
+
+Existing files keep their modes, as the manifest does when it's replaced. So make a database private with
+`chmod 600 shop/*`. If an earlier version left a trial's files read-only, `chmod u+w` them before you edit
+that trial or accept another.
 
 ## Backing up and restoring
 Back up the whole folder while no command is writing, as with `cp -a shop backup`. A backup needs real

@@ -13,6 +13,7 @@ import server/scenarios {
 }
 import ./command_model { Model }
 import ./damage { Damage }
+import ./permissions
 import ./sector_model { Payloads }
 import ./table_model { Refusal, Tables }
 import ./view
@@ -829,7 +830,7 @@ const may_be_saved = ", but the change may have been saved\n"
 test "an update whose last sync fails warns against scaling the prices twice" with scenarios {
   with_catalog(() => {
     run_all(["start sale"])
-    main_host().edit_disk(disk => disk.syncs_before_failure = 6)
+    main_host().edit_disk(disk => disk.syncs_before_failure = 8)
     result = run_command("db update sale items --scale price=2")
     expect overlay("rows sale items").contains("19.00")
     expect result.exit_code == 1 and result.stderr.ends_with(may_be_saved)
@@ -1973,7 +1974,7 @@ test "at every moment, a new file lets its owner in, and others no further than 
           expect access.is_within(Access { ..limit, mode: limit.mode | 0o600 })
 
           // No other command opens a hidden draft.
-          expect name.starts_with(".") or access.mode & 0o600 == 0o600
+          expect permissions.is_draft(name) or access.mode & 0o600 == 0o600
         }
       }
     }
@@ -2157,5 +2158,17 @@ test "a trial's file that was left read-only stays so" with scenarios {
     on_disk(() => file_details.chmod("db/sale.1.overlay", 0o444))
     expect refusal("put sale items z") == `"db/sale.1.overlay": access is denied`
     expect access_to_files()["sale.1.overlay"].mode == 0o444
+  })
+}
+
+test "the next writer removes the draft that a killed command left, and no other hidden file"
+    with scenarios {
+  with_catalog(() => {
+    for name in [".overlay-draft-", ".overlay-draft-1.bak", ".1"] { write_file("db/{name}", "") }
+    run_all(["start sale"])
+    names = files_of("db").keys()
+    simulate(() => _ = run_command("db put sale items z"))
+    run_all(["discard sale"])
+    expect files_of("db").keys() == names
   })
 }

@@ -1,24 +1,54 @@
-// Adds files to a database's folder, none of which allows more than the database's own file does.
+// Adds files to a database's folder. Their owner can read and write them, and nobody else can do
+// more than the database's own file allows.
+//
+// Copying a write-protected database's permissions makes a file read-only for a moment, and a kill
+// would leave it so. So a file begins as an empty, hidden draft, and is only named once it's ready.
 import file_details
 import io
 import unix
 import ./view
 
-// Opens a file to write. If it has to be made, its name is only synced if `durable` is true.
-pub fn open_or_add(folder: io.Folder, name: Str, durable: Bool) -> io.File {
-  folder.open_to_write(name, create: false) catch io.Error { reason: :missing, .. } {
-    add(folder, name, durable)
+const owner_read_write = 0o600
+const draft_prefix = ".overlay-draft-"
+
+// Opens a file to write, and makes it if it's missing.
+pub fn open_or_add(folder: io.Folder, name: Str) -> io.File {
+  loop {
+    return folder.open_to_write(name, create: false) catch io.Error { reason: :missing, .. } {
+      database = folder.open(view.base_file_name)
+      added = add(folder, name, database) catch e { fail folder.error(name, e.reason) }
+      added else continue
+    }
   }
 }
 
-fn add(folder: io.Folder, name: Str, durable: Bool) -> io.File {
-  database = folder.open(view.base_file_name)
+// A draft may be removed at any time, even if a reader is making a lock of it.
+pub fn is_draft(name: Str) -> Bool { name.strip_prefix(draft_prefix)?.to_u64() is not none }
+
+// Returns none if another command has taken the name, or removed the draft.
+fn add(folder: io.Folder, name: Str, database: io.File) -> io.File? {
+  draft_name = "{draft_prefix}{Random.below(Int.max_value())}"
 
   // Until it has the database's group, it's for its owner alone. It stays so if it can't have that.
-  mode = file_details.metadata_of(database).mode & 0o600
-  file = folder.open_to_write(name, mode: mode, durable: durable)
-  _ = file_details.copy_permissions(database, file, mask: 0o666 & ~umask())
-  file
+  draft = folder.create_new(draft_name, replacing: none, mode: owner_read_write)
+  {
+    give_permissions(database, draft)
+    folder.rename_new(draft_name, name)
+  } catch e {
+    folder.remove(draft_name, durable: false)
+    if e.reason is :exists | :missing { return none }
+    fail e
+  }
+
+  io.File.of(draft.into_handle(), folder.name_of(name))
+}
+
+fn give_permissions(database: io.File, file: io.File) {
+  allowed = 0o666 & ~umask()
+  _ = file_details.copy_permissions(database, file, mask: allowed)
+  copied = file_details.metadata_of(file).mode
+  mode = copied | (owner_read_write & allowed)
+  if mode != copied { file_details.set_metadata(file, mode: mode) }
 }
 
 // The only way to read it is to set it.

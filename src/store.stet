@@ -595,7 +595,7 @@ fn Store.keep_originals(edit self, layer: Layer, changing: [Int]) {
 }
 
 fn Store.open_trial_file(edit self, name: Str) -> io.File {
-  file = permissions.open_or_add(@folder, name, durable: true)
+  file = permissions.open_or_add(@folder, name)
   @written_files.add(name)
   file
 }
@@ -669,14 +669,16 @@ fn Store.tidy(self) {
 }
 
 // Cuts off what lies past the last slot that each file needs, and removes the files that no trial
-// has any more.
+// has any more, and any drafts.
 fn Store.free_unused_space(self) {
   claim before io.File.resize(_, _) { Store.wait_for_old_readers returned _ }
-  claim before io.Folder.remove(_, _) {
-    Store.wait_for_old_readers returned _
-      and last view.owner_of_file(_) returned some(owner)
-      and owner.layer != stack.base
-      and @stack.trials.get(owner.layer)?.rebase_count != owner.rebase_count
+  claim before io.Folder.remove(_, _) { Store.wait_for_old_readers returned _ }
+  claim before io.Folder.remove(_, removed) {
+    if not permissions.is_draft(removed) {
+      last view.owner_of_file(_) returned some(owner)
+        and owner.layer != stack.base
+        and @stack.trials.get(owner.layer)?.rebase_count != owner.rebase_count
+    }
   }
 
   @wait_for_old_readers()
@@ -690,7 +692,8 @@ fn Store.free_unused_space(self) {
   if @stack.fold is not none { @trim(stack.base, @stack.base_slot_count) }
 
   for name in @folder.list_names() {
-    if view.owner_of_file(name) is some(owner) and @is_left_over(name, owner) {
+    if permissions.is_draft(name)
+        or (view.owner_of_file(name) is some(owner) and @is_left_over(name, owner)) {
       @folder.remove(name)
     }
   }
@@ -739,7 +742,7 @@ fn Store.cut(self, name: Str, kept_slots: Int, check: fn() fails error.Error | i
 fn readers_lock_name(generation: u64) -> Text { "readers.{generation % 2}" }
 
 fn open_readers_lock(folder: io.Folder, generation: u64) -> io.File {
-  permissions.open_or_add(folder, readers_lock_name(generation), durable: false)
+  permissions.open_or_add(folder, readers_lock_name(generation))
 }
 
 fn encode_manifest(generation: u64, layers: Stack) -> List<u8> {
