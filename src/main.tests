@@ -2172,3 +2172,14 @@ test "the next writer removes the draft that a killed command left, and no other
     expect files_of("db").keys() == names
   })
 }
+
+test "a discard frees its room, even if a killed fold left a write-protected database too long"
+    with scenarios {
+  with_two_prices(() => {
+    run_all(["accept sale --steps 0"])
+    write_file("db/database", bytes_of("db/database") + List.filled(512, u8(0)))
+    set_database_mode(0o444)
+    run_all(["discard other"])
+    expect file_size("other") == 0
+  })
+}
