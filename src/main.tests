@@ -2112,22 +2112,39 @@ fn commands_but_accept() -> List<Text> {
   (every_command + starting_point_commands).filter(command => not command.starts_with("accept"))
 }
 
+type FoldState = not_begun | paused | killed
+
+// A fold leaves one if it's killed while the database's file grows.
+fn add_uncommitted_sector() {
+  write_file("db/database", bytes_of("db/database") + List.filled(512, u8(0)))
+}
+
+fn files_except_database() -> Map<Text, List<u8>> {
+  var files = database_files()
+  files.retain((path, _) => path != "db/database")
+  files
+}
+
 test "write-protecting the database makes no difference to any command but accept" with scenarios {
   set_time_limit(120s)
   command = "db {each(commands_but_accept())}"
+  fold = each(FoldState.all)
 
   // The later edits write to whichever files the command has added.
   commands = [command] + layer_names.map(name => "db update {name} items --set price=5")
   with_trials_for(command, () => {
+    if fold != :not_begun { run_all([pause_fold]) }
+    if fold == :killed { add_uncommitted_sector() }
     files = database_files()
     results = commands.map(it => run_command(it))
-    after = (database_files(), access_to_files())
+    after = (files_except_database(), access_to_files())
 
     restore(files)
     set_database_mode(0o444)
     expect commands.map(it => run_command(it)) == results
     set_database_mode(0o644)
-    expect (database_files(), access_to_files()) == after
+    expect (files_except_database(), access_to_files()) == after
+    expect bytes_of("db/database") == files["db/database"]
   })
 }
 
@@ -2177,7 +2194,7 @@ test "a discard frees its room, even if a killed fold left a write-protected dat
     with scenarios {
   with_two_prices(() => {
     run_all(["accept sale --steps 0"])
-    write_file("db/database", bytes_of("db/database") + List.filled(512, u8(0)))
+    add_uncommitted_sector()
     set_database_mode(0o444)
     run_all(["discard other"])
     expect file_size("other") == 0
