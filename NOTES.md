@@ -93,7 +93,8 @@
   if it has undone the edit. The database's file keeps the pages of deleted rows, which are used again.
 - A command that fails gives back the room that it hadn't committed. After a kill, the next command
   that writes does, except in a damaged file, which may be another one under the wrong name. A killed
-  rebase's or reset's files also stay for as long as its trial's sectors can't be read.
+  rebase's or reset's files also stay for as long as its trial's sectors can't be read, and what a
+  killed fold added to the database's file stays for as long as that's write-protected.
 - If room is given back but not synced, a power cut may take it again until the next command that writes.
 - `discard` may need room for one manifest before it frees any.
 - A trial's files are NAME.N.overlay and NAME.N.start, with .rK after the N once it's been rebased, or

@@ -689,7 +689,10 @@ fn Store.free_unused_space(self) {
     }
   }
 
-  if @stack.fold is not none { @trim(stack.base, @stack.base_slot_count) }
+  if @stack.fold is not none {
+    // If the database's file is write-protected, this can wait until the fold is able to go on.
+    @trim(stack.base, @stack.base_slot_count) catch io.Error { reason: :denied, .. } {}
+  }
 
   for name in @folder.list_names() {
     if permissions.is_draft(name)
