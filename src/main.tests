@@ -2200,3 +2200,21 @@ test "a discard frees its room, even if a killed fold left a write-protected dat
     expect file_size("other") == 0
   })
 }
+
+const database_is_denied = `"db/database": access is denied`
+
+test "a trial isn't accepted until the database can be written" with scenarios {
+  with_hammer_and_kite(() => {
+    run_all(["start sale", "put sale items hammer --set price=8.55"])
+    set_database_mode(0o444)
+    expect refusal("accept sale {each("", "--steps 0", "--overwrite")}") == database_is_denied
+    expect overlay("put sale items kite --set price=3.60") == "put 1 row\n"
+    expect overlay("rows base items") == hammer_at("9.50")
+
+    set_database_mode(0o644)
+    expect overlay("accept sale --steps 0")
+      == "sale is accepted, with 1 sector left to fold. Accept it again to go on\n"
+    expect overlay("rows base items") == sale_prices
+    expect overlay("accept sale") == "accepted sale\n"
+  })
+}
