@@ -20,6 +20,7 @@ pub data Model {
   tables: Map<Text, Tables>,
   stored: SectorModel,
   starting_points: Map<Text, Tables> = Map(),
+  is_protected: Bool = false,  // whether the database's file is read-only
 }
 
 pub fn Model.new(take tables: Tables, take payloads: Payloads) -> Model {
@@ -167,6 +168,10 @@ fn Model.accept(edit self, trial: Text, may_overwrite: Bool) {
   @check_no_fold()
   if @stored.would_undo(trial) and not may_overwrite {
     fail Refusal { start: "accepting {trial} would undo" }
+  }
+
+  if @is_protected {
+    fail Refusal { start: "\"db/database\": access is denied\n" }
   }
 
   @tables["base"] = @shown(trial)

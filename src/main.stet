@@ -15,6 +15,7 @@ import ./stack
 import ./store
 import ./tables { Edit, Name }
 import ./tree { Tree }
+import ./view
 
 // Tries edits above an untouched database, and then discards them or folds them into it.
 // A LAYER is a trial's name, or base for the database itself.
@@ -110,6 +111,11 @@ fn run(path: Path, command: Command) -> Text {
   // Only accept folds anything into the database.
   claim if command is not :accept(_, _) {
     stack.Stack.begin_fold never called and store.Store.fold_step never called
+  }
+
+  // A fold changes what the database shows, so only a user who can write its file begins one.
+  claim before stack.Stack.begin_fold(_, _) {
+    io.Folder.open_to_write(_, view.base_file_name) returned _
   }
 
   // A read doesn't take the writers' lock, and saves nothing.

@@ -632,6 +632,16 @@ fn file_size(layer: Str) -> Int {
 test "every command agrees with a model that copies the database for each trial" (seed: u32)
     with scenarios {
   set_time_limit(120s)
+  check_against_model(seed, may_protect: false)
+}
+
+test "every command agrees with the model while write protection comes and goes" (seed: u32)
+    with scenarios {
+  set_time_limit(120s)
+  check_against_model(seed, may_protect: true)
+}
+
+fn check_against_model(seed: u32, may_protect: Bool) {
   var rng = random.new(seed)
   first_rows = table_model.random_rows(edit rng, "items", 20)
   scenarios.run(main, autostart: false, () => {
@@ -641,6 +651,13 @@ test "every command agrees with a model that copies the database for each trial"
     var model = Model(tables, payloads_of("base"))
     for _ in 0..70 {
       action = model.random_action(edit rng)
+      if may_protect {
+        // The model has no folds that fail, so resuming one under protection has its own test.
+        resumes = action is :accept(trial, _, _, _) and model.stored.accepted == trial
+        model.is_protected = not resumes and rng.below(3) > 0
+        set_database_mode(if model.is_protected { 0o444 } else { 0o644 })
+      }
+
       file = read_file_bytes("db/database")
       (words, input) = action.command()
       check_command(words, input, () => model.apply(action, payloads_of))
@@ -2215,6 +2232,48 @@ test "a trial isn't accepted until the database can be written" with scenarios {
     expect overlay("accept sale --steps 0")
       == "sale is accepted, with 1 sector left to fold. Accept it again to go on\n"
     expect overlay("rows base items") == sale_prices
+    expect overlay("accept sale") == "accepted sale\n"
+  })
+}
+
+test "a protected database refuses every accept and changes no file, unless root runs it"
+    with scenarios {
+  trial = each("idle", "busy", "lower", "sale", "above")
+  command = "accept {trial} {each("", "--steps 0", "--steps 1", "--overwrite")}"
+  with_trials(() => {
+    set_database_mode(0o444)
+    files = database_files()
+    expect refusal(command) == database_is_denied
+    expect database_files() == files
+
+    shown = overlay("rows {trial} items")
+    main_host().edit_disk(disk => disk.ignores_modes = true)
+    run_all([command])
+    expect overlay("rows base items") == shown
+  })
+}
+
+test "accept's other refusals come before the database's protection" with scenarios {
+  with_two_prices(() => {
+    run_all(["accept sale"])
+    set_database_mode(0o444)
+    expect refusal("accept sale") == "there's no trial sale"
+    expect refusal("accept other").contains("--overwrite")
+    check_wrong_file("db/other.2.overlay", [], ["accept other --overwrite"])
+  })
+}
+
+test "a fold that had begun stays paused for as long as the database is protected" with scenarios {
+  with_two_prices(() => {
+    status = overlay("accept sale --steps 0")
+    set_database_mode(0o444)
+    expect overlay("accept sale --steps 0") == status
+    expect refusal("accept other") == "finish accepting sale first"
+    expect refusal("accept sale")
+      == "{database_is_denied}. sale is accepted, so accept it again to go on"
+    expect overlay("rows base items") == hammer_at("1.00")
+
+    set_database_mode(0o644)
     expect overlay("accept sale") == "accepted sale\n"
   })
 }
