@@ -23,6 +23,7 @@
 15. Without `--places`, rounding never silently swallows a cell's whole change.
 16. A trial's new files give nobody but their owner a permission that the database's file doesn't.
 17. Write-protecting the database's file stops no command but `accept`.
+18. A user who can't write the database's file never changes what `base` shows.
 
 ## Other rules
 - A trial is a snapshot. Later edits of the layer under it, and trials accepted later, don't show in
@@ -58,7 +59,8 @@
   all. `reset` also needs the same sectors of the layer under the trial, and those that it copies.
 - A trial on one that's discarded or accepted keeps its rows, and moves down.
 - The database shows a trial's rows from the moment that `accept` begins folding, which can't be
-  undone. It doesn't begin if a sector that it would copy is damaged.
+  undone. It doesn't begin if a sector that it would copy is damaged. Write protection is the last of
+  the refusals that it checks for.
 - A command that needs a damaged sector exits with 1, says "damaged" and names the file. Commands
   that need none work as usual, and may write to a damaged file, so that the right one then lacks
   those sectors.

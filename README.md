@@ -68,6 +68,18 @@ Existing files keep their modes, as the manifest does when it's replaced. So mak
 `chmod 600 shop/*`. If an earlier version left a trial's files read-only, `chmod u+w` them before you edit
 that trial or accept another.
 
+## Protecting a database
+To be sure that experiments leave the database untouched, write-protect its file, and only that one:
+
+    chmod a-w shop/database
+
+Every command but `accept` works as usual. If you can't write the file, `accept` is refused before it
+begins: it exits with 1 and names the file, every layer shows what it did, and the trial can still be
+edited, rebased, reset or discarded. After `chmod u+w shop/database`, it works again.
+
+This doesn't stop root, who can write any file. Nor does it take back an `accept` that has already begun.
+`base` goes on showing that trial's rows, and its fold stops when it next has to write the file.
+
 ## Backing up and restoring
 Back up the whole folder while no command is writing, as with `cp -a shop backup`. A backup needs real
 copies, and not hard links, since files are changed in place. It has to be writable to be read, since a
@@ -180,6 +192,8 @@ Rebasing and resetting:
 Accepting:
 - Only `accept` begins or continues a fold. Without `--overwrite`, it only begins one if the database's
   version number is in the trial's history. That this never undoes an accepted trial is only tested.
+- A command only begins a fold after it has opened the database's file for writing. That write
+  protection stops no other command, and that a refused `accept` changes nothing, is only tested.
 - A fold resumes just past the sectors that it has written and synced, and skips none. With a fixed
   `--step-size`, it never takes two steps in a row without moving on.
 - A fold only ends when no sector is left, and the database's file then shows exactly what the trial
@@ -215,7 +229,7 @@ Each step of a command is proved by itself. These are only tested:
   or ends and before a file is cut, and reading the first format.
 - That a command stays in the folder that it began in, and the permissions of the files that it adds.
 - The locks, and so all that's promised about commands that run at the same time.
-- Telling a trial's file by its name, and so which files are removed. Also that a failed command gives
+- Telling a trial's file or a draft by its name, and so which are removed. Also that a failed command gives
   back its room, and says whether it has made its change.
 - The tree, the tables, CSV, the list of changes and what `space` prints. That includes which sectors
   an edit changes, and that the right ones are passed on to be preserved.
@@ -252,6 +266,8 @@ Every edit is checked to list no sector twice, and to write each one that the tr
 - A backup is restored before each file operation of each command, by renaming and by switching a link.
 - Every file's mode and group are checked before each file operation of each command that writes, after
   init. Access control lists aren't tested.
+- Each command but `init` and `accept` has to do the same on a write-protected database as on a writable
+  one, also during a paused or killed fold. The random commands are run with protection coming and going too.
 - Commands run at the same time, and a real fold of a million rows is killed. Two siblings of that size
   are rebased and accepted in each order, and a repricing of that size has to be reset in under 3 s.
 - Layers are compared with a long row in each combination of them, and may only read it a few times.

@@ -152,6 +152,7 @@ fn run(path: Path, command: Command) -> Text {
     store.create,
     store.open_folder,
     store.open_readers_lock,
+    store.Store.check_writable,
     store.Store.write,
     store.Store.keep_originals,
     store.Store.write_next_file,

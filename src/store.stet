@@ -296,6 +296,8 @@ pub fn Store.accept(edit self, name: Str, may_overwrite: Bool) {
     (may_overwrite or not layers.is_outdated(accepted)) and Store.check_fold(_, accepted) returned _
   }
 
+  claim before Stack.begin_fold(_, _) { io.Folder.open_to_write(_, view.base_file_name) returned _ }
+
   layer = @trial(name)
   if @stack.fold is some(fold) {
     if fold.trial != layer { fail @unfinished_fold() }
@@ -310,6 +312,7 @@ pub fn Store.accept(edit self, name: Str, may_overwrite: Bool) {
   }
 
   @check_fold(layer)
+  @check_writable()
   @stack.begin_fold(layer)
   @commit()
 }
@@ -402,6 +405,13 @@ fn Store.check_fold(self, layer: Layer) {
   for child in @stack.children(stack.base) {
     @check_sectors(child, @stack.trials[child].to_preserve(folded))
   }
+}
+
+// Beginning a fold only changes the manifest, which the database's write protection wouldn't stop.
+fn Store.check_writable(self) {
+  claim never uses files except [io.Folder.open_to_write]
+
+  _ = @folder.open_to_write(view.base_file_name, create: false)
 }
 
 // If a fold resumed on the wrong file, the right one would lack the rest. If it ended on one, it
