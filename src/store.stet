@@ -682,10 +682,10 @@ fn Store.tidy(self) {
 // has any more, and any drafts.
 fn Store.free_unused_space(self) {
   claim before io.File.resize(_, _) { Store.wait_for_old_readers returned _ }
-  claim before io.Folder.remove(_, _) { Store.wait_for_old_readers returned _ }
   claim before io.Folder.remove(_, removed) {
     if not permissions.is_draft(removed) {
-      last view.owner_of_file(_) returned some(owner)
+      Store.wait_for_old_readers returned _
+        and last view.owner_of_file(_) returned some(owner)
         and owner.layer != stack.base
         and @stack.trials.get(owner.layer)?.rebase_count != owner.rebase_count
     }
