@@ -72,7 +72,7 @@
 - `init` has no folder to stay in until it has read its files. It makes the database where its path
   leads then, and is refused if anything but an empty folder is there.
 - Commands that write take turns, so one waits for a running fold, but not for a paused one. They
-  also wait for reads that began before their last commit.
+  also wait for reads that began before their last commit. After 10 s, they say so on standard error.
 - A command that fails has changed no layer's rows, unless its message says that the change may have
   been saved, or that the trial is accepted. Failing to free unused space is only a warning.
 - A read may show the change of a command that was killed or failed in its last sync. A power cut

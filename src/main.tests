@@ -548,8 +548,16 @@ test "reads and an edit go on beside a fold" with scenarios {
       "put busy items z",
     ]
     busy = overlay("rows busy items")
-    printed =
-      simulate(only: [], () => tasks.map_index(commands.size, index => overlay(commands[index])))
+    printed = simulate(only: [], () => tasks.map_index(commands.size, index => {
+      if commands[index].starts_with("rows") { return overlay(commands[index]) }
+
+      // A writer that has waited 10 s for a lock says so.
+      result = run_command("db {commands[index]}")
+      expect result.exit_code == 0
+      expect result.stderr.lines().all(line => line.starts_with("waiting for the lock on "))
+      result.stdout
+    }))
+
     expect printed[1] == before or printed[1] == shown
     expect printed[2] == before
     expect overlay("rows base items") == shown and overlay("rows busy items") == "{busy}z,,\n"
