@@ -969,7 +969,7 @@ test "the next writer frees whatever an interrupted command left" with scenarios
 
     // A cut whose sync failed looks done until a power cut undoes it. Only a writer that comes
     // after that can do it again.
-    if result.stderr.contains("couldn't free unused space") and wasted_bytes() == 0 { power_loss() }
+    if result.stderr.contains("couldn't free unused space") { power_loss() }
     run_all(["start later"])
     expect wasted_bytes() == 0
   })
