@@ -1404,6 +1404,31 @@ test "a row that one side deleted and the other changed conflicts, even during a
   })
 }
 
+test "a row that's deleted under a trial is preserved for it, and conflicts once it's scaled"
+    with scenarios {
+  scenarios.run(main, autostart: false, () => {
+    write_file("items.csv", "{hammer_at("9.50")}saw,tool,12.00\n")
+    write_file("kinds.csv", "kind,label\ntool,Tools\ntoy,Toys\n")
+    expect overlay("init items.csv kinds.csv") == "made a database of 5 rows\n"
+    expect overlay("start cull") == "started cull on base\n"
+    expect overlay("start sale --on cull") == "started sale on cull\n"
+    expect overlay("delete cull items --where kind=tool") == "deleted 2 rows\n"
+    expect overlay("space") == """
+      layer  on    sectors  preserved  file bytes
+      base   -          16          -       8,192
+      cull   base        1          0       1,024
+      sale   cull        1          1         512
+
+      """
+
+    expect overlay("update sale items --where sku=hammer --scale price=1.05 --scale price=0.75")
+      == "changed 1 row\n"
+    expect overlay("conflicts sale") == "{no_conflicts}items,hammer,,,changed,deleted\n"
+    expect overlay("changes sale --against base")
+      == "- items: hammer,tool,9.50\n+ items: hammer,tool,7.49\n"
+  })
+}
+
 const combining_commands: List<Text> = [
   "conflicts upper",
   "rebase upper",
