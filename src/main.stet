@@ -7,6 +7,7 @@ import io
 import unicode
 import ./amounts
 import ./arguments { Pairs, Word }
+import ./file_names
 import ./merging { Side }
 import ./rebasing
 import ./rows
@@ -15,7 +16,6 @@ import ./stack
 import ./store
 import ./tables { Edit, Name }
 import ./tree { Tree }
-import ./view
 
 // Tries edits above an untouched database, and then discards them or folds them into it.
 // A LAYER is a trial's name, or base for the database itself.
@@ -115,7 +115,7 @@ fn run(path: Path, command: Command) -> Text {
 
   // A fold changes what the database shows, so only a user who can write its file begins one.
   claim before stack.Stack.begin_fold(_, _) {
-    io.Folder.open_to_write(_, view.base_file_name) returned _
+    io.Folder.open_to_write(_, file_names.database) returned _
   }
 
   // A read doesn't take the writers' lock, and saves nothing.
@@ -332,7 +332,7 @@ fn show_space(take folder: io.Folder) -> Text {
       "-",
       database.stack.base_sector_count.with_commas(),
       "-",
-      database.file_size(stack.base).with_commas(),
+      database.layer_file_size(stack.base).with_commas(),
     ],
   ]
 
@@ -343,7 +343,7 @@ fn show_space(take folder: io.Folder) -> Text {
       database.parent_name(layer),
       trial.copies.size.with_commas(),
       trial.copies.count((_, own) => own.is_preserved).with_commas(),
-      (database.file_size(layer) + database.starting_point_size(layer)).with_commas(),
+      (database.layer_file_size(layer) + database.start_file_size(layer)).with_commas(),
     ])
   }
 

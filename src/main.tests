@@ -13,10 +13,8 @@ import server/scenarios {
 }
 import ./command_model { Model }
 import ./damage { Damage }
-import ./permissions
 import ./sector_model { Payloads }
 import ./table_model { Refusal, Tables }
-import ./view
 
 const items = "sku,kind,price\na,tool,9.50\nb,toy,4.00\nc,tool,20\n"
 
@@ -623,7 +621,7 @@ fn slots_of_rows(layer: Str) -> List<(Text, Int)> {
     // Page 1 only lists the free pages.
     numbers = List.filled_by(layers.sector_count(top), it => it).filter(it => it / 8 != 1)
     places = numbers.filter_map(sector => layers.place(top, sector))
-    places.map(place => ("db/{view.file_name(layers, place.layer)}", place.slot))
+    places.map(place => ("db/{file_names.layer_file(layers, place.layer)}", place.slot))
   }
 }
 
@@ -2024,7 +2022,7 @@ test "at every moment, a new file lets its owner in, and others no further than 
           expect access.is_within(Access { ..limit, mode: limit.mode | 0o600 })
 
           // No other command opens a hidden draft.
-          expect permissions.is_draft(name) or access.mode & 0o600 == 0o600
+          expect file_names.is_draft(name) or access.mode & 0o600 == 0o600
         }
       }
     }

@@ -3,31 +3,28 @@
 //
 // Copying a write-protected database's permissions makes a file read-only for a moment, and a kill
 // would leave it so. So a file begins as an empty, hidden draft, and is only named once it's ready.
+// A draft may be removed at any time, even if a reader is making a lock of it.
 import file_details
 import io
 import unix
-import ./view
+import ./file_names
 
 const owner_read_write = 0o600
-const draft_prefix = ".overlay-draft-"
 
 // Opens a file to write, and makes it if it's missing.
 pub fn open_or_add(folder: io.Folder, name: Str) -> io.File {
   loop {
     return folder.open_to_write(name, create: false) catch io.Error { reason: :missing, .. } {
-      database = folder.open(view.base_file_name)
+      database = folder.open(file_names.database)
       added = add(folder, name, database) catch e { fail folder.error(name, e.reason) }
       added else continue
     }
   }
 }
 
-// A draft may be removed at any time, even if a reader is making a lock of it.
-pub fn is_draft(name: Str) -> Bool { name.strip_prefix(draft_prefix)?.to_u64() is not none }
-
 // Returns none if another command has taken the name, or removed the draft.
 fn add(folder: io.Folder, name: Str, database: io.File) -> io.File? {
-  draft_name = "{draft_prefix}{Random.below(Int.max_value())}"
+  draft_name = file_names.draft(Random.below(Int.max_value()))
 
   // Until it has the database's group, it's for its owner alone. It stays so if it can't have that.
   draft = folder.create_new(draft_name, replacing: none, mode: owner_read_write)

@@ -153,12 +153,12 @@ pub fn SectorModel.check(self, database: Store) {
 
     copies = database.stack.trials[database.layer(name)].copies
     expect Map.of_pairs(copies.map((sector, own) => (sector, own.is_preserved))) == layer.own
-    expect database.file_size(database.layer(name)) <= 2 * copies.size * sectors.slot_size
+    expect database.layer_file_size(database.layer(name)) <= 2 * copies.size * sectors.slot_size
 
     edited = layer.own.count(
       (sector, is_preserved) => sector < layer.starting_point.size and not is_preserved
     )
-    expect database.starting_point_size(database.layer(name)) == edited * sectors.slot_size
+    expect database.start_file_size(database.layer(name)) == edited * sectors.slot_size
     start = database.starting_point(name)
     expect List.filled_by(start.page_count, number => start.page(number).bytes).join([])
       == layer.starting_point.join([])

@@ -18,7 +18,7 @@ pub data SectorCopy { slot: Size, is_preserved: Bool }
 pub type Version = Int
 
 // What a trial showed when it began. That's what it still shows, but for the sectors that it has
-// edited, whose originals fill the slots of a second file in the order of these lists.
+// edited, whose originals fill the slots of its start file in the order of these lists.
 pub data StartingPoint {
   sector_count: Int,
   sectors: List<Int> = [],
@@ -638,7 +638,7 @@ pub fn StartingPoint.to_keep(self, changing: [Int]) -> List<Int> {
   changing.filter(sector => sector < @sector_count and not is_kept[sector])
 }
 
-// Notes that the originals of these sectors have been added to the file of the starting point.
+// Notes that the originals of these sectors have been added to the trial's start file.
 pub fn Stack.record_originals(edit self, layer: Layer, sectors: [Int], digests: [Digest]) {
   require sectors.size == digests.size
   claim differ_only_in(old @trials, @trials, layer)

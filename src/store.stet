@@ -16,13 +16,13 @@ import error
 import file_trees
 import io
 import system
+import ./file_names { FileOwner }
 import ./permissions
 import ./sectors { Batch, Digest, Source }
 import ./stack { Fold, Layer, Stack }
 import ./tree { Tree }
-import ./view { FileOwner, View }
+import ./view { View }
 
-const manifest_name = "manifest"
 const generation_size = 8
 const checksum_size = 4
 
@@ -60,7 +60,7 @@ pub fn create(folder: Path, contents: Tree) {
 
   file_trees.save_tree_with(folder, options, (edit files) => {
     var digests = List<Digest>()
-    files.add_file(view.base_file_name, fill: add => {
+    files.add_file(file_names.database, fill: add => {
       var sealed = List<u8>()
       for number in 0..contents.page_count {
         page = contents.page(number)
@@ -76,9 +76,9 @@ pub fn create(folder: Path, contents: Tree) {
 
     var layers = Stack(digests.size)
     layers.record_digests(stack.base, List.filled_by(digests.size, slot => Size(slot)), digests)
-    files.add_file(manifest_name, fill: add => add(encode_manifest(0, layers)))
+    files.add_file(file_names.manifest, fill: add => add(encode_manifest(0, layers)))
     for generation in [u64(0), 1] {
-      files.add_file(readers_lock_name(generation), fill: _ => {})
+      files.add_file(file_names.readers_lock(generation), fill: _ => {})
     }
   })
 }
@@ -296,7 +296,7 @@ pub fn Store.accept(edit self, name: Str, may_overwrite: Bool) {
     (may_overwrite or not layers.is_outdated(accepted)) and Store.check_fold(_, accepted) returned _
   }
 
-  claim before Stack.begin_fold(_, _) { io.Folder.open_to_write(_, view.base_file_name) returned _ }
+  claim before Stack.begin_fold(_, _) { io.Folder.open_to_write(_, file_names.database) returned _ }
 
   layer = @trial(name)
   if @stack.fold is some(fold) {
@@ -357,10 +357,12 @@ pub fn Store.fold_status(self) -> Text? {
   "{name} is accepted, with {left.with_noun("sector", "sectors")} left to fold. Accept it again to go on"
 }
 
-pub fn Store.file_size(self, layer: Layer) -> Int { @size_of(view.file_name(@stack, layer)) }
+pub fn Store.layer_file_size(self, layer: Layer) -> Int {
+  @size_of(file_names.layer_file(@stack, layer))
+}
 
-pub fn Store.starting_point_size(self, trial: Layer) -> Int {
-  @size_of(view.originals_file_name(@stack, trial))
+pub fn Store.start_file_size(self, trial: Layer) -> Int {
+  @size_of(file_names.start_file(@stack, trial))
 }
 
 fn Store.size_of(self, file_name: Str) -> Int { @folder.stat(file_name)?.size else 0 }
@@ -411,7 +413,7 @@ fn Store.check_fold(self, layer: Layer) {
 fn Store.check_writable(self) {
   claim never uses files except [io.Folder.open_to_write]
 
-  _ = @folder.open_to_write(view.base_file_name, create: false)
+  _ = @folder.open_to_write(file_names.database, create: false)
 }
 
 // If a fold resumed on the wrong file, the right one would lack the rest. If it ended on one, it
@@ -451,8 +453,8 @@ fn Store.overwrite(edit self, numbers: [Int]) {
   }
 
   @wait_for_old_readers()
-  file = @folder.open_to_write(view.base_file_name, create: false)
-  @written_files.add(view.base_file_name)
+  file = @folder.open_to_write(file_names.database, create: false)
+  @written_files.add(file_names.database)
   slots = numbers.map(number => Size(number))
   digests = @view(@stack.database()).read(numbers).write_to(file, slots, @stack.base_slot_count)
   @stack.record_digests(stack.base, slots, digests)
@@ -517,7 +519,7 @@ fn Store.originals(self, layer: Layer) -> Batch {
 
   var batch = Batch()
   if @stack.trials[layer].starting_point is some(point) and not point.sectors.is_empty() {
-    source = Source.open(@folder, view.originals_file_name(@stack, layer))
+    source = Source.open(@folder, file_names.start_file(@stack, layer))
     batch.read_from(source.file(), 0, point.sectors, point.digests)
   }
 
@@ -551,7 +553,10 @@ fn Store.kept_by_reset(self, layer: Layer) -> Batch {
 
 // Writes the file that will replace the trial's, with no gaps, and returns its digests.
 fn Store.write_next_file(edit self, layer: Layer, batch: Batch) -> List<Digest> {
-  claim before Store.open_trial_file(_, opened) { opened == view.next_file_name(old @stack, layer) }
+  claim before Store.open_trial_file(_, opened) {
+    opened == file_names.next_overlay_file(old @stack, layer)
+  }
+
   claim if succeeds and not batch.numbers.is_empty() {
     last Batch.write_to(saved, _, written, _) returned sealed
       and saved == batch
@@ -560,7 +565,7 @@ fn Store.write_next_file(edit self, layer: Layer, batch: Batch) -> List<Digest> 
   }
 
   if batch.numbers.is_empty() { return [] }
-  file = @open_trial_file(view.next_file_name(@stack, layer))
+  file = @open_trial_file(file_names.next_overlay_file(@stack, layer))
   batch.write_to(file, List.filled_by(batch.numbers.size, slot => Size(slot)), 0)
 }
 
@@ -596,7 +601,7 @@ fn Store.keep_originals(edit self, layer: Layer, changing: [Int]) {
   slots = List.filled_by(needed.size, index => Size(kept_slots + index))
 
   @wait_for_old_readers()
-  file = @open_trial_file(view.originals_file_name(@stack, layer))
+  file = @open_trial_file(file_names.start_file(@stack, layer))
 
   // Other files often begin with the same sectors. Without the mark, one that had been given this
   // name would pass for this file, and be cut short.
@@ -633,7 +638,7 @@ fn Store.write(edit self, layer: Layer, batch: Batch) -> List<Size> {
   }
 
   @wait_for_old_readers()
-  file = @open_trial_file(view.file_name(@stack, layer))
+  file = @open_trial_file(file_names.layer_file(@stack, layer))
   trial = @stack.trials[layer]
   slots = trial.free_slots(batch.numbers.size)
   digests = batch.write_to(file, slots, trial.slot_count())
@@ -659,7 +664,7 @@ fn Store.commit(edit self) {
 
   @wait_for_old_readers()
   @generation += 1
-  @folder.save(manifest_name, encode_manifest(@generation, @stack)) catch e {
+  @folder.save(file_names.manifest, encode_manifest(@generation, @stack)) catch e {
     fail error.other("{e}, but the change may have been saved")
   }
 
@@ -683,9 +688,9 @@ fn Store.tidy(self) {
 fn Store.free_unused_space(self) {
   claim before io.File.resize(_, _) { Store.wait_for_old_readers returned _ }
   claim before io.Folder.remove(_, removed) {
-    if not permissions.is_draft(removed) {
+    if not file_names.is_draft(removed) {
       Store.wait_for_old_readers returned _
-        and last view.owner_of_file(_) returned some(owner)
+        and last file_names.owner_of_file(_) returned some(owner)
         and owner.layer != stack.base
         and @stack.trials.get(owner.layer)?.rebase_count != owner.rebase_count
     }
@@ -695,7 +700,7 @@ fn Store.free_unused_space(self) {
   for layer, trial in @stack.trials {
     @trim(layer, trial.slot_count())
     if trial.starting_point is some(point) {
-      @cut(view.originals_file_name(@stack, layer), point.sectors.size, () => _ = @originals(layer))
+      @cut(file_names.start_file(@stack, layer), point.sectors.size, () => _ = @originals(layer))
     }
   }
 
@@ -705,8 +710,8 @@ fn Store.free_unused_space(self) {
   }
 
   for name in @folder.list_names() {
-    if permissions.is_draft(name)
-        or (view.owner_of_file(name) is some(owner) and @is_left_over(name, owner)) {
+    if file_names.is_draft(name)
+        or (file_names.owner_of_file(name) is some(owner) and @is_left_over(name, owner)) {
       @folder.remove(name)
     }
   }
@@ -731,7 +736,7 @@ fn Store.trim(self, layer: Layer, kept_slots: Int) {
   proved require stack.only_loses_spare_places(@stack, layer, [], kept_slots)
   claim before io.File.resize(_, size) { size >= kept_slots * sectors.slot_size }
 
-  name = view.file_name(@stack, layer)
+  name = file_names.layer_file(@stack, layer)
   @cut(name, kept_slots, () => @check_sectors(layer, @stack.held_sectors(layer)))
 }
 
@@ -752,10 +757,8 @@ fn Store.cut(self, name: Str, kept_slots: Int, check: fn() fails error.Error | i
   file.sync()
 }
 
-fn readers_lock_name(generation: u64) -> Text { "readers.{generation % 2}" }
-
 fn open_readers_lock(folder: io.Folder, generation: u64) -> io.File {
-  permissions.open_or_add(folder, readers_lock_name(generation))
+  permissions.open_or_add(folder, file_names.readers_lock(generation))
 }
 
 fn encode_manifest(generation: u64, layers: Stack) -> List<u8> {
@@ -767,7 +770,7 @@ fn encode_manifest(generation: u64, layers: Stack) -> List<u8> {
 }
 
 fn open_manifest(folder: io.Folder) -> io.File {
-  folder.open(manifest_name) catch io.Error { reason: :missing, .. } {
+  folder.open(file_names.manifest) catch io.Error { reason: :missing, .. } {
     fail no_database(folder.name)
   }
 }

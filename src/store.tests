@@ -33,7 +33,7 @@ fn with_sale() -> Store {
 
 test "a reader doesn't wait for a writer, even one that's waiting for older readers" {
   writer = with_sale()
-  _waiting = io.lock("db/{readers_lock_name(writer.generation + 1)}")
+  _waiting = io.lock("db/{file_names.readers_lock(writer.generation + 1)}")
   expect open_to_read(open_folder("db")).price("sale") == "1"
 }
 
@@ -57,7 +57,7 @@ test "a slow reader keeps its rows while edits would reuse their slots" {
 
 test "a reader that's overtaken by a commit reads the new manifest, and doesn't wait" {
   writer = with_sale()
-  _waiting = io.lock("db/{readers_lock_name(writer.generation)}")
+  _waiting = io.lock("db/{file_names.readers_lock(writer.generation)}")
   generations = tasks.map_index(2, task => {
     if task == 0 { return open_to_read(open_folder("db")).generation }
     _ = tasks.sleep(1s)

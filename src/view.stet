@@ -1,56 +1,10 @@
 // Reads what one layer shows, by assembling each page from the topmost copies of its sectors.
 import io
+import ./file_names
 import ./sectors { Batch, Source }
 import ./stack { Layer, Place, Stack }
-import ./tables
 
 pub type View { stack: read Stack, pub readonly layer: Layer, files: Map<Layer, Source> }
-
-pub const base_file_name = "database"
-const overlay_suffix = ".overlay"
-const originals_suffix = ".start"
-
-// What the names of a trial's files say about it.
-pub data FileOwner { name: Text, layer: Layer, rebase_count: Size }
-
-fn owner(layers: Stack, layer: Layer) -> FileOwner {
-  trial = layers.trials[layer]
-  FileOwner { name: trial.name, layer, rebase_count: trial.rebase_count }
-}
-
-fn FileOwner.stem(self) -> Text {
-  if @rebase_count == 0 { "{@name}.{@layer}" } else { "{@name}.{@layer}.r{@rebase_count}" }
-}
-
-// A trial has no file until it has a sector.
-pub fn file_name(layers: Stack, layer: Layer) -> Text {
-  if layers.trials.has(layer) {
-    owner(layers, layer).stem() + overlay_suffix
-  } else {
-    base_file_name
-  }
-}
-
-// The name that a trial's file will have once the trial has been reset.
-pub fn next_file_name(layers: Stack, layer: Layer) -> Text {
-  now = owner(layers, layer)
-  FileOwner { ..now, rebase_count: now.rebase_count + 1 }.stem() + overlay_suffix
-}
-
-// The file of a trial's starting point, which has the originals of the sectors that it has edited.
-pub fn originals_file_name(layers: Stack, layer: Layer) -> Text {
-  owner(layers, layer).stem() + originals_suffix
-}
-
-// Returns none unless this could be the name of one of a trial's files.
-pub fn owner_of_file(file: Str) -> FileOwner? {
-  stem = try (file.strip_suffix(overlay_suffix) else file.strip_suffix(originals_suffix))
-  (name, some(numbers)) = stem.cut('.') else return none
-  (layer, rebases) = numbers.cut_text(".r")
-  rebase_count = try Size.of(try (rebases else "0").to_int())
-  found = FileOwner { name, layer: try layer.to_int(), rebase_count }
-  if tables.is_name(name) and found.stem() == stem { found } else { none }
-}
 
 pub fn View.new(folder: io.Folder, layers: Stack, layer: Layer) -> View {
   from layers
@@ -58,11 +12,14 @@ pub fn View.new(folder: io.Folder, layers: Stack, layer: Layer) -> View {
 
   var files = Map<Layer, Source>(), next = layer
   while layers.trials.get(next) is some(trial) {
-    if not trial.copies.is_empty() { files[next] = Source.open(folder, file_name(layers, next)) }
+    if not trial.copies.is_empty() {
+      files[next] = Source.open(folder, file_names.layer_file(layers, next))
+    }
+
     next = trial.parent
   }
 
-  files[stack.base] = :found(folder.open(base_file_name))
+  files[stack.base] = :found(folder.open(file_names.database))
   View { stack: layers, layer, files }
 }
 

@@ -1,0 +1,56 @@
+// The name of every file in a database's folder.
+//
+// A trial has up to two files. Its overlay file has its own copies of sectors, and its start file
+// has the originals of those that it has edited. Neither is made until it has a sector to hold.
+import ./stack { Layer, Stack }
+import ./tables
+
+pub const database = "database"
+pub const manifest = "manifest"
+const overlay_suffix = ".overlay"
+const start_suffix = ".start"
+const draft_prefix = ".overlay-draft-"
+
+pub fn readers_lock(generation: u64) -> Text { "readers.{generation % 2}" }
+
+// The file that holds the layer's own sectors: a trial's overlay file, or the database's file.
+pub fn layer_file(layers: Stack, layer: Layer) -> Text {
+  if layers.trials.has(layer) { owner(layers, layer).stem() + overlay_suffix } else { database }
+}
+
+// The name that a trial's overlay file will have once the trial has been reset.
+pub fn next_overlay_file(layers: Stack, layer: Layer) -> Text {
+  now = owner(layers, layer)
+  FileOwner { ..now, rebase_count: now.rebase_count + 1 }.stem() + overlay_suffix
+}
+
+pub fn start_file(layers: Stack, layer: Layer) -> Text {
+  owner(layers, layer).stem() + start_suffix
+}
+
+// What the names of a trial's files say about it.
+pub data FileOwner { name: Text, layer: Layer, rebase_count: Size }
+
+fn owner(layers: Stack, layer: Layer) -> FileOwner {
+  trial = layers.trials[layer]
+  FileOwner { name: trial.name, layer, rebase_count: trial.rebase_count }
+}
+
+fn FileOwner.stem(self) -> Text {
+  if @rebase_count == 0 { "{@name}.{@layer}" } else { "{@name}.{@layer}.r{@rebase_count}" }
+}
+
+// Returns none unless this could be the name of one of a trial's files.
+pub fn owner_of_file(file: Str) -> FileOwner? {
+  stem = try (file.strip_suffix(overlay_suffix) else file.strip_suffix(start_suffix))
+  (name, some(numbers)) = stem.cut('.') else return none
+  (layer, rebases) = numbers.cut_text(".r")
+  rebase_count = try Size.of(try (rebases else "0").to_int())
+  found = FileOwner { name, layer: try layer.to_int(), rebase_count }
+  if tables.is_name(name) and found.stem() == stem { found } else { none }
+}
+
+// What a new file is called until it has its permissions.
+pub fn draft(number: Int) -> Text { "{draft_prefix}{number}" }
+
+pub fn is_draft(name: Str) -> Bool { name.strip_prefix(draft_prefix)?.to_u64() is not none }
