@@ -21,7 +21,7 @@ pub fn layer_file(layers: Stack, layer: Layer) -> Text {
 // The name that a trial's overlay file will have once the trial has been reset.
 pub fn next_overlay_file(layers: Stack, layer: Layer) -> Text {
   now = owner(layers, layer)
-  FileOwner { ..now, rebase_count: now.rebase_count + 1 }.stem() + overlay_suffix
+  FileOwner { ..now, revision: now.revision + 1 }.stem() + overlay_suffix
 }
 
 pub fn start_file(layers: Stack, layer: Layer) -> Text {
@@ -29,24 +29,24 @@ pub fn start_file(layers: Stack, layer: Layer) -> Text {
 }
 
 // What the names of a trial's files say about it.
-pub data FileOwner { name: Text, layer: Layer, rebase_count: Size }
+pub data FileOwner { name: Text, layer: Layer, revision: Size }
 
 fn owner(layers: Stack, layer: Layer) -> FileOwner {
   trial = layers.trials[layer]
-  FileOwner { name: trial.name, layer, rebase_count: trial.rebase_count }
+  FileOwner { name: trial.name, layer, revision: trial.file_revision }
 }
 
 fn FileOwner.stem(self) -> Text {
-  if @rebase_count == 0 { "{@name}.{@layer}" } else { "{@name}.{@layer}.r{@rebase_count}" }
+  if @revision == 0 { "{@name}.{@layer}" } else { "{@name}.{@layer}.r{@revision}" }
 }
 
 // Returns none unless this could be the name of one of a trial's files.
 pub fn owner_of_file(file: Str) -> FileOwner? {
   stem = try (file.strip_suffix(overlay_suffix) else file.strip_suffix(start_suffix))
   (name, some(numbers)) = stem.cut('.') else return none
-  (layer, rebases) = numbers.cut_text(".r")
-  rebase_count = try Size.of(try (rebases else "0").to_int())
-  found = FileOwner { name, layer: try layer.to_int(), rebase_count }
+  (layer, digits) = numbers.cut_text(".r")
+  revision = try Size.of(try (digits else "0").to_int())
+  found = FileOwner { name, layer: try layer.to_int(), revision }
   if tables.is_name(name) and found.stem() == stem { found } else { none }
 }
 

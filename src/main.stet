@@ -209,13 +209,12 @@ fn init(folder: Path, files: [cli.File]) -> Text {
 
 fn list_tables(take folder: io.Folder, layer: Name) -> Text {
   database = store.open_to_read(folder)
-  contents = Tree.over(database.view(database.layer(layer)))
-  rows.table_names(contents).map(name => "{name}\n").join("")
+  rows.table_names(database.contents(layer)).map(name => "{name}\n").join("")
 }
 
 fn list_rows(take folder: io.Folder, layer: Name, table_name: Name, conditions: Pairs) -> Text {
   database = store.open_to_read(folder)
-  contents = Tree.over(database.view(database.layer(layer)))
+  contents = database.contents(layer)
   target = tables.open(contents, table_name)
   var output = ""
   csv.add_exact_row(edit output, target.columns, ',', :lf)
@@ -287,24 +286,23 @@ fn edit_trial<R: Owned, E>(
 
 fn list_changes(take folder: io.Folder, trial: Name, options: Changes) -> Text {
   database = store.open_to_read(folder)
-  after = database.layer(trial)
+  layer = database.layer(trial)
   if options.own {
-    return tables.list_changes(database.starting_point(trial), Tree.over(database.view(after)))
+    return tables.list_changes(database.starting_point(trial), database.contents(trial))
   }
 
   // During a fold the database is read through a trial, whose parent isn't the database's.
-  below = if trial == store.base_name { store.base_name } else { database.parent_name(after) }
-  before = database.layer(options.against else below)
-  tables.list_changes(Tree.over(database.view(before)), Tree.over(database.view(after)))
+  below = if trial == store.base_name { store.base_name } else { database.parent_name(layer) }
+  tables.list_changes(database.contents(options.against else below), database.contents(trial))
 }
 
 fn list_conflicts(take folder: io.Folder, trial: Name) -> Text {
   database = store.open_to_read(folder)
-  layer = database.layer(trial)
+  below = database.parent_name(database.layer(trial))
   rebasing.list_conflicts(
     database.starting_point(trial),
-    Tree.over(database.view(layer)),
-    Tree.over(database.view(database.layer(database.parent_name(layer)))),
+    database.contents(trial),
+    database.contents(below),
   )
 }
 

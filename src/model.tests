@@ -19,8 +19,6 @@ type Model = Map<Text, Map<Text, Text>>
 const names: List<Text> = ["a", "b", "c", "d"]
 const key_count = 40
 
-fn Store.contents(self, name: Str) -> Tree { Tree.over(@view(@layer(name))) }
-
 fn Store.shown(self, name: Str) -> Map<Text, Text> {
   var shown = Map<Text, Text>()
   rows.each_row(@contents(name), "t", row => shown[row[0]] = row[1])
@@ -131,10 +129,13 @@ fn check_changes(database: Store, model: Model, before: Text, after: Text) {
 fn check_preserved(before: Stack, after: Stack) {
   for layer, trial in after.trials {
     earlier = before.trials.get(layer) else continue
-    if trial.rebase_count > earlier.rebase_count and trial.edited_sectors().is_empty() { continue }
+    if trial.file_revision > earlier.file_revision and trial.edited_sectors().is_empty() {
+      continue
+    }
+
     for sector, had in earlier.copies {
       now = trial.copies.get(sector) else {
-        expect trial.rebase_count > earlier.rebase_count
+        expect trial.file_revision > earlier.file_revision
         continue
       }
 

@@ -23,8 +23,10 @@ pub data StartingPoint {
   sector_count: Int,
   sectors: List<Int> = [],
   digests: List<Digest> = [],
-  origins: List<Version> = [],  // the trial's, ending with its version. The third format has none.
+  history: List<Version> = [],  // the trial's, ending with its version. The third format has none.
 }
+
+pub StartingPoint is Bytes { history as "origins" }
 
 pub data Trial {
   name: Text,
@@ -32,9 +34,14 @@ pub data Trial {
   sector_count: Int,  // how many sectors the trial shows, whether or not they're its own
   copies: Map<Int, SectorCopy> = Map(),
   version: Version,
-  origins: List<Version>,  // the versions that it came from, if other layers showed them too
+  history: List<Version>,  // the versions that it came from, if other layers showed them too
   starting_point: StartingPoint? = none,  // A trial from an earlier format has none.
-  rebase_count: Size = 0,  // Resets count too. It's in its files' names, so each writes new ones.
+  file_revision: Size = 0,  // It numbers the trial's files, which a rebase or a reset replaces.
+}
+
+pub Trial is Bytes {
+  file_revision as "rebase_count"
+  history as "origins"
 }
 
 pub type Trials = Map<Layer, Trial>
@@ -234,10 +241,10 @@ pub fn Stack.start(edit self, name: Str, parent: Layer) -> Layer {
 
 fn Stack.new_trial(self, name: Str, parent: Layer) -> Trial {
   version = @trials.get(parent)?.version else @base_version
-  origins = if @trials.get(parent) is some(below) { below.origins + [version] } else { [version] }
+  history = if @trials.get(parent) is some(below) { below.history + [version] } else { [version] }
   sector_count = @sector_count(parent)
-  starting_point = StartingPoint { sector_count, origins }
-  Trial { name, parent, sector_count, version, origins, starting_point }
+  starting_point = StartingPoint { sector_count, history }
+  Trial { name, parent, sector_count, version, history, starting_point }
 }
 
 // The trial has its own copy of the sector, or shows it past its parent's end.
@@ -273,7 +280,7 @@ pub fn Stack.restart(edit self, layer: Layer) {
   claim @trials[layer].name == (old @trials)[layer].name
 
   // Only its own files are replaced.
-  claim @trials[layer].rebase_count > (old @trials)[layer].rebase_count
+  claim @trials[layer].file_revision > (old @trials)[layer].file_revision
   claim every place: Place {
     place.layer == layer or @digest_at(place) == (old self).digest_at(place)
   }
@@ -304,7 +311,11 @@ pub fn Stack.restart(edit self, layer: Layer) {
   claim every files: Files { keeps_contents(old self, self, files, except: layer) }
 
   was = @trials[layer]
-  @trials[layer] = Trial { ..@new_trial(was.name, was.parent), rebase_count: was.rebase_count + 1 }
+  @trials[layer] = Trial {
+    ..@new_trial(was.name, was.parent),
+    file_revision: was.file_revision + 1,
+  }
+
   _ = @digests.swap_remove(layer)
 }
 
@@ -362,7 +373,7 @@ pub fn Stack.reset(edit self, layer: Layer, kept: [Int], digests: [Digest]) {
   claim @trials[layer].name == (old @trials)[layer].name
 
   // Only its own files are replaced.
-  claim @trials[layer].rebase_count == (old @trials)[layer].rebase_count + 1
+  claim @trials[layer].file_revision == (old @trials)[layer].file_revision + 1
   claim every slot, digest in digests { @digest_at(Place { layer, slot }) == digest }
   claim every place: Place {
     place.layer == layer or @digest_at(place) == (old self).digest_at(place)
@@ -376,7 +387,7 @@ pub fn Stack.reset(edit self, layer: Layer, kept: [Int], digests: [Digest]) {
   claim keeps_history(old self, self, except: layer)
   claim (old @trials)[layer].starting_point is some(start)
     and @sector_count(layer) == start.sector_count
-    and (start.origins.is_empty() or @trials[layer].origins == start.origins)
+    and (start.history.is_empty() or @trials[layer].history == start.history)
 
   // It shows its starting point, and every other layer shows what it did.
   claim every files: ResetFiles {
@@ -389,22 +400,22 @@ pub fn Stack.reset(edit self, layer: Layer, kept: [Int], digests: [Digest]) {
 
   was = @trials[layer]
   point = was.starting_point else panic("the trial has a starting point")
-  origins = if point.origins.is_empty() {
-    @inferred_origins(layer, kept.is_empty() and point.sector_count == @sector_count(was.parent))
+  history = if point.history.is_empty() {
+    @inferred_history(layer, kept.is_empty() and point.sector_count == @sector_count(was.parent))
   } else {
-    copy point.origins
+    copy point.history
   }
 
-  version = origins[origins.size - 1]
+  version = history[history.size - 1]
   @last_id = max(@last_id, Size(version))
   @trials[layer] = Trial {
     ..was,
     sector_count: point.sector_count,
     copies: preserved_copies(kept),
     version,
-    origins,
-    starting_point: StartingPoint { sector_count: point.sector_count, origins },
-    rebase_count: was.rebase_count + 1,
+    history,
+    starting_point: StartingPoint { sector_count: point.sector_count, history },
+    file_revision: was.file_revision + 1,
   }
 
   @digests[layer] = digests
@@ -423,25 +434,25 @@ fn preserved_copies(sectors: [Int]) -> Map<Int, SectorCopy> {
   copies
 }
 
-// The origins of a starting point in the third format, as far as they can be told from the trial's
+// The history of a starting point in the third format, as far as it can be told from the trial's
 // own versions. `equals_parent` says that the layer under it shows just that starting point.
-fn Stack.inferred_origins(self, layer: Layer, equals_parent: Bool) -> List<Version> {
+fn Stack.inferred_history(self, layer: Layer, equals_parent: Bool) -> List<Version> {
   trial = @trials[layer]
 
   // Its own versions have higher numbers than it has. After a rebase, so may some of the others.
   // But its own never come first, and only reach the trial under it if that's rebased too.
-  inherited = trial.origins.filter(origin => {
-    origin < layer
-      or origin == trial.origins[0]
+  inherited = trial.history.filter(version => {
+    version < layer
+      or version == trial.history[0]
       or (@trials.get(trial.parent) is some(below)
-        and below.rebase_count == 0
-        and below.knows(origin))
+        and below.file_revision == 0
+        and below.knows(version))
   })
 
-  if trial.rebase_count == 0 or inherited.size == trial.origins.size { return inherited }
+  if trial.file_revision == 0 or inherited.size == trial.history.size { return inherited }
 
   restarted = @new_trial(trial.name, trial.parent)
-  if equals_parent and trial.origins.has(restarted.version) { return inherited + restarted.origins }
+  if equals_parent and trial.history.has(restarted.version) { return inherited + restarted.history }
 
   // With a version that no other layer has seen, it can't pass for one that it isn't.
   inherited + [@last_id + 1]
@@ -606,8 +617,8 @@ pub spec fn Trial.is_at_starting_point(self) -> Bool {
     and point.sector_count == @sector_count
     and point.sectors.is_empty()
     and point.digests.is_empty()
-    and point.origins == @origins
-    and @origins.last() == @version
+    and point.history == @history
+    and @history.last() == @version
 }
 
 // Whether the starting point reads this sector from its trial.
@@ -650,7 +661,7 @@ pub fn Stack.record_originals(edit self, layer: Layer, sectors: [Int], digests: 
   claim (old @trials)[layer].starting_point is some(was)
     and @trials[layer].starting_point is some(now)
     and now.sector_count == was.sector_count
-    and now.origins == was.origins
+    and now.history == was.history
     and now.sectors == was.sectors + sectors
     and now.digests == was.digests + digests
 
@@ -710,7 +721,7 @@ pub fn Stack.record_edit(
 
   // A trial that shows this version, or is reset to it, may be accepted. This one wouldn't undo
   // that.
-  if is_shared { _ = trial.origins.push_unique(trial.version) }
+  if is_shared { _ = trial.history.push_unique(trial.version) }
   trial.version = @last_id
   trial.add_copies(sectors, slots, false)
   trial.sector_count = sector_count
@@ -828,7 +839,7 @@ pub spec fn Stack.version_of(self, layer: Layer) -> Version {
 
 // Whether the layer shows this version, or came from it by edits.
 pub spec fn Stack.has_seen(self, layer: Layer, version: Version) -> Bool {
-  @version_of(layer) == version or (@trials.has(layer) and @trials[layer].origins.has(version))
+  @version_of(layer) == version or (@trials.has(layer) and @trials[layer].history.has(version))
 }
 
 // The database and each remaining trial have their versions, and have seen the same ones.
@@ -855,7 +866,7 @@ pub fn Stack.is_outdated(self, layer: Layer) -> Bool {
 }
 
 // Whether the trial shows this version, or came from it.
-fn Trial.knows(self, version: Version) -> Bool { @version == version or @origins.has(version) }
+fn Trial.knows(self, version: Version) -> Bool { @version == version or @history.has(version) }
 
 pub fn Stack.begin_fold(edit self, layer: Layer) {
   require @fold is none, @trials.has(layer)

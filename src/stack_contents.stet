@@ -15,9 +15,9 @@ pub spec fn is_sound(stack: Stack) -> Bool {
 spec fn has_only_past_versions(stack: Stack) -> Bool {
   stack.base_version <= stack.last_id and every _, trial in stack.trials {
     trial.version <= stack.last_id
-      and (every origin in trial.origins { origin <= stack.last_id })
+      and (every version in trial.history { version <= stack.last_id })
       and if trial.starting_point is some(point) {
-        every origin in point.origins { origin <= stack.last_id }
+        every version in point.history { version <= stack.last_id }
       }
   }
 }

@@ -196,7 +196,7 @@ spec fn is_removal(before: Trials, after: Trials, layer: Layer, new_parent: Laye
         and trial.name == before[other].name
         and trial.version == before[other].version
         and trial.starting_point == before[other].starting_point
-        and trial.origins == before[other].origins
+        and trial.history == before[other].history
         and trial.parent
           == if before[other].parent == layer { new_parent } else { before[other].parent }
     }

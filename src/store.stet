@@ -156,6 +156,9 @@ pub fn Store.parent_name(self, layer: Layer) -> Str {
 
 pub fn Store.view(self, layer: Layer) -> View { View(@folder, @stack, layer) }
 
+// What the layer with this name shows.
+pub fn Store.contents(self, name: Str) -> Tree { Tree.over(@view(@layer(name))) }
+
 // What the layer under the trial showed when the trial was started or last rebased.
 pub fn Store.starting_point(self, name: Str) -> Tree {
   layer = @trial_with_starting_point(name)
@@ -189,7 +192,7 @@ pub fn Store.change<R: Owned, E>(edit self, name: Str, work: fn(edit Tree) -> R 
   }
 
   layer = @unfrozen_trial(name)
-  var contents = Tree.over(@view(layer))
+  var contents = @contents(name)
   outcome = work(edit contents)
   changed = contents.changed_sectors()
   sector_count = contents.page_count * sectors.per_page
@@ -223,8 +226,8 @@ pub fn Store.rebase<E>(edit self, name: Str, replay: fn(Tree, Tree, edit Tree) f
   layer = @trial_with_starting_point(name)
   if @stack.fold is not none { fail @unfinished_fold() }
 
-  var contents = Tree.over(@view(@stack.trials[layer].parent))
-  replay(@starting_point(name), Tree.over(@view(layer)), edit contents)
+  var contents = @contents(@parent_name(layer))
+  replay(@starting_point(name), @contents(name), edit contents)
   changed = contents.changed_sectors()
   sector_count = contents.page_count * sectors.per_page
   _ = take contents
@@ -692,7 +695,7 @@ fn Store.free_unused_space(self) {
       Store.wait_for_old_readers returned _
         and last file_names.owner_of_file(_) returned some(owner)
         and owner.layer != stack.base
-        and @stack.trials.get(owner.layer)?.rebase_count != owner.rebase_count
+        and @stack.trials.get(owner.layer)?.file_revision != owner.revision
     }
   }
 
@@ -721,11 +724,11 @@ fn Store.free_unused_space(self) {
 // wasn't committed.
 fn Store.is_left_over(self, name: Str, owner: FileOwner) -> Bool {
   trial = @stack.trials.get(owner.layer) else return @stack.is_gone(owner.layer)
-  if trial.name != owner.name or trial.rebase_count == owner.rebase_count { return false }
+  if trial.name != owner.name or trial.file_revision == owner.revision { return false }
 
   // If the trial's sectors can't be read, the manifest may be an older copy, and this their new
   // home.
-  if owner.rebase_count > trial.rebase_count and not @written_files.has(name) {
+  if owner.revision > trial.file_revision and not @written_files.has(name) {
     @check_sectors(owner.layer, @stack.held_sectors(owner.layer)) catch _ { return false }
   }
 

@@ -9,7 +9,7 @@ with Fs, Disk, FileInfo, FileControl, Disks = FakeDisk.new(),
   Process, ProcessControl = unix.FakeProcess.new()
 
 fn Store.price(self, name: Str) -> Text {
-  row = rows.get(Tree.over(@view(@layer(name))), "items", "a") else panic("the row is there")
+  row = rows.get(@contents(name), "items", "a") else panic("the row is there")
   row[1]
 }
 
@@ -168,8 +168,8 @@ fn bytes_to_compare(layers: [Contents], long_key: Str, long_size: Int) -> Int {
   writer.fill("under", layers[2], long_key, long_size)
 
   start = writer.starting_point("trial")
-  trial = Tree.over(writer.view(writer.layer("trial")))
-  under = Tree.over(writer.view(writer.layer("under")))
+  trial = writer.contents("trial")
+  under = writer.contents("under")
   before = Disk.read_at.calls.size
   _ = tables.list_changes(start, trial)
   _ = tables.list_changes(under, trial)
