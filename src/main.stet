@@ -13,7 +13,7 @@ import ./rebasing
 import ./rows
 import ./sectors
 import ./stack
-import ./store
+import ./store { open_folder }
 import ./tables { Edit, Name }
 import ./tree { Tree }
 
@@ -161,27 +161,27 @@ fn run(path: Path, command: Command) -> Text {
     store.Store.free_unused_space,
   ]
 
-  if command is :init(files) { return init(path, files) }
-
-  // This comes before any wait, for a lock or for input, during which the folder could be replaced.
-  folder = store.open_folder(path)
+  // The folder is opened before any wait, for a lock or for input, during which it could be
+  // replaced.
   match command {
-    :init(_) => panic("init has returned")
-    :tables(layer) => list_tables(folder, layer)
-    :rows(layer, table_name, select) => list_rows(folder, layer, table_name, select.conditions)
-    :start(trial, options) => start(folder, trial, options.on)
-    :load(trial, table_name, file) => load(folder, trial, table_name, file)
-    :put(trial, table_name, key, options) => put(folder, trial, table_name, key, options.fields)
-    :update(trial, table_name, options) => update(folder, trial, table_name, options)
-    :delete(trial, table_name, options) => delete(folder, trial, table_name, options.conditions)
-    :changes(trial, options) => list_changes(folder, trial, options)
-    :conflicts(trial) => list_conflicts(folder, trial)
-    :rebase(trial, options) => rebase(folder, trial, options.prefer)
-    :reset(trial) => reset(folder, trial)
-    :space => show_space(folder)
-    :accept(trial, options) =>
-      store.as_writer(folder, (edit database) => accept(edit database, trial, options))
-    :discard(trial) => discard(folder, trial)
+    :init(files) => init(path, files)
+    :tables(layer) => list_tables(open_folder(path), layer)
+    :rows(layer, table_name, select) =>
+      list_rows(open_folder(path), layer, table_name, select.conditions)
+    :start(trial, options) => start(open_folder(path), trial, options.on)
+    :load(trial, table_name, file) => load(open_folder(path), trial, table_name, file)
+    :put(trial, table_name, key, options) =>
+      put(open_folder(path), trial, table_name, key, options.fields)
+    :update(trial, table_name, options) => update(open_folder(path), trial, table_name, options)
+    :delete(trial, table_name, options) =>
+      delete(open_folder(path), trial, table_name, options.conditions)
+    :changes(trial, options) => list_changes(open_folder(path), trial, options)
+    :conflicts(trial) => list_conflicts(open_folder(path), trial)
+    :rebase(trial, options) => rebase(open_folder(path), trial, options.prefer)
+    :reset(trial) => reset(open_folder(path), trial)
+    :space => show_space(open_folder(path))
+    :accept(trial, options) => accept(open_folder(path), trial, options)
+    :discard(trial) => discard(open_folder(path), trial)
   }
 }
 
@@ -350,18 +350,20 @@ fn show_space(take folder: io.Folder) -> Text {
   output
 }
 
-fn accept(edit database: store.Store, trial: Name, options: Accept) -> Text {
-  database.accept(trial, options.overwrite)
-  var steps = 0
-  while database.stack.fold is not none and steps != options.steps {
-    database.fold_step(options.step_size) catch e {
-      fail error.other("{e}. {trial} is accepted, so accept it again to go on")
+fn accept(take folder: io.Folder, trial: Name, options: Accept) -> Text {
+  store.as_writer(folder, (edit database) => {
+    database.accept(trial, options.overwrite)
+    var steps = 0
+    while database.stack.fold is not none and steps != options.steps {
+      database.fold_step(options.step_size) catch e {
+        fail error.other("{e}. {trial} is accepted, so accept it again to go on")
+      }
+
+      steps += 1
     }
 
-    steps += 1
-  }
-
-  if database.fold_status() is some(status) { "{status}\n" } else { "accepted {trial}\n" }
+    if database.fold_status() is some(status) { "{status}\n" } else { "accepted {trial}\n" }
+  })
 }
 
 fn discard(take folder: io.Folder, trial: Name) -> Text {
