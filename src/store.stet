@@ -10,21 +10,17 @@
 //
 // A command opens the folder once, and reaches every file through that. The folder's path may lead
 // to another one by the time it ends, such as a restored backup.
-import bytes
-import crc
 import error
 import file_trees
 import io
 import system
 import ./file_names { FileOwner }
+import ./manifest
 import ./permissions
 import ./sectors { Batch, Digest, Source }
 import ./stack { Fold, Layer, Stack }
 import ./tree { Tree }
 import ./view { View }
-
-const generation_size = 8
-const checksum_size = 4
 
 // What commands call the database, in place of a trial's name.
 pub const base_name = "base"
@@ -76,7 +72,7 @@ pub fn create(folder: Path, contents: Tree) {
 
     var layers = Stack(digests.size)
     layers.record_digests(stack.base, List.filled_by(digests.size, slot => Size(slot)), digests)
-    files.add_file(file_names.manifest, fill: add => add(encode_manifest(0, layers)))
+    files.add_file(file_names.manifest, fill: add => add(manifest.encode(0, layers)))
     for generation in [u64(0), 1] {
       files.add_file(file_names.readers_lock(generation), fill: _ => {})
     }
@@ -85,19 +81,19 @@ pub fn create(folder: Path, contents: Tree) {
 
 pub fn open_folder(path: Path) -> io.Folder {
   io.Folder.open_to_edit(path) catch io.Error { reason: :missing, .. } {
-    fail no_database(path.display())
+    fail manifest.no_database(path.display())
   }
 }
 
 pub fn open_to_read(take folder: io.Folder) -> Store {
   loop {
-    expected = peek_generation(folder)
+    expected = manifest.peek_generation(folder)
 
     // A writer only takes this lock once it has saved a later manifest, so look again.
     lock = open_readers_lock(folder, expected)
     lock.lock(wait: 1ms, shared: true) catch io.Error { reason: :busy, .. } { continue }
 
-    (generation, layers) = read_manifest(folder)
+    (generation, layers) = manifest.load(folder)
     if generation == expected {
       return Store { folder, generation, stack: layers, _lock: :reader(lock) }
     }
@@ -116,7 +112,7 @@ pub fn as_writer<R: Owned, E>(take folder: io.Folder, work: fn(edit Store) -> R 
 
 // Writers take turns.
 pub fn open_to_write(take folder: io.Folder) -> Store {
-  _ = open_manifest(folder)  // This says so if there's no database.
+  _ = manifest.open(folder)  // This says so if there's no database.
   lock = folder.lock()
   var database = Store { folder, generation: 0, stack: Stack(0), _lock: :writer(lock) }
   database.recover()
@@ -127,7 +123,7 @@ pub fn open_to_write(take folder: io.Folder) -> Store {
 fn Store.recover(edit self) {
   claim before Store.tidy(_) { io.Folder.sync returned _ }
 
-  (generation, layers) = read_manifest(@folder)
+  (generation, layers) = manifest.load(@folder)
   @generation = generation
   @stack = layers
 
@@ -652,7 +648,7 @@ fn Store.write(edit self, layer: Layer, batch: Batch) -> List<Size> {
 // Nothing that was written counts until this replaces the manifest.
 fn Store.commit(edit self) {
   claim if succeeds {
-    last encode_manifest(_, layers) returned encoded
+    last manifest.encode(_, layers) returned encoded
       and identical(layers, @stack)
       and last io.Folder.save(_, _, saved, _, is_durable) returned _
       and saved == encoded
@@ -667,7 +663,7 @@ fn Store.commit(edit self) {
 
   @wait_for_old_readers()
   @generation += 1
-  @folder.save(file_names.manifest, encode_manifest(@generation, @stack)) catch e {
+  @folder.save(file_names.manifest, manifest.encode(@generation, @stack)) catch e {
     fail error.other("{e}, but the change may have been saved")
   }
 
@@ -762,41 +758,4 @@ fn Store.cut(self, name: Str, kept_slots: Int, check: fn() fails error.Error | i
 
 fn open_readers_lock(folder: io.Folder, generation: u64) -> io.File {
   permissions.open_or_add(folder, file_names.readers_lock(generation))
-}
-
-fn encode_manifest(generation: u64, layers: Stack) -> List<u8> {
-  var encoded = List<u8>()
-  encoded.put_le64(generation)
-  bytes.encode_to(layers, edit encoded)
-  encoded.put_le32(crc.crc32c(0, encoded))
-  encoded
-}
-
-fn open_manifest(folder: io.Folder) -> io.File {
-  folder.open(file_names.manifest) catch io.Error { reason: :missing, .. } {
-    fail no_database(folder.name)
-  }
-}
-
-fn no_database(path: Str) -> error.Error { error.other("there's no database in {path}") }
-
-fn peek_generation(folder: io.Folder) -> u64 {
-  start = open_manifest(folder).read_exact(0, generation_size) else fail damaged_manifest(folder)
-  start.load_le64(0)
-}
-
-fn read_manifest(folder: io.Folder) -> (u64, Stack) {
-  saved = open_manifest(folder).read_all()
-  end = saved.size - checksum_size
-  if end < generation_size or saved.le32(end) != crc.crc32c(0, saved[..end]) {
-    fail damaged_manifest(folder)
-  }
-
-  layers = bytes.try_decode<Stack>(saved[generation_size..end])
-    else fail error.other("the manifest in {folder.name} is from another version")
-  (saved.load_le64(0), layers)
-}
-
-fn damaged_manifest(folder: io.Folder) -> error.Error {
-  error.other("the manifest in {folder.name} is damaged")
 }

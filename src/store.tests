@@ -61,7 +61,7 @@ test "a reader that's overtaken by a commit reads the new manifest, and doesn't 
   generations = tasks.map_index(2, task => {
     if task == 0 { return open_to_read(open_folder("db")).generation }
     _ = tasks.sleep(1s)
-    io.save("db/manifest", encode_manifest(writer.generation + 1, writer.stack))
+    io.save("db/manifest", manifest.encode(writer.generation + 1, writer.stack))
     writer.generation + 1
   })
 
