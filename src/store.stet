@@ -190,12 +190,10 @@ pub fn Store.change<R: Owned, E>(edit self, name: Str, work: fn(edit Tree) -> R 
   layer = @unfrozen_trial(name)
   var contents = @contents(name)
   outcome = work(edit contents)
-  changed = contents.changed_sectors()
-  sector_count = contents.page_count * sectors.per_page
-  _ = take contents
-  if changed.numbers.is_empty() { return outcome }
+  pending = SectorEdit.of(contents)
+  if pending.is_empty() { return outcome }
 
-  @write_edit(layer, changed, sector_count)
+  @write_edit(layer, pending)
   @commit()
   outcome
 }
@@ -224,24 +222,36 @@ pub fn Store.rebase<E>(edit self, name: Str, replay: fn(Tree, Tree, edit Tree) f
 
   var contents = @contents(@parent_name(layer))
   replay(@starting_point(name), @contents(name), edit contents)
-  changed = contents.changed_sectors()
-  sector_count = contents.page_count * sectors.per_page
-  _ = take contents
+  pending = SectorEdit.of(contents)
 
   @shield(layer, @stack.unshared_sectors(layer))
   @stack.restart(layer)
-  if not changed.numbers.is_empty() { @write_edit(layer, changed, sector_count) }
+  if not pending.is_empty() { @write_edit(layer, pending) }
   @commit()
 }
 
-fn Store.write_edit(edit self, layer: Layer, changed: Batch, sector_count: Int) {
+// An edit of a tree as it's stored: the sectors that changed, and how many the tree now has.
+data SectorEdit { changed: Batch, sector_count: Int }
+
+// This uses up the tree, since the store can't change while one is reading from it.
+fn SectorEdit.of(take contents: Tree) -> SectorEdit {
+  SectorEdit {
+    changed: contents.changed_sectors(),
+    sector_count: contents.page_count * sectors.per_page,
+  }
+}
+
+fn SectorEdit.is_empty(self) -> Bool { @changed.numbers.is_empty() }
+
+fn Store.write_edit(edit self, layer: Layer, pending: SectorEdit) {
   proved require @stack.trials.has(layer), not @stack.is_frozen(layer)
 
   // A starting point only grows by what its own trial edits.
   claim before Store.keep_originals(_, keeper, changing) {
-    keeper == layer and changing == changed.numbers
+    keeper == layer and changing == pending.changed.numbers
   }
 
+  SectorEdit { changed, sector_count } = pending
   @keep_originals(layer, changed.numbers)
   @shield(layer, changed.numbers)
   slots = @write(layer, changed)
