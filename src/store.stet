@@ -10,6 +10,8 @@
 //
 // A command opens the folder once, and reaches every file through that. The folder's path may lead
 // to another one by the time it ends, such as a restored backup.
+part store/freeing
+
 import error
 import file_trees
 import io
@@ -104,7 +106,7 @@ pub fn open_to_read(take folder: io.Folder) -> Store {
 pub fn as_writer<R: Owned, E>(take folder: io.Folder, work: fn(edit Store) -> R fails E) -> R {
   var database = open_to_write(folder)
   work(edit database) catch e {
-    // Only the saved manifest can say how far it got. If this fails too, the next writer tidies up.
+    // Only the saved manifest can say how far it got. If this fails too, the next writer frees it.
     database.recover() catch _ {}
     fail e
   }
@@ -121,7 +123,7 @@ pub fn open_to_write(take folder: io.Folder) -> Store {
 
 // Starts again from the saved manifest, however the last change ended.
 fn Store.recover(edit self) {
-  claim before Store.tidy(_) { io.Folder.sync returned _ }
+  claim before Store.free_space_or_warn(_) { io.Folder.sync returned _ }
 
   (generation, layers) = manifest.load(@folder)
   @generation = generation
@@ -130,7 +132,7 @@ fn Store.recover(edit self) {
   // The last writer may have been killed in the middle of its commit. If its manifest isn't
   // durable, a power cut would bring back the one before, whose slots we're about to use again.
   @folder.sync()
-  @tidy()
+  @free_space_or_warn()
 }
 
 pub fn Store.layer(self, name: Str) -> Layer {
@@ -677,7 +679,7 @@ fn Store.commit(edit self) {
     fail error.other("{e}, but the change may have been saved")
   }
 
-  @tidy()
+  @free_space_or_warn()
 }
 
 // Waits until no reader is using the manifest before this one.
@@ -685,85 +687,6 @@ fn Store.wait_for_old_readers(self) {
   drained = open_readers_lock(@folder, @generation + 1)
   drained.lock()
   _ = take drained
-}
-
-// No rows depend on this, and the next writer tries again, so its failure is only a warning.
-fn Store.tidy(self) {
-  @free_unused_space() catch e { Log.line("overlay: couldn't free unused space: {e}") }
-}
-
-// Cuts off what lies past the last slot that each file needs, and removes the files that no trial
-// has any more, and any drafts.
-fn Store.free_unused_space(self) {
-  claim before io.File.resize(_, _) { Store.wait_for_old_readers returned _ }
-  claim before io.Folder.remove(_, removed) {
-    if not file_names.is_draft(removed) {
-      Store.wait_for_old_readers returned _
-        and last file_names.owner_of_file(_) returned some(owner)
-        and owner.layer != stack.base
-        and @stack.trials.get(owner.layer)?.file_revision != owner.revision
-    }
-  }
-
-  @wait_for_old_readers()
-  for layer, trial in @stack.trials {
-    @trim(layer, trial.slot_count())
-    if trial.starting_point is some(point) {
-      @cut(file_names.start_file(@stack, layer), point.sectors.size, () => _ = @originals(layer))
-    }
-  }
-
-  if @stack.fold is not none {
-    // If the database's file is write-protected, this can wait until the fold is able to go on.
-    @trim(stack.base, @stack.base_slot_count) catch io.Error { reason: :denied, .. } {}
-  }
-
-  for name in @folder.list_names() {
-    if file_names.is_draft(name)
-        or (file_names.owner_of_file(name) is some(owner) and @is_left_over(name, owner)) {
-      @folder.remove(name)
-    }
-  }
-}
-
-// Whether the file is from a trial that's gone, from before a rebase or a reset, or from one that
-// wasn't committed.
-fn Store.is_left_over(self, name: Str, owner: FileOwner) -> Bool {
-  trial = @stack.trials.get(owner.layer) else return @stack.is_gone(owner.layer)
-  if trial.name != owner.name or trial.file_revision == owner.revision { return false }
-
-  // If the trial's sectors can't be read, the manifest may be an older copy, and this their new
-  // home.
-  if owner.revision > trial.file_revision and not @written_files.has(name) {
-    @check_sectors(owner.layer, @stack.held_sectors(owner.layer)) catch _ { return false }
-  }
-
-  true
-}
-
-fn Store.trim(self, layer: Layer, kept_slots: Int) {
-  proved require stack.only_loses_spare_places(@stack, layer, [], kept_slots)
-  claim before io.File.resize(_, size) { size >= kept_slots * sectors.slot_size }
-
-  name = file_names.layer_file(@stack, layer)
-  @cut(name, kept_slots, () => @check_sectors(layer, @stack.held_sectors(layer)))
-}
-
-// `check` reads the sectors that the file should have.
-fn Store.cut(self, name: Str, kept_slots: Int, check: fn() fails error.Error | io.Error) {
-  claim before io.File.resize(_, size) { size >= kept_slots * sectors.slot_size }
-
-  needed = kept_slots * sectors.slot_size
-  if @size_of(name) <= needed { return }
-
-  // A file that's too long may be another one under the wrong name, whose end is still needed.
-  if not @written_files.has(name) {
-    check() catch error.Error(_) { return }
-  }
-
-  file = @folder.open_to_write(name, create: false)
-  file.resize(needed)
-  file.sync()
 }
 
 fn open_readers_lock(folder: io.Folder, generation: u64) -> io.File {
