@@ -10,7 +10,7 @@
 //
 // A command opens the folder once, and reaches every file through that. The folder's path may lead
 // to another one by the time it ends, such as a restored backup.
-part store/freeing
+part store/resetting, store/folding, store/freeing
 
 import error
 import file_trees
@@ -262,110 +262,11 @@ fn Store.write_edit(edit self, layer: Layer, pending: SectorEdit) {
   @stack.record_edit(layer, changed.numbers, slots, sector_count)
 }
 
-// Takes the trial back to its starting point, in one commit.
-pub fn Store.reset(edit self, name: Str) {
-  // However it succeeds, the trial is left with no edit.
-  claim if succeeds {
-    last Store.trial_with_starting_point(_, name) returned target
-      and every sector: Int { not @stack.trials[target].has_edited(sector) }
-  }
-
-  // The sectors that it records have been written, and nothing is committed before that.
-  claim before Stack.reset(_, target, recorded, sealed) {
-    last Store.kept_by_reset(_, target) returned batch
-      and batch.numbers == recorded
-      and last Store.write_next_file(_, target, written) returned made
-      and written == batch
-      and made == sealed
-      and Store.commit never called
-  }
-
-  layer = @trial_with_starting_point(name)
-  if @stack.fold is not none { fail @unfinished_fold() }
-
-  edited = @stack.trials[layer].edited_sectors()
-  if edited.is_empty() { return }
-
-  kept = @kept_by_reset(layer)
-  @shield(layer, edited)
-  digests = @write_next_file(layer, kept)
-  @stack.reset(layer, kept.numbers, digests)
-  @commit()
-}
-
 pub fn Store.discard(edit self, name: Str) {
   layer = @unfrozen_trial(name)
   @shield(layer, @stack.trials[layer].copies.keys().sorted())
   @stack.discard(layer)
   @commit()
-}
-
-// Makes the database show the trial's rows, unless it's already been accepted. `fold_step` then
-// moves them into the database's file.
-pub fn Store.accept(edit self, name: Str, may_overwrite: Bool) {
-  claim before Stack.begin_fold(layers, accepted) {
-    (may_overwrite or not layers.is_outdated(accepted)) and Store.check_fold(_, accepted) returned _
-  }
-
-  claim before Stack.begin_fold(_, _) { io.Folder.open_to_write(_, file_names.database) returned _ }
-
-  layer = @trial(name)
-  if @stack.fold is some(fold) {
-    if fold.trial != layer { fail @unfinished_fold() }
-    @check_folded(fold)
-    return
-  }
-
-  if @stack.is_outdated(layer) and not may_overwrite {
-    fail error.other(
-      "accepting {name} would undo a trial that was accepted since it began. To do that, add --overwrite. To keep both, rebase it, after any trials under it"
-    )
-  }
-
-  @check_fold(layer)
-  @check_writable()
-  @stack.begin_fold(layer)
-  @commit()
-}
-
-// Takes the next step of the fold, which copies at most `step_size` sectors to any one file.
-pub fn Store.fold_step(edit self, step_size: Int) {
-  // Every step gets somewhere, so at least every second one moves the fold on or ends it.
-  claim if succeeds and old @stack.fold is some(was) {
-    match (old @stack).next_step(was, step_size) {
-      :preserve(_) => @stack.fold == was and @stack.next_step(was, step_size) is :overwrite(_)
-      :overwrite(_) => @stack.fold is some(now) and now.next_sector > was.next_sector
-      :finish => @stack.fold is none
-    }
-  }
-
-  claim before Stack.finish_fold(layers, _) {
-    last Store.check_folded(_, checked) returned _ and layers.fold == checked
-  }
-
-  fold = @stack.fold else panic("a fold is under way")
-  match @stack.next_step(fold, step_size) {
-    :preserve(numbers) => {
-      spec before = @stack
-      @shield(stack.base, numbers)
-      proof stack.batch_is_kept(before, @stack, fold, numbers, before.sector_count(fold.trial))
-    }
-    :overwrite(numbers) => @overwrite(numbers)
-    :finish => {
-      @check_folded(fold)
-      @stack.finish_fold(fold.trial)
-    }
-  }
-
-  @commit()
-}
-
-// Says how far the fold has come, if one is under way.
-pub fn Store.fold_status(self) -> Text? {
-  fold = try @stack.fold
-  name = @stack.trials[fold.trial].name
-  left = @stack.overlaid_sectors(fold.trial, fold.next_sector).size
-  "{name} is accepted, with {left.with_noun("sector", "sectors")} left to fold. Accept it again to go on"
 }
 
 pub fn Store.layer_file_size(self, layer: Layer) -> Int {
@@ -407,69 +308,9 @@ fn Store.trial_with_starting_point(self, name: Str) -> Layer {
   layer
 }
 
-fn Store.unfinished_fold(self) -> error.Error {
-  error.other("finish accepting {@stack.trials[@stack.database()].name} first")
-}
-
-// Accepting can't be undone, so damage in anything that the fold will copy has to be found first.
-fn Store.check_fold(self, layer: Layer) {
-  folded = @stack.overlaid_sectors(layer)
-  @check_sectors(layer, folded)
-  for child in @stack.children(stack.base) {
-    @check_sectors(child, @stack.trials[child].to_preserve(folded))
-  }
-}
-
-// Beginning a fold only changes the manifest, which the database's write protection wouldn't stop.
-fn Store.check_writable(self) {
-  claim never uses files except [io.Folder.open_to_write]
-
-  _ = @folder.open_to_write(file_names.database, create: false)
-}
-
-// If a fold resumed on the wrong file, the right one would lack the rest. If it ended on one, it
-// would remove the last good copy of what it had folded.
-fn Store.check_folded(self, fold: Fold) {
-  folded = @stack.overlaid_sectors(fold.trial).filter(sector => sector < fold.next_sector)
-  @check_sectors(stack.base, folded)
-}
-
 fn Store.check_sectors(self, layer: Layer, numbers: [Int]) {
   source = @view(layer)
   for chunk in numbers.chunks(2048) { _ = source.read(chunk) }
-}
-
-// Copies these sectors of the accepted trial to the database's file.
-fn Store.overwrite(edit self, numbers: [Int]) {
-  proved require @stack.fold is some(fold) and @stack.is_next_batch(fold, numbers)
-  proved require @stack.is_shielded(stack.base, numbers), stack.is_rising(numbers)
-  claim before Batch.write_to(_, _, written, kept) {
-    stack.only_loses_spare_places(old @stack, stack.base, written, kept)
-      and Store.wait_for_old_readers returned _
-  }
-
-  // They count as folded only once what the trial shows for them is safely in their own slots.
-  claim before Stack.record_folded(layers, folded) {
-    last View.read(source, asked) returned read_batch
-      and source.layer == layers.database()
-      and asked == folded
-      and last Batch.write_to(batch, _, written, _) returned _
-      and batch == read_batch
-      and written.map(slot => Int(slot)) == folded
-  }
-
-  claim before Stack.record_folded(layers, _) {
-    last Batch.write_to(_, _, written, _) returned sealed
-      and stack.gains_digests(old @stack, layers, stack.base, written, sealed)
-  }
-
-  @wait_for_old_readers()
-  file = @folder.open_to_write(file_names.database, create: false)
-  @written_files.add(file_names.database)
-  slots = numbers.map(number => Size(number))
-  digests = @view(@stack.database()).read(numbers).write_to(file, slots, @stack.base_slot_count)
-  @stack.record_digests(stack.base, slots, digests)
-  @stack.record_folded(numbers)
 }
 
 // Lets these sectors change in `layer` without any trial above it seeing that. Only the trials that
@@ -535,49 +376,6 @@ fn Store.originals(self, layer: Layer) -> Batch {
   }
 
   batch
-}
-
-// What the trial has to hold to show its starting point: the sectors that were preserved for it,
-// and the originals that the layer under it no longer has.
-fn Store.kept_by_reset(self, layer: Layer) -> Batch {
-  claim if succeeds { @stack.keeps_enough(layer, result.numbers) }
-
-  // No edited sector is read from the trial.
-  claim before View.read(source, asked) {
-    source.layer != layer or every sector in asked { not @stack.trials[layer].has_edited(sector) }
-  }
-
-  trial = @stack.trials[layer]
-  var kept = @view(layer).read(trial.unedited_sectors())
-  originals = @originals(layer)
-  below = @view(trial.parent)
-  end = @stack.readable_count(trial.parent)
-  for index, sector in originals.numbers {
-    invariant every done in originals.numbers[..index] { kept.numbers.has(done) or done < end }
-
-    original = originals.payload(index)
-    if sector >= end or below.read([sector]).payloads != original { kept.add(sector, original) }
-  }
-
-  kept
-}
-
-// Writes the file that will replace the trial's, with no gaps, and returns its digests.
-fn Store.write_next_file(edit self, layer: Layer, batch: Batch) -> List<Digest> {
-  claim before Store.open_trial_file(_, opened) {
-    opened == file_names.next_overlay_file(old @stack, layer)
-  }
-
-  claim if succeeds and not batch.numbers.is_empty() {
-    last Batch.write_to(saved, _, written, _) returned sealed
-      and saved == batch
-      and sealed == result
-      and every index, slot in written { slot == index }
-  }
-
-  if batch.numbers.is_empty() { return [] }
-  file = @open_trial_file(file_names.next_overlay_file(@stack, layer))
-  batch.write_to(file, List.filled_by(batch.numbers.size, slot => Size(slot)), 0)
 }
 
 // Lets the trial edit these sectors without its starting point seeing that.
