@@ -1,6 +1,7 @@
 // The trials that are stacked on a database, and where each one's sectors are. This module decides
 // what to copy, and touches no file.
-part stack_contents, stack_lemmas
+part stack/versions
+part stack/contents, stack/lemmas
 
 import bytes { Bytes }
 import ./sectors { Digest, no_digest }
@@ -13,9 +14,6 @@ pub const base: Layer = 0
 // Where a trial's file holds a sector. A preserved copy was made to shield the trial from a change
 // below it, and not by an edit of its own.
 pub data SectorCopy { slot: Size, is_preserved: Bool }
-
-// Names what a layer showed at some time. Each edit makes a new one.
-pub type Version = Int
 
 // What a trial showed when it began. That's what it still shows, but for the sectors that it has
 // edited, whose originals fill the slots of its start file in the order of these lists.
@@ -434,30 +432,6 @@ fn preserved_copies(sectors: [Int]) -> Map<Int, SectorCopy> {
   copies
 }
 
-// The history of a starting point in the third format, as far as it can be told from the trial's
-// own versions. `equals_parent` says that the layer under it shows just that starting point.
-fn Stack.inferred_history(self, layer: Layer, equals_parent: Bool) -> List<Version> {
-  trial = @trials[layer]
-
-  // Its own versions have higher numbers than it has. After a rebase, so may some of the others.
-  // But its own never come first, and only reach the trial under it if that's rebased too.
-  inherited = trial.history.filter(version => {
-    version < layer
-      or version == trial.history[0]
-      or (@trials.get(trial.parent) is some(below)
-        and below.file_revision == 0
-        and below.knows(version))
-  })
-
-  if trial.file_revision == 0 or inherited.size == trial.history.size { return inherited }
-
-  restarted = @new_trial(trial.name, trial.parent)
-  if equals_parent and trial.history.has(restarted.version) { return inherited + restarted.history }
-
-  // With a version that no other layer has seen, it can't pass for one that it isn't.
-  inherited + [@last_id + 1]
-}
-
 // Whether the trial reads this sector from the layer under it.
 pub fn Trial.relies_on(self, sector: Int) -> Bool {
   sector < @sector_count and not @copies.has(sector)
@@ -833,40 +807,9 @@ pub fn Stack.held_sectors(self, layer: Layer) -> List<Int> {
   all.filter(sector => sector < fold.next_sector or @place(fold.trial, sector)?.layer == base)
 }
 
-pub spec fn Stack.version_of(self, layer: Layer) -> Version {
-  @trials.get(layer)?.version else @base_version
-}
-
-// Whether the layer shows this version, or came from it by edits.
-pub spec fn Stack.has_seen(self, layer: Layer, version: Version) -> Bool {
-  @version_of(layer) == version or (@trials.has(layer) and @trials[layer].history.has(version))
-}
-
-// The database and each remaining trial have their versions, and have seen the same ones.
-pub spec fn keeps_history(before: Stack, after: Stack, except: Layer?) -> Bool {
-  every layer: Layer {
-    if layer != except and remains(before, after, layer) {
-      after.version_of(layer) == before.version_of(layer) and every version: Version {
-        after.has_seen(layer, version) == before.has_seen(layer, version)
-      }
-    }
-  }
-}
-
 spec fn remains(before: Stack, after: Stack, layer: Layer) -> Bool {
   layer == base or (before.trials.has(layer) and after.trials.has(layer))
 }
-
-// Whether the database has taken edits that the trial never saw, which accepting it would undo.
-pub fn Stack.is_outdated(self, layer: Layer) -> Bool {
-  claim result == not @has_seen(layer, @version_of(base))
-
-  trial = @trials[layer]
-  not trial.knows(@base_version)
-}
-
-// Whether the trial shows this version, or came from it.
-fn Trial.knows(self, version: Version) -> Bool { @version == version or @history.has(version) }
 
 pub fn Stack.begin_fold(edit self, layer: Layer) {
   require @fold is none, @trials.has(layer)
@@ -983,11 +926,6 @@ pub fn Stack.finish_fold(edit self, layer: Layer) {
   @base_version = @trials[layer].version
   remove(edit @trials, layer, base)
   _ = @digests.swap_remove(layer)
-}
-
-fn Stack.is_version_shared(self, layer: Layer) -> Bool {
-  version = @trials[layer].version
-  version == @base_version or @trials.any((other, trial) => other != layer and trial.knows(version))
 }
 
 fn remove(edit trials: Trials, layer: Layer, new_parent: Layer) {
