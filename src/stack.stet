@@ -1,6 +1,6 @@
 // The trials that are stacked on a database, and where each one's sectors are. This module decides
 // what to copy, and touches no file.
-part stack/versions
+part stack/starting_points, stack/resetting, stack/versions
 part stack/contents, stack/lemmas
 
 import bytes { Bytes }
@@ -14,17 +14,6 @@ pub const base: Layer = 0
 // Where a trial's file holds a sector. A preserved copy was made to shield the trial from a change
 // below it, and not by an edit of its own.
 pub data SectorCopy { slot: Size, is_preserved: Bool }
-
-// What a trial showed when it began. That's what it still shows, but for the sectors that it has
-// edited, whose originals fill the slots of its start file in the order of these lists.
-pub data StartingPoint {
-  sector_count: Int,
-  sectors: List<Int> = [],
-  digests: List<Digest> = [],
-  history: List<Version> = [],  // the trial's, ending with its version. The third format has none.
-}
-
-pub StartingPoint is Bytes { history as "origins" }
 
 pub data Trial {
   name: Text,
@@ -317,121 +306,6 @@ pub fn Stack.restart(edit self, layer: Layer) {
   _ = @digests.swap_remove(layer)
 }
 
-// Whether the trial has written the sector since its starting point, even if it undid the edit.
-pub spec fn Trial.has_edited(self, sector: Int) -> Bool {
-  @starting_point is some(point)
-    and (point.sectors.has(sector) or point.sector_count <= sector < @sector_count)
-}
-
-pub fn Trial.edited_sectors(self) -> List<Int> {
-  claim every sector: Int { result.has(sector) == @has_edited(sector) }
-
-  point = @starting_point else panic("the trial has a starting point")
-  var found = point.sectors.sorted()
-  for sector in point.sector_count..@sector_count { found.push(sector) }
-  found
-}
-
-// The sectors that the trial holds and hasn't edited.
-pub fn Trial.unedited_sectors(self) -> List<Int> {
-  claim @starting_point is some(start) and every sector: Int {
-    result.has(sector) == (@copies.has(sector) and start.relies_on(sector))
-  }
-
-  point = @starting_point else panic("the trial has a starting point")
-  point.to_keep(@copies.keys().sorted())
-}
-
-// How many sectors a trial could read from this layer.
-pub fn Stack.readable_count(self, layer: Layer) -> Int {
-  @trials.get(layer)?.sector_count else @base_slot_count
-}
-
-// `kept` has each sector that the trial holds and hasn't edited, and each original that lies past
-// the end of the layer under it.
-pub spec fn Stack.keeps_enough(self, layer: Layer, kept: [Int]) -> Bool {
-  trial = @trials.get(layer) else return false
-  point = trial.starting_point else return false
-  (every sector, _ in trial.copies { kept.has(sector) or not point.relies_on(sector) })
-    and every sector in point.sectors { kept.has(sector) or sector < @readable_count(trial.parent) }
-}
-
-// The trial goes back to its starting point, once the trials on it have been given the sectors that
-// it edited. Its new file holds those in `kept`, in that order.
-pub fn Stack.reset(edit self, layer: Layer, kept: [Int], digests: [Digest]) {
-  require kept.size == digests.size
-  require @trials[layer].starting_point is some(start)
-    and 0 <= start.sector_count <= @trials[layer].sector_count
-  proved require @trials.has(layer), @fold is none, @keeps_enough(layer, kept)
-  proved require every sector: Int {
-    if @trials[layer].has_edited(sector) { is_hidden(@trials, layer, sector) }
-  }
-
-  claim differ_only_in(old @trials, @trials, layer) and @fold is none
-  claim @trials[layer].name == (old @trials)[layer].name
-
-  // Only its own files are replaced.
-  claim @trials[layer].file_revision == (old @trials)[layer].file_revision + 1
-  claim every slot, digest in digests { @digest_at(Place { layer, slot }) == digest }
-  claim every place: Place {
-    place.layer == layer or @digest_at(place) == (old self).digest_at(place)
-  }
-
-  // It holds just what's kept, with no gaps, and none of that as an edit.
-  claim are_preserved_in_order(@trials[layer].copies, kept)
-  claim @trials[layer].is_at_starting_point()
-
-  // It has the size and the history that it had at its starting point.
-  claim keeps_history(old self, self, except: layer)
-  claim (old @trials)[layer].starting_point is some(start)
-    and @sector_count(layer) == start.sector_count
-    and (start.history.is_empty() or @trials[layer].history == start.history)
-
-  // It shows its starting point, and every other layer shows what it did.
-  claim every files: ResetFiles {
-    if is_sound(old self) and files.are_ready(old self, layer, kept) {
-      files.show_reset(old self, self, layer)
-    }
-  } by {
-    reset_shows_starting_point(old self, self, files, layer, kept)
-  }
-
-  was = @trials[layer]
-  point = was.starting_point else panic("the trial has a starting point")
-  history = if point.history.is_empty() {
-    @inferred_history(layer, kept.is_empty() and point.sector_count == @sector_count(was.parent))
-  } else {
-    copy point.history
-  }
-
-  version = history[history.size - 1]
-  @last_id = max(@last_id, Size(version))
-  @trials[layer] = Trial {
-    ..was,
-    sector_count: point.sector_count,
-    copies: preserved_copies(kept),
-    version,
-    history,
-    starting_point: StartingPoint { sector_count: point.sector_count, history },
-    file_revision: was.file_revision + 1,
-  }
-
-  @digests[layer] = digests
-}
-
-spec fn are_preserved_in_order(copies: Map<Int, SectorCopy>, sectors: [Int]) -> Bool {
-  (every sector in sectors { copies.has(sector) })
-    and every sector, own in copies { own.is_preserved and sectors.get(own.slot) == sector }
-}
-
-fn preserved_copies(sectors: [Int]) -> Map<Int, SectorCopy> {
-  claim are_preserved_in_order(result, sectors)
-
-  var copies = Map<Int, SectorCopy>()
-  for slot, sector in sectors { copies[sector] = SectorCopy { slot, is_preserved: true } }
-  copies
-}
-
 // Whether the trial reads this sector from the layer under it.
 pub fn Trial.relies_on(self, sector: Int) -> Bool {
   sector < @sector_count and not @copies.has(sector)
@@ -577,71 +451,6 @@ pub fn Stack.record_preserved(edit self, layer: Layer, sectors: [Int], slots: [S
   }
 
   @trials[layer].add_copies(sectors, slots, true)
-}
-
-pub spec fn keeps_starting_points(before: Trials, after: Trials) -> Bool {
-  every layer, trial in after {
-    if before.get(layer) is some(was) { trial.starting_point == was.starting_point }
-  }
-}
-
-// Its starting point is just what it shows.
-pub spec fn Trial.is_at_starting_point(self) -> Bool {
-  @starting_point is some(point)
-    and point.sector_count == @sector_count
-    and point.sectors.is_empty()
-    and point.digests.is_empty()
-    and point.history == @history
-    and @history.last() == @version
-}
-
-// Whether the starting point reads this sector from its trial.
-pub spec fn StartingPoint.relies_on(self, sector: Int) -> Bool {
-  sector < @sector_count and not @sectors.has(sector)
-}
-
-// These sectors can change in the trial without its starting point seeing that.
-pub spec fn Trial.has_originals(self, changing: [Int]) -> Bool {
-  if @starting_point is some(point) {
-    every sector in changing { not point.relies_on(sector) }
-  }
-}
-
-// The sectors whose originals have to be kept, before the trial edits those in `changing`.
-pub fn StartingPoint.to_keep(self, changing: [Int]) -> List<Int> {
-  claim every sector: Int {
-    result.has(sector) == (changing.has(sector) and @relies_on(sector))
-  }
-
-  var is_kept = List.filled(@sector_count, false)
-  for index, sector in @sectors {
-    invariant every other, is_marked in is_kept { is_marked == @sectors[..index].has(other) }
-
-    is_kept[sector] = true
-  }
-
-  changing.filter(sector => sector < @sector_count and not is_kept[sector])
-}
-
-// Notes that the originals of these sectors have been added to the trial's start file.
-pub fn Stack.record_originals(edit self, layer: Layer, sectors: [Int], digests: [Digest]) {
-  require sectors.size == digests.size
-  claim differ_only_in(old @trials, @trials, layer)
-  claim every other: Layer { @is_frozen(other) == (old self).is_frozen(other) } by {
-    order_is_kept(old @trials, @trials, layer, @database(), other)
-  }
-
-  // It keeps every original that it had, in the same slot.
-  claim (old @trials)[layer].starting_point is some(was)
-    and @trials[layer].starting_point is some(now)
-    and now.sector_count == was.sector_count
-    and now.history == was.history
-    and now.sectors == was.sectors + sectors
-    and now.digests == was.digests + digests
-
-  edit point = @trials[layer].starting_point else panic("the trial has a starting point")
-  point.sectors.extend(sectors)
-  point.digests.extend(digests)
 }
 
 // Notes that `slots` now hold the trial's new contents for these sectors.
