@@ -6,7 +6,6 @@ import shlex
 import sim
 import system
 import tasks
-import unix
 import server/scenarios {
   CommandResult, check_all_or_nothing, check_concurrent, main_host, power_loss, read_file_bytes,
   remove_file, run_command, start_command, write_file,
@@ -113,7 +112,7 @@ test "whatever fails, a database is made whole or not at all" with scenarios {
 }
 
 fn flip_bit(path: Str, at: Int) {
-  var contents = read_file_bytes(path) else panic("the file is there")
+  var contents = bytes_of(path)
   contents[at] ^= 1
   write_file(path, contents)
 }
@@ -600,21 +599,18 @@ test "the commands for tables agree with plain maps" (seed: u32) with scenarios 
   })
 }
 
-// No command prints these, so it opens a copy of the database.
+// Opens the database as a reader, to look at what no command prints.
+fn inspect<R: Owned>(look: fn(store.Store) -> R fails error.Error | io.Error) -> R {
+  on_disk(() => look(store.open_to_read(store.open_folder("db"))))
+}
+
 fn payloads_of(layer: Str) -> Payloads {
-  disk = main_host().edit_disk(disk => copy disk)
-  with Fs, Disk, FileInfo, FileControl = take disk, Process = unix.FakeProcess.new() {
-    sector_model.payloads_of(store.open_to_read(store.open_folder("db")), layer) catch e {
-      panic("{e}")
-    }
-  }
+  inspect(database => sector_model.payloads_of(database, layer))
 }
 
 // The file and the slot of each sector that the layer reads to list its rows.
 fn slots_of_rows(layer: Str) -> List<(Text, Int)> {
-  disk = main_host().edit_disk(disk => copy disk)
-  with Fs, Disk, FileInfo, FileControl = take disk, Process = unix.FakeProcess.new() {
-    database = store.open_to_read(store.open_folder("db"))
+  inspect(database => {
     layers = database.stack
     top = database.layer(layer)
 
@@ -622,7 +618,7 @@ fn slots_of_rows(layer: Str) -> List<(Text, Int)> {
     numbers = List.filled_by(layers.sector_count(top), it => it).filter(it => it / 8 != 1)
     places = numbers.filter_map(sector => layers.place(top, sector))
     places.map(place => ("db/{file_names.layer_file(layers, place.layer)}", place.slot))
-  }
+  })
 }
 
 fn database_files() -> Map<Text, List<u8>> {
@@ -731,7 +727,7 @@ fn restore(files: Map<Text, List<u8>>) {
 }
 
 fn inflict(harm: Damage, path: Str) {
-  bytes = read_file_bytes(path) else panic("the file is there")
+  bytes = bytes_of(path)
   if harm.done_to(bytes) is some(damaged) { write_file(path, damaged) } else { remove_file(path) }
 }
 
@@ -768,7 +764,7 @@ test "whatever is damaged, each command reports that or does just what it would 
   command = "db {each(every_command + starting_point_commands)}"
   is_folding = each(false, true)
   with_trials_for(command, () => {
-    if is_folding { run_all(["accept sale --step-size 10 --steps 3"]) }
+    if is_folding { run_all([pause_fold]) }
     files = database_files()
     before = every_layer()
     intact = without_file_sizes(run_command(command))
@@ -801,7 +797,7 @@ test "whatever is damaged, each command reports that or does just what it would 
 test "a damaged sector stops just the layers that read it" with scenarios {
   layer = each("base", "idle", "busy", "lower", "sale", "above")
   with_trials(() => {
-    run_all(["accept sale --step-size 10 --steps 3"])
+    run_all([pause_fold])
     shown = overlay("rows {layer} items")
     needed = slots_of_rows(layer)
     for path, bytes in layer_files() {
@@ -822,7 +818,7 @@ test "a damaged sector stops just the layers that read it" with scenarios {
 
 test "a damaged manifest is reported, wherever the damage is" with scenarios {
   with_trials(() => {
-    saved = read_file_bytes("db/manifest") else panic("the file is there")
+    saved = bytes_of("db/manifest")
     for at in 0..saved.size {
       for harm in [Damage.flipped(at), :cut(at)] {
         write_file("db/manifest", saved)
@@ -920,14 +916,12 @@ test "a trial can be discarded after an edit of it has run out of room" with sce
 
 // How much of the layers' files lies past the last slot that the manifest needs in each.
 fn wasted_bytes() -> Int {
-  disk = main_host().edit_disk(disk => copy disk)
-  slot_count = with Fs, Disk, FileInfo, FileControl = take disk, Process = unix.FakeProcess.new() {
-    database = store.open_to_read(store.open_folder("db"))
+  slot_count = inspect(database => {
     layers = database.stack
     layers.base_slot_count + layers.trials.values().sum(trial => {
       trial.slot_count() + (trial.starting_point?.sectors.size else 0)
     })
-  }
+  })
 
   layer_files().values().sum(bytes => bytes.size) - slot_count * 512
 }
@@ -1065,9 +1059,8 @@ fn check_wrong_file(path: Str, wrong: [u8], commands: [Str]) {
 fn hammer_at(price: Str) -> Text { "sku,kind,price\nhammer,tool,{price}\nkite,toy,4.00\n" }
 
 fn with_two_prices(scene: fn()) {
-  scenarios.run(main, autostart: false, () => {
-    write_file("items.csv", hammer_at("9.50"))
-    run_all(["init items.csv", "start sale", "start other"])
+  with_hammer_and_kite(() => {
+    run_all(["start sale", "start other"])
     run_all(["put sale items hammer --set price=1.00", "put other items hammer --set price=7.00"])
     scene()
   })
@@ -1254,9 +1247,8 @@ test "whichever two files were swapped, a command that stores no sector loses no
 }
 
 test "--places needs --scale" with scenarios {
-  scenarios.run(main, autostart: false, () => {
-    write_file("items.csv", hammer_at("9.50"))
-    run_all(["init items.csv", "start sale"])
+  with_hammer_and_kite(() => {
+    run_all(["start sale"])
     result = run_command("db update sale items --set price=3 --places 2")
     expect (result.exit_code, result.stdout) == (2, "")
     expect result.stderr.contains("--places needs --scale")
@@ -1655,9 +1647,7 @@ test "a database in the third format acts just as a new one does" with scenarios
 }
 
 test "a reset takes back a trial's edits and their room" with scenarios {
-  scenarios.run(main, autostart: false, () => {
-    write_file("items.csv", hammer_at("9.50"))
-    expect overlay("init items.csv") == "made a database of 2 rows\n"
+  with_hammer_and_kite(() => {
     expect overlay("start sale") == "started sale on base\n"
     expect overlay("update sale items --scale price=0.9") == "changed 2 rows\n"
     expect run_command("db load sale coupons -", input: "code,off\nSPRING,5\n")
@@ -1820,7 +1810,7 @@ test "a reset needs none of the edits that it takes back" with scenarios {
 }
 
 // Runs `work` on the disk that the commands use.
-fn on_disk<R: Owned>(work: fn() -> R fails io.Error) -> R {
+fn on_disk<R: Owned>(work: fn() -> R fails error.Error | io.Error) -> R {
   main_host().run_function(() => work() catch e { panic("{e}") })
 }
 
