@@ -621,14 +621,25 @@ fn slots_of_rows(layer: Str) -> List<(Text, Int)> {
   })
 }
 
-fn database_files() -> Map<Text, List<u8>> {
+// The bytes of files, by their paths.
+type Snapshot = Map<Text, List<u8>>
+
+// Every file on the disk, in the database's folder or not.
+fn snapshot() -> Snapshot {
   main_host()
     .edit_disk(disk => Map.of_pairs(disk.files.map((path, bytes) => (copy path, copy bytes))))
 }
 
-fn file_size(layer: Str) -> Int {
+fn snapshot_where(is_wanted: fn(Str) -> Bool) -> Snapshot {
+  var files = snapshot()
+  files.retain((path, _) => is_wanted(path))
+  files
+}
+
+// The size of all of the layer's files.
+fn room_taken_by(layer: Str) -> Int {
   start = if layer == "base" { "db/database" } else { "db/{layer}." }
-  database_files().map((path, bytes) => if path.starts_with(start) { bytes.size } else { 0 }).sum()
+  snapshot_where(path => path.starts_with(start)).values().sum(bytes => bytes.size)
 }
 
 test "every command agrees with a model that copies the database for each trial" (seed: u32)
@@ -666,7 +677,7 @@ fn check_against_model(seed: u32, may_protect: Bool) {
       if action is not :accept(_, _, _, _) { expect read_file_bytes("db/database") == file }
 
       expect overlay("space").lines().map(line => line.words().list().join(" "))
-        == model.space(file_size)
+        == model.space(room_taken_by)
       for layer, shown in model.tables {
         name = table_model.random_table(edit rng)
         check_command(["rows", layer, name], "", () => table_model.listing(shown, name, []))
@@ -718,8 +729,9 @@ fn every_layer_and_starting_point() -> List<CommandResult> {
   every_layer() + layer_names.map(name => run_command("db changes {name} --own"))
 }
 
-fn restore(files: Map<Text, List<u8>>) {
-  for path, _ in database_files() {
+// Makes the disk hold just these files.
+fn restore(files: Snapshot) {
+  for path, _ in snapshot() {
     if not files.has(path) { remove_file(path) }
   }
 
@@ -765,7 +777,7 @@ test "whatever is damaged, each command reports that or does just what it would 
   is_folding = each(false, true)
   with_trials_for(command, () => {
     if is_folding { run_all([pause_fold]) }
-    files = database_files()
+    files = snapshot()
     before = every_layer()
     intact = without_file_sizes(run_command(command))
     after = every_layer()
@@ -800,7 +812,7 @@ test "a damaged sector stops just the layers that read it" with scenarios {
     run_all([pause_fold])
     shown = overlay("rows {layer} items")
     needed = slots_of_rows(layer)
-    for path, bytes in layer_files() {
+    for path, bytes in sector_files() {
       for slot in 0..bytes.size / 512 {
         flip_bit(path, slot * 512 + slot)
         result = run_command("db rows {layer} items")
@@ -872,7 +884,7 @@ test "whichever disk call fails, a command that changed any rows says so" with s
   set_time_limit(120s)
   command = "db {each(writing_commands)}"
   with_trials_for(command, () => {
-    files = database_files()
+    files = snapshot()
     before = every_layer_and_starting_point()
     printed = run_command(command).stdout
     after = every_layer_and_starting_point()
@@ -923,7 +935,7 @@ fn wasted_bytes() -> Int {
     })
   })
 
-  layer_files().values().sum(bytes => bytes.size) - slot_count * 512
+  sector_files().values().sum(bytes => bytes.size) - slot_count * 512
 }
 
 test "wherever the disk fills up, a command gives back the room that it didn't commit"
@@ -931,7 +943,7 @@ test "wherever the disk fills up, a command gives back the room that it didn't c
   set_time_limit(120s)
   command = "db {each(writing_commands)}"
   with_trials_for(command, () => {
-    files = database_files()
+    files = snapshot()
     for room in 0..100_000 by 300 {
       main_host().edit_disk(disk => disk.free_bytes = room)
       result = run_command(command)
@@ -990,7 +1002,7 @@ test "the only files that are removed are those of trials that are gone" with sc
       write_file("db/{name}", "")
     }
 
-    before = database_files().keys()
+    before = snapshot().keys()
     run_all([each("discard sale", "accept sale")])
     expect before.filter(path => read_file_bytes(path) is none)
       == ["db/sale.1.start", "db/sale.1.overlay"]
@@ -1003,27 +1015,23 @@ const first_format = embed "../test/first-format/"
 const second_format = embed "../test/second-format/"
 const pause_fold = "accept sale --step-size 10 --steps 3"
 
-type Format = first | second
+type Format = first | second | third
 
-fn files_outside_database() -> Map<Text, List<u8>> {
-  var files = database_files()
-  files.retain((path, _) => not path.starts_with("db/"))
-  files
-}
-
-fn files_in(format: Format) -> Map<Text, List<u8>> {
-  var files = files_outside_database()
+// Replaces the database with the one that's saved in this format.
+fn switch_to(format: Format) {
+  var files = snapshot_where(path => not path.starts_with("db/"))
   match format {
     :first => for (name, bytes) in first_format { files["db/{name}"] = bytes }
     :second => for (name, bytes) in second_format { files["db/{name}"] = bytes }
+    :third => for (name, bytes) in third_format { files["db/{name}"] = bytes }
   }
 
-  files
+  restore(files)
 }
 
 // What the command prints and leaves, with no room taken by starting points.
 fn outcome(command: Str) -> (CommandResult, List<CommandResult>) {
-  for path, _ in database_files() {
+  for path, _ in snapshot() {
     if command == "space" and path.ends_with(".start") { remove_file(path) }
   }
 
@@ -1033,13 +1041,13 @@ fn outcome(command: Str) -> (CommandResult, List<CommandResult>) {
 test "a database in an earlier format acts just as a new one does, with its trials and its fold"
     with scenarios {
   commands = [each(every_command), "accept sale", "put above items z", "accept above", "space"]
-  format = each(Format.all)
+  format = each(Format.first, Format.second)
   with_trials(() => {
     run_all([pause_fold])
     before = every_layer()
     outcomes = commands.map(command => outcome(command))
 
-    restore(files_in(format))
+    switch_to(format)
     expect every_layer() == before
     expect commands.map(command => outcome(command)) == outcomes
     expect overlay("rows base items").ends_with("z,,\n")
@@ -1094,12 +1102,11 @@ test "another trial's file is damaged, and isn't accepted" with scenarios {
   })
 }
 
-fn layer_files() -> Map<Text, List<u8>> {
-  var files = database_files()
-  files.retain(
-    (path, _) => path == "db/database" or path.ends_with(".overlay") or path.ends_with(".start")
+// The database's file, and each trial's overlay file and start file.
+fn sector_files() -> Snapshot {
+  snapshot_where(
+    path => path == "db/database" or path.ends_with(".overlay") or path.ends_with(".start")
   )
-  files
 }
 
 fn slot_of(file: [u8], slot: Int) -> [u8]? { file.slice(slot * 512, (slot + 1) * 512) }
@@ -1132,15 +1139,15 @@ test "any copy of a sector but the last one committed stops just the layers that
   commands = history[..history.size - each(0..3)]  // after the fold, during it and before it
   with_trials(() => {
     expect run_command("another init more.csv").exit_code == 0
-    var copies = Set.of(layer_files().values() + [bytes_of("another/database")])
+    var copies = Set.of(sector_files().values() + [bytes_of("another/database")])
     for command in commands {
       run_all([command])
-      copies.extend(layer_files().values())
+      copies.extend(sector_files().values())
     }
 
     shown = overlay("rows {layer} items")
     needed = slots_of_rows(layer)
-    for path, right in layer_files() {
+    for path, right in sector_files() {
       for wrong in Set.of(copies.keys().flat_map(other => mixtures(right, other))) {
         write_file(path, wrong)
         if needed.any(
@@ -1162,12 +1169,12 @@ test "any copy of a sector but the last one committed stops just the layers that
 test "a sector in the first format keeps its checksum, and gets a digest when it's next written"
     with scenarios {
   with_trials(() => {
-    restore(files_in(:first))
+    switch_to(:first)
     flip_bit("db/idle.1.overlay", 0)
     expect refusal("rows idle items").contains("is damaged")
 
-    restore(files_in(:first))
-    before = layer_files()
+    switch_to(:first)
+    before = sector_files()
     run_all(["accept sale", "put above items 008 --set price=6", "accept above"])
     run_all(["put busy items 020 --set price=6"])
     layer = each("base", "idle", "busy")  // whose sectors were folded, preserved and edited
@@ -1217,7 +1224,7 @@ test "a fold that ends has left every sector that it folded, whenever one is los
     backup = bytes_of("db/database")
     if overlay("accept sale --step-size 6 --steps {steps}") == "accepted sale\n" { return }
 
-    files = database_files()
+    files = snapshot()
     for wrong in mixtures(files["db/database"], backup) {
       restore(files)
       if wrong != files["db/database"] { check_wrong_file("db/database", wrong, ["accept sale"]) }
@@ -1232,15 +1239,15 @@ test "whichever two files were swapped, a command that stores no sector loses no
   is_folding = each(false, true)
   with_trials(() => {
     if is_folding { run_all([pause_fold]) }
-    files = database_files()
-    right = layer_files()
+    files = snapshot()
+    right = sector_files()
     for first, _ in right {
       for second, _ in right {
         restore(files)
         swap_files(first, second)
         _ = run_command("db {command}")
         swap_files(first, second)
-        expect layer_files() == right
+        expect sector_files() == right
       }
     }
   })
@@ -1271,10 +1278,10 @@ test "each option of an update makes a difference, or the command line is refuse
   chosen = options.filter(_ => each(false, true))
   with_catalog(() => {
     run_all(["start sale"])
-    files = database_files()
+    files = snapshot()
     result = run_command("db update sale items {chosen.join(" ")}")
     if result.exit_code != 0 {
-      expect result.exit_code == 2 and database_files() == files
+      expect result.exit_code == 2 and snapshot() == files
       expect not chosen.has("--scale price=2") and result.stderr.contains("--scale")
       return
     }
@@ -1313,7 +1320,7 @@ test "a trial's own edits stay apart from what happens under it" with scenarios 
 
 test "the database and a trial from an earlier format have no starting point" with scenarios {
   with_trials(() => {
-    restore(files_in(each(Format.all)))
+    switch_to(each(Format.first, Format.second))
     run_all(["put busy items y", "start later --on busy", "put later items z"])
     expect overlay("changes later --own") == "+ items: z,,\n"
     for command in ["changes --own", "conflicts", "rebase", "reset"] {
@@ -1375,11 +1382,11 @@ fn with_clashing_trials(scene: fn()) {
 test "conflicts lists the cells that both sides changed differently, and changes nothing"
     with scenarios {
   with_clashing_trials(() => {
-    files = database_files()
+    files = snapshot()
     expect overlay("conflicts counts")
       == "{no_conflicts}items,kite,price,4.00,3.50,3.00\nitems,yoyo,price,,2.50,2.00\n"
     expect overlay("conflicts sale") == no_conflicts
-    expect database_files() == files
+    expect snapshot() == files
   })
 }
 
@@ -1455,17 +1462,17 @@ test "a table that both sides made needs the same columns" with scenarios {
 
 test "a rebase that meets a conflict changes nothing, and says how to go on" with scenarios {
   with_clashing_trials(() => {
-    files = database_files()
+    files = snapshot()
     message = refusal("rebase counts")
     expect message.contains("conflicts") and message.contains("--prefer")
     expect run_command("db rebase counts --prefer both").exit_code == 2
-    expect database_files() == files
+    expect snapshot() == files
   })
 }
 
 test "--prefer settles just the conflicts" with scenarios {
   with_clashing_trials(() => {
-    files = database_files()
+    files = snapshot()
     expect overlay("rebase counts --prefer under") == "rebased counts on sale\n"
     expect overlay("changes counts --own") == """
       - items: hammer,tool,8.55,10
@@ -1572,7 +1579,7 @@ test "a rebase removes just the files that it replaces" with scenarios {
       write_file("db/{stem}.overlay", "")
     }
 
-    before = database_files().keys()
+    before = snapshot().keys()
     run_all(["rebase sale"])
     expect before.filter(path => read_file_bytes(path) is none).sorted()
       == ["db/sale.1.r1.overlay", "db/sale.1.r1.start"]
@@ -1625,10 +1632,7 @@ const third_format_trials: List<Text> = [
 fn in_new_and_third_format(commands: [Text]) -> (List<CommandResult>, List<CommandResult>) {
   for command in third_format_commands { _ = overlay(command) }
   in_new = commands.map(command => run_command("db {command}"))
-
-  var files = files_outside_database()
-  for (name, bytes) in third_format { files["db/{name}"] = bytes }
-  restore(files)
+  switch_to(:third)
   (in_new, commands.map(command => run_command("db {command}")))
 }
 
@@ -1670,12 +1674,12 @@ test "a reset takes back a trial's edits and their room" with scenarios {
 test "a reset that's refused changes nothing" with scenarios {
   with_trials(() => {
     run_all(["start later", pause_fold])
-    files = database_files()
+    files = snapshot()
     expect refusal("reset {each("sale", "lower", "busy", "later")}")
       == "finish accepting sale first"
     expect refusal("reset toys") == "there's no trial toys"
     expect run_command("db reset busy --prefer trial").exit_code == 2
-    expect database_files() == files
+    expect snapshot() == files
   })
 }
 
@@ -1688,7 +1692,7 @@ test "a reset gives back the room of edits that were undone by hand" with scenar
     ])
     expect overlay("changes sale --own") == "" and space_of("sale") != "base 0 0 0"
     run_all(["reset sale"])
-    expect space_of("sale") == "base 0 0 0" and layer_files().keys() == ["db/database"]
+    expect space_of("sale") == "base 0 0 0" and sector_files().keys() == ["db/database"]
   })
 }
 
@@ -1814,7 +1818,8 @@ fn on_disk<R: Owned>(work: fn() -> R fails error.Error | io.Error) -> R {
   main_host().run_function(() => work() catch e { panic("{e}") })
 }
 
-fn files_of(folder: Path) -> Map<Text, List<u8>> {
+// The bytes of the files in a folder, or in one that a link leads to, by their names.
+fn read_folder(folder: Path) -> Map<Text, List<u8>> {
   on_disk(() => Map.of(io.list_names(folder), name => (copy name, io.read("{folder}/{name}"))))
 }
 
@@ -1859,11 +1864,11 @@ test "whenever a backup is restored, a running command finishes in the folder th
   command = each(every_command + starting_point_commands)
   way = each(Restoring.all)
   with_trials_for("db {command}", () => {
-    saved = files_of("db")
+    saved = read_folder("db")
     run_all(["put sale items 020 --set price=0"])
-    current = files_of("db")
+    current = read_folder("db")
     expected = CommandResult { stdout: overlay(command) }
-    after = files_of("db")
+    after = read_folder("db")
 
     // A command has begun once it has made its first file operation.
     var operation = 2
@@ -1871,7 +1876,7 @@ test "whenever a backup is restored, a running command finishes in the folder th
       way.prepare(current, saved)
       result = way.during(command, operation) else break
       expect result == expected
-      expect files_of("db") == saved and files_of("mistake") == after
+      expect read_folder("db") == saved and read_folder("mistake") == after
       operation += 1
     }
 
@@ -1882,13 +1887,13 @@ test "whenever a backup is restored, a running command finishes in the folder th
 test "whenever a backup is restored, a running init leaves it alone" with scenarios {
   way = each(Restoring.all)
   with_trials(() => {
-    saved = files_of("db")
+    saved = read_folder("db")
     var operation = 1
     loop {
       way.prepare(Map(), saved)
       result = way.during("init more.csv", operation) else break
-      expect files_of("db") == saved
-      expect result.exit_code == if files_of("mistake").is_empty() { 1 } else { 0 }
+      expect read_folder("db") == saved
+      expect result.exit_code == if read_folder("mistake").is_empty() { 1 } else { 0 }
       operation += 1
     }
 
@@ -1902,7 +1907,7 @@ test "a command that's waiting for its turn or its input stays in the folder tha
   way = each(Restoring.all)
   with_catalog(() => {
     run_all(["start sale"])
-    saved = files_of("db")
+    saved = read_folder("db")
     way.prepare(saved, saved)
     turn = on_disk(() => io.lock("db/"))
     waiting = start_command("db {command}")
@@ -1914,7 +1919,7 @@ test "a command that's waiting for its turn or its input stays in the folder tha
     _ = take turn
     expect waiting.wait_for_exit(1m) == 0
     expect run_command("mistake changes sale").stdout == "+ items: z,,\n"
-    expect files_of("db") == saved
+    expect read_folder("db") == saved
   })
 }
 
@@ -1937,12 +1942,12 @@ test "several factors for a column leave it the same only if they cancel out" wi
   price = each(0, 4, 20, 1000)
   with_catalog(() => {
     run_all(["start sale", "put sale items z --set price={price}"])
-    files = database_files()
+    files = snapshot()
     scales = tenths.map(units => "--scale price={amounts.Amount { units, places: 1 }.text()}")
     result = run_command("db update sale items --where sku=z {scales.join(" ")}")
     if price == 0 or tenths[0] * tenths[1] == 100 {
       expect result == CommandResult { stdout: "changed 0 rows\n" }
-    } else if price == 1000 or database_files() != files {
+    } else if price == 1000 or snapshot() != files {
       expect result == CommandResult { stdout: "changed 1 row\n" }
     } else {
       expect result.exit_code == 1 and result.stderr.contains("of z: it would round back")
@@ -1989,7 +1994,7 @@ test "at every moment, a new file lets its owner in, and others no further than 
     })
 
     for lock in ["db/readers.0", "db/readers.1"] { remove_file(lock) }
-    files = database_files()
+    files = snapshot()
     before = access_to_files()
     var operation = 1, is_running = true
     while is_running {
@@ -2094,8 +2099,8 @@ test "either of a trial's files acts as an emptied one when it's missing" with s
   is_folding = each(false, true)
   with_trials_for(command, () => {
     if is_folding { run_all([pause_fold]) }
-    files = database_files()
-    for path in layer_files().keys().filter(it => it != "db/database") {
+    files = snapshot()
+    for path in sector_files().keys().filter(it => it != "db/database") {
       restore(files)
       write_file(path, "")
       emptied = outcome_of_damage(command)
@@ -2157,12 +2162,6 @@ fn add_uncommitted_sector() {
   write_file("db/database", bytes_of("db/database") + List.filled(512, u8(0)))
 }
 
-fn files_except_database() -> Map<Text, List<u8>> {
-  var files = database_files()
-  files.retain((path, _) => path != "db/database")
-  files
-}
-
 test "write-protecting the database makes no difference to any command but accept" with scenarios {
   set_time_limit(120s)
   command = "db {each(commands_but_accept())}"
@@ -2173,15 +2172,15 @@ test "write-protecting the database makes no difference to any command but accep
   with_trials_for(command, () => {
     if fold != :not_begun { run_all([pause_fold]) }
     if fold == :killed { add_uncommitted_sector() }
-    files = database_files()
+    files = snapshot()
     results = commands.map(it => run_command(it))
-    after = (files_except_database(), access_to_files())
+    after = (snapshot_where(path => path != "db/database"), access_to_files())
 
     restore(files)
     set_database_mode(0o444)
     expect commands.map(it => run_command(it)) == results
     set_database_mode(0o644)
-    expect (files_except_database(), access_to_files()) == after
+    expect (snapshot_where(path => path != "db/database"), access_to_files()) == after
     expect bytes_of("db/database") == files["db/database"]
   })
 }
@@ -2221,10 +2220,10 @@ test "the next writer removes the draft that a killed command left, and no other
   with_catalog(() => {
     for name in [".overlay-draft-", ".overlay-draft-1.bak", ".1"] { write_file("db/{name}", "") }
     run_all(["start sale"])
-    names = files_of("db").keys()
+    names = read_folder("db").keys()
     simulate(() => _ = run_command("db put sale items z"))
     run_all(["discard sale"])
-    expect files_of("db").keys() == names
+    expect read_folder("db").keys() == names
   })
 }
 
@@ -2235,7 +2234,7 @@ test "a discard frees its room, even if a killed fold left a write-protected dat
     add_uncommitted_sector()
     set_database_mode(0o444)
     run_all(["discard other"])
-    expect file_size("other") == 0
+    expect room_taken_by("other") == 0
   })
 }
 
@@ -2263,9 +2262,9 @@ test "a protected database refuses every accept and changes no file, unless root
   command = "accept {trial} {each("", "--steps 0", "--steps 1", "--overwrite")}"
   with_trials(() => {
     set_database_mode(0o444)
-    files = database_files()
+    files = snapshot()
     expect refusal(command) == database_is_denied
-    expect database_files() == files
+    expect snapshot() == files
 
     shown = overlay("rows {trial} items")
     main_host().edit_disk(disk => disk.ignores_modes = true)
