@@ -491,14 +491,6 @@ fn with_trials(scene: fn()) {
   )
 }
 
-// Before a reset the layer under "sale" moves on, so that there are sectors of each kind to keep.
-fn with_trials_for(command: Str, scene: fn()) {
-  with_trials(() => {
-    if command == "db reset sale" { run_all(["update lower items --scale price=2"]) }
-    scene()
-  })
-}
-
 fn other_trials() -> List<Text> {
   ["idle", "busy", "lower", "above"].map(name => overlay("rows {name} items"))
 }
@@ -698,26 +690,45 @@ fn check_against_model(seed: u32, may_protect: Bool) {
   })
 }
 
-const every_command: List<Text> = [
-  "tables base",
-  "rows sale items --where sku=020",
-  "changes sale",
-  "changes busy --against above",
-  "space",
-  "start later --on sale",
-  "load busy items more.csv",
-  "put above items 013 --set price=3",
-  "update lower items --scale price=2",
-  "delete idle items --where price=1",
-  "discard lower",
-  "discard busy",
-  "accept sale --step-size 10",
+// A command to try in `with_trials`, and any that have to run before it.
+data Sample { arguments: Text, setup: List<Text> }
+
+fn Sample.new(arguments: Str) -> Sample { Sample { arguments, setup: [] } }
+
+fn Sample.set_up(self) {
+  for command in @setup { _ = overlay(command) }
+}
+
+// The layer under "sale" moves on first, so that the reset has sectors of each kind to keep.
+const reset_sale = Sample { arguments: "reset sale", setup: ["update lower items --scale price=2"] }
+
+const any_format_commands: List<Sample> = [
+  Sample("tables base"),
+  Sample("rows sale items --where sku=020"),
+  Sample("changes sale"),
+  Sample("changes busy --against above"),
+  Sample("space"),
+  Sample("start later --on sale"),
+  Sample("load busy items more.csv"),
+  Sample("put above items 013 --set price=3"),
+  Sample("update lower items --scale price=2"),
+  Sample("delete idle items --where price=1"),
+  Sample("discard lower"),
+  Sample("discard busy"),
+  Sample("accept sale --step-size 10"),
 ]
 
-// A trial from an earlier format refuses these.
-const starting_point_commands: List<Text> = [
-  "changes sale --own", "conflicts sale", "rebase lower", "rebase sale", "reset sale",
+// A trial from the first two formats refuses these.
+const starting_point_commands: List<Sample> = [
+  Sample("changes sale --own"),
+  Sample("conflicts sale"),
+  Sample("rebase lower"),
+  Sample("rebase sale"),
+  reset_sale,
 ]
+
+// `init` is left out, since the database is already there.
+const every_command = any_format_commands + starting_point_commands
 
 const layer_names: List<Text> = ["base", "idle", "busy", "lower", "sale", "above", "later"]
 
@@ -773,9 +784,11 @@ fn without_file_sizes(result: CommandResult) -> CommandResult {
 test "whatever is damaged, each command reports that or does just what it would have"
     with scenarios {
   set_time_limit(120s)
-  command = "db {each(every_command + starting_point_commands)}"
+  sample = each(every_command)
+  command = "db {sample.arguments}"
   is_folding = each(false, true)
-  with_trials_for(command, () => {
+  with_trials(() => {
+    sample.set_up()
     if is_folding { run_all([pause_fold]) }
     files = snapshot()
     before = every_layer()
@@ -868,22 +881,24 @@ test "an update whose last sync fails warns against scaling the prices twice" wi
   })
 }
 
-const writing_commands: List<Text> = [
-  "start later --on sale",
-  "load lower items more.csv",
-  "put lower items z",
-  "update lower items --scale price=2",
-  "delete idle items --where price=1",
-  "discard lower",
-  "accept sale",
-  "rebase lower",
-  "reset sale",
+const writing_commands: List<Sample> = [
+  Sample("start later --on sale"),
+  Sample("load lower items more.csv"),
+  Sample("put lower items z"),
+  Sample("update lower items --scale price=2"),
+  Sample("delete idle items --where price=1"),
+  Sample("discard lower"),
+  Sample("accept sale"),
+  Sample("rebase lower"),
+  reset_sale,
 ]
 
 test "whichever disk call fails, a command that changed any rows says so" with scenarios {
   set_time_limit(120s)
-  command = "db {each(writing_commands)}"
-  with_trials_for(command, () => {
+  sample = each(writing_commands)
+  command = "db {sample.arguments}"
+  with_trials(() => {
+    sample.set_up()
     files = snapshot()
     before = every_layer_and_starting_point()
     printed = run_command(command).stdout
@@ -941,8 +956,10 @@ fn wasted_bytes() -> Int {
 test "wherever the disk fills up, a command gives back the room that it didn't commit"
     with scenarios {
   set_time_limit(120s)
-  command = "db {each(writing_commands)}"
-  with_trials_for(command, () => {
+  sample = each(writing_commands)
+  command = "db {sample.arguments}"
+  with_trials(() => {
+    sample.set_up()
     files = snapshot()
     for room in 0..100_000 by 300 {
       main_host().edit_disk(disk => disk.free_bytes = room)
@@ -961,14 +978,16 @@ test "wherever the disk fills up, a command gives back the room that it didn't c
 
 test "the next writer frees whatever an interrupted command left" with scenarios {
   set_time_limit(120s)
-  command = each(
-    "db load lower items more.csv",
-    "db discard lower",
-    "db accept sale",
-    "db rebase lower",
-    "db reset sale",
+  sample = each(
+    Sample("load lower items more.csv"),
+    Sample("discard lower"),
+    Sample("accept sale"),
+    Sample("rebase lower"),
+    reset_sale,
   )
-  with_trials_for(command, () => {
+  command = "db {sample.arguments}"
+  with_trials(() => {
+    sample.set_up()
     result = simulate(() => run_command(command))
 
     // A cut whose sync failed looks done until a power cut undoes it. Only a writer that comes
@@ -1040,7 +1059,9 @@ fn outcome(command: Str) -> (CommandResult, List<CommandResult>) {
 
 test "a database in an earlier format acts just as a new one does, with its trials and its fold"
     with scenarios {
-  commands = [each(every_command), "accept sale", "put above items z", "accept above", "space"]
+  sample = each(any_format_commands)
+  commands =
+    sample.setup + [sample.arguments, "accept sale", "put above items z", "accept above", "space"]
   format = each(Format.first, Format.second)
   with_trials(() => {
     run_all([pause_fold])
@@ -1796,12 +1817,13 @@ test "a reset trial whose starting version the third format has lost doesn't pas
 
 test "whatever fails, a trial is reset wholly or not at all" with scenarios {
   set_time_limit(120s)
-  with_trials_for("db reset sale", () => {
+  with_trials(() => {
+    reset_sale.set_up()
     reads = ["lower", "sale", "above"].flat_map(name => [
       "db rows {name} items",
       "db changes {name} --own",
     ])
-    check_all_or_nothing("db reset sale", reads: reads)
+    check_all_or_nothing("db {reset_sale.arguments}", reads: reads)
   })
 }
 
@@ -1861,9 +1883,11 @@ fn Restoring.during(self, command: Str, operation: Int) -> CommandResult? {
 test "whenever a backup is restored, a running command finishes in the folder that it began in"
     with scenarios {
   set_time_limit(120s)
-  command = each(every_command + starting_point_commands)
+  sample = each(every_command)
+  command = sample.arguments
   way = each(Restoring.all)
-  with_trials_for("db {command}", () => {
+  with_trials(() => {
+    sample.set_up()
     saved = read_folder("db")
     run_all(["put sale items 020 --set price=0"])
     current = read_folder("db")
@@ -1984,9 +2008,11 @@ fn Access.is_within(self, limit: Access) -> Bool {
 test "at every moment, a new file lets its owner in, and others no further than the database's does"
     with scenarios {
   set_time_limit(120s)
-  command = "db {each(writing_commands + ["rows sale items"])}"
+  sample = each(writing_commands + [Sample("rows sale items")])
+  command = "db {sample.arguments}"
   limit = Access { mode: each(0o600, 0o640, 0o604, 0o444, 0o440), group: 7 }
-  with_trials_for(command, () => {
+  with_trials(() => {
+    sample.set_up()
     main_host().edit_disk(disk => disk.ignores_modes = true)
     on_disk(() => {
       file_details.chown("db/database", none, limit.group)
@@ -2095,9 +2121,11 @@ fn outcome_of_damage(command: Str) -> List<CommandResult> {
 
 test "either of a trial's files acts as an emptied one when it's missing" with scenarios {
   set_time_limit(120s)
-  command = "db {each(every_command + starting_point_commands)}"
+  sample = each(every_command)
+  command = "db {sample.arguments}"
   is_folding = each(false, true)
-  with_trials_for(command, () => {
+  with_trials(() => {
+    sample.set_up()
     if is_folding { run_all([pause_fold]) }
     files = snapshot()
     for path in sector_files().keys().filter(it => it != "db/database") {
@@ -2151,10 +2179,6 @@ test "a trial of a write-protected database can be edited again, and preserved f
   })
 }
 
-fn commands_but_accept() -> List<Text> {
-  (every_command + starting_point_commands).filter(command => not command.starts_with("accept"))
-}
-
 type FoldState = not_begun | paused | killed
 
 // A fold leaves one if it's killed while the database's file grows.
@@ -2164,12 +2188,14 @@ fn add_uncommitted_sector() {
 
 test "write-protecting the database makes no difference to any command but accept" with scenarios {
   set_time_limit(120s)
-  command = "db {each(commands_but_accept())}"
+  sample = each(every_command.filter(it => not it.arguments.starts_with("accept")))
+  command = "db {sample.arguments}"
   fold = each(FoldState.all)
 
   // The later edits write to whichever files the command has added.
   commands = [command] + layer_names.map(name => "db update {name} items --set price=5")
-  with_trials_for(command, () => {
+  with_trials(() => {
+    sample.set_up()
     if fold != :not_begun { run_all([pause_fold]) }
     if fold == :killed { add_uncommitted_sector() }
     files = snapshot()
