@@ -373,7 +373,7 @@ fn discard(take folder: io.Folder, trial: Name) -> Text {
 
 fn row_count(count: Int) -> Text { count.with_noun("row", "rows") }
 
-fn main() -> u8 {
+pub fn main() -> u8 {
   options = cli.read<Options>("overlay") catch e { return cli.report(e) }
   output = run(options.folder.path(), options.command) catch e {
     return io.report(1, "overlay: {e}")

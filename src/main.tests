@@ -12,30 +12,22 @@ import server/scenarios {
 }
 import ./command_model { Model }
 import ./damage { Damage }
-import ./sector_model { Payloads }
 import ./table_model { Refusal, Tables }
-
-const items = "sku,kind,price\na,tool,9.50\nb,toy,4.00\nc,tool,20\n"
-
-// Runs a command that has to succeed, and returns what it printed.
-fn overlay(arguments: Str) -> Text {
-  result = run_command("db {arguments}")
-  expect (result.exit_code, result.stderr) == (0, "")
-  result.stdout
+import ./end_to_end/helpers/commands {
+  check_wrong_file, load_rows, overlay, refusal, run_all, space_of,
 }
-
-// Runs a command that has to fail, and returns its message.
-fn refusal(arguments: Str) -> Text {
-  result = run_command("db {arguments}")
-  expect (result.exit_code, result.stdout) == (1, "")
-  result.stderr.trim_prefix("overlay: ").trim_end()
+import ./end_to_end/helpers/disk {
+  Access, access_to_files, bytes_of, flip_bit, on_disk, payloads_of, read_folder, restore,
+  room_taken_by, sector_files, set_database_mode, slot_of, slots_of_rows, snapshot, snapshot_where,
+  wasted_bytes,
 }
-
-fn with_catalog(scene: fn()) {
-  scenarios.run(main, autostart: false, files: [("items.csv", items)], () => {
-    expect overlay("init items.csv") == "made a database of 3 rows\n"
-    scene()
-  })
+import ./end_to_end/helpers/samples {
+  Sample, any_format_commands, every_command, reset_sale, writing_commands,
+}
+import ./end_to_end/helpers/scenes {
+  every_layer, every_layer_and_starting_point, hammer_at, items, layer_names, numbered_items,
+  pause_fold, repriced, with_catalog, with_clashing_trials, with_hammer_and_kite, with_trials,
+  with_two_prices,
 }
 
 test "a new database shows its tables and rows" with scenarios {
@@ -111,12 +103,6 @@ test "whatever fails, a database is made whole or not at all" with scenarios {
   with_catalog(() => check_all_or_nothing("new init items.csv", reads: ["new rows base items"]))
 }
 
-fn flip_bit(path: Str, at: Int) {
-  var contents = bytes_of(path)
-  contents[at] ^= 1
-  write_file(path, contents)
-}
-
 test "damage is reported" with scenarios {
   with_catalog(() => {
     flip_bit("db/database", 4000)
@@ -124,10 +110,6 @@ test "damage is reported" with scenarios {
     flip_bit("db/manifest", 9)
     expect refusal("rows base items") == "the manifest in db is damaged"
   })
-}
-
-fn run_all(commands: [Str]) {
-  for command in commands { _ = overlay(command) }
 }
 
 test "a trial's edits leave the database's file untouched" with scenarios {
@@ -367,8 +349,6 @@ test "whatever fails, a trial is discarded whole or not at all" with scenarios {
   })
 }
 
-const repriced = "sku,kind,price\na,tool,9.75\nb,toy,4.00\nc,tool,20\n"
-
 test "accepting a trial changes the database, and no other trial" with scenarios {
   with_catalog(() => {
     run_all(["start sale", "start idle", "start busy", "put sale items a --set price=9.75"])
@@ -467,28 +447,6 @@ test "a trial that went on from an accepted snapshot of it undoes nothing" with 
     run_all(["put sale items z", "accept snapshot", "accept sale"])
     expect overlay("rows base items") == "{repriced}z,,\n"
   })
-}
-
-fn numbered_items(first: Int, end: Int, price: Str) -> Text {
-  lines = List.filled_by(end - first, n => "{(first + n).zero_pad(3)},{"k".repeat(200)},{price}\n")
-  "sku,kind,price\n" + lines.join("")
-}
-
-// The trial "sale" is stacked on another, changes several pages and adds some. It has a trial on
-// it, and siblings with and without their own copies.
-fn with_trials(scene: fn()) {
-  files = [("items.csv", numbered_items(0, 24, "1")), ("more.csv", numbered_items(12, 44, "2"))]
-  scenarios.run(
-    main,
-    autostart: false,
-    files: files.map(((name, text)) => (name, text.bytes)),
-    () => {
-      run_all(["init items.csv", "start idle", "start busy", "put busy items 020 --set price=7"])
-      run_all(["start lower", "put lower items 001 --set price=8", "start sale --on lower"])
-      run_all(["load sale items more.csv", "start above --on sale"])
-      scene()
-    },
-  )
 }
 
 fn other_trials() -> List<Text> {
@@ -591,49 +549,6 @@ test "the commands for tables agree with plain maps" (seed: u32) with scenarios 
   })
 }
 
-// Opens the database as a reader, to look at what no command prints.
-fn inspect<R: Owned>(look: fn(store.Store) -> R fails error.Error | io.Error) -> R {
-  on_disk(() => look(store.open_to_read(store.open_folder("db"))))
-}
-
-fn payloads_of(layer: Str) -> Payloads {
-  inspect(database => sector_model.payloads_of(database, layer))
-}
-
-// The file and the slot of each sector that the layer reads to list its rows.
-fn slots_of_rows(layer: Str) -> List<(Text, Int)> {
-  inspect(database => {
-    layers = database.stack
-    top = database.layer(layer)
-
-    // Page 1 only lists the free pages.
-    numbers = List.filled_by(layers.sector_count(top), it => it).filter(it => it / 8 != 1)
-    places = numbers.filter_map(sector => layers.place(top, sector))
-    places.map(place => ("db/{file_names.layer_file(layers, place.layer)}", place.slot))
-  })
-}
-
-// The bytes of files, by their paths.
-type Snapshot = Map<Text, List<u8>>
-
-// Every file on the disk, in the database's folder or not.
-fn snapshot() -> Snapshot {
-  main_host()
-    .edit_disk(disk => Map.of_pairs(disk.files.map((path, bytes) => (copy path, copy bytes))))
-}
-
-fn snapshot_where(is_wanted: fn(Str) -> Bool) -> Snapshot {
-  var files = snapshot()
-  files.retain((path, _) => is_wanted(path))
-  files
-}
-
-// The size of all of the layer's files.
-fn room_taken_by(layer: Str) -> Int {
-  start = if layer == "base" { "db/database" } else { "db/{layer}." }
-  snapshot_where(path => path.starts_with(start)).values().sum(bytes => bytes.size)
-}
-
 test "every command agrees with a model that copies the database for each trial" (seed: u32)
     with scenarios {
   set_time_limit(120s)
@@ -688,65 +603,6 @@ fn check_against_model(seed: u32, may_protect: Bool) {
       }
     }
   })
-}
-
-// A command to try in `with_trials`, and any that have to run before it.
-data Sample { arguments: Text, setup: List<Text> }
-
-fn Sample.new(arguments: Str) -> Sample { Sample { arguments, setup: [] } }
-
-fn Sample.set_up(self) {
-  for command in @setup { _ = overlay(command) }
-}
-
-// The layer under "sale" moves on first, so that the reset has sectors of each kind to keep.
-const reset_sale = Sample { arguments: "reset sale", setup: ["update lower items --scale price=2"] }
-
-const any_format_commands: List<Sample> = [
-  Sample("tables base"),
-  Sample("rows sale items --where sku=020"),
-  Sample("changes sale"),
-  Sample("changes busy --against above"),
-  Sample("space"),
-  Sample("start later --on sale"),
-  Sample("load busy items more.csv"),
-  Sample("put above items 013 --set price=3"),
-  Sample("update lower items --scale price=2"),
-  Sample("delete idle items --where price=1"),
-  Sample("discard lower"),
-  Sample("discard busy"),
-  Sample("accept sale --step-size 10"),
-]
-
-// A trial from the first two formats refuses these.
-const starting_point_commands: List<Sample> = [
-  Sample("changes sale --own"),
-  Sample("conflicts sale"),
-  Sample("rebase lower"),
-  Sample("rebase sale"),
-  reset_sale,
-]
-
-// `init` is left out, since the database is already there.
-const every_command = any_format_commands + starting_point_commands
-
-const layer_names: List<Text> = ["base", "idle", "busy", "lower", "sale", "above", "later"]
-
-fn every_layer() -> List<CommandResult> {
-  layer_names.map(name => run_command("db rows {name} items"))
-}
-
-fn every_layer_and_starting_point() -> List<CommandResult> {
-  every_layer() + layer_names.map(name => run_command("db changes {name} --own"))
-}
-
-// Makes the disk hold just these files.
-fn restore(files: Snapshot) {
-  for path, _ in snapshot() {
-    if not files.has(path) { remove_file(path) }
-  }
-
-  for path, bytes in files { write_file(path, bytes) }
 }
 
 fn inflict(harm: Damage, path: Str) {
@@ -881,18 +737,6 @@ test "an update whose last sync fails warns against scaling the prices twice" wi
   })
 }
 
-const writing_commands: List<Sample> = [
-  Sample("start later --on sale"),
-  Sample("load lower items more.csv"),
-  Sample("put lower items z"),
-  Sample("update lower items --scale price=2"),
-  Sample("delete idle items --where price=1"),
-  Sample("discard lower"),
-  Sample("accept sale"),
-  Sample("rebase lower"),
-  reset_sale,
-]
-
 test "whichever disk call fails, a command that changed any rows says so" with scenarios {
   set_time_limit(120s)
   sample = each(writing_commands)
@@ -939,18 +783,6 @@ test "a trial can be discarded after an edit of it has run out of room" with sce
     expect refusal("load sale items more.csv") == `"db/sale.1.overlay": the disk is full`
     expect overlay("discard sale") == "discarded sale\n"
   })
-}
-
-// How much of the layers' files lies past the last slot that the manifest needs in each.
-fn wasted_bytes() -> Int {
-  slot_count = inspect(database => {
-    layers = database.stack
-    layers.base_slot_count + layers.trials.values().sum(trial => {
-      trial.slot_count() + (trial.starting_point?.sectors.size else 0)
-    })
-  })
-
-  sector_files().values().sum(bytes => bytes.size) - slot_count * 512
 }
 
 test "wherever the disk fills up, a command gives back the room that it didn't commit"
@@ -1032,7 +864,6 @@ test "the only files that are removed are those of trials that are gone" with sc
 // first has no digests, and neither has starting points.
 const first_format = embed "../test/first-format/"
 const second_format = embed "../test/second-format/"
-const pause_fold = "accept sale --step-size 10 --steps 3"
 
 type Format = first | second | third
 
@@ -1075,26 +906,6 @@ test "a database in an earlier format acts just as a new one does, with its tria
   })
 }
 
-fn bytes_of(path: Str) -> List<u8> { read_file_bytes(path) else panic("the file is there") }
-
-// While the file holds `wrong`, each command has to say that it's damaged. Then it's put back.
-fn check_wrong_file(path: Str, wrong: [u8], commands: [Str]) {
-  right = bytes_of(path)
-  write_file(path, wrong)
-  for command in commands { expect refusal(command).starts_with("\"{path}\" is damaged") }
-  write_file(path, right)
-}
-
-fn hammer_at(price: Str) -> Text { "sku,kind,price\nhammer,tool,{price}\nkite,toy,4.00\n" }
-
-fn with_two_prices(scene: fn()) {
-  with_hammer_and_kite(() => {
-    run_all(["start sale", "start other"])
-    run_all(["put sale items hammer --set price=1.00", "put other items hammer --set price=7.00"])
-    scene()
-  })
-}
-
 test "the database's file from before an accept is damaged" with scenarios {
   with_two_prices(() => {
     backup = bytes_of("db/database")
@@ -1122,15 +933,6 @@ test "another trial's file is damaged, and isn't accepted" with scenarios {
     expect overlay("rows base items") == hammer_at("1.00")
   })
 }
-
-// The database's file, and each trial's overlay file and start file.
-fn sector_files() -> Snapshot {
-  snapshot_where(
-    path => path == "db/database" or path.ends_with(".overlay") or path.ends_with(".start")
-  )
-}
-
-fn slot_of(file: [u8], slot: Int) -> [u8]? { file.slice(slot * 512, (slot + 1) * 512) }
 
 // The other file as a whole, and the right one with each single slot that differs taken from it.
 fn mixtures(right: List<u8>, other: List<u8>) -> List<List<u8>> {
@@ -1370,35 +1172,7 @@ test "any damage to a starting point is reported, and so is an older or a foreig
   })
 }
 
-fn load_rows(trial: Str, table_name: Str, lines: [Str]) {
-  expect run_command("db load {trial} {table_name} -", input: lines.join("\n")).exit_code == 0
-}
-
 const no_conflicts = "table,key,column,was,trial,under\n"
-
-// "counts" is on "sale", and they've changed two prices differently.
-fn with_clashing_trials(scene: fn()) {
-  header = "sku,kind,price,stock"
-  scenarios.run(main, autostart: false, () => {
-    write_file("items.csv", "{header}\nhammer,tool,9.50,10\nkite,toy,4.00,5\nsaw,tool,12.00,3\n")
-    run_all(["init items.csv", "start sale", "start counts --on sale"])
-    load_rows("sale", "items", [
-      header,
-      "hammer,tool,8.55,10",
-      "kite,toy,3.00,5",
-      "saw,tool,10.80,3",
-      "yoyo,toy,2.00,7",
-    ])
-    load_rows("counts", "items", [
-      header,
-      "hammer,tool,9.50,8",
-      "kite,toy,3.50,4",
-      "rope,tool,1.25,40",
-      "yoyo,toy,2.50,7",
-    ])
-    scene()
-  })
-}
 
 test "conflicts lists the cells that both sides changed differently, and changes nothing"
     with scenarios {
@@ -1527,16 +1301,6 @@ test "two siblings can both be accepted, once the second is rebased" with scenar
     run_all(["accept kinds"])
     expect overlay("rows base items") == "sku,kind,price\na,toy,9.75\nb,toy,4.00\nc,tool,20\n"
   })
-}
-
-// What `space` says of the trial, after its name.
-fn space_of(trial: Str) -> Text {
-  line = overlay("space")
-      .lines()
-      .map(line => copy line)
-      .first_where(line => line.starts_with("{trial} "))
-    else panic("the trial is listed")
-  line.words().list()[1..].join(" ")
 }
 
 test "a rebased trial takes the room of a new one with its edits" with scenarios {
@@ -1835,16 +1599,6 @@ test "a reset needs none of the edits that it takes back" with scenarios {
   })
 }
 
-// Runs `work` on the disk that the commands use.
-fn on_disk<R: Owned>(work: fn() -> R fails error.Error | io.Error) -> R {
-  main_host().run_function(() => work() catch e { panic("{e}") })
-}
-
-// The bytes of the files in a folder, or in one that a link leads to, by their names.
-fn read_folder(folder: Path) -> Map<Text, List<u8>> {
-  on_disk(() => Map.of(io.list_names(folder), name => (copy name, io.read("{folder}/{name}"))))
-}
-
 type Restoring = by_renaming | by_link
 
 // Makes "db" a folder that holds `current`, or a link to one, and "backup" one that holds `saved`.
@@ -1977,16 +1731,6 @@ test "several factors for a column leave it the same only if they cancel out" wi
       expect result.exit_code == 1 and result.stderr.contains("of z: it would round back")
     }
   })
-}
-
-// Who may do what with a file.
-data Access { mode: Int, group: Int }
-
-fn access_to_files() -> Map<Text, Access> {
-  on_disk(() => Map.of(io.list_names("db"), name => {
-    details = file_details.metadata("db/{name}", false) else panic("the file is there")
-    (copy name, Access { mode: details.mode, group: details.group })
-  }))
 }
 
 test "a trial doesn't expose a private database's rows" with scenarios {
@@ -2152,18 +1896,7 @@ test "a CSV syntax error is printed bare" with scenarios {
   })
 }
 
-// The simulated disk holds a file's owner to its mode, even if that's root.
-fn set_database_mode(mode: Int) { on_disk(() => file_details.chmod("db/database", mode)) }
-
 const sale_prices = "sku,kind,price\nhammer,tool,8.55\nkite,toy,3.60\n"
-
-fn with_hammer_and_kite(scene: fn()) {
-  scenarios.run(main, autostart: false, () => {
-    write_file("items.csv", hammer_at("9.50"))
-    expect overlay("init items.csv") == "made a database of 2 rows\n"
-    scene()
-  })
-}
 
 test "a trial of a write-protected database can be edited again, and preserved for" with scenarios {
   with_hammer_and_kite(() => {
