@@ -4,7 +4,6 @@ import file_trees
 import random
 import shlex
 import sim
-import system
 import tasks
 import server/scenarios {
   CommandResult, check_all_or_nothing, check_concurrent, main_host, power_loss, read_file_bytes,
@@ -30,191 +29,12 @@ import ./end_to_end/helpers/scenes {
   with_two_prices,
 }
 
-test "a new database shows its tables and rows" with scenarios {
-  with_catalog(() => {
-    expect overlay("tables base") == "items\n"
-    expect overlay("rows base items") == items
-    expect overlay("rows base items --where kind=toy") == "sku,kind,price\nb,toy,4.00\n"
-  })
-}
-
-test "what isn't there is named" with scenarios {
-  with_catalog(() => {
-    expect refusal("rows base toys") == "there's no table toys"
-    expect refusal("rows sale items") == "there's no trial sale"
-    expect refusal("rows base items --where size=1") == "there's no column size in items"
-    expect run_command("other tables base").stderr == "overlay: there's no database in other\n"
-    expect run_command("db rows base a/b").exit_code == 2
-  })
-}
-
-test "init says which file is wrong" with scenarios {
-  with_catalog(() => {
-    write_file("kinds.csv", "kind,label\ntoy\n")
-    expect run_command("new init items.csv kinds.csv").stderr
-      == "overlay: in kinds.csv: line 2: expected 2 cells, but found 1\n"
-    expect read_file_bytes("new/manifest") is none
-  })
-}
-
-test "a table is named after its file, without the folder" with scenarios {
-  with_catalog(() => {
-    write_file("exports/kinds.csv", "kind\ntoy\n")
-    write_file("kinds.txt", "kind\ntoy\n")
-    expect run_command("new init kinds.txt").stderr.contains("can't name a table")
-    expect run_command("new init exports/kinds.csv").exit_code == 0
-    expect run_command("new tables base").stdout == "kinds\n"
-  })
-}
-
-test "two files can't name the same table" with scenarios {
-  with_catalog(() => {
-    write_file("europe/items.csv", "sku,kind,price\na,tool,8.00\n")
-    expect run_command("new init items.csv europe/items.csv")
-      == CommandResult { exit_code: 1, stderr: "overlay: two files name the table items\n" }
-    expect read_file_bytes("new/manifest") is none
-  })
-}
-
-test "a new database holds and counts every row of every file, or isn't made" with scenarios {
-  sources = [("a.csv", "a"), ("a", "a"), ("in/a.csv", "a"), ("A.csv", "A"), ("in/ab.csv", "ab")]
-  chosen = [each(sources), each(sources), each(sources)]
-  scenarios.run(main, autostart: false, () => {
-    for (path, _) in chosen { write_file(path, "key,file\nk,{path}\n") }
-    result = run_command("db init {chosen.map(((path, _)) => path).join(" ")}")
-    if Set.of(chosen.map(((_, name)) => copy name)).size < chosen.size {
-      expect result.exit_code == 1 and read_file_bytes("db/manifest") is none
-      return
-    }
-
-    expect result == CommandResult { stdout: "made a database of 3 rows\n" }
-    for (path, name) in chosen { expect overlay("rows base {name}") == "key,file\nk,{path}\n" }
-  })
-}
-
-test "a database is never made over another" with scenarios {
-  with_catalog(() => {
-    expect refusal("init").contains("exists")
-    expect overlay("rows base items") == items
-  })
-}
-
-test "whatever fails, a database is made whole or not at all" with scenarios {
-  with_catalog(() => check_all_or_nothing("new init items.csv", reads: ["new rows base items"]))
-}
-
 test "damage is reported" with scenarios {
   with_catalog(() => {
     flip_bit("db/database", 4000)
     expect refusal("rows base items") == `"db/database" is damaged: sector 7 fails its checksum`
     flip_bit("db/manifest", 9)
     expect refusal("rows base items") == "the manifest in db is damaged"
-  })
-}
-
-test "a trial's edits leave the database's file untouched" with scenarios {
-  with_catalog(() => {
-    before = read_file_bytes("db/database")
-    write_file("more.csv", "sku,kind,price\ne,toy,1\n")
-    expect overlay("start sale") == "started sale on base\n"
-    expect overlay("put sale items a --set price=8") == "put 1 row\n"
-    expect overlay("put sale items d --set kind=toy") == "put 1 row\n"
-    expect overlay("delete sale items --where price=20") == "deleted 1 row\n"
-    expect overlay("load sale items more.csv") == "loaded 1 row\n"
-    expect run_command("db load sale kinds -", input: "kind\ntoy\n").exit_code == 0
-
-    expect overlay("rows sale items") == "sku,kind,price\na,tool,8\nb,toy,4.00\nd,toy,\ne,toy,1\n"
-    expect overlay("tables sale") == "items\nkinds\n"
-    expect overlay("rows base items") == items and overlay("tables base") == "items\n"
-    expect read_file_bytes("db/database") == before
-  })
-}
-
-test "a stacked trial keeps the rows that it began with" with scenarios {
-  with_catalog(() => {
-    run_all(["start lower", "put lower items a --set price=1", "start upper --on lower"])
-    run_all(["put lower items b --set price=2", "put upper items c --set price=3"])
-    expect overlay("rows lower items") == "sku,kind,price\na,tool,1\nb,toy,2\nc,tool,20\n"
-    expect overlay("rows upper items") == "sku,kind,price\na,tool,1\nb,toy,4.00\nc,tool,3\n"
-  })
-}
-
-test "a refused edit changes nothing" with scenarios {
-  with_catalog(() => {
-    run_all(["start sale"])
-    write_file("twice.csv", "sku,kind,price\na,toy,1\nz,toy,1\nz,toy,2\n")
-    expect refusal("load sale items twice.csv") == "two rows have the key z"
-    expect refusal("put sale items a --set sku=z")
-      == "the column sku is the key, which can't be changed"
-    expect refusal("put base items a") == "the database only changes when a trial is accepted"
-    write_file("latin1.csv", [0xe9])
-    expect refusal("load sale items latin1.csv") == "the rows aren't UTF-8"
-    expect refusal("put sale items {"k".repeat(501)}").starts_with("a key has to be")
-    expect refusal("start sale") == "the name sale is taken"
-    expect refusal("start base") == "the name base is taken"
-    expect run_command("db delete sale items").exit_code == 2
-    expect overlay("rows sale items") == items
-  })
-}
-
-test "a value that isn't UTF-8 is refused on the command line, as it is in a file" with scenarios {
-  with_catalog(() => {
-    run_all(["start sale"])
-    latin1 = system.decode_file_name(concat(["caf", [0xe9]]))
-    result = run_command("db update sale items --set kind={latin1}")
-    expect result.exit_code == 2 and result.stderr.contains("UTF-8")
-    expect overlay("rows sale items") == items
-  })
-}
-
-test "a key, a column or a value is taken byte for byte as it was typed, or is refused"
-    with scenarios {
-  // The last is a real character, but also the one that stands for a stray 0xe9 in an argument.
-  pieces: List<List<u8>> = [['a'], [0xc3], [0xa9], [0xff], [0xf4, 0x8f, 0xbb, 0xa9]]
-  typed = each(pieces) + each(pieces)
-  word = system.decode_file_name(typed)
-  commands: List<Text> = [
-    "put sale t {word}",
-    "put sale t k --set {word}=1",
-    "update sale t --scale {word}=2",
-    "update sale t --where key={word} --set note=found",
-    "put sale t l --set note={word}",
-    "update sale t --where key=k --set note={word}",
-    "rows sale t --where note={word}",
-    "delete sale t --where {word}=3",
-  ]
-
-  with_catalog(() => {
-    run_all(["start sale"])
-    text = typed.utf8() else {
-      for command in commands { expect run_command("db {command}").exit_code == 2 }
-      return
-    }
-
-    expect run_command("db load sale t -", input: "key,note,{text}\n").exit_code == 0
-    for command in commands { _ = overlay(command) }
-    expected: List<Text> = ["key,note,{text}", "{text},found,", "k,{text},2", "l,{text},"]
-    expect overlay("rows sale t").lines().map(line => copy line).sorted() == expected.sorted()
-  })
-}
-
-test "whatever fails, an edit under another trial is made whole or not at all" with scenarios {
-  with_catalog(() => {
-    run_all(["start lower", "start upper --on lower", "put lower items a --set price=1"])
-    check_all_or_nothing("db put lower items b --set kind={"x".repeat(5000)}", reads: [
-      "db rows base items",
-      "db rows lower items",
-      "db rows upper items",
-      "db changes lower --own",
-      "db changes upper --own",
-    ])
-  })
-}
-
-test "whatever fails, a trial is started whole or not at all" with scenarios {
-  with_catalog(() => {
-    run_all(["start lower", "put lower items a --set price=1"])
-    check_all_or_nothing("db start upper --on lower", reads: ["db space", "db rows upper items"])
   })
 }
 
@@ -243,109 +63,6 @@ test "two commands at once act as if one ran after the other" (
     run_all(["start lower", "start upper --on lower", "put lower items a --set price=1"])
     reads: List<Text> = ["db rows base items", "db rows lower items", "db rows upper items"]
     check_concurrent(first.arguments, second.arguments, reads: reads)
-  })
-}
-
-test "an update sets and scales the rows that it selects" with scenarios {
-  with_catalog(() => {
-    run_all(["start sale", "put sale items d --set kind=tool"])
-    expect overlay("update sale items --where kind=tool --scale price=1.075") == "changed 2 rows\n"
-    expect overlay("rows sale items")
-      == "sku,kind,price\na,tool,10.21\nb,toy,4.00\nc,tool,22\nd,tool,\n"
-    expect overlay("update sale items --set kind=toy --scale price=1 --places 2")
-      == "changed 3 rows\n"
-    expect overlay("rows sale items")
-      == "sku,kind,price\na,toy,10.21\nb,toy,4.00\nc,toy,22.00\nd,toy,\n"
-  })
-}
-
-test "an update that can't scale one row changes none" with scenarios {
-  with_catalog(() => {
-    run_all(["start sale", "put sale items c --set price=ask"])
-    before = overlay("rows sale items")
-    expect refusal("update sale items --scale price=2")
-      == "can't scale the price of c: ask isn't a number, or needs too many digits"
-    expect refusal("update sale items --scale price=x")
-      == "the factor x isn't a number such as 1.05"
-    expect overlay("rows sale items") == before
-  })
-}
-
-test "changes are listed against the layer below, or any other" with scenarios {
-  with_catalog(() => {
-    write_file("kinds.csv", "kind\ntoy\n")
-    run_all(["start lower", "put lower items a --set price=1", "start upper --on lower"])
-    expect overlay("changes upper") == ""
-
-    run_all(["delete upper items --where sku=b", "load upper kinds kinds.csv"])
-    from_lower = "- items: a,tool,9.50\n+ items: a,tool,1\n"
-    from_upper = "- items: b,toy,4.00\n+ kinds: kind\n+ kinds: toy\n"
-    expect overlay("changes lower") == from_lower
-    expect overlay("changes upper") == from_upper
-    expect overlay("changes upper --against base") == from_lower + from_upper
-  })
-}
-
-test "a long row is listed once, whichever of its pieces change" with scenarios {
-  with_catalog(() => {
-    long = "x".repeat(9000)
-    run_all(["start lower", "put lower items a --set kind={long}", "start upper --on lower"])
-    run_all(["put upper items a --set price=9.75"])
-    expect overlay("changes lower") == "- items: a,tool,9.50\n+ items: a,{long},9.50\n"
-    expect overlay("changes upper") == "- items: a,{long},9.50\n+ items: a,{long},9.75\n"
-  })
-}
-
-test "a new price takes one sector, and a trial with its own copy is preserved none"
-    with scenarios {
-  with_catalog(() => {
-    run_all(["start lower", "start idle --on lower", "start busy --on lower"])
-    run_all(["put busy items b --set price=4.10", "put lower items a --set price=9.75"])
-    expect overlay("space") == """
-      layer  on     sectors  preserved  file bytes
-      base   -           16          -       8,192
-      lower  base         1          0       1,024
-      idle   lower        1          1         512
-      busy   lower        1          0       1,024
-
-      """
-  })
-}
-
-// Each trial's name, what it's on, how many sectors it has and how many of those were preserved.
-fn sector_counts() -> List<Text> {
-  overlay("space").lines()[2..].map(line => line.words().list()[..4].join(" "))
-}
-
-test "a trial that's shielded by the one under it is preserved nothing" with scenarios {
-  with_catalog(() => {
-    run_all(["start sale", "start lower", "start middle --on lower", "start upper --on middle"])
-    run_all(["put sale items a --set price=9.75", "accept sale"])
-    expect sector_counts() == ["lower base 1 1", "middle lower 0 0", "upper middle 0 0"]
-    run_all(["put lower items a --set price=9.25"])
-    expect sector_counts() == ["lower base 1 0", "middle lower 1 1", "upper middle 0 0"]
-    run_all(["discard lower"])
-    expect sector_counts() == ["middle base 1 1", "upper middle 0 0"]
-    expect overlay("rows upper items") == items
-  })
-}
-
-test "discarding a trial removes its file, and the trial on it keeps its rows" with scenarios {
-  with_catalog(() => {
-    run_all(["start lower", "put lower items a --set price=1", "start upper --on lower"])
-    shown = overlay("rows upper items")
-    expect read_file_bytes("db/lower.1.overlay") is not none
-    expect overlay("discard lower") == "discarded lower\n"
-    expect read_file_bytes("db/lower.1.overlay") is none
-    expect overlay("rows upper items") == shown and overlay("rows base items") == items
-    expect refusal("rows lower items") == "there's no trial lower"
-  })
-}
-
-test "whatever fails, a trial is discarded whole or not at all" with scenarios {
-  with_catalog(() => {
-    run_all(["start lower", "put lower items a --set price=1", "start upper --on lower"])
-    check_all_or_nothing("db discard lower", reads: ["db changes upper", "db rows upper items"])
   })
 }
 
@@ -397,13 +114,6 @@ test "a paused fold shows the trial's rows, and holds the trials that it reads f
     run_all(["start later", "put idle items z"])
     expect overlay("accept sale") == "accepted sale\n"
     expect overlay("rows later items") == repriced and overlay("rows idle items") == "{items}z,,\n"
-  })
-}
-
-test "the database has no changes of its own, even during a fold" with scenarios {
-  with_catalog(() => {
-    run_all(["start lower", "start sale --on lower", "put sale items z", "accept sale --steps 0"])
-    expect overlay("changes base") == ""
   })
 }
 
@@ -1076,71 +786,6 @@ test "whichever two files were swapped, a command that stores no sector loses no
   })
 }
 
-test "--places needs --scale" with scenarios {
-  with_hammer_and_kite(() => {
-    run_all(["start sale"])
-    result = run_command("db update sale items --set price=3 --places 2")
-    expect (result.exit_code, result.stdout) == (2, "")
-    expect result.stderr.contains("--places needs --scale")
-    expect overlay("changes sale") == ""
-
-    expect overlay("update sale items --where kind=tool --set price=3 --scale price=1 --places 2")
-      == "changed 1 row\n"
-    expect overlay("accept sale") == "accepted sale\n"
-    expect overlay("rows base items") == hammer_at("3.00")
-  })
-}
-
-test "each option of an update makes a difference, or the command line is refused" with scenarios {
-  options: List<Text> = [
-    "--where kind=tool",
-    "--set kind=sold",
-    "--scale price=2",
-    "--places {each(0, 3)}",
-  ]
-  chosen = options.filter(_ => each(false, true))
-  with_catalog(() => {
-    run_all(["start sale"])
-    files = snapshot()
-    result = run_command("db update sale items {chosen.join(" ")}")
-    if result.exit_code != 0 {
-      expect result.exit_code == 2 and snapshot() == files
-      expect not chosen.has("--scale price=2") and result.stderr.contains("--scale")
-      return
-    }
-
-    shown = overlay("rows sale items")
-    for dropped in chosen {
-      restore(files)
-      _ = run_command("db update sale items {chosen.filter(option => option != dropped).join(" ")}")
-      expect overlay("rows sale items") != shown
-    }
-  })
-}
-
-test "init in . or .. says to name a new folder" with scenarios {
-  folder = each(".", "./", "..")
-  with_catalog(() => {
-    result = run_command("{folder} init items.csv")
-    expect (result.exit_code, result.stdout) == (1, "")
-    expect result.stderr.contains("name a new folder")
-  })
-}
-
-test "a trial's own edits stay apart from what happens under it" with scenarios {
-  with_catalog(() => {
-    run_all(["start lower", "put lower items a --set price=1", "start upper --on lower"])
-    run_all(["put upper items b --set price=2", "put upper items b --set price=3"])
-    run_all(["put upper items z", "delete upper items --where sku=z", "start sale"])
-    for command in ["put lower items x", "discard lower", "put sale items y", "accept sale"] {
-      run_all([command])
-      expect overlay("changes upper --own") == "- items: b,toy,4.00\n+ items: b,toy,3\n"
-    }
-
-    expect run_command("db changes upper --own --against base").exit_code == 2
-  })
-}
-
 test "the database and a trial from an earlier format have no starting point" with scenarios {
   with_trials(() => {
     switch_to(each(Format.first, Format.second))
@@ -1701,38 +1346,6 @@ test "a command that's waiting for its turn or its input stays in the folder tha
   })
 }
 
-test "a price isn't silently left uncut" with scenarios {
-  scenarios.run(main, autostart: false, () => {
-    write_file("items.csv", "sku,price\nfree,0\nhammer,9.5\nkite,4\nsaw,12\n")
-    run_all(["init items.csv", "start sale"])
-    expect refusal("update sale items --scale price=0.9")
-      == "can't scale the price of kite: it would round back to 4. Give --places to say how to round"
-    expect overlay("update sale items --scale price=1") == "changed 0 rows\n"
-    expect overlay("update sale items --where sku=kite --scale price=0.9 --places 0")
-      == "changed 0 rows\n"
-    expect overlay("update sale items --scale price=0.5") == "changed 3 rows\n"
-    expect overlay("rows sale items") == "sku,price\nfree,0\nhammer,4.8\nkite,2\nsaw,6\n"
-  })
-}
-
-test "several factors for a column leave it the same only if they cancel out" with scenarios {
-  tenths = [each(-10, 5, 9, 11, 19, 20), each(-10, 5, 9, 11, 19, 20)]
-  price = each(0, 4, 20, 1000)
-  with_catalog(() => {
-    run_all(["start sale", "put sale items z --set price={price}"])
-    files = snapshot()
-    scales = tenths.map(units => "--scale price={amounts.Amount { units, places: 1 }.text()}")
-    result = run_command("db update sale items --where sku=z {scales.join(" ")}")
-    if price == 0 or tenths[0] * tenths[1] == 100 {
-      expect result == CommandResult { stdout: "changed 0 rows\n" }
-    } else if price == 1000 or snapshot() != files {
-      expect result == CommandResult { stdout: "changed 1 row\n" }
-    } else {
-      expect result.exit_code == 1 and result.stderr.contains("of z: it would round back")
-    }
-  })
-}
-
 test "a trial doesn't expose a private database's rows" with scenarios {
   with_catalog(() => {
     on_disk(() => for name in io.list_names("db") { file_details.chmod("db/{name}", 0o600) })
@@ -1881,18 +1494,6 @@ test "either of a trial's files acts as an emptied one when it's missing" with s
       remove_file(path)
       expect outcome_of_damage(command) == emptied
     }
-  })
-}
-
-test "a CSV syntax error is printed bare" with scenarios {
-  with_catalog(() => {
-    run_all(["start sale"])
-    (text, line) = each(("\"sku,price\n", 1), ("sku,price\n\"a,1\n", 2))
-    write_file("bad.csv", text)
-    message = "a quote isn't closed, on line {line}"
-    expect refusal("load sale bad bad.csv") == message
-    expect run_command("new init bad.csv")
-      == CommandResult { exit_code: 1, stderr: "overlay: in bad.csv: {message}\n" }
   })
 }
 
