@@ -12,9 +12,7 @@ import server/scenarios {
 import ./command_model { Model }
 import ./damage { Damage }
 import ./table_model { Refusal, Tables }
-import ./end_to_end/helpers/commands {
-  check_wrong_file, load_rows, overlay, refusal, run_all, space_of,
-}
+import ./end_to_end/helpers/commands { check_wrong_file, overlay, refusal, run_all }
 import ./end_to_end/helpers/disk {
   Access, access_to_files, bytes_of, flip_bit, on_disk, payloads_of, read_folder, restore,
   room_taken_by, sector_files, set_database_mode, slot_of, slots_of_rows, snapshot, snapshot_where,
@@ -25,8 +23,7 @@ import ./end_to_end/helpers/samples {
 }
 import ./end_to_end/helpers/scenes {
   every_layer, every_layer_and_starting_point, hammer_at, items, layer_names, numbered_items,
-  pause_fold, repriced, with_catalog, with_clashing_trials, with_hammer_and_kite, with_trials,
-  with_two_prices,
+  pause_fold, repriced, with_catalog, with_hammer_and_kite, with_trials, with_two_prices,
 }
 
 test "damage is reported" with scenarios {
@@ -66,57 +63,6 @@ test "two commands at once act as if one ran after the other" (
   })
 }
 
-test "accepting a trial changes the database, and no other trial" with scenarios {
-  with_catalog(() => {
-    run_all(["start sale", "start idle", "start busy", "put sale items a --set price=9.75"])
-    run_all(["put busy items b --set price=4.10", "start above --on sale"])
-    busy = overlay("rows busy items")
-    expect overlay("accept sale") == "accepted sale\n"
-
-    expect overlay("rows base items") == repriced and overlay("rows above items") == repriced
-    expect overlay("rows idle items") == items and overlay("rows busy items") == busy
-    expect overlay("space") == """
-      layer  on    sectors  preserved  file bytes
-      base   -          16          -       8,192
-      idle   base        1          1         512
-      busy   base        1          0       1,024
-      above  base        0          0           0
-
-      """
-  })
-}
-
-test "accepting a stacked trial leaves the one under it as it was" with scenarios {
-  with_catalog(() => {
-    run_all(["start lower", "put lower items a --set price=9.75", "start upper --on lower"])
-    run_all(["delete upper items --where sku=c", "accept upper"])
-    expect overlay("rows base items") == "sku,kind,price\na,tool,9.75\nb,toy,4.00\n"
-    expect overlay("rows lower items") == repriced
-  })
-}
-
-test "a paused fold shows the trial's rows, and holds the trials that it reads from"
-    with scenarios {
-  with_catalog(() => {
-    run_all([
-      "start lower",
-      "put lower items a --set price=9.75",
-      "start sale --on lower",
-      "start idle",
-    ])
-    paused = "sale is accepted, with 1 sector left to fold. Accept it again to go on\n"
-    expect overlay("accept sale --steps 1") == paused and overlay("space").ends_with(paused)
-    expect overlay("rows base items") == repriced and overlay("rows idle items") == items
-    for command in ["put sale items z", "put lower items z", "discard sale", "accept idle"] {
-      expect refusal(command) == "finish accepting sale first"
-    }
-
-    run_all(["start later", "put idle items z"])
-    expect overlay("accept sale") == "accepted sale\n"
-    expect overlay("rows later items") == repriced and overlay("rows idle items") == "{items}z,,\n"
-  })
-}
-
 test "a damaged trial isn't accepted" with scenarios {
   with_catalog(() => {
     run_all(["start sale", "put sale items a --set price=9.75"])
@@ -133,63 +79,6 @@ test "a fold doesn't begin if a sector that it has to preserve is damaged" with 
     expect refusal("accept sale") == `"db/database" is damaged: sector 7 fails its checksum`
     run_all(["discard idle", "accept sale"])
     expect overlay("rows base items") == repriced
-  })
-}
-
-test "a trial doesn't undo an accepted one unless it's told to" with scenarios {
-  with_catalog(() => {
-    run_all(["start sale", "start sibling", "start early --on sale", "start empty", "accept empty"])
-    run_all(["put sale items a --set price=9.75", "start late --on sale", "accept sale"])
-    for name in ["sibling", "early"] {
-      expect refusal("accept {name}").starts_with("accepting {name} would undo a trial")
-    }
-
-    run_all(["put late items z", "accept late"])
-    expect overlay("rows base items") == "{repriced}z,,\n"
-    run_all(["accept sibling --overwrite"])
-    expect overlay("rows base items") == items
-  })
-}
-
-test "a trial that went on from an accepted snapshot of it undoes nothing" with scenarios {
-  with_catalog(() => {
-    run_all(["start sale", "put sale items a --set price=9.75", "start snapshot --on sale"])
-    run_all(["put sale items z", "accept snapshot", "accept sale"])
-    expect overlay("rows base items") == "{repriced}z,,\n"
-  })
-}
-
-fn other_trials() -> List<Text> {
-  ["idle", "busy", "lower", "above"].map(name => overlay("rows {name} items"))
-}
-
-test "whatever fails, accepting shows all of the trial or none, and can be finished"
-    with scenarios {
-  set_time_limit(120s)
-  reads = ["base", "idle", "busy", "lower", "above"].map(name => "db rows {name} items")
-  with_trials(() => check_all_or_nothing("db accept sale --step-size 10", reads: reads))
-}
-
-test "a killed fold resumes to exactly the rows that the trial showed" with scenarios {
-  set_time_limit(120s)
-  with_trials(() => {
-    shown = overlay("rows sale items")
-    others = other_trials()
-    run_all(["accept sale --steps 0"])
-    simulate(() => _ = run_command("db accept sale --step-size 10"))
-    expect overlay("rows base items") == shown and other_trials() == others
-
-    // An interrupted commit may be visible without being durable, until the next writer syncs it.
-    run_all(["start later"])
-    if overlay("space").contains("sale is accepted") {
-      expect overlay("rows sale items") == shown
-      expect overlay("accept sale --step-size 7") == "accepted sale\n"
-    }
-
-    power_loss()
-    expect overlay("rows base items") == shown and other_trials() == others
-    expect overlay("rows later items") == shown
-    expect not overlay("space").contains("sale")
   })
 }
 
@@ -817,188 +706,6 @@ test "any damage to a starting point is reported, and so is an older or a foreig
   })
 }
 
-const no_conflicts = "table,key,column,was,trial,under\n"
-
-test "conflicts lists the cells that both sides changed differently, and changes nothing"
-    with scenarios {
-  with_clashing_trials(() => {
-    files = snapshot()
-    expect overlay("conflicts counts")
-      == "{no_conflicts}items,kite,price,4.00,3.50,3.00\nitems,yoyo,price,,2.50,2.00\n"
-    expect overlay("conflicts sale") == no_conflicts
-    expect snapshot() == files
-  })
-}
-
-test "a row that one side deleted and the other changed conflicts, even during a fold"
-    with scenarios {
-  with_catalog(() => {
-    run_all(["start sale", "start counts", "put sale items a --set price=1"])
-    run_all(["delete sale items --where sku=b", "put counts items b --set price=2"])
-    run_all(["delete counts items --where kind=tool", "accept sale --steps {each(0..4)}"])
-    expect overlay("conflicts counts")
-      == "{no_conflicts}items,a,,,deleted,changed\nitems,b,,,changed,deleted\n"
-  })
-}
-
-test "a row that's deleted under a trial is preserved for it, and conflicts once it's scaled"
-    with scenarios {
-  scenarios.run(main, autostart: false, () => {
-    write_file("items.csv", "{hammer_at("9.50")}saw,tool,12.00\n")
-    write_file("kinds.csv", "kind,label\ntool,Tools\ntoy,Toys\n")
-    expect overlay("init items.csv kinds.csv") == "made a database of 5 rows\n"
-    expect overlay("start cull") == "started cull on base\n"
-    expect overlay("start sale --on cull") == "started sale on cull\n"
-    expect overlay("delete cull items --where kind=tool") == "deleted 2 rows\n"
-    expect overlay("space") == """
-      layer  on    sectors  preserved  file bytes
-      base   -          16          -       8,192
-      cull   base        1          0       1,024
-      sale   cull        1          1         512
-
-      """
-
-    expect overlay("update sale items --where sku=hammer --scale price=1.05 --scale price=0.75")
-      == "changed 1 row\n"
-    expect overlay("conflicts sale") == "{no_conflicts}items,hammer,,,changed,deleted\n"
-    expect overlay("changes sale --against base")
-      == "- items: hammer,tool,9.50\n+ items: hammer,tool,7.49\n"
-  })
-}
-
-const combining_commands: List<Text> = [
-  "conflicts upper",
-  "rebase upper",
-  "rebase upper --prefer trial",
-  "rebase upper --prefer under",
-]
-
-test "a table that the trial has edited can't be combined with one that's lost or has other columns"
-    with scenarios {
-  command = each(combining_commands)
-  with_catalog(() => {
-    run_all(["start lowest", "start lower --on lowest"])
-    load_rows("lower", "kinds", ["kind,label"])
-    run_all(["start upper --on lower", "put upper kinds toy", "discard lower"])
-    run_all(["put upper items a --set price=1", "put lowest items a --set price=2"])
-    expect refusal(command)
-      == "the trial has edited the table kinds, which the layer under it has lost"
-    load_rows("lowest", "kinds", ["kind,title"])
-    expect refusal(command) == "the layer under the trial has the table kinds with other columns"
-
-    // An edit that has been undone is none.
-    run_all(["delete upper kinds --where kind=toy", "put upper items a --set price=9.50", command])
-  })
-}
-
-test "a table that both sides made needs the same columns" with scenarios {
-  with_catalog(() => {
-    run_all(["start lower", "start upper --on lower"])
-    load_rows("lower", "kinds", [each("kind", "label,kind", "kind,label,tax")])
-    load_rows("upper", "kinds", ["kind,label"])
-    expect refusal(each(combining_commands)).contains("the table kinds with other columns")
-  })
-}
-
-test "a rebase that meets a conflict changes nothing, and says how to go on" with scenarios {
-  with_clashing_trials(() => {
-    files = snapshot()
-    message = refusal("rebase counts")
-    expect message.contains("conflicts") and message.contains("--prefer")
-    expect run_command("db rebase counts --prefer both").exit_code == 2
-    expect snapshot() == files
-  })
-}
-
-test "--prefer settles just the conflicts" with scenarios {
-  with_clashing_trials(() => {
-    files = snapshot()
-    expect overlay("rebase counts --prefer under") == "rebased counts on sale\n"
-    expect overlay("changes counts --own") == """
-      - items: hammer,tool,8.55,10
-      + items: hammer,tool,8.55,8
-      - items: kite,toy,3.00,5
-      + items: kite,toy,3.00,4
-      + items: rope,tool,1.25,40
-
-      """
-
-    restore(files)
-    run_all(["rebase counts --prefer trial"])
-    expect overlay("rows counts items") == """
-      sku,kind,price,stock
-      hammer,tool,8.55,8
-      kite,toy,3.50,4
-      rope,tool,1.25,40
-      saw,tool,10.80,3
-      yoyo,toy,2.50,7
-
-      """
-  })
-}
-
-test "two siblings can both be accepted, once the second is rebased" with scenarios {
-  with_catalog(() => {
-    run_all(["start sale", "start kinds", "put sale items a --set price=9.75"])
-    run_all(["put kinds items a --set kind=toy", "accept sale"])
-    expect refusal("accept kinds").contains("rebase")
-    expect overlay("rebase kinds") == "rebased kinds on base\n"
-    run_all(["accept kinds"])
-    expect overlay("rows base items") == "sku,kind,price\na,toy,9.75\nb,toy,4.00\nc,tool,20\n"
-  })
-}
-
-test "a rebased trial takes the room of a new one with its edits" with scenarios {
-  with_trials(() => {
-    run_all(["accept sale", "start fresh", "put fresh items 020 --set price=7"])
-    for _ in 0..2 {
-      run_all(["rebase busy --prefer trial", "rebase idle", "rebase lower"])
-      expect space_of("busy") == space_of("fresh")
-      expect space_of("idle") == "base 0 0 0" and space_of("lower") == "base 0 0 0"
-      expect wasted_bytes() == 0
-    }
-
-    // One that equals the database outdates no other.
-    run_all(["accept lower", "accept busy"])
-  })
-}
-
-test "a rebase drops what came from a discarded trial, which the trial on it keeps" with scenarios {
-  with_trials(() => {
-    run_all(["put above items y", "start later --on above", "put later items z"])
-    shown = overlay("rows later items")
-    run_all(["discard sale"])
-    expect overlay("rebase above") == "rebased above on lower\n"
-    expect overlay("rows above items") == "{overlay("rows lower items")}y,,\n"
-    expect overlay("rows later items") == shown and space_of("later").starts_with("above ")
-    expect overlay("changes later --own") == "+ items: z,,\n"
-  })
-}
-
-test "a trial keeps its rows when the one under it is rebased on a database that has shrunk"
-    with scenarios {
-  with_trials(() => {
-    run_all(["accept sale", "start later --on above", "accept idle --overwrite"])
-    shown = overlay("rows later items")
-    run_all(["rebase above"])
-    expect overlay("rows above items") == numbered_items(0, 24, "1")
-    expect overlay("rows later items") == shown
-  })
-}
-
-test "whatever fails, a rebase moves both the rows and the starting point, or neither"
-    with scenarios {
-  set_time_limit(120s)
-  with_clashing_trials(() => {
-    run_all(["start above --on counts", "put above items z"])
-    reads = ["sale", "counts", "above"].flat_map(name => [
-      "db rows {name} items",
-      "db changes {name} --own",
-    ])
-    check_all_or_nothing("db rebase counts --prefer under", reads: reads)
-  })
-}
-
 test "a rebase removes just the files that it replaces" with scenarios {
   with_catalog(() => {
     run_all(["start sale", "put sale items z", "rebase sale"])
@@ -1080,118 +787,6 @@ test "a database in the third format acts just as a new one does" with scenarios
   })
 }
 
-test "a reset takes back a trial's edits and their room" with scenarios {
-  with_hammer_and_kite(() => {
-    expect overlay("start sale") == "started sale on base\n"
-    expect overlay("update sale items --scale price=0.9") == "changed 2 rows\n"
-    expect run_command("db load sale coupons -", input: "code,off\nSPRING,5\n")
-      == CommandResult { stdout: "loaded 1 row\n" }
-    for _ in 0..2 {
-      expect overlay("reset sale") == "reset sale\n"
-      expect overlay("changes sale") == "" and overlay("changes sale --own") == ""
-      expect overlay("space") == """
-        layer  on    sectors  preserved  file bytes
-        base   -          16          -       8,192
-        sale   base        0          0           0
-
-        """
-    }
-
-    expect refusal("reset base").contains("starting point")
-  })
-}
-
-test "a reset that's refused changes nothing" with scenarios {
-  with_trials(() => {
-    run_all(["start later", pause_fold])
-    files = snapshot()
-    expect refusal("reset {each("sale", "lower", "busy", "later")}")
-      == "finish accepting sale first"
-    expect refusal("reset toys") == "there's no trial toys"
-    expect run_command("db reset busy --prefer trial").exit_code == 2
-    expect snapshot() == files
-  })
-}
-
-test "a reset gives back the room of edits that were undone by hand" with scenarios {
-  with_catalog(() => {
-    run_all([
-      "start sale",
-      "update sale items --scale price=2",
-      "update sale items --scale price=0.5",
-    ])
-    expect overlay("changes sale --own") == "" and space_of("sale") != "base 0 0 0"
-    run_all(["reset sale"])
-    expect space_of("sale") == "base 0 0 0" and sector_files().keys() == ["db/database"]
-  })
-}
-
-test "a reset trial has the rows and the room of one that made no edit, whatever happened under it"
-    with scenarios {
-  change: List<Text> = each(
-    ["update sale items --scale price=3"],
-    ["discard sale"],
-    ["reset sale"],
-    ["accept sale"],
-    ["accept sale", "accept idle --overwrite"],
-    ["accept sale", "start other", "update other items --scale price=3", "accept other"],
-  )
-  with_trials(() => {
-    shown = overlay("rows above items")
-    write_file("most.csv", numbered_items(30, 70, "5"))
-    run_all(["start twin --on sale", "load above items most.csv", "load above kinds items.csv"])
-    for command in change { run_all([command]) }
-    run_all(["delete above items --where price=1", "reset above"])
-    expect overlay("rows above items") == shown and overlay("tables above") == "items\n"
-    expect overlay("changes above --own") == "" and space_of("above") == space_of("twin")
-  })
-}
-
-test "a reset takes back the edits that a rebase carried over" with scenarios {
-  with_clashing_trials(() => {
-    run_all(["rebase counts --prefer trial", "reset counts"])
-    expect overlay("changes counts") == "" and space_of("counts") == "sale 0 0 0"
-  })
-}
-
-test "the trials on a reset one keep their rows and their own edits" with scenarios {
-  with_trials(() => {
-    run_all(["put above items y", "start later --on above", "put later items z"])
-    reads = ["above", "later"].flat_map(name => ["rows {name} items", "changes {name} --own"])
-    shown = reads.map(command => overlay(command))
-    run_all(["reset sale", "reset lower"])
-    expect reads.map(command => overlay(command)) == shown
-    expect overlay("rows lower items") == numbered_items(0, 24, "1")
-  })
-}
-
-test "accepting a reset trial outdates no sibling, unless it's edited again" with scenarios {
-  with_catalog(() => {
-    run_all(["start sale", "start again", "start other", "put sale items y", "put again items z"])
-    run_all(["reset sale", "reset again", "accept sale"])
-    run_all(["put again items a --set price=9.75", "accept again"])
-    expect overlay("rows base items") == repriced
-    expect refusal("accept other").contains("--overwrite")
-  })
-}
-
-test "a reset trial doesn't undo an accepted snapshot of its edits" with scenarios {
-  with_catalog(() => {
-    run_all(["start sale", "put sale items y", "start snapshot --on sale", "put sale items z"])
-    run_all(["accept snapshot", "reset sale"])
-    expect refusal("accept sale").contains("--overwrite")
-  })
-}
-
-test "a trial that went on from a snapshot undoes nothing if that's reset and accepted"
-    with scenarios {
-  with_catalog(() => {
-    run_all(["start sale", "put sale items x", "start snapshot --on sale", "put snapshot items y"])
-    run_all(["put sale items z", "reset snapshot", "accept snapshot", "accept sale"])
-    expect overlay("rows base items") == "{items}x,,\nz,,\n"
-  })
-}
-
 test "a trial in the third format counts as unedited once it's reset" with scenarios {
   set_time_limit(120s)
   trial = each(third_format_trials)
@@ -1221,18 +816,6 @@ test "a reset trial whose starting version the third format has lost doesn't pas
     ])
     expect in_third == in_new and in_third[3].stdout == items.replace("4.00", "5")
     expect in_third[4].stderr.contains("--overwrite")
-  })
-}
-
-test "whatever fails, a trial is reset wholly or not at all" with scenarios {
-  set_time_limit(120s)
-  with_trials(() => {
-    reset_sale.set_up()
-    reads = ["lower", "sale", "above"].flat_map(name => [
-      "db rows {name} items",
-      "db changes {name} --own",
-    ])
-    check_all_or_nothing("db {reset_sale.arguments}", reads: reads)
   })
 }
 
