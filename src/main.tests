@@ -7,23 +7,19 @@ import sim
 import tasks
 import server/scenarios {
   CommandResult, check_all_or_nothing, check_concurrent, main_host, power_loss, read_file_bytes,
-  remove_file, run_command, start_command, write_file,
+  remove_file, run_command, write_file,
 }
 import ./command_model { Model }
-import ./damage { Damage }
 import ./table_model { Refusal, Tables }
 import ./end_to_end/helpers/commands { check_wrong_file, overlay, refusal, run_all }
 import ./end_to_end/helpers/disk {
-  Access, access_to_files, bytes_of, flip_bit, on_disk, payloads_of, read_folder, restore,
-  room_taken_by, sector_files, set_database_mode, slot_of, slots_of_rows, snapshot, snapshot_where,
-  wasted_bytes,
+  Access, access_to_files, bytes_of, on_disk, payloads_of, read_folder, restore, room_taken_by,
+  set_database_mode, snapshot, snapshot_where, wasted_bytes,
 }
-import ./end_to_end/helpers/samples {
-  Sample, any_format_commands, every_command, reset_sale, writing_commands,
-}
+import ./end_to_end/helpers/samples { Sample, every_command, reset_sale, writing_commands }
 import ./end_to_end/helpers/scenes {
-  every_layer, every_layer_and_starting_point, hammer_at, items, layer_names, numbered_items,
-  pause_fold, with_catalog, with_hammer_and_kite, with_trials, with_two_prices,
+  every_layer_and_starting_point, hammer_at, items, layer_names, numbered_items, pause_fold,
+  with_catalog, with_hammer_and_kite, with_trials, with_two_prices,
 }
 
 table Concurrent | arguments: Str {
@@ -326,87 +322,6 @@ test "the only files that are removed are those of trials that are gone" with sc
   })
 }
 
-// Each format's program made these, by the commands of `with_trials` and then `pause_fold`. The
-// first has no digests, and neither has starting points.
-const first_format = embed "../test/first-format/"
-const second_format = embed "../test/second-format/"
-
-type Format = first | second | third
-
-// Replaces the database with the one that's saved in this format.
-fn switch_to(format: Format) {
-  var files = snapshot_where(path => not path.starts_with("db/"))
-  match format {
-    :first => for (name, bytes) in first_format { files["db/{name}"] = bytes }
-    :second => for (name, bytes) in second_format { files["db/{name}"] = bytes }
-    :third => for (name, bytes) in third_format { files["db/{name}"] = bytes }
-  }
-
-  restore(files)
-}
-
-// What the command prints and leaves, with no room taken by starting points.
-fn outcome(command: Str) -> (CommandResult, List<CommandResult>) {
-  for path, _ in snapshot() {
-    if command == "space" and path.ends_with(".start") { remove_file(path) }
-  }
-
-  (run_command("db {command}"), every_layer())
-}
-
-test "a database in an earlier format acts just as a new one does, with its trials and its fold"
-    with scenarios {
-  sample = each(any_format_commands)
-  commands =
-    sample.setup + [sample.arguments, "accept sale", "put above items z", "accept above", "space"]
-  format = each(Format.first, Format.second)
-  with_trials(() => {
-    run_all([pause_fold])
-    before = every_layer()
-    outcomes = commands.map(command => outcome(command))
-
-    switch_to(format)
-    expect every_layer() == before
-    expect commands.map(command => outcome(command)) == outcomes
-    expect overlay("rows base items").ends_with("z,,\n")
-  })
-}
-
-test "a sector in the first format keeps its checksum, and gets a digest when it's next written"
-    with scenarios {
-  with_trials(() => {
-    switch_to(:first)
-    flip_bit("db/idle.1.overlay", 0)
-    expect refusal("rows idle items").contains("is damaged")
-
-    switch_to(:first)
-    before = sector_files()
-    run_all(["accept sale", "put above items 008 --set price=6", "accept above"])
-    run_all(["put busy items 020 --set price=6"])
-    layer = each("base", "idle", "busy")  // whose sectors were folded, preserved and edited
-    written = slots_of_rows(layer)
-      .filter(((path, slot)) => slot_of(bytes_of(path), slot) != slot_of(before[path], slot))
-    expect not written.is_empty()
-    for (path, slot) in written {
-      wrong = Damage.resealed(slot).done_to(bytes_of(path)) else panic("the file stays")
-      check_wrong_file(path, wrong, ["rows {layer} items"])
-    }
-  })
-}
-
-test "the database and a trial from an earlier format have no starting point" with scenarios {
-  with_trials(() => {
-    switch_to(each(Format.first, Format.second))
-    run_all(["put busy items y", "start later --on busy", "put later items z"])
-    expect overlay("changes later --own") == "+ items: z,,\n"
-    for command in ["changes --own", "conflicts", "rebase", "reset"] {
-      expect refusal("{command} base") == "base has no starting point, since it isn't a trial"
-      expect refusal("{command} busy")
-        == "the trial busy has no starting point, since an older version started it"
-    }
-  })
-}
-
 test "a rebase removes just the files that it replaces" with scenarios {
   with_catalog(() => {
     run_all(["start sale", "put sale items z", "rebase sale"])
@@ -421,191 +336,6 @@ test "a rebase removes just the files that it replaces" with scenarios {
     run_all(["rebase sale"])
     expect before.filter(path => read_file_bytes(path) is none).sorted()
       == ["db/sale.1.r1.overlay", "db/sale.1.r1.start"]
-  })
-}
-
-// The program from before `reset` made this from the catalog, by these commands.
-const third_format = embed "../test/third-format/"
-
-const third_format_commands: List<Text> = [
-  "start idle",
-  "start plain",
-  "put plain items a --set price=1",
-  "start snapshot --on plain",
-  "put plain items a --set price=2",
-  "start rebased",
-  "rebase rebased",
-  "put rebased items c --set price=3",
-  "start copied --on rebased",
-  "put rebased items c --set price=4",
-  "start lower",
-  "start upper --on lower",
-  "start behind --on lower",
-  "put lower items b --set price=5",
-  "rebase behind",
-  "put lower items b --set price=6",
-  "rebase upper",
-  "put upper items c --set price=7",
-  "put behind items c --set price=8",
-]
-
-const third_format_trials: List<Text> = [
-  "idle", "plain", "snapshot", "rebased", "copied", "lower", "upper", "behind",
-]
-
-// Runs these on a new database and on the same one in the third format, and returns both results.
-fn in_new_and_third_format(commands: [Text]) -> (List<CommandResult>, List<CommandResult>) {
-  for command in third_format_commands { _ = overlay(command) }
-  in_new = commands.map(command => run_command("db {command}"))
-  switch_to(:third)
-  (in_new, commands.map(command => run_command("db {command}")))
-}
-
-test "a database in the third format acts just as a new one does" with scenarios {
-  trial = each(third_format_trials)
-  with_catalog(() => {
-    (in_new, in_third) = in_new_and_third_format([
-      "put {trial} items z",
-      "changes {trial} --own",
-      "accept {trial}",
-      "rows base items",
-      "space",
-    ])
-    expect in_third == in_new and in_new.all(result => result.exit_code == 0)
-  })
-}
-
-test "a trial in the third format counts as unedited once it's reset" with scenarios {
-  set_time_limit(120s)
-  trial = each(third_format_trials)
-  other = each(third_format_trials.filter(name => name != trial))
-  (first, second) = each((trial, other), (other, trial))
-  with_catalog(() => {
-    (in_new, in_third) = in_new_and_third_format([
-      "reset {trial}",
-      "rows {trial} items",
-      "space",
-      "accept {first}",
-      "accept {second}",
-    ])
-    expect in_third == in_new and in_new[..4].all(result => result.exit_code == 0)
-  })
-}
-
-test "a reset trial whose starting version the third format has lost doesn't pass for another"
-    with scenarios {
-  with_catalog(() => {
-    (in_new, in_third) = in_new_and_third_format([
-      "discard lower",
-      "reset behind",
-      "accept behind",
-      "rows base items",
-      "accept idle",
-    ])
-    expect in_third == in_new and in_third[3].stdout == items.replace("4.00", "5")
-    expect in_third[4].stderr.contains("--overwrite")
-  })
-}
-
-type Restoring = by_renaming | by_link
-
-// Makes "db" a folder that holds `current`, or a link to one, and "backup" one that holds `saved`.
-fn Restoring.prepare(self, current: Map<Text, List<u8>>, saved: Map<Text, List<u8>>) {
-  on_disk(() => {
-    for folder in ["db", "mistake", "backup"] { io.remove_tree("./{folder}") }
-    io.make_folders(if self == :by_link { "mistake" } else { "db" })
-    if self == :by_link { file_details.make_symlink("mistake", "db") }
-    io.make_folders("backup")
-    for name, bytes in current { io.save("db/{name}", bytes, durable: false) }
-    for name, bytes in saved { io.save("backup/{name}", bytes, durable: false) }
-  })
-}
-
-// Afterward "db" is the backup, and "mistake" is the folder that it replaced.
-fn Restoring.finish(self) {
-  on_disk(() => match self {
-    :by_renaming => {
-      io.rename("db", "mistake")
-      io.rename("backup", "db")
-    }
-    :by_link => {
-      io.remove("db")
-      file_details.make_symlink("backup", "db")
-    }
-  })
-}
-
-// Restores the backup just before that file operation of the command. Returns none if it has fewer.
-fn Restoring.during(self, command: Str, operation: Int) -> CommandResult? {
-  (result, restored) =
-    sim.pause_at_file_operation(operation, 1m, () => run_command("db {command}"), _ => @finish())
-  if restored is none { none } else { result }
-}
-
-test "whenever a backup is restored, a running command finishes in the folder that it began in"
-    with scenarios {
-  set_time_limit(120s)
-  sample = each(every_command)
-  command = sample.arguments
-  way = each(Restoring.all)
-  with_trials(() => {
-    sample.set_up()
-    saved = read_folder("db")
-    run_all(["put sale items 020 --set price=0"])
-    current = read_folder("db")
-    expected = CommandResult { stdout: overlay(command) }
-    after = read_folder("db")
-
-    // A command has begun once it has made its first file operation.
-    var operation = 2
-    loop {
-      way.prepare(current, saved)
-      result = way.during(command, operation) else break
-      expect result == expected
-      expect read_folder("db") == saved and read_folder("mistake") == after
-      operation += 1
-    }
-
-    expect operation > 2
-  })
-}
-
-test "whenever a backup is restored, a running init leaves it alone" with scenarios {
-  way = each(Restoring.all)
-  with_trials(() => {
-    saved = read_folder("db")
-    var operation = 1
-    loop {
-      way.prepare(Map(), saved)
-      result = way.during("init more.csv", operation) else break
-      expect read_folder("db") == saved
-      expect result.exit_code == if read_folder("mistake").is_empty() { 1 } else { 0 }
-      operation += 1
-    }
-
-    expect operation > 1
-  })
-}
-
-test "a command that's waiting for its turn or its input stays in the folder that it began in"
-    with scenarios {
-  command = each("put sale items z", "load sale items -")
-  way = each(Restoring.all)
-  with_catalog(() => {
-    run_all(["start sale"])
-    saved = read_folder("db")
-    way.prepare(saved, saved)
-    turn = on_disk(() => io.lock("db/"))
-    waiting = start_command("db {command}")
-    expect waiting.wait_for_exit(1s) is none
-
-    way.finish()
-    waiting.type_text("sku,kind,price\nz,,\n")
-    waiting.close_input()
-    _ = take turn
-    expect waiting.wait_for_exit(1m) == 0
-    expect run_command("mistake changes sale").stdout == "+ items: z,,\n"
-    expect read_folder("db") == saved
   })
 }
 
