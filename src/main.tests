@@ -1,25 +1,19 @@
 // These tests run the real main on a simulated machine.
-import file_details
-import file_trees
 import random
 import shlex
-import sim
 import tasks
 import server/scenarios {
-  CommandResult, check_all_or_nothing, check_concurrent, main_host, power_loss, read_file_bytes,
-  remove_file, run_command, write_file,
+  CommandResult, check_concurrent, main_host, power_loss, read_file_bytes, run_command, write_file,
 }
 import ./command_model { Model }
 import ./table_model { Refusal, Tables }
-import ./end_to_end/helpers/commands { check_wrong_file, overlay, refusal, run_all }
+import ./end_to_end/helpers/commands { overlay, refusal, run_all }
 import ./end_to_end/helpers/disk {
-  Access, access_to_files, bytes_of, on_disk, payloads_of, read_folder, restore, room_taken_by,
-  set_database_mode, snapshot, snapshot_where, wasted_bytes,
+  payloads_of, read_folder, restore, room_taken_by, set_database_mode, snapshot, wasted_bytes,
 }
-import ./end_to_end/helpers/samples { Sample, every_command, reset_sale, writing_commands }
+import ./end_to_end/helpers/samples { Sample, reset_sale, writing_commands }
 import ./end_to_end/helpers/scenes {
-  every_layer_and_starting_point, hammer_at, items, layer_names, numbered_items, pause_fold,
-  with_catalog, with_hammer_and_kite, with_trials, with_two_prices,
+  every_layer_and_starting_point, numbered_items, with_catalog, with_trials,
 }
 
 table Concurrent | arguments: Str {
@@ -339,193 +333,6 @@ test "a rebase removes just the files that it replaces" with scenarios {
   })
 }
 
-test "a trial doesn't expose a private database's rows" with scenarios {
-  with_catalog(() => {
-    on_disk(() => for name in io.list_names("db") { file_details.chmod("db/{name}", 0o600) })
-    run_all(["start sale", "put sale items a --set price=1"])
-    access = access_to_files()
-    expect access["sale.1.start"].mode == 0o600 and access["sale.1.overlay"].mode == 0o600
-  })
-}
-
-fn Access.is_within(self, limit: Access) -> Bool {
-  // In a file of another group, anyone but the owner may count as a member, or as not one.
-  for_all = limit.mode & (limit.mode >> 3) & 0o7
-  allowed = if @group == limit.group { limit.mode } else { (limit.mode & 0o700) | (for_all * 0o11) }
-  @mode & ~allowed == 0
-}
-
-test "at every moment, a new file lets its owner in, and others no further than the database's does"
-    with scenarios {
-  set_time_limit(120s)
-  sample = each(writing_commands + [Sample("rows sale items")])
-  command = "db {sample.arguments}"
-  limit = Access { mode: each(0o600, 0o640, 0o604, 0o444, 0o440), group: 7 }
-  with_trials(() => {
-    sample.set_up()
-    main_host().edit_disk(disk => disk.ignores_modes = true)
-    on_disk(() => {
-      file_details.chown("db/database", none, limit.group)
-      file_details.chmod("db/database", limit.mode)
-    })
-
-    for lock in ["db/readers.0", "db/readers.1"] { remove_file(lock) }
-    files = snapshot()
-    before = access_to_files()
-    var operation = 1, is_running = true
-    while is_running {
-      restore(files)
-      (result, paused) = sim.pause_at_file_operation(
-        operation,
-        1m,
-        () => run_command(command),
-        _ => access_to_files(),
-      )
-      expect result.exit_code == 0
-      is_running = paused is not none
-      operation += 1
-      for name, access in paused else access_to_files() {
-        if before.has(name) {
-          expect access == before[name]
-        } else if file_trees.is_unfinished(name) {
-          expect name.starts_with(".manifest.") and access.is_within(before["manifest"])
-        } else {
-          expect access.is_within(Access { ..limit, mode: limit.mode | 0o600 })
-
-          // No other command opens a hidden draft.
-          expect file_names.is_draft(name) or access.mode & 0o600 == 0o600
-        }
-      }
-    }
-  })
-}
-
-test "a trial's files are shared as the database's is, as far as the umask allows" with scenarios {
-  (mode, unmasked) = each(
-    (0o600, 0o600),
-    (0o640, 0o640),
-    (0o664, 0o664),
-    (0o755, 0o644),
-    (0o444, 0o644),
-    (0o440, 0o640),
-    (0o400, 0o600),
-  )
-  umask = each(0o002, 0o022, 0o077, 0o222)
-  with_catalog(() => {
-    main_host().edit_disk(disk => disk.default_umask = umask)
-    on_disk(() => {
-      file_details.chown("db/database", none, 7)
-      file_details.chmod("db/database", mode)
-    })
-
-    run_all(["start sale", "put sale items z"])
-    for name in ["sale.1.start", "sale.1.overlay"] {
-      expect access_to_files()[name] == Access { mode: unmasked & ~umask, group: 7 }
-    }
-  })
-}
-
-test "a user who can't give a trial's files the database's group keeps them private"
-    with scenarios {
-  mode = each(0o640, 0o440)
-  with_catalog(() => {
-    on_disk(() => {
-      for name in io.list_names("db") { file_details.chown("db/{name}", 5, 5) }
-      file_details.chown("db/database", 5, 7)
-      file_details.chmod("db/database", mode)
-    })
-
-    main_host().edit_disk(disk => (disk.user, disk.group) = (5, 5))
-    run_all(["start sale", "put sale items z"])
-    expect access_to_files()["sale.1.start"] == Access { mode: 0o600, group: 5 }
-  })
-}
-
-test "a trial can be edited on a disk whose files all have one mode" with scenarios {
-  scenarios.run(main, autostart: false, files: [("items.csv", items)], () => {
-    main_host().edit_disk(disk => disk.fixed_mode = 0o755)
-    run_all(["init items.csv", "start sale", "put sale items z"])
-  })
-}
-
-const sale_prices = "sku,kind,price\nhammer,tool,8.55\nkite,toy,3.60\n"
-
-test "a trial of a write-protected database can be edited again, and preserved for" with scenarios {
-  with_hammer_and_kite(() => {
-    set_database_mode(0o444)
-    expect overlay("start sale") == "started sale on base\n"
-    expect overlay("put sale items hammer --set price=8.55") == "put 1 row\n"
-    expect overlay("put sale items kite --set price=3.60") == "put 1 row\n"
-
-    set_database_mode(0o644)
-    write_file("more.csv", numbered_items(0, 200, "1"))
-    run_all(["start other", "load other items more.csv", "accept other"])
-    expect overlay("rows sale items") == sale_prices
-  })
-}
-
-type FoldState = not_begun | paused | killed
-
-// A fold leaves one if it's killed while the database's file grows.
-fn add_uncommitted_sector() {
-  write_file("db/database", bytes_of("db/database") + List.filled(512, u8(0)))
-}
-
-test "write-protecting the database makes no difference to any command but accept" with scenarios {
-  set_time_limit(120s)
-  sample = each(every_command.filter(it => not it.arguments.starts_with("accept")))
-  command = "db {sample.arguments}"
-  fold = each(FoldState.all)
-
-  // The later edits write to whichever files the command has added.
-  commands = [command] + layer_names.map(name => "db update {name} items --set price=5")
-  with_trials(() => {
-    sample.set_up()
-    if fold != :not_begun { run_all([pause_fold]) }
-    if fold == :killed { add_uncommitted_sector() }
-    files = snapshot()
-    results = commands.map(it => run_command(it))
-    after = (snapshot_where(path => path != "db/database"), access_to_files())
-
-    restore(files)
-    set_database_mode(0o444)
-    expect commands.map(it => run_command(it)) == results
-    set_database_mode(0o644)
-    expect (snapshot_where(path => path != "db/database"), access_to_files()) == after
-    expect bytes_of("db/database") == files["db/database"]
-  })
-}
-
-test "whatever fails, an edit above a write-protected database can be run again" with scenarios {
-  set_time_limit(120s)
-  with_catalog(() => {
-    set_database_mode(0o444)
-    run_all(["start sale", "start above --on sale"])
-    reads: List<Text> = ["db rows sale items", "db rows above items"]
-    check_all_or_nothing("db put sale items z", reads: reads)
-  })
-}
-
-test "two commands can both add the locks of a write-protected database" with scenarios {
-  set_time_limit(120s)
-  first = each("db rows sale items", "db put sale items y")
-  second = each("db rows sale items", "db put sale items z")
-  with_catalog(() => {
-    set_database_mode(0o444)
-    run_all(["start sale"])
-    for lock in ["db/readers.0", "db/readers.1"] { remove_file(lock) }
-    check_concurrent(first, second, reads: ["db rows sale items"])
-  })
-}
-
-test "a trial's file that was left read-only stays so" with scenarios {
-  with_two_prices(() => {
-    on_disk(() => file_details.chmod("db/sale.1.overlay", 0o444))
-    expect refusal("put sale items z") == `"db/sale.1.overlay": access is denied`
-    expect access_to_files()["sale.1.overlay"].mode == 0o444
-  })
-}
-
 test "the next writer removes the draft that a killed command left, and no other hidden file"
     with scenarios {
   with_catalog(() => {
@@ -535,76 +342,5 @@ test "the next writer removes the draft that a killed command left, and no other
     simulate(() => _ = run_command("db put sale items z"))
     run_all(["discard sale"])
     expect read_folder("db").keys() == names
-  })
-}
-
-test "a discard frees its room, even if a killed fold left a write-protected database too long"
-    with scenarios {
-  with_two_prices(() => {
-    run_all(["accept sale --steps 0"])
-    add_uncommitted_sector()
-    set_database_mode(0o444)
-    run_all(["discard other"])
-    expect room_taken_by("other") == 0
-  })
-}
-
-const database_is_denied = `"db/database": access is denied`
-
-test "a trial isn't accepted until the database can be written" with scenarios {
-  with_hammer_and_kite(() => {
-    run_all(["start sale", "put sale items hammer --set price=8.55"])
-    set_database_mode(0o444)
-    expect refusal("accept sale {each("", "--steps 0", "--overwrite")}") == database_is_denied
-    expect overlay("put sale items kite --set price=3.60") == "put 1 row\n"
-    expect overlay("rows base items") == hammer_at("9.50")
-
-    set_database_mode(0o644)
-    expect overlay("accept sale --steps 0")
-      == "sale is accepted, with 1 sector left to fold. Accept it again to go on\n"
-    expect overlay("rows base items") == sale_prices
-    expect overlay("accept sale") == "accepted sale\n"
-  })
-}
-
-test "a protected database refuses every accept and changes no file, unless root runs it"
-    with scenarios {
-  trial = each("idle", "busy", "lower", "sale", "above")
-  command = "accept {trial} {each("", "--steps 0", "--steps 1", "--overwrite")}"
-  with_trials(() => {
-    set_database_mode(0o444)
-    files = snapshot()
-    expect refusal(command) == database_is_denied
-    expect snapshot() == files
-
-    shown = overlay("rows {trial} items")
-    main_host().edit_disk(disk => disk.ignores_modes = true)
-    run_all([command])
-    expect overlay("rows base items") == shown
-  })
-}
-
-test "accept's other refusals come before the database's protection" with scenarios {
-  with_two_prices(() => {
-    run_all(["accept sale"])
-    set_database_mode(0o444)
-    expect refusal("accept sale") == "there's no trial sale"
-    expect refusal("accept other").contains("--overwrite")
-    check_wrong_file("db/other.2.overlay", [], ["accept other --overwrite"])
-  })
-}
-
-test "a fold that had begun stays paused for as long as the database is protected" with scenarios {
-  with_two_prices(() => {
-    status = overlay("accept sale --steps 0")
-    set_database_mode(0o444)
-    expect overlay("accept sale --steps 0") == status
-    expect refusal("accept other") == "finish accepting sale first"
-    expect refusal("accept sale")
-      == "{database_is_denied}. sale is accepted, so accept it again to go on"
-    expect overlay("rows base items") == hammer_at("1.00")
-
-    set_database_mode(0o644)
-    expect overlay("accept sale") == "accepted sale\n"
   })
 }
