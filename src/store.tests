@@ -37,24 +37,6 @@ test "a reader doesn't wait for a writer, even one that's waiting for older read
   expect open_to_read(open_folder("db")).price("sale") == "1"
 }
 
-test "a slow reader keeps its rows while edits would reuse their slots" {
-  _ = with_sale()
-  prices = tasks.map_index(2, task => {
-    if task == 0 {
-      reader = open_to_read(open_folder("db"))
-      _ = tasks.sleep(5s)
-      return reader.price("sale")
-    }
-
-    _ = tasks.sleep(1s)
-    var writer = open_to_write(open_folder("db"))
-    for price in ["2", "3", "4"] { writer.set_price("sale", price) }
-    writer.price("sale")
-  })
-
-  expect prices == ["1", "4"]
-}
-
 test "a reader that's overtaken by a commit reads the new manifest, and doesn't wait" {
   writer = with_sale()
   _waiting = io.lock("db/{file_names.readers_lock(writer.generation)}")
@@ -68,23 +50,55 @@ test "a reader that's overtaken by a commit reads the new manifest, and doesn't 
   expect generations[0] == generations[1]
 }
 
+// A reader opens the database before a writer does `work`, and only reads well after that. Returns
+// the price that each of them finds in the layer, the reader's first.
+fn prices_with_slow_reader<E>(layer: Str, work: fn(edit Store) fails E) -> List<Text> {
+  tasks.map_index(2, task => {
+    if task == 0 {
+      reader = open_to_read(open_folder("db"))
+      _ = tasks.sleep(5s)
+      return reader.price(layer)
+    }
+
+    _ = tasks.sleep(1s)
+    var writer = open_to_write(open_folder("db"))
+    work(edit writer)
+    writer.price(layer)
+  })
+}
+
+test "a slow reader keeps its rows while edits would reuse their slots" {
+  _ = with_sale()
+  prices = prices_with_slow_reader("sale", (edit writer) => {
+    for price in ["2", "3", "4"] { writer.set_price("sale", price) }
+  })
+
+  expect prices == ["1", "4"]
+}
+
 test "a slow reader of the database keeps its rows while a fold would overwrite them" {
   var first = with_sale()
   first.fold("sale")
   first.start("later", base_name)
   first.set_price("later", "2")
   _ = take first
-  prices = tasks.map_index(2, task => {
-    if task == 0 {
-      reader = open_to_read(open_folder("db"))
-      _ = tasks.sleep(5s)
-      return reader.price(base_name)
-    }
+  expect prices_with_slow_reader(base_name, (edit writer) => writer.fold("later")) == ["1", "2"]
+}
 
-    _ = tasks.sleep(1s)
-    var writer = open_to_write(open_folder("db"))
-    writer.fold("later")
-    writer.price(base_name)
+test "a slow reader keeps its rows while a rebase would remove their file" {
+  _ = with_sale()
+  prices = prices_with_slow_reader("sale", (edit writer) => {
+    writer.rebase("sale", (_, _, edit under) => rows.put(edit under, "items", ["a", "2"]))
+  })
+
+  expect prices == ["1", "2"]
+}
+
+test "a slow reader keeps its rows while a reset would remove their file" {
+  _ = with_sale()
+  prices = prices_with_slow_reader("sale", (edit writer) => {
+    writer.reset("sale")
+    writer.set_price("sale", "2")
   })
 
   expect prices == ["1", "2"]
@@ -98,43 +112,6 @@ test "a running fold doesn't let go of the trial if the disk has lost what it wr
   io.save("db/database", before)
   expect writer.fold_step(100) fails error.Error { .. }
   expect open_to_read(open_folder("db")).price(base_name) == "1"
-}
-
-test "a slow reader keeps its rows while a rebase would remove their file" {
-  _ = with_sale()
-  prices = tasks.map_index(2, task => {
-    if task == 0 {
-      reader = open_to_read(open_folder("db"))
-      _ = tasks.sleep(5s)
-      return reader.price("sale")
-    }
-
-    _ = tasks.sleep(1s)
-    var writer = open_to_write(open_folder("db"))
-    writer.rebase("sale", (_, _, edit under) => rows.put(edit under, "items", ["a", "2"]))
-    writer.price("sale")
-  })
-
-  expect prices == ["1", "2"]
-}
-
-test "a slow reader keeps its rows while a reset would remove their file" {
-  _ = with_sale()
-  prices = tasks.map_index(2, task => {
-    if task == 0 {
-      reader = open_to_read(open_folder("db"))
-      _ = tasks.sleep(5s)
-      return reader.price("sale")
-    }
-
-    _ = tasks.sleep(1s)
-    var writer = open_to_write(open_folder("db"))
-    writer.reset("sale")
-    writer.set_price("sale", "2")
-    writer.price("sale")
-  })
-
-  expect prices == ["1", "2"]
 }
 
 // What a layer holds: maybe one long row, and maybe many others with a cell of this size.
