@@ -1,17 +1,7 @@
 #!/bin/sh
 # Reprices a million rows, and kills the fold again and again while reads go on beside it.
 set -eu
-
-# Prints the catalog, with each price multiplied by $1.
-catalog() {
-  awk -v factor="$1" 'BEGIN {
-    print "sku,name,category,price"
-    for (i = 0; i < 1000000; i++) {
-      cents = (100 + i % 9000) * factor
-      printf "SKU%07d,Product number %d,c%d,%d.%02d\n", i, i, i % 20, int(cents / 100), cents % 100
-    }
-  }'
-}
+. "$(dirname "$0")/catalog.sh"
 
 check_reads() {
   "$PROGRAM" db rows base products | cmp after -

@@ -1,18 +1,7 @@
 #!/bin/sh
 # One trial reprices a million rows while its sibling counts 5,000. Both are accepted, in each order.
 set -eu
-
-# Prints the catalog, with each price multiplied by $1, and a stock of $2 in one category.
-catalog() {
-  awk -v factor="$1" -v counted="$2" 'BEGIN {
-    print "sku,name,category,price,stock"
-    for (i = 0; i < 1000000; i++) {
-      cents = (100 + i % 9000) * factor
-      printf "SKU%07d,Product number %d,c%d,", i, i, i % 200
-      printf "%d.%02d,%d\n", int(cents / 100), cents % 100, i % 200 == 7 ? counted : 5
-    }
-  }'
-}
+. "$(dirname "$0")/catalog.sh"
 
 catalog 1 5 > products.csv
 catalog 2 120 > after

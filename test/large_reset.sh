@@ -1,15 +1,9 @@
 #!/bin/sh
 # Reprices a million rows and resets the trial: alone, and then between two layers that have changed.
 set -eu
+. "$(dirname "$0")/catalog.sh"
 
-awk 'BEGIN {
-  print "sku,name,category,price"
-  for (i = 0; i < 1000000; i++) {
-    cents = 100 + i % 9000
-    printf "SKU%07d,Product number %d of the catalog,c%d,", i, i, i % 20
-    printf "%d.%02d\n", int(cents / 100), cents % 100
-  }
-}' > products.csv
+catalog 1 > products.csv
 
 # What `space` says of the trial, after its name.
 space_of() {
