@@ -56,7 +56,8 @@ That doesn't catch every price that has lost its trailing zeros: 12 alone still 
 10.80. So prices need `--places 2`.
 
 ### Rebasing
-Once a trial is accepted, accepting its sibling would undo it. To keep both, rebase the sibling first:
+Once a trial is accepted, accepting its sibling would undo it, so that's refused unless you add `--overwrite`.
+To keep both, rebase the sibling first:
 
     overlay shop put control items hammer --set kind=hardware
     overlay shop rebase control
@@ -169,8 +170,8 @@ back and accept the trial again, or restore the whole folder.
 - The disk has to write one sector without damaging its neighbors.
 - A database from an older version still opens. Once this program has changed it, the older one may not
   open it.
-- The first format had no digests of its sectors, and no command adds them all. A sector keeps just its own
-  checksum until it's next written, so an older or foreign copy of it isn't noticed.
+- A sector that was saved in the first format has just its own checksum until it's next written, so an older
+  or foreign copy of it isn't noticed. No command upgrades them all.
 - A trial from the first two formats has no starting point, so `rebase`, `reset`, `conflicts` and
   `changes --own` refuse it.
 
